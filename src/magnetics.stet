@@ -1,0 +1,87 @@
+// The inductances of circular loops that share one vertical axis.
+
+import math { pi }
+
+// The permeability of free space, in henries per meter.
+pub const mu0 = 4e-7 * pi
+
+// A place in the machine's cross-section, in meters: `r` from the axis, and `z` upward.
+pub data Point { r: F64, z: F64 }
+
+pub fn Point.is_valid(self) -> Bool { @r.is_finite() and @r > 0.0 and @z.is_finite() }
+
+// A thin loop that stands for a patch of a conductor's cross-section. `spread` is the patch's
+// geometric mean distance from itself, which is what keeps its own inductance finite.
+pub data Filament { at: Point, turns: F64, spread: F64 = 0.0 }
+
+// Filaments that are wired in series.
+pub data Winding { filaments: List<Filament> }
+
+// Maxwell's figure for a rectangle's geometric mean distance from itself, over its width plus its
+// height. It's within 0.3% for any shape.
+const spread_ratio = 0.2235
+
+// A rectangular cross-section that's evenly filled with turns.
+pub fn Winding.block(center: Point, width: F64, height: F64, turns: F64) -> Winding {
+  spread = spread_ratio * (width + height) / 3.0
+  var filaments = List<Filament>()
+  for across in [-1.0, 0.0, 1.0] {
+    for up in [-1.0, 0.0, 1.0] {
+      at = Point { r: center.r + across * width / 3.0, z: center.z + up * height / 3.0 }
+      filaments.push(Filament { at, turns: turns / 9.0, spread })
+    }
+  }
+
+  Winding { filaments }
+}
+
+// One turn of thin sheet, whose current is spread evenly from one edge to the other.
+pub fn Winding.strip(from: Point, to: Point, thickness: F64) -> Winding {
+  spread = spread_ratio * (distance(from, to) / 4.0 + thickness)
+  filaments = [0.125, 0.375, 0.625, 0.875].map(share => {
+    Filament { at: between(from, to, share), turns: 0.25, spread }
+  })
+
+  Winding { filaments }
+}
+
+pub fn distance(a: Point, b: Point) -> F64 { (a.r - b.r).hypot(a.z - b.z) }
+
+pub fn between(from: Point, to: Point, share: F64) -> Point {
+  Point { r: from.r + share * (to.r - from.r), z: from.z + share * (to.z - from.z) }
+}
+
+// The flux through one winding for each ampere in the other, in henries. Of a winding and itself,
+// it's the self-inductance.
+pub fn inductance(first: Winding, second: Winding) -> F64 {
+  var total = 0.0
+  for a in first.filaments {
+    for b in second.filaments { total += a.turns * b.turns * loop_inductance(a, b) }
+  }
+
+  total
+}
+
+// Maxwell's formula for two loops. Its elliptic integrals are worked out together, by the
+// arithmetic-geometric mean of the least and the greatest distance between the loops, which leaves
+// a sum of positive terms that loses no digits when the loops are far apart.
+fn loop_inductance(a: Filament, b: Filament) -> F64 {
+  (dr, dz, spread) = (a.at.r - b.at.r, a.at.z - b.at.z, max(a.spread, b.spread))
+  least_squared = max(dr * dr + dz * dz, spread * spread)
+
+  var gap_squared = 4.0 * a.at.r * b.at.r
+  var low = least_squared.sqrt(), high = (least_squared + gap_squared).sqrt()
+  var sum = 0.0, weight = 1.0
+
+  // The digits double in each round, so 16 are enough for any two floats.
+  for _ in 0..16 {
+    (low, high) = ((low * high).sqrt(), (low + high) / 2.0)
+    gap = gap_squared / (4.0 * high)
+    gap_squared = gap * gap
+    sum += weight * gap_squared
+    weight *= 2.0
+    if gap <= 1e-8 * high { break }
+  }
+
+  mu0 * pi * sum / (2.0 * high)
+}
