@@ -1,0 +1,101 @@
+// Splits coupled circuits into modes, which are patterns of current that each decay by themselves.
+// A step then costs a few operations for each mode, and is stable however stiff the circuits are.
+
+import math
+
+// `currents` has one entry for each circuit. It's scaled so that the mode has an inductance of 1,
+// which makes its resistance its `decay_rate`, per second.
+pub data Mode { currents: List<F64>, decay_rate: F64 }
+
+// This circuit's flux is the same as that of some mix of the earlier ones.
+pub data Overlap { circuit: Size }
+
+// Finds as many modes as there are circuits, no two of which share any inductance or resistance.
+// Row k of `inductances` has circuit k's inductance with each of the circuits 0 to k.
+pub fn find_modes(inductances: [List<F64>], resistances: [F64]) -> List<Mode> {
+  require inductances.size == resistances.size
+
+  var modes = without_shared_inductance(inductances).map(currents => {
+    Mode { currents, decay_rate: shared_resistance(currents, currents, resistances) }
+  })
+
+  // This is Jacobi's one-sided method. A rotation leaves the inductances as they are, and takes
+  // away the resistance that two modes share. It settles in about a dozen sweeps.
+  noise = 1e-15 * (modes.map(mode => mode.decay_rate).max() else 0.0)
+  var is_settled = false
+  while not is_settled {
+    is_settled = true
+    for i in 0..modes.size {
+      for j in 0..i {
+        modes.edit_two(i, j, (a, b) => {
+          if separate(edit a, edit b, resistances, noise) { is_settled = false }
+        })
+      }
+    }
+  }
+
+  modes
+}
+
+// Makes one pattern for each circuit, by the Gram-Schmidt process.
+fn without_shared_inductance(inductances: [List<F64>]) -> List<List<F64>> {
+  var patterns = List<List<F64>>()
+  for circuit, row in inductances {
+    var pattern = List.filled(inductances.size, 0.0), inductance = row[circuit]
+    pattern[circuit] = 1.0
+    for earlier in patterns {
+      shared = math.dot(earlier[..row.size], row)
+      inductance -= shared * shared
+      add_scaled(edit pattern, earlier, -shared)
+    }
+
+    if not (inductance > 1e-9 * row[circuit]) { fail Overlap { circuit } }
+    scale = inductance.sqrt()
+    patterns.push(pattern.map(current => current / scale))
+  }
+
+  patterns
+}
+
+// Rotates two modes so that they share no resistance. Returns false if they already share no more
+// than rounding accounts for.
+simd fn separate(edit a: Mode, edit b: Mode, resistances: [F64], noise: F64) -> Bool {
+  require a.currents.size == resistances.size, b.currents.size == resistances.size
+
+  shared = shared_resistance(a.currents, b.currents, resistances)
+  if not (shared.abs() > noise + 1e-13 * a.decay_rate.sqrt() * b.decay_rate.sqrt()) { return false }
+
+  cotangent = (b.decay_rate - a.decay_rate) / (2.0 * shared)
+  tangent = F64(1.0).copysign(cotangent) / (cotangent.abs() + cotangent.hypot(1.0))
+  cosine = 1.0 / tangent.hypot(1.0)
+  sine = tangent * cosine
+  for k in 0..resistances.size {
+    (x, y) = (a.currents[k], b.currents[k])
+    a.currents[k] = cosine * x - sine * y
+    b.currents[k] = sine * x + cosine * y
+  }
+
+  a.decay_rate = shared_resistance(a.currents, a.currents, resistances)
+  b.decay_rate = shared_resistance(b.currents, b.currents, resistances)
+  true
+}
+
+simd fn shared_resistance(a: [F64], b: [F64], resistances: [F64]) -> F64 {
+  require a.size == resistances.size, b.size == resistances.size
+
+  // Eight running sums let the processor add side by side.
+  var sums = [0.0; 8], at = 0
+  while at + 8 <= a.size {
+    for k in 0..8 { sums[k] += a[at + k] * resistances[at + k] * b[at + k] }
+    at += 8
+  }
+
+  for k in at..a.size { sums[0] += a[k] * resistances[k] * b[k] }
+  math.sum(sums)
+}
+
+pub simd fn add_scaled(edit totals: [F64], values: [F64], scale: F64) {
+  require totals.size == values.size
+
+  for k in 0..totals.size { totals[k] += scale * values[k] }
+}
