@@ -1,0 +1,52 @@
+import ./closeness { is_within }
+import ./magnetics { inductance }
+
+const tall = Ring {
+  center: Point { r: 2.0, z: 0.0 },
+  half_width: 0.5,
+  half_height: 1.0,
+  current: 1e6,
+}
+
+test "the filaments stand in for an evenly filled ellipse" {
+  coil = Winding.block(Point { r: each(1.2, 2.0, 2.9), z: each(1.2, -1.6) }, 0.01, 0.01, 1.0)
+  var total = 0.0, count = 0.0
+  for i in -20..20 {
+    for j in -20..20 {
+      (x, y) = ((F64(i) + 0.5) / 20.0, (F64(j) + 0.5) / 20.0)
+      if x.hypot(y) > 1.0 { continue }
+      patch = Filament { at: Point { r: 2.0 + 0.5 * x, z: y }, turns: 1.0 }
+      total += inductance(Winding { filaments: [patch] }, coil)
+      count += 1.0
+    }
+  }
+
+  expect is_within(inductance(tall.winding(0.0), coil), total / count, 0.02)
+}
+
+test "a level line is touched by the ring's tips" {
+  span = tall.heights_touching(Point { r: 1.0, z: 3.0 }, Point { r: 3.0, z: 3.0 })
+  expect span == Span { low: 2.0, high: 4.0 }
+}
+
+type Tenths = Int where 10 <= it <= 30
+
+test "the ring touches a line where it touches some point of it" (ends: [Tenths; 4]) {
+  from = Point { r: F64(ends[0]) / 10.0, z: F64(ends[1]) / 10.0 }
+  to = Point { r: F64(ends[2]) / 10.0, z: F64(ends[3]) / 10.0 }
+  var heights = List<F64>()
+  for step in 0..=2000 {
+    point = between(from, to, F64(step) / 2000.0)
+    x = (point.r - 2.0) / 0.5
+    if x.abs() > 1.0 + 1e-12 { continue }
+    reach = (1.0 - x * x).abs().sqrt()
+    heights.extend([point.z - reach, point.z + reach])
+  }
+
+  span = tall.heights_touching(from, to)
+  expect (span is none) == heights.is_empty()
+  if span is some(found) {
+    expect found.low.is_near(heights.min() else F64.nan(), 1e-3)
+    expect found.high.is_near(heights.max() else F64.nan(), 1e-3)
+  }
+}
