@@ -1,0 +1,26 @@
+const supply = Supply { min_voltage: -50.0, max_voltage: 100.0, slew_rate: 60.0 }
+
+// The answer to a request, in a tick that allows a change of 30 V.
+fn after(last: F64, request: F64, is_tripped: Bool) -> (F64, Limit?) {
+  output = supply.respond(request, last, is_tripped, 0.5)
+  (output.voltage, output.limit)
+}
+
+test "a supply gives what it can, and says what held it back" {
+  expect after(0.0, 30.0, false) == (30.0, none)
+  expect after(0.0, 31.0, false) == (30.0, some(:slew_rate))
+  expect after(0.0, -1e300, false) == (-30.0, some(:slew_rate))
+  expect after(90.0, 100.0, false) == (100.0, none)
+  expect after(70.0, 101.0, false) == (100.0, some(:max_voltage))
+  expect after(90.0, F64.infinity(), false) == (100.0, some(:max_voltage))
+  expect after(-40.0, -F64.infinity(), false) == (-50.0, some(:min_voltage))
+  expect after(20.0, F64.nan(), false) == (0.0, some(:not_a_number))
+  expect after(90.0, F64.nan(), false) == (60.0, some(:not_a_number))
+  expect after(90.0, 90.0, true) == (60.0, some(:overheating))
+  expect after(-10.0, 5.0, true) == (0.0, some(:overheating))
+}
+
+test "a supply with no slew limit crosses its whole range in one tick" {
+  quick = Supply { ..supply, slew_rate: F64.infinity() }
+  expect quick.respond(F64.infinity(), -50.0, false, 1e-6).voltage == 100.0
+}
