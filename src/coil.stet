@@ -1,0 +1,94 @@
+// A coil, and how its voltage, its temperature and its trip go from one tick to the next.
+
+import ./decay { mean_remaining }
+import ./magnetics { Point, Winding }
+import ./supply { Output, Supply }
+
+// A coil with a rectangular cross-section, and a supply of its own.
+pub data Coil {
+  center: Point,
+  // In meters.
+  width: F64,
+  height: F64,
+  // Negative if it's wound the other way.
+  turns: F64,
+  // In ohms, with its leads. It's 0 for a superconductor.
+  resistance: F64,
+  // In amperes. The supply starts at the voltage that holds this steady. It's the pull of these
+  // currents that makes a ring unstable.
+  start_current: F64,
+  supply: Supply,
+  thermal: Thermal,
+}
+
+// How a coil heats and cools. Temperatures are all in kelvins, or all in degrees Celsius.
+pub data Thermal {
+  // In joules per kelvin.
+  heat_capacity: F64,
+  // The watts that are taken away for each kelvin above the coolant. It may be 0.
+  cooling: F64,
+  // The coil starts at this temperature too.
+  coolant_temperature: F64,
+  // It may be INFINITY.
+  trip_temperature: F64,
+}
+
+// A coil at one moment of a run.
+pub data CoilState {
+  // What its supply did during the tick that has just ended.
+  output: Output,
+  current: F64,
+  temperature: F64,
+  is_tripped: Bool,
+}
+
+pub fn Coil.is_valid(self) -> Bool {
+  @center.is_valid()
+    and [@height, @turns, @resistance, @start_current].all(x => x.is_finite())
+    and 0.0 < @width < 2.0 * @center.r
+    and @height > 0.0
+    and @turns != 0.0
+    and @resistance >= 0.0
+}
+
+pub fn Thermal.is_valid(self) -> Bool {
+  [@heat_capacity, @cooling, @coolant_temperature].all(x => x.is_finite())
+    and @heat_capacity > 0.0
+    and @cooling >= 0.0
+    and @trip_temperature > @coolant_temperature
+}
+
+pub fn Coil.winding(self) -> Winding { Winding.block(@center, @width, @height, @turns) }
+
+pub fn Coil.start_voltage(self) -> F64 { @start_current * @resistance }
+
+pub fn Coil.start(self) -> CoilState {
+  CoilState {
+    output: Output { request: @start_voltage(), voltage: @start_voltage(), limit: none },
+    current: @start_current,
+    temperature: @thermal.coolant_temperature,
+    is_tripped: false,
+  }
+}
+
+// What a coil carried for some time: its current at the end, and the mean of its square.
+pub data Load { current: F64, mean_square: F64 }
+
+// The coil's state after it has carried a load for `seconds`.
+pub fn Coil.after(self, before: CoilState, output: Output, load: Load, seconds: F64) -> CoilState {
+  // **Trips.** Overheating trips a coil, nothing else does, and nothing resets it.
+  claim result.is_tripped == (before.is_tripped or result.temperature >= @thermal.trip_temperature)
+  claim identical(result.output, output)
+
+  watts = load.mean_square * @resistance
+  temperature = @thermal.temperature_after(before.temperature, watts, seconds)
+  is_tripped = before.is_tripped or temperature >= @thermal.trip_temperature
+  CoilState { output, current: load.current, temperature, is_tripped }
+}
+
+// This is exact for a steady power, however quickly the coil cools.
+fn Thermal.temperature_after(self, temperature: F64, watts: F64, seconds: F64) -> F64 {
+  net_watts = watts - @cooling * (temperature - @coolant_temperature)
+  kelvins_per_watt = seconds / @heat_capacity
+  temperature + net_watts * kelvins_per_watt * mean_remaining(@cooling * kelvins_per_watt)
+}
