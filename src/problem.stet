@@ -1,12 +1,34 @@
 // Why a machine or a run was refused. A number is the index of the part that's at fault.
-pub type Problem = ring_touches_wall(Size) | no_wall_above | no_wall_below
+pub type Problem =
+  | bad_ring
+  | bad_wall_segment(Size)
+  | bad_coil(Size)
+  | bad_thermal(Size)
+  | bad_supply(Size)
+  | start_beyond_supply(Size)
+  | ring_touches_wall(Size)
+  | no_wall_above
+  | no_wall_below
+  | coil_in_path(Size)
 
 Problem is Shown {
   fn text(self) -> Text {
     match self {
+      :bad_ring => "the ring needs finite numbers, and a positive size that clears the axis"
+      :bad_wall_segment(i) =>
+        "wall segment {i} needs finite numbers, two different ends off the axis, "
+          + "and no negative thickness or resistivity"
+      :bad_coil(i) => "coil {i} needs finite numbers, a positive size that clears the axis, "
+        + "some turns, and no negative resistance"
+      :bad_thermal(i) => "coil {i} needs a finite, positive heat capacity, no negative cooling, "
+        + "and a trip temperature above its coolant's"
+      :bad_supply(i) =>
+        "coil {i}'s supply needs a finite range that includes 0 V, and a positive slew rate"
+      :start_beyond_supply(i) => "coil {i}'s supply can't give the voltage for its start current"
       :ring_touches_wall(i) => "the ring starts out touching wall segment {i}"
       :no_wall_above => "the ring needs a wall segment or a limiter above it"
       :no_wall_below => "the ring needs a wall segment or a limiter below it"
+      :coil_in_path(i) => "the ring could run into coil {i} before it reached the wall"
     }
   }
 }

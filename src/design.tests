@@ -1,0 +1,55 @@
+import ./small_machine { control_coil, small_design }
+import ./wall { find_travel }
+
+fn check_changed(change: fn(edit Design)) {
+  var design = small_design()
+  change(edit design)
+  design.check_parts()
+  design.check_path(find_travel(design.ring, design.wall))
+}
+
+test "a sound design passes, with or without its optional limits" {
+  expect check_changed((edit _) => {}) succeeds
+  expect check_changed((edit d) => { d.coils[2].supply.slew_rate = F64.infinity() }) succeeds
+  expect check_changed((edit d) => {
+    d.coils[2].thermal.trip_temperature = F64.infinity()
+  }) succeeds
+}
+
+test "a number that isn't finite is refused" {
+  x = each(F64.nan(), F64.infinity(), -F64.infinity())
+  expect check_changed((edit d) => { d.ring.center.z = x }) fails :bad_ring
+  expect check_changed((edit d) => { d.ring.half_height = x }) fails :bad_ring
+  expect check_changed((edit d) => { d.ring.current = x }) fails :bad_ring
+  expect check_changed((edit d) => { d.wall[3].to.r = x }) fails :bad_wall_segment(3)
+  expect check_changed((edit d) => { d.wall[3].resistivity = x }) fails :bad_wall_segment(3)
+  expect check_changed((edit d) => { d.coils[1].width = x }) fails :bad_coil(1)
+  expect check_changed((edit d) => { d.coils[1].turns = x }) fails :bad_coil(1)
+  expect check_changed((edit d) => { d.coils[1].thermal.cooling = x }) fails :bad_thermal(1)
+  expect check_changed((edit d) => { d.coils[1].supply.max_voltage = x }) fails :bad_supply(1)
+}
+
+test "a part that couldn't be built is refused" {
+  expect check_changed((edit d) => { d.ring.half_width = 1.0 }) fails :bad_ring
+  expect check_changed((edit d) => { d.wall[1].to = d.wall[1].from }) fails :bad_wall_segment(1)
+  expect check_changed((edit d) => { d.wall[1].thickness = -0.01 }) fails :bad_wall_segment(1)
+  expect check_changed((edit d) => { d.coils[2].resistance = -1.0 }) fails :bad_coil(2)
+  expect check_changed((edit d) => { d.coils[2].turns = 0.0 }) fails :bad_coil(2)
+  expect check_changed((edit d) => { d.coils[2].thermal.heat_capacity = 0.0 }) fails :bad_thermal(2)
+  expect check_changed((edit d) => {
+    d.coils[2].thermal.trip_temperature = 20.0
+  }) fails :bad_thermal(2)
+
+  expect check_changed((edit d) => { d.coils[2].supply.min_voltage = 1.0 }) fails :bad_supply(2)
+  expect check_changed((edit d) => { d.coils[2].supply.slew_rate = 0.0 }) fails :bad_supply(2)
+  expect check_changed((edit d) => {
+    d.coils[2].start_current = 5001.0
+  }) fails :start_beyond_supply(2)
+}
+
+test "a coil may be inside the vessel, but not in the ring's way" {
+  expect check_changed((edit d) => { d.coils[3].center = Point { r: 1.25, z: 0.3 } }) succeeds
+  expect check_changed((edit d) => { d.coils[3].center = Point { r: 1.0, z: 0.72 } }) succeeds
+  center = each(Point { r: 1.23, z: 0.3 }, Point { r: 1.0, z: -0.71 }, Point { r: 1.0, z: 0.0 })
+  expect check_changed((edit d) => { d.coils[3].center = center }) fails :coil_in_path(3)
+}
