@@ -2,6 +2,7 @@
 // A step then costs a few operations for each mode, and is stable however stiff the circuits are.
 
 import math
+import ./rows { add_scaled, weighted_dot }
 
 // `currents` has one entry for each circuit. It's scaled so that the mode has an inductance of 1,
 // which makes its resistance its `decay_rate`, per second.
@@ -16,7 +17,7 @@ pub fn find_modes(inductances: [List<F64>], resistances: [F64]) -> List<Mode> {
   require inductances.size == resistances.size
 
   var modes = without_shared_inductance(inductances).map(currents => {
-    Mode { currents, decay_rate: shared_resistance(currents, currents, resistances) }
+    Mode { currents, decay_rate: weighted_dot(currents, currents, resistances) }
   })
 
   // This is Jacobi's one-sided method. A rotation leaves the inductances as they are, and takes
@@ -62,7 +63,7 @@ fn without_shared_inductance(inductances: [List<F64>]) -> List<List<F64>> {
 simd fn separate(edit a: Mode, edit b: Mode, resistances: [F64], noise: F64) -> Bool {
   require a.currents.size == resistances.size, b.currents.size == resistances.size
 
-  shared = shared_resistance(a.currents, b.currents, resistances)
+  shared = weighted_dot(a.currents, b.currents, resistances)
   if not (shared.abs() > noise + 1e-13 * a.decay_rate.sqrt() * b.decay_rate.sqrt()) { return false }
 
   cotangent = (b.decay_rate - a.decay_rate) / (2.0 * shared)
@@ -75,27 +76,7 @@ simd fn separate(edit a: Mode, edit b: Mode, resistances: [F64], noise: F64) -> 
     b.currents[k] = sine * x + cosine * y
   }
 
-  a.decay_rate = shared_resistance(a.currents, a.currents, resistances)
-  b.decay_rate = shared_resistance(b.currents, b.currents, resistances)
+  a.decay_rate = weighted_dot(a.currents, a.currents, resistances)
+  b.decay_rate = weighted_dot(b.currents, b.currents, resistances)
   true
-}
-
-simd fn shared_resistance(a: [F64], b: [F64], resistances: [F64]) -> F64 {
-  require a.size == resistances.size, b.size == resistances.size
-
-  // Eight running sums let the processor add side by side.
-  var sums = [0.0; 8], at = 0
-  while at + 8 <= a.size {
-    for k in 0..8 { sums[k] += a[at + k] * resistances[at + k] * b[at + k] }
-    at += 8
-  }
-
-  for k in at..a.size { sums[0] += a[k] * resistances[k] * b[k] }
-  math.sum(sums)
-}
-
-pub simd fn add_scaled(edit totals: [F64], values: [F64], scale: F64) {
-  require totals.size == values.size
-
-  for k in 0..totals.size { totals[k] += scale * values[k] }
 }

@@ -10,6 +10,8 @@ pub type Problem =
   | no_wall_above
   | no_wall_below
   | coil_in_path(Size)
+  | coil_overlaps(Size)
+  | wall_segment_overlaps(Size)
 
 Problem is Shown {
   fn text(self) -> Text {
@@ -29,6 +31,8 @@ Problem is Shown {
       :no_wall_above => "the ring needs a wall segment or a limiter above it"
       :no_wall_below => "the ring needs a wall segment or a limiter below it"
       :coil_in_path(i) => "the ring could run into coil {i} before it reached the wall"
+      :coil_overlaps(i) => "coil {i} lies on top of an earlier coil"
+      :wall_segment_overlaps(i) => "wall segment {i} lies on top of a coil or an earlier segment"
     }
   }
 }
