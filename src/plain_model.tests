@@ -1,0 +1,79 @@
+// A slow model to test against. It has no modes, tables or search for a balance. It keeps a current
+// for each conductor, and solves the circuit equations for how quickly everything changes.
+
+import ./design { Design }
+import ./magnetics { Winding, inductance }
+
+pub type PlainModel {
+  design: Design,
+  pub windings: List<Winding>,
+  inductances: List<List<F64>>,
+  resistances: List<F64>,
+  pub currents: List<F64>,
+  pub height: F64,
+  pub ring_current: F64,
+}
+
+// The ring has to start in balance.
+pub fn PlainModel.new(design: Design) -> PlainModel {
+  windings = design.coils.map(coil => coil.winding()) + design.wall.map(piece => piece.winding())
+  PlainModel {
+    design,
+    windings,
+    inductances: windings.map(a => windings.map(b => inductance(a, b))),
+    resistances: design.coils.map(coil => coil.resistance)
+      + design.wall.map(piece => piece.resistance()),
+    currents: design.coils.map(coil => coil.start_current) + design.wall.map(_ => 0.0),
+    height: design.ring.center.z,
+    ring_current: design.ring.current,
+  }
+}
+
+// `push_rate` is in newtons per second, and `ramp` is the ring's current's, in amperes per second.
+pub data Inputs { voltages: List<F64>, push_rate: F64 = 0.0, ramp: F64 = 0.0 }
+
+// One step of the midpoint method.
+pub fn PlainModel.step(edit self, inputs: Inputs, seconds: F64) {
+  var middle = copy self
+  middle.move(@rates(inputs), inputs.ramp, seconds / 2.0)
+  @move(middle.rates(inputs), inputs.ramp, seconds)
+}
+
+fn PlainModel.move(edit self, rates: [F64], ramp: F64, seconds: F64) {
+  for i in 0..@currents.size { @currents[i] += rates[i] * seconds }
+  @height += rates[@currents.size] * seconds
+  @ring_current += ramp * seconds
+}
+
+// Each current's rate of change, and then the ring's speed.
+fn PlainModel.rates(self, inputs: Inputs) -> List<F64> {
+  rings = [-1e-4, 0.0, 1e-4].map(offset => @design.ring.winding(@height + offset))
+  var equations = List<List<F64>>(), balance = List<F64>(), pull = 0.0, stiffness = 0.0
+  for i, winding in @windings {
+    mutual = rings.map(ring => inductance(ring, winding))
+    slope = (mutual[2] - mutual[0]) / 2e-4
+    volts =
+      (inputs.voltages.get(i) else 0.0) - @resistances[i] * @currents[i] - inputs.ramp * mutual[1]
+    equations.push(@inductances[i] + [@ring_current * slope, volts])
+    balance.push(@ring_current * slope)
+    pull += slope * @currents[i]
+    stiffness += @ring_current * @currents[i] * (mutual[2] - 2.0 * mutual[1] + mutual[0]) / 1e-8
+  }
+
+  // The force on the ring stays at zero.
+  equations.push(balance + [stiffness, -inputs.push_rate - inputs.ramp * pull])
+  solve(equations)
+}
+
+// Gauss-Jordan elimination. Each row ends with its right-hand side.
+fn solve(take rows: List<List<F64>>) -> List<F64> {
+  for pivot in 0..rows.size {
+    for i in 0..rows.size {
+      if i == pivot { continue }
+      factor = rows[i][pivot] / rows[pivot][pivot]
+      for k in 0..=rows.size { rows[i][k] -= factor * rows[pivot][k] }
+    }
+  }
+
+  List.filled_by(rows.size, i => rows[i][rows.size] / rows[i][i])
+}
