@@ -4,10 +4,11 @@ import ./coil { Coil }
 import ./magnetics { Point }
 import ./problem { Problem }
 import ./ring { Ring }
+import ./sensors { Sensor }
 import ./wall { Travel, WallSegment }
 
 // The parts of a machine. Each is a full circle around the same vertical axis.
-pub data Design { ring: Ring, coils: List<Coil>, wall: List<WallSegment> }
+pub data Design { ring: Ring, coils: List<Coil>, wall: List<WallSegment>, sensors: List<Sensor> }
 
 // Fails unless each part makes sense by itself.
 pub fn Design.check_parts(self) fails Problem {
@@ -22,6 +23,10 @@ pub fn Design.check_parts(self) fails Problem {
     if not coil.supply.is_valid() { fail :bad_supply(i) }
     if not coil.supply.can_give(coil.start_voltage()) { fail :start_beyond_supply(i) }
   }
+
+  for i, sensor in @sensors {
+    if not sensor.is_valid(@coils.size) { fail :bad_sensor(i) }
+  }
 }
 
 // Fails if the ring could run into anything before it reached the wall.
@@ -32,6 +37,11 @@ pub fn Design.check_path(self, travel: Travel) fails Problem {
     bottom = Point { r, z: coil.center.z - coil.height / 2.0 }
     top = Point { r, z: coil.center.z + coil.height / 2.0 }
     if is_in_path(@ring, travel, bottom, top) { fail :coil_in_path(i) }
+  }
+
+  for i, sensor in @sensors {
+    at = sensor.position() else continue
+    if is_in_path(@ring, travel, at, at) { fail :sensor_in_path(i) }
   }
 }
 

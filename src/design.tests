@@ -1,4 +1,5 @@
-import ./small_machine { control_coil, small_design }
+import ./sensors { Probe, Quantity }
+import ./small_machine { small_design }
 import ./wall { find_travel }
 
 fn check_changed(change: fn(edit Design)) {
@@ -52,4 +53,22 @@ test "a coil may be inside the vessel, but not in the ring's way" {
   expect check_changed((edit d) => { d.coils[3].center = Point { r: 1.0, z: 0.72 } }) succeeds
   center = each(Point { r: 1.23, z: 0.3 }, Point { r: 1.0, z: -0.71 }, Point { r: 1.0, z: 0.0 })
   expect check_changed((edit d) => { d.coils[3].center = center }) fails :coil_in_path(3)
+}
+
+fn check_sensor(measures: Quantity, noise: F64 = 0.0) {
+  check_changed((edit d) => d.sensors.push(Sensor { measures, noise }))
+}
+
+test "a sensor needs something to measure, and may be on the wall but not in the ring's way" {
+  expect check_sensor(:coil_current(3)) succeeds
+  expect check_sensor(:flux(Point { r: 1.0, z: 0.7 })) succeeds
+  expect check_sensor(:flux(Point { r: 1.0, z: 0.69 })) fails :sensor_in_path(1)
+  expect check_sensor(:coil_current(each(-1, 4))) fails :bad_sensor(1)
+  expect check_sensor(:flux(Point { r: 0.0, z: 0.0 })) fails :bad_sensor(1)
+  expect check_sensor(:field(Probe {
+    at: Point { r: 2.0, z: 0.0 },
+    angle: F64.nan(),
+  })) fails :bad_sensor(1)
+
+  expect check_sensor(:height, each(-1.0, F64.nan())) fails :bad_sensor(1)
 }

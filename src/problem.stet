@@ -6,10 +6,12 @@ pub type Problem =
   | bad_thermal(Size)
   | bad_supply(Size)
   | start_beyond_supply(Size)
+  | bad_sensor(Size)
   | ring_touches_wall(Size)
   | no_wall_above
   | no_wall_below
   | coil_in_path(Size)
+  | sensor_in_path(Size)
   | coil_overlaps(Size)
   | wall_segment_overlaps(Size)
 
@@ -27,10 +29,13 @@ Problem is Shown {
       :bad_supply(i) =>
         "coil {i}'s supply needs a finite range that includes 0 V, and a positive slew rate"
       :start_beyond_supply(i) => "coil {i}'s supply can't give the voltage for its start current"
+      :bad_sensor(i) => "sensor {i} needs finite numbers, no negative noise, "
+        + "and a place off the axis or a coil that exists"
       :ring_touches_wall(i) => "the ring starts out touching wall segment {i}"
       :no_wall_above => "the ring needs a wall segment or a limiter above it"
       :no_wall_below => "the ring needs a wall segment or a limiter below it"
       :coil_in_path(i) => "the ring could run into coil {i} before it reached the wall"
+      :sensor_in_path(i) => "the ring could run into sensor {i} before it reached the wall"
       :coil_overlaps(i) => "coil {i} lies on top of an earlier coil"
       :wall_segment_overlaps(i) => "wall segment {i} lies on top of a coil or an earlier segment"
     }

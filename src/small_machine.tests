@@ -5,6 +5,7 @@ import ./coil { Coil, Thermal }
 import ./design { Design }
 import ./magnetics { Point }
 import ./ring { Ring }
+import ./sensors { Sensor }
 import ./supply { Supply }
 import ./wall { WallSegment }
 
@@ -66,5 +67,6 @@ pub fn small_design(start_height: F64 = 0.0) -> Design {
     ring: Ring { center, half_width: 0.22, half_height: 0.4, current: 3e5 },
     coils: [shaping_coil(1.0), shaping_coil(-1.0), control_coil(0.5), control_coil(-0.5)],
     wall: vessel(),
+    sensors: [Sensor { measures: :height, noise: 0.0 }],
   }
 }

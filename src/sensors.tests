@@ -1,0 +1,74 @@
+import math { pi }
+import random
+import ./closeness { is_within }
+import ./design { Design }
+import ./magnetics { mu0 }
+import ./plain_model { Inputs, PlainModel }
+import ./plant { Plant, Upset }
+import ./small_machine { small_design }
+import ./wall { find_travel }
+
+fn set_up(design: Design, sensors: [Sensor]) -> (Plant, Instruments) {
+  (circuits, travel) = (Circuits(design), find_travel(design.ring, design.wall))
+  (Plant(design, circuits, travel), Instruments(sensors, design.ring, circuits, travel))
+}
+
+fn noiseless(quantities: [Quantity]) -> List<Sensor> {
+  quantities.map(measures => Sensor { measures, noise: 0.0 })
+}
+
+test "probes read a round ring's field as Biot and Savart give it" {
+  ring = Ring { center: Point { r: 1.0, z: 0.1 }, half_width: 0.2, half_height: 0.2, current: 3e5 }
+  at = Point { r: each(0.1, 1.5), z: each(-0.3, 0.9) }
+  var outward = 0.0, upward = 0.0
+  for step in 0..1000 {
+    cosine = (tau * F64(step) / 1000.0).cos()
+    cubed = (at.r * at.r + 1.0 - 2.0 * at.r * cosine + (at.z - 0.1).powi(2)).pow(1.5)
+    outward += mu0 * 3e5 / 2000.0 * (at.z - 0.1) * cosine / cubed
+    upward += mu0 * 3e5 / 2000.0 * (1.0 - at.r * cosine) / cubed
+  }
+
+  probes = noiseless([0.0, pi / 2.0].map(angle => Quantity.field(Probe { at, angle })))
+  (plant, instruments) = set_up(Design { ..small_design(), ring, coils: [] }, probes)
+  var rng = random.new(0)
+  readings = instruments.read(plant.start(1e-4), edit rng)
+  expect is_within(readings[0], outward, 1e-6) and is_within(readings[1], upward, 1e-6)
+}
+
+test "sensors follow the ring, the coils and the wall's eddy currents" {
+  at = Point { r: 1.3, z: -0.3 }
+  (plant, instruments) = set_up(small_design(), noiseless([:height, :coil_current(3), :flux(at)]))
+  inputs = Inputs { voltages: [0.0, 0.0, 50.0, -20.0], ramp: -1e7 }
+  var model = PlainModel(small_design()), motion = plant.start(2e-5), rng = random.new(0)
+  motion.apply(plant, coil => inputs.voltages[coil])
+  for step in 1..=100 {
+    model.step(inputs, 2e-5)
+    motion.step(plant, Upset { extra_current: -200.0 * F64(step) })
+  }
+
+  flux_loop = Winding { filaments: [Filament { at, turns: 1.0 }] }
+  var flux = model.ring_current * inductance(flux_loop, small_design().ring.winding(model.height))
+  for i, winding in model.windings { flux += model.currents[i] * inductance(flux_loop, winding) }
+
+  readings = instruments.read(motion, edit rng)
+  expect readings[0] == motion.height
+  expect is_within(readings[1], model.currents[3], 1e-4) and is_within(readings[2], flux, 1e-6)
+}
+
+test "each sensor has its own noise, of the size that was set" {
+  sensors = [2.0, 0.0, 0.5].map(noise => Sensor { measures: :height, noise })
+  (plant, instruments) = set_up(small_design(), sensors)
+  motion = plant.start(1e-4)
+  var rng = random.new(1), sum = 0.0, squares = [0.0; 3], products = 0.0
+  for _ in 0..20_000 {
+    readings = instruments.read(motion, edit rng)
+    for i, reading in readings { squares[i] += reading * reading / 20_000.0 }
+    sum += readings[0] / 20_000.0
+    products += readings[0] * readings[2] / 20_000.0
+  }
+
+  expect is_within(squares[0], 4.0, 0.04)
+    and squares[1] == 0.0
+    and is_within(squares[2], 0.25, 0.04)
+  expect sum.abs() < 0.05 and products.abs() < 0.03
+}
