@@ -14,8 +14,10 @@ pub type Problem =
   | sensor_in_path(Size)
   | coil_overlaps(Size)
   | wall_segment_overlaps(Size)
+  | bad_timing
+  | overflow
 
-Problem is Shown {
+pub Problem is Shown {
   fn text(self) -> Text {
     match self {
       :bad_ring => "the ring needs finite numbers, and a positive size that clears the axis"
@@ -38,6 +40,9 @@ Problem is Shown {
       :sensor_in_path(i) => "the ring could run into sensor {i} before it reached the wall"
       :coil_overlaps(i) => "coil {i} lies on top of an earlier coil"
       :wall_segment_overlaps(i) => "wall segment {i} lies on top of a coil or an earlier segment"
+      :bad_timing => "a run needs a finite, positive tick of at least one step, "
+        + "and no negative length or delay"
+      :overflow => "the numbers are too large or too small to compute with"
     }
   }
 }

@@ -1,0 +1,111 @@
+import ./src/closeness { is_within }
+import ./src/design { Design }
+import ./src/sensors { Sensor }
+import ./src/small_machine { small_design }
+
+const brief = Scenario {
+  tick_seconds: 1e-4,
+  ticks: 600,
+  steps_per_tick: 1,
+  delay_ticks: 2,
+  seed: 7,
+}
+
+// Runs a design under a proportional-derivative controller, which drives coils 2 and 3 oppositely.
+fn controlled(design: Design, scenario: Scenario) -> Report {
+  var last: F64? = none
+  run(Machine(design), scenario, (_, readings, edit voltages) => {
+    speed = (readings[0] - (last else readings[0])) / scenario.tick_seconds
+    last = readings[0]
+    voltages[3] = 3000.0 * readings[0] + 6.0 * speed
+    voltages[2] = -voltages[3]
+  })
+}
+
+fn uncontrolled(design: Design, scenario: Scenario) -> Report {
+  run(Machine(design), scenario, (_, _, edit _) => {})
+}
+
+fn Report.end(self) -> Sample { @samples[@samples.size - 1] }
+
+fn noisy(take design: Design) -> Design {
+  Design { ..design, sensors: [Sensor { measures: :height, noise: 1e-4 }] }
+}
+
+test "left alone, the ring runs into the wall on the side where it starts, and the run ends there" {
+  (start, segment, height) = each((1e-3, 0, 0.3), (-1e-3, 5, -0.3))
+  report = uncontrolled(small_design(start), brief)
+  expect report.contact is some(contact) and contact.segment == segment
+  expect report.end().height == report.contact?.height
+    and report.end().height.is_near(height, 1e-12)
+  expect report.samples.size < 600
+  expect report.samples.count(sample => sample.height.abs() > 0.3 - 1e-12) == 1
+}
+
+test "a contact ends the run in the middle of a tick, at the same step whatever the tick" {
+  fine = uncontrolled(small_design(1e-3), brief)
+  coarse =
+    uncontrolled(small_design(1e-3), Scenario { ..brief, tick_seconds: 0.1, steps_per_tick: 1000 })
+  expect coarse.samples.size == 2 and coarse.contact == fine.contact
+  expect is_within(coarse.end().time, fine.end().time, 1e-12)
+  expect is_within(coarse.end().coils[2].temperature, fine.end().coils[2].temperature, 1e-6)
+}
+
+test "a controller holds the ring, unless its readings are too old" {
+  held = controlled(noisy(small_design(5e-3)), brief)
+  expect held.contact is none
+    and held.samples.size == 601
+    and is_within(held.end().time, 0.06, 1e-12)
+  expect held.end().height.abs() < 1e-3
+  expect controlled(small_design(5e-3), Scenario { ..brief, delay_ticks: 50 }).contact is not none
+}
+
+test "the controller gets readings of the set age, and its answer is applied in that same tick" {
+  delay = each(0, 1, 7, 29, 30, Int.max_value())
+  var calls = List<(Int, F64, F64)>()
+  scenario = Scenario { ..brief, ticks: 30, delay_ticks: delay }
+  report = run(Machine(small_design(1e-3)), scenario, (tick, readings, edit voltages) => {
+    calls.push((tick, readings[0], voltages[2]))
+    voltages[2] = F64(tick + 1)
+  })
+
+  expect calls.size == max(30 - delay, 0)
+  for i, (tick, reading, offered) in calls {
+    expect tick == delay + i and reading == report.samples[i].height
+    expect offered == if i == 0 { 0.0 } else { F64(tick) }
+  }
+
+  for n, sample in report.samples {
+    expect sample.coils[2].output.voltage == if n > delay { F64(n) } else { 0.0 }
+  }
+}
+
+test "the same seed repeats a run, and another doesn't" {
+  design = noisy(small_design())
+  expect controlled(design, brief) == controlled(design, brief)
+  expect controlled(design, brief) != controlled(design, Scenario { ..brief, seed: 8 })
+}
+
+test "a run of no ticks has only its start" {
+  report = controlled(small_design(0.1), Scenario { ..brief, ticks: 0 })
+  expect report.contact is none and report.samples.map(sample => sample.height) == [0.1]
+}
+
+test "timing that makes no sense is refused" {
+  scenario = each(
+    Scenario { ..brief, ticks: -1 },
+    Scenario { ..brief, delay_ticks: -1 },
+    Scenario { ..brief, steps_per_tick: 0 },
+    Scenario { ..brief, tick_seconds: 0.0 },
+    Scenario { ..brief, tick_seconds: F64.nan() },
+    Scenario { ..brief, tick_seconds: F64.infinity() },
+  )
+
+  expect controlled(small_design(), scenario) fails :bad_timing
+}
+
+test "a run that overflows fails, and doesn't pass for one that was held" {
+  var design = small_design(1e-3)
+  design.ring.current = 1e300
+  expect uncontrolled(design, brief) fails :overflow
+}

@@ -1,0 +1,120 @@
+// Takes a machine through one tick at a time.
+
+import random { Rng }
+import ./circuits { Circuits }
+import ./coil { Coil, CoilState, Load }
+import ./design { Design }
+import ./plant { Motion, Plant, Upset }
+import ./problem { Problem }
+import ./scenario { Scenario }
+import ./sensors { Instruments }
+import ./supply { Output }
+import ./wall { Travel, find_travel }
+
+// The whole machine at one moment of a run.
+pub data Sample {
+  // In seconds from the start.
+  time: F64,
+  // Of the ring's center, in meters.
+  height: F64,
+  // In the design's order.
+  coils: List<CoilState>,
+  // What the sensors read at this moment, noise and all, in the design's order.
+  readings: List<F64>,
+}
+
+// A design that has been checked, with all that can be worked out before a run. A run doesn't
+// change it, so threads can share one.
+pub type Machine {
+  pub readonly coils: List<Coil>,
+  pub readonly travel: Travel,
+  plant: Plant,
+  instruments: Instruments,
+}
+
+// Checks a design, and prepares it for any number of runs. The design isn't needed afterward.
+export fn Machine.new(design: Design) -> Machine fails Problem {
+  design.check_parts()
+  travel = find_travel(design.ring, design.wall)
+  design.check_path(travel)
+  circuits = Circuits(design)
+  Machine {
+    coils: design.coils,
+    travel,
+    plant: Plant(design, circuits, travel),
+    instruments: Instruments(design.sensors, design.ring, circuits, travel),
+  }
+}
+
+// The part of a run's state that isn't in its samples.
+pub type Simulation { motion: Motion, rng: Rng }
+
+pub fn Simulation.new(machine: Machine, scenario: Scenario) -> Simulation {
+  step_seconds = scenario.tick_seconds / F64(scenario.steps_per_tick)
+  Simulation { motion: machine.plant.start(step_seconds), rng: random.new(scenario.seed) }
+}
+
+pub fn Simulation.first_sample(edit self, machine: Machine) -> Sample fails Problem {
+  @sample(machine, 0.0, machine.coils.map(coil => coil.start()))
+}
+
+// Runs the tick that begins with the sample `last`, and returns the one that it ends with.
+pub fn Simulation.advance(
+  edit self,
+  machine: Machine,
+  scenario: Scenario,
+  tick: Size,
+  last: Sample,
+  requests: [F64],
+) -> Sample fails Problem {
+  outputs = List.filled_by(machine.coils.size, i => {
+    (voltage, is_tripped) = (last.coils[i].output.voltage, last.coils[i].is_tripped)
+    machine.coils[i].supply.respond(requests[i], voltage, is_tripped, scenario.tick_seconds)
+  })
+
+  var loads = last.coils.map(coil => Load { current: coil.current, mean_square: 0.0 })
+  share = @drive(machine, outputs, scenario.steps_per_tick, edit loads)
+  coils = List.filled_by(machine.coils.size, i => {
+    machine.coils[i].after(last.coils[i], outputs[i], loads[i], share * scenario.tick_seconds)
+  })
+
+  @sample(machine, (F64(tick) + share) * scenario.tick_seconds, coils)
+}
+
+// Takes a tick's steps, and returns the share of the tick that passed, which is less than 1 if the
+// ring touched the wall before its last step.
+fn Simulation.drive(
+  edit self,
+  machine: Machine,
+  outputs: [Output],
+  steps: Int,
+  edit loads: [Load],
+) -> F64 {
+  @motion.apply(machine.plant, coil => outputs[coil].voltage)
+  var taken = 0
+  while taken < steps and machine.travel.contact(@motion.height) is none {
+    @motion.step(machine.plant, Upset {})
+    taken += 1
+    for i in 0..loads.size {
+      (from, to) = (loads[i].current, @motion.coil_current(machine.plant, i))
+      square = (from * from + from * to + to * to) / 3.0  // This is its mean along a straight line.
+      loads[i].mean_square += (square - loads[i].mean_square) / F64(taken)
+      loads[i].current = to
+    }
+  }
+
+  F64(taken) / F64(steps)
+}
+
+fn Simulation.sample(edit self, machine: Machine, time: F64, take coils: List<CoilState>) -> Sample
+    fails Problem {
+  readings = machine.instruments.read(@motion, edit @rng)
+  is_finite = time.is_finite()
+    and @motion.height.is_finite()
+    and coils.all(coil => coil.current.is_finite() and coil.temperature.is_finite())
+    and readings.all(reading => reading.is_finite())
+
+  // A NaN would never touch the wall or trip a coil, and so would pass for a ring that was held.
+  if not is_finite { fail :overflow }
+  Sample { time, height: @motion.height, coils, readings }
+}
