@@ -1,5 +1,6 @@
 import ./src/closeness { is_within }
 import ./src/design { Design }
+import ./src/disturbances { Disturbance }
 import ./src/sensors { Sensor }
 import ./src/small_machine { small_design }
 
@@ -9,6 +10,7 @@ const brief = Scenario {
   steps_per_tick: 1,
   delay_ticks: 2,
   seed: 7,
+  disturbances: [],
 }
 
 // Runs a design under a proportional-derivative controller, which drives coils 2 and 3 oppositely.
@@ -108,4 +110,37 @@ test "a run that overflows fails, and doesn't pass for one that was held" {
   var design = small_design(1e-3)
   design.ring.current = 1e300
   expect uncontrolled(design, brief) fails :overflow
+}
+
+const push = Disturbance { first_tick: 10, ticks: 20, force: 2e3, extra_current: 0.0 }
+
+test "a push moves the ring its own way from its first tick, and the controller recovers" {
+  sign = each(1.0, -1.0)
+  scenario = Scenario { ..brief, disturbances: [Disturbance { ..push, force: sign * push.force }] }
+  report = controlled(small_design(), scenario)
+  expect report.samples[10].height.abs() < 1e-9 and sign * report.samples[11].height > 1e-3
+  expect report.end().height.abs() < 1e-3
+}
+
+test "a drop in the ring's current draws current into the coils until it ends" {
+  drop = Disturbance { ..push, force: 0.0, extra_current: -3e4 }
+  report = controlled(small_design(), Scenario { ..brief, disturbances: [drop] })
+  currents = report.samples.map(sample => sample.coils[0].current)
+  expect currents[10].is_near(3e3, 1e-6)
+    and currents[30] > 3010.0
+    and currents[600].is_near(3e3, 0.1)
+}
+
+test "a disturbance that makes no sense is refused" {
+  bad = each(
+    Disturbance { ..push, first_tick: -1 },
+    Disturbance { ..push, ticks: -1 },
+    Disturbance { ..push, force: F64.nan() },
+    Disturbance { ..push, extra_current: F64.infinity() },
+  )
+
+  expect controlled(small_design(), Scenario {
+    ..brief,
+    disturbances: [push, bad],
+  }) fails :bad_disturbance(1)
 }

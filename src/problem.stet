@@ -15,6 +15,7 @@ pub type Problem =
   | coil_overlaps(Size)
   | wall_segment_overlaps(Size)
   | bad_timing
+  | bad_disturbance(Size)
   | overflow
 
 pub Problem is Shown {
@@ -42,6 +43,7 @@ pub Problem is Shown {
       :wall_segment_overlaps(i) => "wall segment {i} lies on top of a coil or an earlier segment"
       :bad_timing => "a run needs a finite, positive tick of at least one step, "
         + "and no negative length or delay"
+      :bad_disturbance(i) => "disturbance {i} needs finite numbers, and no negative start or length"
       :overflow => "the numbers are too large or too small to compute with"
     }
   }

@@ -1,5 +1,6 @@
 // What a caller chooses for each run.
 
+import ./disturbances { Disturbance }
 import ./problem { Problem }
 
 // The conditions of one run.
@@ -15,9 +16,13 @@ pub data Scenario {
   delay_ticks: Int,
   // The same seed gives the same noise.
   seed: u64,
+  disturbances: List<Disturbance>,
 }
 
 pub fn Scenario.check(self) fails Problem {
   if @ticks < 0 or @delay_ticks < 0 or @steps_per_tick < 1 { fail :bad_timing }
   if not (@tick_seconds.is_finite() and @tick_seconds > 0.0) { fail :bad_timing }
+  for i, disturbance in @disturbances {
+    if not disturbance.is_valid() { fail :bad_disturbance(i) }
+  }
 }

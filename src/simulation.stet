@@ -4,6 +4,7 @@ import random { Rng }
 import ./circuits { Circuits }
 import ./coil { Coil, CoilState, Load }
 import ./design { Design }
+import ./disturbances { Schedule }
 import ./plant { Motion, Plant, Upset }
 import ./problem { Problem }
 import ./scenario { Scenario }
@@ -47,11 +48,15 @@ export fn Machine.new(design: Design) -> Machine fails Problem {
 }
 
 // The part of a run's state that isn't in its samples.
-pub type Simulation { motion: Motion, rng: Rng }
+pub type Simulation { motion: Motion, rng: Rng, schedule: Schedule }
 
 pub fn Simulation.new(machine: Machine, scenario: Scenario) -> Simulation {
   step_seconds = scenario.tick_seconds / F64(scenario.steps_per_tick)
-  Simulation { motion: machine.plant.start(step_seconds), rng: random.new(scenario.seed) }
+  Simulation {
+    motion: machine.plant.start(step_seconds),
+    rng: random.new(scenario.seed),
+    schedule: Schedule(scenario.disturbances),
+  }
 }
 
 pub fn Simulation.first_sample(edit self, machine: Machine) -> Sample fails Problem {
@@ -73,7 +78,8 @@ pub fn Simulation.advance(
   })
 
   var loads = last.coils.map(coil => Load { current: coil.current, mean_square: 0.0 })
-  share = @drive(machine, outputs, scenario.steps_per_tick, edit loads)
+  upset = @schedule.upset(tick)
+  share = @drive(machine, outputs, upset, scenario.steps_per_tick, edit loads)
   coils = List.filled_by(machine.coils.size, i => {
     machine.coils[i].after(last.coils[i], outputs[i], loads[i], share * scenario.tick_seconds)
   })
@@ -87,13 +93,14 @@ fn Simulation.drive(
   edit self,
   machine: Machine,
   outputs: [Output],
+  upset: Upset,
   steps: Int,
   edit loads: [Load],
 ) -> F64 {
   @motion.apply(machine.plant, coil => outputs[coil].voltage)
   var taken = 0
   while taken < steps and machine.travel.contact(@motion.height) is none {
-    @motion.step(machine.plant, Upset {})
+    @motion.step(machine.plant, upset)
     taken += 1
     for i in 0..loads.size {
       (from, to) = (loads[i].current, @motion.coil_current(machine.plant, i))
