@@ -1,6 +1,7 @@
 // Simulates a plasma ring that drifts up or down among coils and conducting walls, for a C program
 // that wants to try its controller.
 
+import ./src/limits { LimitReached, limits_reached }
 import ./src/problem { Problem }
 import ./src/scenario { Scenario }
 import ./src/simulation { Machine, Sample, Simulation }
@@ -10,6 +11,9 @@ import ./src/wall { Contact }
 pub data Report {
   // Where the ring touched the wall, at the last sample. There's none if it was held to the end.
   contact: Contact?,
+  // Each limit that a coil reached before the run ended, earliest first. If the ring was lost and
+  // this is empty, the supplies gave all that they were asked for.
+  limits: List<LimitReached>,
   // Sample n is the machine after n ticks, so sample 0 is the start. A contact cuts the last tick
   // short, at the end of the step in which it happened.
   samples: List<Sample>,
@@ -41,7 +45,7 @@ export fn run(
     if contact is not none { break }
   }
 
-  Report { contact, samples }
+  Report { contact, limits: limits_reached(samples), samples }
 }
 
 // Says what's wrong, in a sentence.

@@ -3,6 +3,7 @@ import ./src/design { Design }
 import ./src/disturbances { Disturbance }
 import ./src/sensors { Sensor }
 import ./src/small_machine { small_design }
+import ./src/supply { Limit }
 
 const brief = Scenario {
   tick_seconds: 1e-4,
@@ -143,4 +144,89 @@ test "a disturbance that makes no sense is refused" {
     ..brief,
     disturbances: [push, bad],
   }) fails :bad_disturbance(1)
+}
+
+fn Report.causes(self) -> List<(Size, Limit)> { @limits.map(entry => (entry.coil, entry.limit)) }
+
+test "a ring that's lost to a weak supply has that supply's limit in its report" {
+  var weak = small_design(5e-3), slow = small_design(5e-3)
+  for coil in 2..4 {
+    (weak.coils[coil].supply.min_voltage, weak.coils[coil].supply.max_voltage) = (-2.0, 2.0)
+    slow.coils[coil].supply.slew_rate = 300.0
+  }
+
+  expect controlled(weak, brief).causes() == [(2, :min_voltage), (3, :max_voltage)]
+  expect controlled(slow, brief).causes() == [(2, :slew_rate), (3, :slew_rate)]
+  for design in [weak, slow] { expect controlled(design, brief).contact?.segment == 0 }
+  expect uncontrolled(weak, brief).limits.is_empty()
+}
+
+// A machine whose ring has no current, so that it stays where it is.
+fn idle_design() -> Design {
+  var design = small_design()
+  design.ring.current = 0.0
+  design
+}
+
+test "a steady current heats its coil by I squared R, until it trips for good" {
+  var design = idle_design()
+  design.coils[2].start_current = 4e3  // That takes 80 V and 320 kW.
+  design.coils[2].thermal.heat_capacity = 50.0
+  design.coils[2].thermal.cooling = 1e3
+  report = uncontrolled(design, Scenario { ..brief, ticks: 3000 })
+  states = report.samples.map(sample => sample.coils[2])
+  expect is_within(states[100].temperature, 20.0 + 320.0 * (1.0 - F64(-0.2).exp()), 1e-9)
+
+  // It passes 90 degrees after 12.34 ms, and its supply then takes two ticks to get to 0 V.
+  expect report.limits == [
+    LimitReached {
+      coil: 2,
+      limit: :overheating,
+      first_sample: 124,
+      last_sample: 3000,
+      sample_count: 2877,
+    },
+  ]
+
+  expect states[124..127].map(state => state.output.voltage) == [80.0, 40.0, 0.0]
+  expect states[126..].all(state => state.output.voltage == 0.0 and state.output.request == 80.0)
+  expect states[3000].temperature < 25.0 and states[3000].is_tripped
+}
+
+test "a coil's heat is what its supply put in, once its current has died away" {
+  var design = idle_design()
+  design.coils = [design.coils[2]]
+  design.coils[0].thermal.cooling = 0.0
+  for edit segment in design.wall { segment.thickness = 0.0 }
+  scenario = Scenario {
+    ..brief,
+    tick_seconds: 0.01,
+    ticks: 30,
+    steps_per_tick: 200,
+    delay_ticks: 0,
+  }
+
+  report = run(Machine(design), scenario, (tick, _, edit voltages) => {
+    voltages[0] = if tick == 0 { 100.0 } else { 0.0 }
+  })
+
+  // The current is V/R (1 - exp(-t R/L)), which gives L/R, and so the charge in the first tick.
+  share = report.samples[1].coils[0].current / 5e3
+  coulombs = 5e3 * 0.01 * (1.0 + share / (1.0 - share).ln())
+  expect is_within(5e4 * (report.end().coils[0].temperature - 20.0), 100.0 * coulombs, 1e-5)
+}
+
+test "no run of requests takes a supply past its limits" (requests: List<F64>) {
+  wild = requests + [F64.infinity(), 1e308, F64.nan(), -F64.infinity(), -1e308]
+  var design = idle_design()
+  (design.coils, design.wall) = ([design.coils[2]], [design.wall[0], design.wall[5]])
+  scenario = Scenario { ..brief, ticks: 3 * wild.size, delay_ticks: 0 }
+  report =
+    run(Machine(design), scenario, (tick, _, edit voltages) => { voltages[0] = wild[tick / 3] })
+  voltages = report.samples.map(sample => sample.coils[0].output.voltage)
+  for n in 1..voltages.size {
+    expect voltages[n].abs() <= 100.0 and (voltages[n] - voltages[n - 1]).abs() <= 40.0 + 1e-12
+  }
+
+  expect report.causes().has((0, :not_a_number))
 }
