@@ -5,6 +5,7 @@ import ./design { Design }
 import ./magnetics { Winding, inductance }
 import ./modes { Mode, find_modes }
 import ./problem { Problem }
+import ./rows { are_finite }
 
 // The coils come first, in their order, and then the segments that conduct.
 pub type Circuits { windings: List<Winding>, pub readonly modes: List<Mode> }
@@ -24,7 +25,9 @@ pub fn Circuits.new(design: Design) -> Circuits fails Problem {
     windings[..k + 1].map(other => inductance(windings[k], other))
   })
 
+  if not inductances.all(row => are_finite(row) and row[row.size - 1] > 0.0) { fail :overflow }
   modes = find_modes(inductances, resistances) catch e { fail overlaps[e.circuit] }
+  if not modes.all(mode => mode.decay_rate.is_finite()) { fail :overflow }
   Circuits { windings, modes }
 }
 

@@ -23,3 +23,32 @@ test "a part that's given twice is named by its own index" {
   design.coils[3].center = design.coils[2].center
   expect Circuits(design) fails :coil_overlaps(3)
 }
+
+test "numbers that overflow aren't mistaken for an overlap" {
+  var design = small_design()
+  match each(0..3) {
+    0 => design.coils[2].turns = 1e200
+    1 => design.coils[2].turns = 1e-200
+    else => design.wall[2].resistivity = 1e305
+  }
+
+  expect Circuits(design) fails :overflow
+}
+
+test "resistances that underflow still give modes" {
+  var design = small_design()
+  for edit coil in design.coils { coil.resistance = 0.0 }
+  resistivity = each(5e-324, 1e-320, 1e-315)
+  for edit segment in design.wall { segment.resistivity = resistivity }
+  expect Circuits(design).modes.size == 14
+}
+
+test "a segment that's nearly an insulator leaves the other modes as a limiter would" {
+  var insulated = small_design(), limited = small_design()
+  insulated.wall[2].resistivity = each(1e6, 1e14, 1e100)
+  limited.wall[2].thickness = 0.0
+  found = Circuits(insulated).modes.map(mode => mode.decay_rate).sorted_by(rate => rate)
+  for i, rate in Circuits(limited).modes.map(mode => mode.decay_rate).sorted_by(rate => rate) {
+    expect found[i].is_near(rate, 1e-6)
+  }
+}

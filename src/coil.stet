@@ -2,6 +2,7 @@
 
 import ./decay { mean_remaining }
 import ./magnetics { Point, Winding }
+import ./rows { are_finite }
 import ./supply { Output, Supply }
 
 // A coil with a rectangular cross-section, and a supply of its own.
@@ -44,7 +45,7 @@ pub data CoilState {
 
 pub fn Coil.is_valid(self) -> Bool {
   @center.is_valid()
-    and [@height, @turns, @resistance, @start_current].all(x => x.is_finite())
+    and are_finite([@height, @turns, @resistance, @start_current])
     and 0.0 < @width < 2.0 * @center.r
     and @height > 0.0
     and @turns != 0.0
@@ -52,7 +53,7 @@ pub fn Coil.is_valid(self) -> Bool {
 }
 
 pub fn Thermal.is_valid(self) -> Bool {
-  [@heat_capacity, @cooling, @coolant_temperature].all(x => x.is_finite())
+  are_finite([@heat_capacity, @cooling, @coolant_temperature])
     and @heat_capacity > 0.0
     and @cooling >= 0.0
     and @trip_temperature > @coolant_temperature

@@ -22,20 +22,20 @@ pub fn find_modes(inductances: [List<F64>], resistances: [F64]) -> List<Mode> {
 
   // This is Jacobi's one-sided method. A rotation leaves the inductances as they are, and takes
   // away the resistance that two modes share. It settles in about a dozen sweeps.
-  noise = 1e-15 * (modes.map(mode => mode.decay_rate).max() else 0.0)
-  var is_settled = false
-  while not is_settled {
-    is_settled = true
+  for _ in 0..200 {
+    var is_settled = true
     for i in 0..modes.size {
       for j in 0..i {
         modes.edit_two(i, j, (a, b) => {
-          if separate(edit a, edit b, resistances, noise) { is_settled = false }
+          if separate(edit a, edit b, resistances) { is_settled = false }
         })
       }
     }
+
+    if is_settled { return modes }
   }
 
-  modes
+  panic("Jacobi's method always settles")
 }
 
 // Makes one pattern for each circuit, by the Gram-Schmidt process.
@@ -58,13 +58,18 @@ fn without_shared_inductance(inductances: [List<F64>]) -> List<List<F64>> {
   patterns
 }
 
+// Per second. A superconductor's mode has a rate that only nears 0, so the search needs a floor.
+// One that was scaled by the fastest mode would let a poor conductor blur all the slow ones.
+const negligible_rate = 1e-30
+
 // Rotates two modes so that they share no resistance. Returns false if they already share no more
 // than rounding accounts for.
-simd fn separate(edit a: Mode, edit b: Mode, resistances: [F64], noise: F64) -> Bool {
+simd fn separate(edit a: Mode, edit b: Mode, resistances: [F64]) -> Bool {
   require a.currents.size == resistances.size, b.currents.size == resistances.size
 
   shared = weighted_dot(a.currents, b.currents, resistances)
-  if not (shared.abs() > noise + 1e-13 * a.decay_rate.sqrt() * b.decay_rate.sqrt()) { return false }
+  rounding = 1e-13 * a.decay_rate.sqrt() * b.decay_rate.sqrt()
+  if not (shared.abs() > rounding + negligible_rate) { return false }
 
   cotangent = (b.decay_rate - a.decay_rate) / (2.0 * shared)
   tangent = F64(1.0).copysign(cotangent) / (cotangent.abs() + cotangent.hypot(1.0))

@@ -22,3 +22,5 @@ pub simd fn add_scaled(edit totals: [F64], values: [F64], scale: F64) {
 
   for k in 0..totals.size { totals[k] += scale * values[k] }
 }
+
+pub fn are_finite(values: [F64]) -> Bool { values.all(value => value.is_finite()) }

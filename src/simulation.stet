@@ -7,6 +7,7 @@ import ./design { Design }
 import ./disturbances { Schedule }
 import ./plant { Motion, Plant, Upset }
 import ./problem { Problem }
+import ./rows { are_finite }
 import ./scenario { Scenario }
 import ./sensors { Instruments }
 import ./supply { Output }
@@ -119,7 +120,7 @@ fn Simulation.sample(edit self, machine: Machine, time: F64, take coils: List<Co
   is_finite = time.is_finite()
     and @motion.height.is_finite()
     and coils.all(coil => coil.current.is_finite() and coil.temperature.is_finite())
-    and readings.all(reading => reading.is_finite())
+    and are_finite(readings)
 
   // A NaN would never touch the wall or trip a coil, and so would pass for a ring that was held.
   if not is_finite { fail :overflow }
