@@ -1,0 +1,94 @@
+// Tries one controller on a sound machine, and then with a long delay, weak supplies and light coils.
+// With --csv, it prints the sound machine's run for plotting.
+#include <stdio.h>
+#include <stdlib.h>
+#include <string.h>
+#include "tokamak.h"
+
+static const char *const limit_names[] = {
+  [plasma_Limit_min_voltage] = "lowest voltage",
+  [plasma_Limit_max_voltage] = "highest voltage",
+  [plasma_Limit_slew_rate] = "slew rate",
+  [plasma_Limit_overheating] = "overheating",
+  [plasma_Limit_not_a_number] = "request of NaN",
+};
+
+static void give_up(plasma_Problem problem) {
+  plasma_Text why = plasma_explain(&problem);
+  fprintf(stderr, "%.*s\n", (int)why.size, why.data);
+  plasma_drop_Text(&why);
+  exit(1);
+}
+
+// The caller frees the report.
+static plasma_Report simulate(Tokamak tokamak, plasma_Scenario scenario) {
+  plasma_Design design = design_of(&tokamak);
+  plasma_MachineOrProblem machine = plasma_Machine_new(&design);
+  if (machine.kind == plasma_MachineOrProblem_failed) give_up(machine.failed);
+
+  Controller controller = {0};
+  plasma_ReportOrProblem report = plasma_run(&machine.ok, &scenario, control, &controller);
+  plasma_drop_Machine(&machine.ok);
+  if (report.kind == plasma_ReportOrProblem_failed) give_up(report.failed);
+  return report.ok;
+}
+
+static void summarize(const char *title, Tokamak tokamak, plasma_Scenario scenario) {
+  plasma_Report report = simulate(tokamak, scenario);
+  const plasma_Sample *samples = report.samples.data;
+  double farthest = 0, hottest = -INFINITY;
+  for (size_t n = 0; n < report.samples.size; n++) {
+    farthest = fmax(farthest, fabs(samples[n].height));
+    for (int c = 0; c < COIL_COUNT; c++) hottest = fmax(hottest, samples[n].coils.data[c].temperature);
+  }
+
+  printf("%s: ", title);
+  if (report.contact.is_some) printf("touched segment %d after", (int)report.contact.value.segment);
+  else printf("held for");
+  printf(" %.1f ms, moved %.0f mm, hottest coil %.1f C\n",
+         1e3 * samples[report.samples.size - 1].time, 1e3 * farthest, hottest);
+
+  for (size_t i = 0; i < report.limits.size; i++) {
+    plasma_LimitReached reached = report.limits.data[i];
+    printf("  coil %d, %s: first at %.1f ms, last at %.1f ms\n", (int)reached.coil, limit_names[reached.limit],
+           1e3 * samples[reached.first_sample].time, 1e3 * samples[reached.last_sample].time);
+  }
+  plasma_drop_Report(&report);
+}
+
+static void print_csv(void) {
+  plasma_Report report = simulate(standard_tokamak(), standard_scenario());
+  puts("seconds,height,volts,amperes,degrees");
+  for (size_t n = 0; n < report.samples.size; n++) {
+    plasma_Sample sample = report.samples.data[n];
+    plasma_CoilState coil = sample.coils.data[UPPER_CONTROL];
+    printf("%g,%g,%g,%g,%g\n", sample.time, sample.height, coil.output.voltage, coil.current, coil.temperature);
+  }
+  plasma_drop_Report(&report);
+}
+
+static void compare_machines(void) {
+  plasma_Scenario late = standard_scenario();
+  late.delay_ticks = 30;
+  Tokamak weak = standard_tokamak(), light = standard_tokamak();
+  for (int c = UPPER_CONTROL; c <= LOWER_CONTROL; c++) {
+    weak.coils[c].supply = (plasma_Supply){.min_voltage = -15, .max_voltage = 15, .slew_rate = INFINITY};
+    light.coils[c].thermal.heat_capacity = 10;
+  }
+
+  summarize("Sound machine", standard_tokamak(), standard_scenario());
+  summarize("3 ms of delay", standard_tokamak(), late);
+  summarize("15 V supplies", weak, standard_scenario());
+  summarize("Light coils", light, standard_scenario());
+}
+
+int main(int argc, char **argv) {
+  if (argc == 1) {
+    compare_machines();
+  } else if (argc == 2 && strcmp(argv[1], "--csv") == 0) {
+    print_csv();
+  } else {
+    fputs("usage: demo [--csv]\n", stderr);
+    return 2;
+  }
+}
