@@ -13,3 +13,6 @@ dist/demo > dist/demo.txt
 diff hosts/c/demo.txt dist/demo.txt
 dist/demo --csv > dist/demo.csv
 test "$(wc -l < dist/demo.csv)" -eq 2002
+
+compile tests
+dist/tests

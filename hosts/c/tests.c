@@ -1,0 +1,171 @@
+// Tests the library as a C program sees it.
+#include <pthread.h>
+#include <stdio.h>
+#include <stdlib.h>
+#include <string.h>
+#include "tokamak.h"
+
+#define EXPECT(condition) \
+  do { if (!(condition)) { printf("FAILED at line %d: %s\n", __LINE__, #condition); exit(1); } } while (0)
+
+static plasma_Machine build(plasma_Design design) {
+  plasma_MachineOrProblem machine = plasma_Machine_new(&design);
+  EXPECT(machine.kind == plasma_MachineOrProblem_ok);
+  return machine.ok;
+}
+
+static plasma_Report run(const plasma_Machine *machine, plasma_Scenario scenario, plasma_run_controller controller,
+                         void *context) {
+  plasma_ReportOrProblem report = plasma_run(machine, &scenario, controller, context);
+  EXPECT(report.kind == plasma_ReportOrProblem_ok);
+  return report.ok;
+}
+
+static plasma_Sample last_sample(plasma_Report report) { return report.samples.data[report.samples.size - 1]; }
+
+typedef struct { Controller controller; int64_t calls; double seen[2000][SENSOR_COUNT]; } Recorder;
+
+static void record(void *context, int64_t tick, plasma_F64Slice readings, plasma_MutableF64Slice volts) {
+  Recorder *recorder = context;
+  EXPECT(readings.size == SENSOR_COUNT && volts.size == COIL_COUNT && tick == 30 + recorder->calls);
+  memcpy(recorder->seen[recorder->calls++], readings.data, sizeof recorder->seen[0]);
+  control(&recorder->controller, tick, readings, volts);
+}
+
+static void test_readings_are_delayed_and_stop_at_contact(const plasma_Machine *machine) {
+  static Recorder recorder;
+  plasma_Scenario scenario = standard_scenario();
+  scenario.delay_ticks = 30;
+  plasma_Report report = run(machine, scenario, record, &recorder);
+  EXPECT(report.contact.is_some && last_sample(report).height == report.contact.value.height);
+  EXPECT(recorder.calls > 0 && recorder.calls == (int64_t)report.samples.size - 1 - 30);
+  for (int64_t n = 0; n < recorder.calls; n++) {
+    EXPECT(memcmp(recorder.seen[n], report.samples.data[n].readings.data, sizeof recorder.seen[n]) == 0);
+  }
+  plasma_drop_Report(&report);
+}
+
+static void ask_wildly(void *context, int64_t tick, plasma_F64Slice readings, plasma_MutableF64Slice volts) {
+  (void)context, (void)readings;
+  const double requests[] = {INFINITY, -INFINITY, NAN, -1e308, 1e308, 5e-324};
+  for (size_t c = 0; c < volts.size; c++) volts.data[c] = requests[tick / 4 % 6];
+}
+
+static void test_supplies_and_trips_hold_against_any_request(void) {
+  Tokamak tokamak = standard_tokamak();
+  tokamak.coils[UPPER_CONTROL].thermal.heat_capacity = 0.1;
+  plasma_Machine machine = build(design_of(&tokamak));
+  plasma_Report report = run(&machine, standard_scenario(), ask_wildly, NULL);
+  for (size_t n = 1; n < report.samples.size; n++) {
+    for (int c = 0; c < COIL_COUNT; c++) {
+      plasma_Supply supply = tokamak.coils[c].supply;
+      plasma_CoilState before = report.samples.data[n - 1].coils.data[c], now = report.samples.data[n].coils.data[c];
+      EXPECT(supply.min_voltage <= now.output.voltage && now.output.voltage <= supply.max_voltage);
+      EXPECT(fabs(now.output.voltage - before.output.voltage) <= supply.slew_rate * TICK_SECONDS);
+      if (before.is_tripped) EXPECT(now.is_tripped && now.output.voltage == 0);
+    }
+  }
+  EXPECT(last_sample(report).coils.data[UPPER_CONTROL].is_tripped);
+  EXPECT(!last_sample(report).coils.data[LOWER_CONTROL].is_tripped);
+  plasma_drop_Report(&report);
+  plasma_drop_Machine(&machine);
+}
+
+static void test_bad_input_is_explained(const plasma_Machine *machine) {
+  Tokamak tokamak = standard_tokamak();
+  tokamak.coils[LOWER_CONTROL].center.r = 1;
+  plasma_Design design = design_of(&tokamak);
+  plasma_MachineOrProblem refused = plasma_Machine_new(&design);
+  EXPECT(refused.kind == plasma_MachineOrProblem_failed && refused.failed.kind == plasma_Problem_coil_in_path);
+  EXPECT(refused.failed.coil_in_path == LOWER_CONTROL);
+
+  const char *expected = "the ring could run into coil 3 before it reached the wall";
+  plasma_Text why = plasma_explain(&refused.failed);
+  EXPECT(why.size == strlen(expected) && memcmp(why.data, expected, why.size) == 0);
+  plasma_drop_Text(&why);
+
+  plasma_ReportOrProblem report = plasma_run(machine, &(plasma_Scenario){0}, ask_wildly, NULL);
+  EXPECT(report.kind == plasma_ReportOrProblem_failed && report.failed.kind == plasma_Problem_bad_timing);
+}
+
+typedef struct { const plasma_Machine *machine; uint64_t seed; double last_height; } Job;
+
+static void *do_job(void *context) {
+  Job *job = context;
+  plasma_Scenario scenario = standard_scenario();
+  scenario.seed = job->seed;
+  scenario.ticks = 20000;
+  plasma_Report report = run(job->machine, scenario, control, &(Controller){0});
+  job->last_height = last_sample(report).height;
+  plasma_drop_Report(&report);
+  return NULL;
+}
+
+static void test_threads_share_a_machine(const plasma_Machine *machine) {
+  pthread_t threads[4];
+  Job jobs[4];
+  for (int i = 0; i < 4; i++) {
+    jobs[i] = (Job){.machine = machine, .seed = (uint64_t)i};
+    EXPECT(pthread_create(&threads[i], NULL, do_job, &jobs[i]) == 0);
+  }
+  for (int i = 0; i < 4; i++) EXPECT(pthread_join(threads[i], NULL) == 0);
+  for (int i = 0; i < 4; i++) {
+    Job alone = {.machine = machine, .seed = (uint64_t)i};
+    do_job(&alone);
+    EXPECT(alone.last_height == jobs[i].last_height && alone.last_height != jobs[(i + 1) % 4].last_height);
+  }
+}
+
+static void test_an_endless_run_stops_at_a_heap_limit(const plasma_Machine *machine) {
+  plasma_Scenario endless = standard_scenario();
+  endless.ticks = INT64_MAX;
+  Controller controller = {0};
+  plasma_Heap heap = {.limit = 10 << 20};
+  EXPECT(plasma_TRY(&heap, plasma_run(machine, &endless, control, &controller)) == plasma_OUT_OF_MEMORY);
+}
+
+// The time that the ring takes to reach the wall from 1 mm up, with the wall cut into `count` pieces.
+static double seconds_to_contact(int count) {
+  Tokamak tokamak = standard_tokamak();
+  plasma_Design design = design_of(&tokamak);
+  design.ring.center.z = 1e-3;
+  design.wall = (plasma_WallSegmentList){.data = calloc(count, sizeof(plasma_WallSegment)), .size = count};
+  fill_wall(design.wall.data, count);
+  plasma_Machine machine = build(design);
+  free(design.wall.data);
+
+  plasma_Scenario idle = {.tick_seconds = 1e-5, .ticks = 100000, .steps_per_tick = 1, .delay_ticks = INT64_MAX};
+  plasma_Report report = run(&machine, idle, ask_wildly, NULL);
+  EXPECT(report.contact.is_some && report.contact.value.segment == count / 4);
+  double seconds = last_sample(report).time;
+  plasma_drop_Report(&report);
+  plasma_drop_Machine(&machine);
+  return seconds;
+}
+
+static void test_a_finer_wall_gives_the_same_motion(void) {
+  EXPECT(fabs(seconds_to_contact(48) / seconds_to_contact(400) - 1) < 0.01);
+}
+
+static void test_a_long_run(const plasma_Machine *machine) {
+  plasma_Scenario scenario = standard_scenario();
+  scenario.ticks = 500000;
+  plasma_Report report = run(machine, scenario, control, &(Controller){0});
+  EXPECT(!report.contact.is_some && report.samples.size == 500001 && fabs(last_sample(report).height) < 1e-3);
+  plasma_drop_Report(&report);
+}
+
+int main(void) {
+  Tokamak tokamak = standard_tokamak();
+  plasma_Machine machine = build(design_of(&tokamak));
+  memset(&tokamak, 0xff, sizeof tokamak);  // The machine has its own copy.
+
+  test_readings_are_delayed_and_stop_at_contact(&machine);
+  test_supplies_and_trips_hold_against_any_request();
+  test_bad_input_is_explained(&machine);
+  test_an_endless_run_stops_at_a_heap_limit(&machine);
+  test_threads_share_a_machine(&machine);
+  test_a_finer_wall_gives_the_same_motion();
+  test_a_long_run(&machine);
+  plasma_drop_Machine(&machine);
+}
