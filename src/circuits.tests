@@ -1,4 +1,6 @@
-import ./small_machine { small_design }
+import ./magnetics { Point }
+import ./small_machine { shaping_coil, small_design }
+import ./wall { WallSegment }
 
 test "a limiter has no circuit" {
   var design = small_design()
@@ -51,4 +53,30 @@ test "a segment that's nearly an insulator leaves the other modes as a limiter w
   for i, rate in Circuits(limited).modes.map(mode => mode.decay_rate).sorted_by(rate => rate) {
     expect found[i].is_near(rate, 1e-6)
   }
+}
+
+// An upright plate, 0.6 m tall, in equal segments.
+fn plate(r: F64, count: Size, thickness: F64) -> List<WallSegment> {
+  edges = List.filled_by(count + 1, i => Point { r, z: 0.6 * F64(i) / F64(count) })
+  List.filled_by(count, i => {
+    WallSegment { from: edges[i], to: edges[i + 1], thickness, resistivity: 7e-7 }
+  })
+}
+
+test "a wall may be cut into segments that are shorter than it's thick" {
+  design = Design { ..small_design(), wall: plate(0.6, 60, each(0.03, 0.2)) }
+  expect Circuits(design).modes.size == 64
+}
+
+test "a wall may have a liner close beside it" {
+  liner = plate(0.6 + each(0.002, 0.005, 0.02), each(3, 6, 7, 24), 0.002)
+  design = Design { ..small_design(), wall: plate(0.6, 6, 0.002) + liner }
+  expect Circuits(design) succeeds
+}
+
+test "a tall, thin coil may stand close to the wall" {
+  var solenoid = shaping_coil(0.3)
+  (solenoid.center.r, solenoid.width, solenoid.height) = (0.585, 0.02, each(0.3, 0.6, 2.0))
+  design = Design { ..small_design(), coils: [solenoid], wall: plate(0.6, each(3, 10, 40), 0.005) }
+  expect Circuits(design) succeeds
 }

@@ -21,14 +21,18 @@ pub data Winding { filaments: List<Filament> }
 // height. It's within 0.3% for any shape.
 const spread_ratio = 0.2235
 
-// A rectangular cross-section that's evenly filled with turns.
+// A rectangular cross-section that's evenly filled with turns. It's cut into some nine patches, or
+// up to 64 if it's long and thin, so that they're about square.
 pub fn Winding.block(center: Point, width: F64, height: F64, turns: F64) -> Winding {
-  spread = spread_ratio * (width + height) / 3.0
+  aspect = (width / height).sqrt()
+  columns = (3.0 * aspect).round().to_int_clamped(1, 64)
+  rows = (3.0 / aspect).round().to_int_clamped(1, 64)
+  spread = spread_ratio * (width / F64(columns) + height / F64(rows))
   var filaments = List<Filament>()
-  for across in [-1.0, 0.0, 1.0] {
-    for up in [-1.0, 0.0, 1.0] {
-      at = Point { r: center.r + across * width / 3.0, z: center.z + up * height / 3.0 }
-      filaments.push(Filament { at, turns: turns / 9.0, spread })
+  for across in midpoints(columns) {
+    for up in midpoints(rows) {
+      at = Point { r: center.r + (across - 0.5) * width, z: center.z + (up - 0.5) * height }
+      filaments.push(Filament { at, turns: turns / F64(columns * rows), spread })
     }
   }
 
@@ -36,14 +40,15 @@ pub fn Winding.block(center: Point, width: F64, height: F64, turns: F64) -> Wind
 }
 
 // One turn of thin sheet, whose current is spread evenly from one edge to the other.
-pub fn Winding.strip(from: Point, to: Point, thickness: F64) -> Winding {
-  spread = spread_ratio * (distance(from, to) / 4.0 + thickness)
-  filaments = [0.125, 0.375, 0.625, 0.875].map(share => {
-    Filament { at: between(from, to, share), turns: 0.25, spread }
-  })
-
+pub fn Winding.strip(from: Point, to: Point) -> Winding {
+  spread = spread_ratio * distance(from, to) / 4.0
+  filaments =
+    midpoints(4).map(share => Filament { at: between(from, to, share), turns: 0.25, spread })
   Winding { filaments }
 }
+
+// The middles of equal parts of the range from 0 to 1.
+fn midpoints(count: Size) -> List<F64> { List.filled_by(count, i => (F64(i) + 0.5) / F64(count)) }
 
 pub fn distance(a: Point, b: Point) -> F64 { (a.r - b.r).hypot(a.z - b.z) }
 
@@ -66,11 +71,15 @@ pub fn inductance(first: Winding, second: Winding) -> F64 {
 // arithmetic-geometric mean of the least and the greatest distance between the loops, which leaves
 // a sum of positive terms that loses no digits when the loops are far apart.
 fn loop_inductance(a: Filament, b: Filament) -> F64 {
-  (dr, dz, spread) = (a.at.r - b.at.r, a.at.z - b.at.z, max(a.spread, b.spread))
-  least_squared = max(dr * dr + dz * dz, spread * spread)
+  (dr, dz) = (a.at.r - b.at.r, a.at.z - b.at.z)
+  apart = (dr * dr + dz * dz).sqrt()
+
+  // Patches that are very close act as if they were further apart. That still grows with their
+  // distance, or two sheets that lay side by side couldn't be told from one.
+  least = max(apart, max(a.spread, b.spread) + apart / 2.0)
 
   var gap_squared = 4.0 * a.at.r * b.at.r
-  var low = least_squared.sqrt(), high = (least_squared + gap_squared).sqrt()
+  var low = least, high = (least * least + gap_squared).sqrt()
   var sum = 0.0, weight = 1.0
 
   // The digits double in each round, so 16 are enough for any two floats.

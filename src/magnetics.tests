@@ -33,6 +33,12 @@ test "a square coil has the self-inductance in Grover's tables" {
 }
 
 test "a short band has the self-inductance of Rayleigh's formula" {
-  band = Winding.strip(Point { r: 2.0, z: 0.0 }, Point { r: 2.0, z: 0.1 }, 0.0)
+  band = Winding.strip(Point { r: 2.0, z: 0.0 }, Point { r: 2.0, z: 0.1 })
   expect is_within(inductance(band, band), mu0 * 2.0 * (F64(160.0).ln() - 0.5), 0.015)
+}
+
+test "a long, thin coil has the self-inductance of Nagaoka's table" {
+  // His coefficient is 0.8181 for a coil that's twice as long as its diameter.
+  coil = Winding.block(Point { r: 0.5, z: 0.0 }, 1e-3, 2.0, 100.0)
+  expect is_within(inductance(coil, coil), 0.8181 * mu0 * pi * 0.25 * 1e4 / 2.0, 0.015)
 }

@@ -11,7 +11,8 @@ pub data WallSegment {
   // The ends of the surface that the ring can touch.
   from: Point,
   to: Point,
-  // In meters. With 0, it's a limiter, which can be touched but carries no current.
+  // In meters. It only sets the resistance, since the current is taken to flow on that surface.
+  // With 0, it's a limiter, which can be touched but carries no current.
   thickness: F64,
   // In ohm meters.
   resistivity: F64,
@@ -26,7 +27,7 @@ pub fn WallSegment.is_valid(self) -> Bool {
 
 pub fn WallSegment.conducts(self) -> Bool { @thickness > 0.0 }
 
-pub fn WallSegment.winding(self) -> Winding { Winding.strip(@from, @to, @thickness) }
+pub fn WallSegment.winding(self) -> Winding { Winding.strip(@from, @to) }
 
 pub fn WallSegment.resistance(self) -> F64 {
   @resistivity * pi * (@from.r + @to.r) / (distance(@from, @to) * @thickness)

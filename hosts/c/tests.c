@@ -144,7 +144,7 @@ static double seconds_to_contact(int count) {
 }
 
 static void test_a_finer_wall_gives_the_same_motion(void) {
-  EXPECT(fabs(seconds_to_contact(48) / seconds_to_contact(400) - 1) < 0.01);
+  EXPECT(fabs(seconds_to_contact(48) / seconds_to_contact(1000) - 1) < 0.01);
 }
 
 static void test_a_long_run(const plasma_Machine *machine) {
