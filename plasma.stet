@@ -4,7 +4,7 @@
 import ./src/limits { LimitReached, limits_reached }
 import ./src/problem { Problem }
 import ./src/scenario { Scenario }
-import ./src/simulation { Machine, Sample, Simulation }
+import ./src/simulation { Machine, Sample, Simulation, obeys_limits }
 import ./src/wall { Contact }
 
 // What happened in a run.
@@ -29,23 +29,87 @@ export fn run(
   scenario: Scenario,
   controller: fn(Int, [F64], edit [F64]),
 ) -> Report fails Problem {
+  spec delay = scenario.delay_ticks
+  spec floor = machine.travel.floor
+  spec ceiling = machine.travel.ceiling
+
+  // **Delay.** The controller is called once in each tick from the delay on, in order, with the
+  // readings that are exactly that old.
+  claim before consult(tick: now) { now == delay + consult.calls.size }
+  claim if succeeds {
+    consult.calls.size == max(result.samples.size - 1 - delay, 0)
+  }
+
+  claim if succeeds {
+    every consult(tick: now, readings: seen) returned _ {
+      0 <= now - delay < result.samples.size
+        and identical(seen, result.samples[now - delay].readings)
+    }
+  }
+
+  // **Supply limits** and **Trips**, for every coil in every tick.
+  claim if succeeds {
+    every n in 1..result.samples.size {
+      obeys_limits(machine, result.samples[n - 1], result.samples[n], scenario.tick_seconds)
+    }
+  }
+
+  // **Contact.** The ring is clear of the wall until the last sample, and only a contact ends a run
+  // early.
+  claim if succeeds { 1 <= result.samples.size <= scenario.ticks + 1 }
+  claim if succeeds {
+    every n in 0..result.samples.size - 1 {
+      floor.height < result.samples[n].height < ceiling.height
+    }
+  }
+
+  claim if succeeds {
+    spec height = result.samples[result.samples.size - 1].height
+    if result.contact is some(touched) {
+      (identical(touched, ceiling) and height >= ceiling.height)
+        or (identical(touched, floor) and height <= floor.height)
+    } else {
+      floor.height < height < ceiling.height and result.samples.size == scenario.ticks + 1
+    }
+  }
+
   scenario.check()
   var simulation = Simulation(machine, scenario)
   var samples: List<Sample> = [simulation.first_sample(machine)]
   var requests = machine.coils.map(coil => coil.start_voltage())
-  var contact: Contact? = none
   for tick in 0..scenario.ticks {
-    if tick >= scenario.delay_ticks {
-      controller(tick, samples[tick - scenario.delay_ticks].readings, edit requests)
+    invariant samples.size == tick + 1 and consult.calls.size == max(tick - delay, 0)
+    invariant every consult(tick: now, readings: seen) returned _ {
+      0 <= now - delay < samples.size and identical(seen, samples[now - delay].readings)
     }
 
-    sample = simulation.advance(machine, scenario, tick, samples[tick], requests)
-    contact = machine.travel.contact(sample.height)
-    samples.push(sample)
-    if contact is not none { break }
+    invariant every n in 1..samples.size {
+      obeys_limits(machine, samples[n - 1], samples[n], scenario.tick_seconds)
+    }
+
+    invariant every n in 0..tick { floor.height < samples[n].height < ceiling.height }
+    invariant samples[tick].height.is_finite()
+
+    if machine.travel.contact(samples[tick].height) is not none { break }
+    if tick >= scenario.delay_ticks {
+      consult(controller, tick, samples[tick - scenario.delay_ticks].readings, edit requests)
+    }
+
+    samples.push(simulation.advance(machine, scenario, tick, samples[tick], requests))
   }
 
+  contact = machine.travel.contact(samples[samples.size - 1].height)
   Report { contact, limits: limits_reached(samples), samples }
+}
+
+// A claim can't name a callback's calls, so they all go through here.
+fn consult(
+  controller: fn(Int, [F64], edit [F64]),
+  tick: Int,
+  readings: [F64],
+  edit voltages: [F64],
+) {
+  controller(tick, readings, edit voltages)
 }
 
 // Says what's wrong, in a sentence.

@@ -272,3 +272,14 @@ test "an extreme number is refused, or gives a run that's finite and inside the 
     expect sample.coils[0].current.is_finite() and sample.coils[0].temperature >= 20.0
   }
 }
+
+test "the circuits get the voltage that's reported, and not the one that's requested" {
+  machine = Machine(small_design())
+  greedy = run(machine, brief, (_, _, edit voltages) => { voltages[2] = 1e6 })
+  modest = run(machine, brief, (tick, _, edit voltages) => {
+    voltages[2] = greedy.samples[tick + 1].coils[2].output.voltage
+  })
+
+  expect greedy.causes() == [(2, :slew_rate), (2, :max_voltage)] and modest.limits.is_empty()
+  expect modest.samples.map(sample => sample.height) == greedy.samples.map(sample => sample.height)
+}

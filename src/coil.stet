@@ -72,6 +72,18 @@ pub fn Coil.start(self) -> CoilState {
   }
 }
 
+// What holds from one tick to the next, whatever was requested.
+pub spec fn Coil.obeys_limits(self, before: CoilState, after: CoilState, seconds: F64) -> Bool {
+  (last, voltage) = (before.output.voltage, after.output.voltage)
+  most = @supply.slew_rate * seconds
+  @supply.min_voltage <= voltage <= @supply.max_voltage
+    and last - most <= voltage <= last + most
+    and after.is_tripped == (before.is_tripped or after.temperature >= @thermal.trip_temperature)
+    and if before.is_tripped {
+      voltage == 0.0 or voltage == last - most > 0.0 or voltage == last + most < 0.0
+    }
+}
+
 // What a coil carried for some time: its current at the end, and the mean of its square.
 pub data Load { current: F64, mean_square: F64 }
 

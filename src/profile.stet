@@ -4,7 +4,7 @@
 // The ring's travel is cut into this many cells.
 pub const cell_count = 256
 
-pub type Profile { low: F64, pub readonly cell_height: F64, cells: List<Cubics> }
+pub type Profile { low: F64, cell_height: F64, cells: List<Cubics> }
 
 // Each function's cubic across one cell, as c0 + c1 s + c2 s^2 + c3 s^3, for s from 0 to 1.
 type Cubics { c0: List<F64>, c1: List<F64>, c2: List<F64>, c3: List<F64> }

@@ -33,9 +33,13 @@ pub type Machine {
   plant: Plant,
   instruments: Instruments,
 }
+  claim @travel.floor.height < @travel.ceiling.height
 
 // Checks a design, and prepares it for any number of runs. The design isn't needed afterward.
 export fn Machine.new(design: Design) -> Machine fails Problem {
+  // The limits that a run obeys are the ones that were given.
+  claim if succeeds { identical(result.coils, design.coils) }
+
   design.check_parts()
   travel = find_travel(design.ring, design.wall)
   design.check_path(travel)
@@ -64,6 +68,13 @@ pub fn Simulation.first_sample(edit self, machine: Machine) -> Sample fails Prob
   @sample(machine, 0.0, machine.coils.map(coil => coil.start()))
 }
 
+// What holds for each coil from one sample to the next, whatever was requested.
+pub spec fn obeys_limits(machine: Machine, before: Sample, after: Sample, seconds: F64) -> Bool {
+  before.coils.size == after.coils.size == machine.coils.size and every i, coil in machine.coils {
+    coil.obeys_limits(before.coils[i], after.coils[i], seconds)
+  }
+}
+
 // Runs the tick that begins with the sample `last`, and returns the one that it ends with.
 pub fn Simulation.advance(
   edit self,
@@ -73,6 +84,11 @@ pub fn Simulation.advance(
   last: Sample,
   requests: [F64],
 ) -> Sample fails Problem {
+  require last.coils.size == machine.coils.size
+
+  claim if succeeds { obeys_limits(machine, last, result, scenario.tick_seconds) }
+  claim if succeeds { result.height.is_finite() }
+
   outputs = List.filled_by(machine.coils.size, i => {
     (voltage, is_tripped) = (last.coils[i].output.voltage, last.coils[i].is_tripped)
     machine.coils[i].supply.respond(requests[i], voltage, is_tripped, scenario.tick_seconds)

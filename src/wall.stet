@@ -45,8 +45,13 @@ pub data Contact {
 pub data Travel { floor: Contact, ceiling: Contact }
 
 pub fn find_travel(ring: Ring, wall: [WallSegment]) -> Travel fails Problem {
+  claim if succeeds { result.floor.height < ring.center.z < result.ceiling.height }
+
   var floor: Contact? = none, ceiling: Contact? = none
   for segment, piece in wall {
+    invariant if floor is some(below) { below.height < ring.center.z }
+    invariant if ceiling is some(above) { above.height > ring.center.z }
+
     span = ring.heights_touching(piece.from, piece.to) else continue
     if span.low > ring.center.z {
       if span.low < (ceiling?.height else F64.infinity()) {
