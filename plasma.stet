@@ -73,6 +73,8 @@ export fn run(
     }
   }
 
+  claim if succeeds { result.limits == limits_reached(result.samples) }
+
   scenario.check()
   var simulation = Simulation(machine, scenario)
   var samples: List<Sample> = [simulation.first_sample(machine)]

@@ -17,23 +17,79 @@ pub data LimitReached {
 // Lists each coil's limits once, earliest first. Ties are in the order of the coils, and then of
 // Limit's cases.
 pub fn limits_reached(samples: [Sample]) -> List<LimitReached> {
+  // Nothing is made up, nothing is left out or dated too late, and the earliest comes first.
+  claim every entry in result { is_shown(samples, entry) }
+  claim every n, sample in samples { lists_coils(result, sample.coils, sample.coils.size, n) }
+  claim is_in_order(result)
+
   var reached = List<LimitReached>()
   for n, sample in samples {
+    invariant every entry in reached { is_shown(samples, entry) and entry.first_sample <= n }
+    invariant every m in 0..n {
+      lists_coils(reached, samples[m].coils, samples[m].coils.size, m)
+    }
+
+    invariant is_in_order(reached)
+
     for coil, state in sample.coils {
-      for limit in Limit.all {
-        if is_at(state, limit) { record(edit reached, coil, limit, n) }
+      invariant every entry in reached { is_shown(samples, entry) and entry.first_sample <= n }
+      invariant every m in 0..n {
+        lists_coils(reached, samples[m].coils, samples[m].coils.size, m)
       }
+
+      invariant lists_coils(reached, sample.coils, coil, n)
+      invariant is_in_order(reached)
+
+      if state.output.limit is some(limit) and limit is not :overheating {
+        record(edit reached, coil, limit, n)
+      }
+
+      if state.is_tripped { record(edit reached, coil, :overheating, n) }
     }
   }
 
   reached
 }
 
-fn is_at(state: CoilState, limit: Limit) -> Bool {
+spec fn is_shown(samples: [Sample], entry: LimitReached) -> Bool {
+  entry.first_sample < samples.size
+    and entry.coil < samples[entry.first_sample].coils.size
+    and is_at(samples[entry.first_sample].coils[entry.coil], entry.limit)
+}
+
+// Whether each limit that the first `count` coils are at in sample n is listed, from then or
+// earlier.
+spec fn lists_coils(reached: [LimitReached], states: [CoilState], count: Int, n: Int) -> Bool {
+  every coil, state in states {
+    every limit: Limit {
+      if coil < count and is_at(state, limit) { lists(reached, coil, limit, n) }
+    }
+  }
+}
+
+spec fn lists(reached: [LimitReached], coil: Int, limit: Limit, n: Int) -> Bool {
+  any entry in reached {
+    entry.coil == coil and entry.limit == limit and entry.first_sample <= n
+  }
+}
+
+spec fn is_in_order(reached: [LimitReached]) -> Bool {
+  every i in 1..reached.size { reached[i - 1].first_sample <= reached[i].first_sample }
+}
+
+spec fn is_at(state: CoilState, limit: Limit) -> Bool {
   if limit is :overheating { state.is_tripped } else { state.output.limit == limit }
 }
 
 fn record(edit reached: List<LimitReached>, coil: Size, limit: Limit, sample: Size) {
+  claim every other: Int {
+    every kind: Limit {
+      every n: Int {
+        if lists(old reached, other, kind, n) { lists(reached, other, kind, n) }
+      }
+    }
+  }
+
   if edit reached.first_where(entry => entry.coil == coil and entry.limit == limit) is some(entry) {
     entry.last_sample = sample
     entry.sample_count += 1

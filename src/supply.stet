@@ -20,8 +20,8 @@ pub type Limit =
   | min_voltage
   | max_voltage
   | slew_rate
-  | overheating   // The coil has tripped.
   | not_a_number  // The request was NaN, which is taken as 0 V.
+  | overheating   // The coil has tripped.
 
 // What a supply does for one tick. `limit` is what decided the voltage, if the request didn't.
 pub data Output { request: F64, voltage: F64, limit: Limit? }
