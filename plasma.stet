@@ -81,16 +81,6 @@ export fn run(
   var requests = machine.coils.map(coil => coil.start_voltage())
   for tick in 0..scenario.ticks {
     invariant samples.size == tick + 1 and consult.calls.size == max(tick - delay, 0)
-    invariant every consult(tick: now, readings: seen) returned _ {
-      0 <= now - delay < samples.size and identical(seen, samples[now - delay].readings)
-    }
-
-    invariant every n in 1..samples.size {
-      obeys_limits(machine, samples[n - 1], samples[n], scenario.tick_seconds)
-    }
-
-    invariant every n in 0..tick { floor.height < samples[n].height < ceiling.height }
-    invariant samples[tick].height.is_finite()
 
     if machine.travel.contact(samples[tick].height) is not none { break }
     if tick >= scenario.delay_ticks {

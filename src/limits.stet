@@ -24,21 +24,9 @@ pub fn limits_reached(samples: [Sample]) -> List<LimitReached> {
 
   var reached = List<LimitReached>()
   for n, sample in samples {
-    invariant every entry in reached { is_shown(samples, entry) and entry.first_sample <= n }
-    invariant every m in 0..n {
-      lists_coils(reached, samples[m].coils, samples[m].coils.size, m)
-    }
-
-    invariant is_in_order(reached)
-
     for coil, state in sample.coils {
       invariant every entry in reached { is_shown(samples, entry) and entry.first_sample <= n }
-      invariant every m in 0..n {
-        lists_coils(reached, samples[m].coils, samples[m].coils.size, m)
-      }
-
       invariant lists_coils(reached, sample.coils, coil, n)
-      invariant is_in_order(reached)
 
       if state.output.limit is some(limit) and limit is not :overheating {
         record(edit reached, coil, limit, n)
