@@ -13,3 +13,16 @@
 5. The motion and the heating follow the circuit equations, so a ring that can't be held is never shown as held.
 6. The limits in the report are the ones that were reached, in the order that they were reached.
 7. The same machine, scenario and controller give me the same run again.
+
+## Other rules
+- A request is applied in the tick in which it's made. All of the loop's delay is in the readings, and it's the same for every sensor.
+- The controller isn't told what was really applied, or that a coil has tripped. It can only learn that from a sensor.
+- Before the controller's first call, and for any coil that it leaves alone, a supply is asked for the voltage that holds the coil's start current.
+- A request of NaN is taken as 0 V, and an infinite one as the end of the supply's range.
+- If a request is beyond both the range and the slew rate, the limit that's reported is the one that decided the voltage.
+- Temperatures are compared with their trips at the end of each tick, and a coil that's exactly at its trip temperature trips.
+- A trip doesn't end the run, and a run that lasts all its ticks counts as held, however far the ring has moved.
+- A run starts with no current in the wall. A ring that starts out of balance jumps to its balance in the first step.
+- The ring needs a wall segment or a limiter above and below it, and no coil or sensor may be in its way.
+- Conductors are refused as overlapping only if their circuits can't be told apart, as when one is given twice. A partial overlap may be accepted.
+- Each coil has its own supply. For a pair in anti-series, ask for opposite voltages.
