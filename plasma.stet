@@ -48,6 +48,7 @@ export fn run(
   }
 
   // **Supply limits** and **Trips**, for every coil in every tick.
+  claim if succeeds { result.samples[0].coils.all(coil => not coil.is_tripped) }
   claim if succeeds {
     every n in 1..result.samples.size {
       obeys_limits(machine, result.samples[n - 1], result.samples[n], scenario.tick_seconds)
@@ -73,6 +74,7 @@ export fn run(
     }
   }
 
+  // What `limits_reached` claims is true of this report.
   claim if succeeds { result.limits == limits_reached(result.samples) }
 
   scenario.check()
