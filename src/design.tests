@@ -63,6 +63,11 @@ test "a sensor needs something to measure, and may be on the wall but not in the
   expect check_sensor(:coil_current(3)) succeeds
   expect check_sensor(:flux(Point { r: 1.0, z: 0.7 })) succeeds
   expect check_sensor(:flux(Point { r: 1.0, z: 0.69 })) fails :sensor_in_path(1)
+  expect check_sensor(:field(Probe {
+    at: Point { r: 1.2, z: 0.3 },
+    angle: 0.0,
+  })) fails :sensor_in_path(1)
+
   expect check_sensor(:coil_current(each(-1, 4))) fails :bad_sensor(1)
   expect check_sensor(:flux(Point { r: 0.0, z: 0.0 })) fails :bad_sensor(1)
   expect check_sensor(:field(Probe {
