@@ -146,6 +146,43 @@ test "a disturbance that makes no sense is refused" {
   }) fails :bad_disturbance(1)
 }
 
+// Each sample's height and coil currents, when coil 2 gets a steady voltage and the ring is upset.
+fn response(design: Design, voltage: F64, extra_current: F64) -> List<(F64, List<F64>)> {
+  scenario = Scenario { ..brief, ticks: 40, disturbances: [Disturbance { ..push, extra_current }] }
+  report = run(Machine(design), scenario, (_, _, edit voltages) => { voltages[2] = voltage })
+  report.samples.map(sample => (sample.height, sample.coils.map(coil => coil.current)))
+}
+
+test "a coil pulls on the ring if their currents go the same way around, and pushes if not" {
+  (ring_sign, turns_sign, voltage_sign) = (each(1.0, -1.0), each(1.0, -1.0), each(1.0, -1.0))
+  var design = small_design()
+  design.coils = [design.coils[2]]  // It's above the ring.
+  design.ring.current *= ring_sign
+  design.coils[0].turns *= turns_sign
+  report = run(Machine(design), Scenario { ..brief, ticks: 20 }, (_, _, edit voltages) => {
+    voltages[0] = 10.0 * voltage_sign
+  })
+
+  expect report.end().coils[0].current * voltage_sign > 0.0
+  expect report.end().height * ring_sign * turns_sign * voltage_sign > 1e-4
+}
+
+test "reversing every current, or every coil's winding, leaves the motion as it was" {
+  is_ring_reversed = each(true, false)
+  var design = small_design(1e-3)
+  if is_ring_reversed { design.ring.current *= -1.0 }
+  for edit coil in design.coils {
+    coil.start_current *= -1.0
+    if not is_ring_reversed { coil.turns *= -1.0 }
+  }
+
+  reversed = response(design, -30.0, if is_ring_reversed { 3e4 } else { -3e4 })
+  for n, (height, currents) in response(small_design(1e-3), 30.0, -3e4) {
+    expect reversed[n].0.is_near(height, 1e-10)
+    for coil, current in currents { expect reversed[n].1[coil].is_near(-current, 1e-6) }
+  }
+}
+
 fn Report.causes(self) -> List<(Size, Limit)> { @limits.map(entry => (entry.coil, entry.limit)) }
 
 test "a ring that's lost to a weak supply has that supply's limit in its report" {
