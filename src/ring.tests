@@ -24,6 +24,35 @@ test "the filaments stand in for an evenly filled ellipse" {
   expect is_within(inductance(tall.winding(0.0), coil), total / count, 0.02)
 }
 
+// How an inductance with a loop at `at` changes as the ring rises, which is what sets the force.
+fn pull(at: Point, winding_at: fn(F64) -> Winding) -> F64 {
+  coil = Winding { filaments: [Filament { at, turns: 1.0 }] }
+  inductance(winding_at(1e-3), coil) - inductance(winding_at(-1e-3), coil)
+}
+
+test "a wide, a round and a tall ring are each pulled as their own ellipse would be" {
+  (half_width, half_height) = each((1.0, 0.4), (0.7, 0.7), (0.4, 1.0))
+
+  // It's far from the axis, since the filaments ignore how the ellipse bends around that.
+  ring = Ring { ..tall, center: Point { r: 100.0, z: 0.0 }, half_width, half_height }
+  at = each(Point { r: 100.0, z: 1.4 }, Point { r: 101.3, z: -0.6 }, Point { r: 99.0, z: 1.0 })
+  expected = pull(at, height => {
+    var filaments = List<Filament>()
+    for band in 0..20 {
+      for spoke in 0..24 {
+        (share, angle) = ((F64(band) + 0.5) / 20.0, pi * F64(spoke) / 12.0)
+        r = 100.0 + share * half_width * angle.cos()
+        z = height + share * half_height * angle.sin()
+        filaments.push(Filament { at: Point { r, z }, turns: 2.0 * share / (20.0 * 24.0) })
+      }
+    }
+
+    Winding { filaments }
+  })
+
+  expect is_within(pull(at, height => ring.winding(height)), expected, 2e-3)
+}
+
 test "a level line is touched by the ring's tips" {
   span = tall.heights_touching(Point { r: 1.0, z: 3.0 }, Point { r: 3.0, z: 3.0 })
   expect span == Span { low: 2.0, high: 4.0 }
