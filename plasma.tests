@@ -89,6 +89,31 @@ test "the same seed repeats a run, and another doesn't" {
   expect controlled(design, brief) != controlled(design, Scenario { ..brief, seed: 8 })
 }
 
+test "making one sensor quiet leaves the others' noise as it was" {
+  quiet = each(0..3)
+  var design = small_design()
+  design.sensors = List.filled(3, Sensor { measures: :height, noise: 1e-4 })
+  before = uncontrolled(design, Scenario { ..brief, ticks: 20 })
+  design.sensors[quiet].noise = 0.0
+  for n, sample in uncontrolled(design, Scenario { ..brief, ticks: 20 }).samples {
+    for i, reading in sample.readings {
+      expect reading == if i == quiet { sample.height } else { before.samples[n].readings[i] }
+      expect before.samples[n].readings[i] != sample.height
+    }
+  }
+}
+
+test "the noise is the same whatever the steps, the delay, the controller and the upsets are" {
+  design = noisy(small_design())
+  calm = uncontrolled(design, Scenario { ..brief, ticks: 40 })
+  other = Scenario { ..brief, ticks: 50, steps_per_tick: 3, delay_ticks: 5, disturbances: [push] }
+  busy = controlled(design, other)
+  for n, sample in calm.samples {
+    noise = busy.samples[n].readings[0] - busy.samples[n].height
+    expect noise.is_near(sample.readings[0] - sample.height, 1e-15)
+  }
+}
+
 test "a run of no ticks has only its start" {
   report = controlled(small_design(0.1), Scenario { ..brief, ticks: 0 })
   expect report.contact is none and report.samples.map(sample => sample.height) == [0.1]
