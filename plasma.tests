@@ -255,6 +255,27 @@ test "a steady current heats its coil by I squared R, until it trips for good" {
   expect states[3000].temperature < 25.0 and states[3000].is_tripped
 }
 
+test "each coil starts at its own coolant's temperature, and warms and cools from there" {
+  var design = idle_design()
+  design.coils[2].start_current = 4e3  // That takes 320 kW, until the supply is turned off.
+  design.coils[2].thermal.heat_capacity = 50.0
+  design.coils[2].thermal.cooling = 1e4
+  coolants = [-269.0, 4.0, each(-196.0, 0.0, 300.0), 77.0]
+  for i, coolant in coolants {
+    design.coils[i].thermal.coolant_temperature = coolant
+    design.coils[i].thermal.trip_temperature = coolant + 70.0
+  }
+
+  report = run(Machine(design), Scenario { ..brief, ticks: 3000 }, (tick, _, edit voltages) => {
+    if tick == 50 { voltages[2] = 0.0 }
+  })
+
+  rises = report.samples.map(sample => sample.coils[2].temperature - coolants[2])
+  expect report.samples[0].coils.map(coil => coil.temperature) == coolants
+  expect is_within(rises[50], 32.0 * (1.0 - F64(-1.0).exp()), 1e-9) and rises[3000].abs() < 1e-6
+  for i in 0..2 { expect report.end().coils[i].temperature == coolants[i] }
+}
+
 test "a coil's heat is what its supply put in, once its current has died away" {
   var design = idle_design()
   design.coils = [design.coils[2]]
