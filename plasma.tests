@@ -157,6 +157,28 @@ test "a drop in the ring's current draws current into the coils until it ends" {
     and currents[600].is_near(3e3, 0.1)
 }
 
+test "a disturbance acts in every step of its ticks, so longer ticks give the same motion" {
+  steps = each(2, 5, 10)
+  (force, extra_current) = each((1e3, 0.0), (0.0, -3e4))
+  reports = [1, steps].map(length => {
+    upset = Disturbance { first_tick: 10 / length, ticks: 20 / length, force, extra_current }
+    uncontrolled(small_design(1e-3), Scenario {
+      ..brief,
+      tick_seconds: 1e-4 * F64(length),
+      ticks: 40 / length,
+      steps_per_tick: length,
+      disturbances: [upset],
+    })
+  })
+
+  expect reports[1].samples.size == 40 / steps + 1
+  for n, coarse in reports[1].samples {
+    fine = reports[0].samples[n * steps]
+    expect coarse.height.is_near(fine.height, 1e-10)
+    for i, coil in coarse.coils { expect coil.current.is_near(fine.coils[i].current, 1e-6) }
+  }
+}
+
 test "a disturbance that makes no sense is refused" {
   bad = each(
     Disturbance { ..push, first_tick: -1 },
