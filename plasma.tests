@@ -1,4 +1,5 @@
 import ./src/closeness { is_within }
+import ./src/coil { CoilState, Thermal }
 import ./src/design { Design }
 import ./src/disturbances { Disturbance }
 import ./src/sensors { Sensor }
@@ -319,6 +320,38 @@ test "a coil's heat is what its supply put in, once its current has died away" {
   share = report.samples[1].coils[0].current / 5e3
   coulombs = 5e3 * 0.01 * (1.0 + share / (1.0 - share).ln())
   expect is_within(5e4 * (report.end().coils[0].temperature - 20.0), 100.0 * coulombs, 1e-5)
+}
+
+// Ten milliseconds of 100 V on a coil that's alone, and whose temperature follows its current
+// closely.
+fn quick_heating(ticks: Int, steps_per_tick: Int) -> CoilState {
+  var design = idle_design()
+  design.coils = [design.coils[2]]
+  design.coils[0].supply.slew_rate = F64.infinity()
+  design.coils[0].thermal = Thermal {
+    heat_capacity: 5.0,
+    cooling: 2e3,
+    coolant_temperature: 20.0,
+    trip_temperature: F64.infinity(),
+  }
+
+  for edit segment in design.wall { segment.thickness = 0.0 }
+  tick_seconds = 0.01 / F64(ticks)
+  scenario = Scenario { ..brief, tick_seconds, ticks, steps_per_tick, delay_ticks: 0 }
+  run(Machine(design), scenario, (_, _, edit voltages) => voltages.fill(100.0)).end().coils[0]
+}
+
+test "a coil's temperature depends on the step and not the tick, and nears the exact one" {
+  ticks = each(1, 10, 100)
+  (coarse, fine) = (quick_heating(ticks, 100 / ticks), quick_heating(ticks, 200 / ticks))
+
+  // The current is V/R (1 - exp(-t R/L)), so the power is a sum of three exponentials. Of the heat
+  // from a moment t before the end, exp(-400 t) is left.
+  rate = -(1.0 - coarse.current / 5e3).ln() / 0.01
+  kept = [0.0, rate, 2.0 * rate].map(k => ((-k * 0.01).exp() - F64(-4.0).exp()) / (400.0 - k))
+  exact = 20.0 + 5e5 / 5.0 * (kept[0] - 2.0 * kept[1] + kept[2])
+  expect is_within(coarse.temperature, exact, 1e-4)
+  expect is_within((coarse.temperature - exact) / (fine.temperature - exact), 4.0, 0.01)
 }
 
 test "no run of requests takes a supply past its limits" (requests: List<F64>) {

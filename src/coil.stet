@@ -84,24 +84,30 @@ pub spec fn Coil.obeys_limits(self, before: CoilState, after: CoilState, seconds
     }
 }
 
-// What a coil carried for some time: its current at the end, and the mean of its square.
-pub data Load { current: F64, mean_square: F64 }
+// A coil's current and temperature at the end of a step.
+pub data Load { current: F64, temperature: F64 }
 
-// The coil's state after it has carried a load for `seconds`.
-pub fn Coil.after(self, before: CoilState, output: Output, load: Load, seconds: F64) -> CoilState {
+// The kelvins that each watt of net heating at the start of a step adds by its end. That's exact
+// for a steady power, however quickly the coil cools.
+pub fn Thermal.kelvins_per_watt(self, step_seconds: F64) -> F64 {
+  uncooled = step_seconds / @heat_capacity
+  uncooled * mean_remaining(@cooling * uncooled)
+}
+
+// The load after a step in which the current goes to `current` along a straight line.
+pub fn Coil.carry(self, load: Load, current: F64, kelvins_per_watt: F64) -> Load {
+  mean_square = (load.current * load.current + load.current * current + current * current) / 3.0
+  cooling_watts = @thermal.cooling * (load.temperature - @thermal.coolant_temperature)
+  rise = (mean_square * @resistance - cooling_watts) * kelvins_per_watt
+  Load { current, temperature: load.temperature + rise }
+}
+
+// The coil's state after a tick that ends with this load.
+pub fn Coil.after(self, before: CoilState, output: Output, load: Load) -> CoilState {
   // **Trips.** Overheating trips a coil, nothing else does, and nothing resets it.
   claim result.is_tripped == (before.is_tripped or result.temperature >= @thermal.trip_temperature)
   claim identical(result.output, output)
 
-  watts = load.mean_square * @resistance
-  temperature = @thermal.temperature_after(before.temperature, watts, seconds)
-  is_tripped = before.is_tripped or temperature >= @thermal.trip_temperature
-  CoilState { output, current: load.current, temperature, is_tripped }
-}
-
-// This is exact for a steady power, however quickly the coil cools.
-fn Thermal.temperature_after(self, temperature: F64, watts: F64, seconds: F64) -> F64 {
-  net_watts = watts - @cooling * (temperature - @coolant_temperature)
-  kelvins_per_watt = seconds / @heat_capacity
-  temperature + net_watts * kelvins_per_watt * mean_remaining(@cooling * kelvins_per_watt)
+  is_tripped = before.is_tripped or load.temperature >= @thermal.trip_temperature
+  CoilState { output, current: load.current, temperature: load.temperature, is_tripped }
 }

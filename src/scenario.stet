@@ -10,7 +10,8 @@ pub data Scenario {
   // How long the run lasts, if the ring is held. The report has a sample for each tick.
   ticks: Int,
   // How many steps the currents take in each tick, at least 1. A step should be a tenth or less of
-  // the time in which the ring's drift doubles, and of each coil's L/R.
+  // the time in which the ring's drift doubles, of each coil's L/R, and of its heat capacity over
+  // its cooling.
   steps_per_tick: Int,
   // How old the readings are when the controller gets them. It may be 0.
   delay_ticks: Int,

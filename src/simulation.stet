@@ -53,12 +53,13 @@ export fn Machine.new(design: Design) -> Machine fails Problem {
 }
 
 // The part of a run's state that isn't in its samples.
-pub type Simulation { motion: Motion, rng: Rng, schedule: Schedule }
+pub type Simulation { motion: Motion, kelvins_per_watt: List<F64>, rng: Rng, schedule: Schedule }
 
 pub fn Simulation.new(machine: Machine, scenario: Scenario) -> Simulation {
   step_seconds = scenario.tick_seconds / F64(scenario.steps_per_tick)
   Simulation {
     motion: machine.plant.start(step_seconds),
+    kelvins_per_watt: machine.coils.map(coil => coil.thermal.kelvins_per_watt(step_seconds)),
     rng: random.new(scenario.seed),
     schedule: Schedule(scenario.disturbances),
   }
@@ -94,11 +95,11 @@ pub fn Simulation.advance(
     machine.coils[i].supply.respond(requests[i], voltage, is_tripped, scenario.tick_seconds)
   })
 
-  var loads = last.coils.map(coil => Load { current: coil.current, mean_square: 0.0 })
+  var loads = last.coils.map(coil => Load { current: coil.current, temperature: coil.temperature })
   upset = @schedule.upset(tick)
   share = @drive(machine, outputs, upset, scenario.steps_per_tick, edit loads)
   coils = List.filled_by(machine.coils.size, i => {
-    machine.coils[i].after(last.coils[i], outputs[i], loads[i], share * scenario.tick_seconds)
+    machine.coils[i].after(last.coils[i], outputs[i], loads[i])
   })
 
   @sample(machine, (F64(tick) + share) * scenario.tick_seconds, coils)
@@ -120,10 +121,8 @@ fn Simulation.drive(
     @motion.step(machine.plant, upset)
     taken += 1
     for i in 0..loads.size {
-      (from, to) = (loads[i].current, @motion.coil_current(machine.plant, i))
-      square = (from * from + from * to + to * to) / 3.0  // This is its mean along a straight line.
-      loads[i].mean_square += (square - loads[i].mean_square) / F64(taken)
-      loads[i].current = to
+      current = @motion.coil_current(machine.plant, i)
+      loads[i] = machine.coils[i].carry(loads[i], current, @kelvins_per_watt[i])
     }
   }
 
