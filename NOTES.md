@@ -22,7 +22,8 @@
 - If a request is beyond both the range and the slew rate, the limit that's reported is the one that decided the voltage.
 - Temperatures are compared with their trips at the end of each tick, and a coil that's exactly at its trip temperature trips.
 - A trip doesn't end the run, and a run that lasts all its ticks counts as held, however far the ring has moved.
-- A run starts with no current in the wall. A ring that starts out of balance jumps to its balance in the first step.
+- A run starts with no current in the wall.
+- When a disturbance begins or ends, or the ring starts out of balance, it jumps to its balance at the start of that tick, in no time. If that takes it to the wall, it stays there, and the run ends with the tick's first step.
 - The ring needs a wall segment or a limiter above and below it, and no coil or sensor may be in its way.
 - Conductors are refused as overlapping only if their circuits can't be told apart, as when one is given twice. A partial overlap may be accepted.
 - Each coil has its own supply. For a pair in anti-series, ask for opposite voltages.

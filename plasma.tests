@@ -4,7 +4,7 @@ import ./src/design { Design }
 import ./src/disturbances { Disturbance }
 import ./src/sensors { Sensor }
 import ./src/small_machine { small_design }
-import ./src/supply { Limit }
+import ./src/supply { Limit, Supply }
 
 const brief = Scenario {
   tick_seconds: 1e-4,
@@ -178,6 +178,33 @@ test "a disturbance acts in every step of its ticks, so longer ticks give the sa
     expect coarse.height.is_near(fine.height, 1e-10)
     for i, coil in coarse.coils { expect coil.current.is_near(fine.coils[i].current, 1e-6) }
   }
+}
+
+test "halving the step quarters the error, even after a start out of balance or a sudden upset" {
+  (start, force, extra_current) = each((0.02, 0.0, 0.0), (0.0, 2e3, 0.0), (1e-3, 0.0, -1e5))
+  disturbances: List<Disturbance> = [Disturbance { ..push, force, extra_current }]
+  ends = [1, 2, 4].map(steps_per_tick => {
+    scenario = Scenario { ..brief, ticks: 40, steps_per_tick, disturbances }
+    uncontrolled(small_design(start), scenario).end()
+  })
+
+  (heights, heats) = (ends.map(end => end.height), ends.map(end => end.coils[2].temperature))
+  expect is_within((heights[0] - heights[1]) / (heights[1] - heights[2]), 4.0, 0.05)
+  expect is_within((heats[0] - heats[1]) / (heats[1] - heats[2]), 4.0, 0.05)
+}
+
+test "a push that throws the ring at the wall ends the run, however hard the coils pull back" {
+  var design = small_design()
+  design.coils[3].supply = Supply { min_voltage: -1e7, max_voltage: 1e7, slew_rate: F64.infinity() }
+  (sign, steps_per_tick) = (each(1.0, -1.0), each(1, 4))
+  blow = Disturbance { ..push, force: sign * 5e4 }
+  scenario = Scenario { ..brief, steps_per_tick, disturbances: [blow] }
+  report = run(Machine(design), scenario, (tick, _, edit voltages) => {
+    if tick == blow.first_tick { voltages[3] = sign * 1e7 }
+  })
+
+  expect report.contact?.segment == if sign > 0.0 { 0 } else { 5 }
+  expect is_within(report.end().time, 1e-3 + 1e-4 / F64(steps_per_tick), 1e-12)
 }
 
 test "a disturbance that makes no sense is refused" {

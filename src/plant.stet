@@ -23,6 +23,9 @@ pub type Plant {
   coil_shares: List<List<F64>>,
   start_amplitudes: List<F64>,
   ring_coupling: Profile,
+
+  // These are all 1, since no mode decays during a jump.
+  sudden_gains: List<F64>,
 }
 
 pub fn Plant.new(design: Design, circuits: Circuits, travel: Travel) -> Plant {
@@ -40,6 +43,7 @@ pub fn Plant.new(design: Design, circuits: Circuits, travel: Travel) -> Plant {
     ring_coupling: Profile(travel.floor.height, travel.ceiling.height, height => {
       circuits.coupling(design.ring.winding(height))
     }),
+    sudden_gains: List.filled(circuits.modes.size, 1.0),
   }
 }
 
@@ -60,6 +64,9 @@ pub type Motion {
 
   // g and g', which are those of `height` between steps.
   coupling: Tangents,
+
+  // The upset that the ring is in balance with. At the start it may be out of balance.
+  balanced_for: Upset? = none,
 }
 
 pub fn Plant.start(self, step_seconds: F64) -> Motion {
@@ -86,7 +93,16 @@ pub fn Motion.apply(edit self, plant: Plant, voltage_of: fn(Size) -> F64) {
 // What acts on the ring from outside: an upward force, and a change from its usual current.
 pub data Upset { force: F64 = 0.0, extra_current: F64 = 0.0 }
 
+// Moves the ring to its balance under a new upset, in no time, so that every circuit keeps its
+// flux. A step would spread that move over its length, which makes a push seem gentler than it is.
+pub fn Motion.jump(edit self, plant: Plant, upset: Upset) {
+  if @balanced_for == upset { return }
+  add_scaled(edit @amplitudes, @coupling.values, @ring_current)
+  @put_ring_back(plant, upset, :sudden)
+}
+
 // Takes one step, which is exact for the circuits if the ring's flux changes steadily during it.
+// `upset` is the one at its end.
 pub fn Motion.step(edit self, plant: Plant, upset: Upset) {
   // First find the amplitudes that the step would end with if the ring's flux all went away.
   for k in 0..@amplitudes.size {
@@ -94,17 +110,28 @@ pub fn Motion.step(edit self, plant: Plant, upset: Upset) {
     @amplitudes[k] = @remaining[k] * @amplitudes[k] + @gains[k] * flux
   }
 
-  // Then put the ring back, at the height where the currents that this induces balance it.
-  current = plant.ring.current + upset.extra_current
-  @height = slide(@height, plant.travel.floor.height, plant.travel.ceiling.height, height => {
-    plant.ring_coupling.read(height, edit @coupling)
-    induced = current * weighted_dot(@coupling.slopes, @coupling.values, @gains)
-    current * (math.dot(@coupling.slopes, @amplitudes) - induced) + upset.force
-  })
+  @put_ring_back(plant, upset, :steady)
+}
 
-  @ring_current = current
+// How the ring's flux changes: all at once, or during a step.
+type Pace = sudden | steady
+
+// Given amplitudes that leave out the ring's flux, puts the ring at the height where the currents
+// that it induces balance it. A ring that has touched the wall stays there.
+fn Motion.put_ring_back(edit self, plant: Plant, upset: Upset, pace: Pace) {
+  gains = if pace is :sudden { plant.sudden_gains[..] } else { @gains[..] }
+  current = plant.ring.current + upset.extra_current
+  if plant.travel.contact(@height) is none {
+    @height = slide(@height, plant.travel.floor.height, plant.travel.ceiling.height, height => {
+      plant.ring_coupling.read(height, edit @coupling)
+      induced = current * weighted_dot(@coupling.slopes, @coupling.values, gains)
+      current * (math.dot(@coupling.slopes, @amplitudes) - induced) + upset.force
+    })
+  }
+
+  (@ring_current, @balanced_for) = (current, upset)
   plant.ring_coupling.read(@height, edit @coupling)
-  for k in 0..@amplitudes.size { @amplitudes[k] -= @gains[k] * current * @coupling.values[k] }
+  for k in 0..@amplitudes.size { @amplitudes[k] -= gains[k] * current * @coupling.values[k] }
 }
 
 pub fn Motion.coil_current(self, plant: Plant, coil: Size) -> F64 {

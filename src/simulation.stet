@@ -116,17 +116,23 @@ fn Simulation.drive(
   edit loads: [Load],
 ) -> F64 {
   @motion.apply(machine.plant, coil => outputs[coil].voltage)
+  @motion.jump(machine.plant, upset)
+  for i in 0..loads.size { loads[i].current = @motion.coil_current(machine.plant, i) }
+
+  // The jump is part of the first step, so that's taken even if the ring is now at the wall.
   var taken = 0
-  while taken < steps and machine.travel.contact(@motion.height) is none {
+  loop {
     @motion.step(machine.plant, upset)
     taken += 1
     for i in 0..loads.size {
       current = @motion.coil_current(machine.plant, i)
       loads[i] = machine.coils[i].carry(loads[i], current, @kelvins_per_watt[i])
     }
-  }
 
-  F64(taken) / F64(steps)
+    if taken == steps or machine.travel.contact(@motion.height) is not none {
+      return F64(taken) / F64(steps)
+    }
+  }
 }
 
 fn Simulation.sample(edit self, machine: Machine, time: F64, take coils: List<CoilState>) -> Sample
