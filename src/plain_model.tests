@@ -14,7 +14,7 @@ pub type PlainModel {
   pub ring_current: F64,
 }
 
-// The ring has to start in balance.
+// The ring starts out held in its place, by a push that cancels its `pull`.
 pub fn PlainModel.new(design: Design) -> PlainModel {
   windings = design.coils.map(coil => coil.winding()) + design.wall.map(piece => piece.winding())
   PlainModel {
@@ -37,6 +37,27 @@ pub fn PlainModel.step(edit self, inputs: Inputs, seconds: F64) {
   var middle = copy self
   middle.move(@rates(inputs), inputs.ramp, seconds / 2.0)
   @move(middle.rates(inputs), inputs.ramp, seconds)
+}
+
+// Changes the push and the ring's current at once. A change that takes no time leaves none for
+// resistance or voltage to act, so it's the same as a slow one among perfect conductors.
+pub fn PlainModel.jolt(edit self, more_push: F64, more_current: F64) {
+  resistances = replace(edit @resistances, List.filled(@currents.size, 0.0))
+  inputs = Inputs { voltages: [], push_rate: more_push, ramp: more_current }
+  for _ in 0..20 { @step(inputs, 1.0 / 20.0) }
+  @resistances = resistances
+}
+
+// The upward force that the currents put on the ring.
+pub fn PlainModel.pull(self) -> F64 {
+  (below, above) = (@design.ring.winding(@height - 1e-4), @design.ring.winding(@height + 1e-4))
+  var force = 0.0
+  for i, winding in @windings {
+    slope = (inductance(above, winding) - inductance(below, winding)) / 2e-4
+    force += @ring_current * @currents[i] * slope
+  }
+
+  force
 }
 
 fn PlainModel.move(edit self, rates: [F64], ramp: F64, seconds: F64) {

@@ -1,0 +1,136 @@
+// Sets whole runs under a controller beside the plain model's.
+
+import math { tau }
+import /plasma { Report, run }
+import ./design { Design }
+import ./disturbances { Disturbance }
+import ./magnetics { Point }
+import ./plain_run { PlainReport, plain_run }
+import ./scenario { Scenario }
+import ./simulation { Machine }
+import ./small_machine { small_design }
+import ./supply { Supply }
+import ./wall { WallSegment }
+
+// A controller that gives coils 2 and 3 opposite voltages, for the ring's height and for its speed.
+data Gains { per_meter: F64, per_speed: F64 }
+
+fn Gains.requests(self, heights: [F64], tick_seconds: F64) -> List<F64> {
+  (height, last) = (heights[heights.size - 1], heights[max(heights.size - 2, 0)])
+  voltage = @per_meter * height + @per_speed * (height - last) / tick_seconds
+  [0.0, 0.0, -voltage, voltage]
+}
+
+fn Gains.run(self, design: Design, scenario: Scenario) -> Report {
+  var heights = List<F64>()
+  run(Machine(design), scenario, (_, readings, edit voltages) => {
+    heights.push(readings[0])
+    for i, request in @requests(heights, scenario.tick_seconds) { voltages[i] = request }
+  })
+}
+
+fn Gains.run_plainly(self, design: Design, scenario: Scenario) -> PlainReport {
+  plain_run(design, scenario, heights => @requests(heights, scenario.tick_seconds))
+}
+
+// Expects the same end in the same tick, and the same samples until then.
+fn expect_agreement(found: Report, plain: PlainReport) {
+  expect (found.contact is none) == plain.is_held
+  expect found.samples.size == plain.samples.size + if plain.is_held { 0 } else { 1 }
+  for n, sample in plain.samples {
+    expect found.samples[n].height.is_near(sample.height, 2e-5)
+    for i, expected in sample.coils {
+      coil = found.samples[n].coils[i]
+      expect coil.output.voltage.is_near(expected.voltage, 0.05)
+      expect coil.current.is_near(expected.current, 0.5)
+      expect coil.temperature.is_near(expected.temperature, 0.02)
+      expect coil.is_tripped == expected.is_tripped
+    }
+  }
+}
+
+const gentle = Gains { per_meter: 3000.0, per_speed: 6.0 }
+
+const pushed = Scenario {
+  tick_seconds: 2e-4,
+  ticks: 250,
+  steps_per_tick: 4,
+  delay_ticks: 1,
+  seed: 0,
+  disturbances: [
+    Disturbance { first_tick: 10, ticks: 1000, force: 2e3, extra_current: 0.0 },
+    Disturbance { first_tick: 25, ticks: 30, force: -500.0, extra_current: -3e4 },
+  ],
+}
+
+type Flaw = nothing | long_delay | weak_supplies | slow_supplies | light_coils
+
+test "a run is held or lost as the plain model's is, with the same motion, heat and trips" {
+  flaw = each(Flaw.all)
+  var design = small_design(5e-3), scenario = pushed
+  for edit coil in design.coils[2..] {
+    match flaw {
+      :nothing => {}
+      :long_delay => scenario.delay_ticks = 25
+      :weak_supplies => (coil.supply.min_voltage, coil.supply.max_voltage) = (-10.0, 15.0)
+      :slow_supplies => coil.supply.slew_rate = 1e3
+      :light_coils => (coil.thermal.heat_capacity, coil.thermal.cooling) = (3.0, 50.0)
+    }
+  }
+
+  report = gentle.run(design, scenario)
+  expect (report.contact is none) == (flaw == :nothing)
+  expect_agreement(report, gentle.run_plainly(design, scenario))
+}
+
+type Few = Int where 0 <= it <= 12
+type Upsets = List<(Few, Few, i8, i8)> where it.size <= 4
+
+test "any mix of delay, upsets and windings gives the plain model's run" (
+  start: i8,
+  delay_ticks: Few,
+  upsets: Upsets,
+  is_reversed: [Bool; 3],
+) {
+  var design = small_design(1e-4 * F64(start))
+  if is_reversed[0] { design.ring.current *= -1.0 }
+  if is_reversed[1] { design.coils[0].turns *= -1.0 }
+  if is_reversed[2] { design.coils[2].turns *= -1.0 }
+  for edit coil in design.coils[..2] { coil.start_current = 500.0 }
+  disturbances = upsets.map(((first_tick, ticks, force, extra)) => {
+    Disturbance { first_tick, ticks, force: 5.0 * F64(force), extra_current: 100.0 * F64(extra) }
+  })
+
+  scenario = Scenario { ..pushed, ticks: 16, delay_ticks, disturbances }
+  expect_agreement(gentle.run(design, scenario), gentle.run_plainly(design, scenario))
+}
+
+// The demo's machine, with a coarser wall, a stronger pull on the ring and stronger supplies.
+fn strained_design() -> Design {
+  var design = small_design(1e-3)
+  corners = List.filled_by(25, i => {
+    angle = tau * (F64(i) - 0.5) / 24.0
+    Point { r: 1.0 + 0.35 * angle.cos(), z: 0.7 * angle.sin() }
+  })
+
+  design.wall =
+    List.filled_by(24, i => WallSegment { ..design.wall[0], from: corners[i], to: corners[i + 1] })
+  for edit coil in design.coils[..2] { coil.start_current = 5e3 }
+  for edit coil in design.coils[2..] {
+    coil.center.r = 1.4
+    coil.supply = Supply { min_voltage: -222.0, max_voltage: 222.0, slew_rate: F64.infinity() }
+  }
+
+  design
+}
+
+test "the largest push that's held is the plain model's, to a few newtons, at any step" {
+  (force, is_held) = each((2299.0, true), (2306.0, false), (2320.0, false))
+  (design, firm) = (strained_design(), Gains { per_meter: 6937.0, per_speed: 6.0 })
+  push = Disturbance { first_tick: 10, ticks: 50, force, extra_current: 0.0 }
+  scenario = Scenario { ..pushed, ticks: 1000, delay_ticks: 0, disturbances: [push] }
+  expect firm.run_plainly(design, scenario).is_held == is_held
+  for steps_per_tick in [1, 2, 4, 64] {
+    expect (firm.run(design, Scenario { ..scenario, steps_per_tick }).contact is none) == is_held
+  }
+}
