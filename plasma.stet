@@ -96,7 +96,8 @@ export fn run(
   Report { contact, limits: limits_reached(samples), samples }
 }
 
-// A claim can't name a callback's calls, so they all go through here.
+// A claim can't name a callback's calls, so they all go through here. proved.stet shows that they
+// do, and that the controller gets what this is given.
 fn consult(
   controller: fn(Int, [F64], edit [F64]),
   tick: Int,

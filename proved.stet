@@ -1,0 +1,33 @@
+// What the controller itself is handed in a run. A claim can't name a callback's calls, so this
+// gives the real `run` a controller that announces each one. `run` can't tell that from any other.
+
+import ./plasma { Report, run }
+import ./src/problem { Problem }
+import ./src/scenario { Scenario }
+import ./src/simulation { Machine }
+
+pub fn watched_run(
+  machine: Machine,
+  scenario: Scenario,
+  controller: fn(Int, [F64], edit [F64]),
+) -> Report fails Problem {
+  spec delay = scenario.delay_ticks
+
+  // **Delay.** It's called once in each tick from the delay on, in order, with the readings that
+  // are exactly that old.
+  claim before asked(tick: now) { now >= delay and asked.calls.size == max(now - delay, 0) }
+  claim if succeeds { asked.calls.size == max(result.samples.size - 1 - delay, 0) }
+  claim if succeeds {
+    every asked(tick: now, readings: seen) returned _ {
+      0 <= now - delay < result.samples.size
+        and identical(seen, result.samples[now - delay].readings)
+    }
+  }
+
+  run(machine, scenario, (tick, readings, edit voltages) => {
+    asked(tick, readings)
+    controller(tick, readings, edit voltages)
+  })
+}
+
+fn asked(tick: Int, readings: [F64]) { _ = (tick, readings) }
