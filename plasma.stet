@@ -4,7 +4,7 @@
 import ./src/limits { LimitReached, limits_reached }
 import ./src/problem { Problem }
 import ./src/scenario { Scenario }
-import ./src/simulation { Machine, Sample, Simulation, obeys_limits }
+import ./src/simulation { Machine, Sample, Simulation, obeys_limits, shows_requests }
 import ./src/wall { Contact }
 
 // What happened in a run.
@@ -47,6 +47,14 @@ export fn run(
     }
   }
 
+  // Until its first call, each supply is asked to hold its coil's start current.
+  spec start_voltages = machine.coils.map(coil => coil.start_current * coil.resistance)
+  claim if succeeds {
+    every n, sample in result.samples {
+      if n <= delay { shows_requests(sample, start_voltages) }
+    }
+  }
+
   // **Supply limits** and **Trips**, for every coil in every tick.
   claim if succeeds { result.samples[0].coils.all(coil => not coil.is_tripped) }
   claim if succeeds {
@@ -83,6 +91,8 @@ export fn run(
   var requests = machine.coils.map(coil => coil.start_voltage())
   for tick in 0..scenario.ticks {
     invariant samples.size == tick + 1 and consult.calls.size == max(tick - delay, 0)
+    invariant shows_requests(samples[tick], requests)
+    invariant if tick <= delay { identical(requests, start_voltages) }
 
     if machine.travel.contact(samples[tick].height) is not none { break }
     if tick >= scenario.delay_ticks {

@@ -4,7 +4,7 @@
 import ./plasma { Report, run }
 import ./src/problem { Problem }
 import ./src/scenario { Scenario }
-import ./src/simulation { Machine }
+import ./src/simulation { Machine, shows_requests }
 
 pub fn watched_run(
   machine: Machine,
@@ -24,10 +24,26 @@ pub fn watched_run(
     }
   }
 
+  // The voltages that it's handed are the last tick's requests, so they tell it nothing of the
+  // machine. The ones that it leaves are this tick's.
+  claim if succeeds {
+    every asked(tick: now, voltages: offered) returned _ {
+      0 <= now < result.samples.size and shows_requests(result.samples[now], offered)
+    }
+  }
+
+  claim if succeeds {
+    every answered(tick: now, voltages: wanted) returned _ {
+      0 <= now + 1 < result.samples.size and shows_requests(result.samples[now + 1], wanted)
+    }
+  }
+
   run(machine, scenario, (tick, readings, edit voltages) => {
-    asked(tick, readings)
+    asked(tick, readings, voltages)
     controller(tick, readings, edit voltages)
+    answered(tick, voltages)
   })
 }
 
-fn asked(tick: Int, readings: [F64]) { _ = (tick, readings) }
+fn asked(tick: Int, readings: [F64], voltages: [F64]) { _ = (tick, readings, voltages) }
+fn answered(tick: Int, voltages: [F64]) { _ = (tick, voltages) }

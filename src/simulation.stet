@@ -76,6 +76,12 @@ pub spec fn obeys_limits(machine: Machine, before: Sample, after: Sample, second
   }
 }
 
+// Whether these are the voltages that were requested for the tick that ends with this sample.
+pub spec fn shows_requests(sample: Sample, requests: [F64]) -> Bool {
+  sample.coils.size == requests.size
+    and every i, state in sample.coils { identical(state.output.request, requests[i]) }
+}
+
 // Runs the tick that begins with the sample `last`, and returns the one that it ends with.
 pub fn Simulation.advance(
   edit self,
@@ -85,9 +91,10 @@ pub fn Simulation.advance(
   last: Sample,
   requests: [F64],
 ) -> Sample fails Problem {
-  require last.coils.size == machine.coils.size
+  require last.coils.size == requests.size == machine.coils.size
 
   claim if succeeds { obeys_limits(machine, last, result, scenario.tick_seconds) }
+  claim if succeeds { shows_requests(result, requests) }
   claim if succeeds { result.height.is_finite() }
 
   outputs = List.filled_by(machine.coils.size, i => {
