@@ -56,7 +56,10 @@ export fn run(
   }
 
   // **Supply limits** and **Trips**, for every coil in every tick.
-  claim if succeeds { result.samples[0].coils.all(coil => not coil.is_tripped) }
+  claim if succeeds {
+    result.samples[0].coils.all(coil => not coil.is_tripped and coil.output.limit is none)
+  }
+
   claim if succeeds {
     every n in 1..result.samples.size {
       obeys_limits(machine, result.samples[n - 1], result.samples[n], scenario.tick_seconds)

@@ -78,6 +78,7 @@ pub spec fn Coil.obeys_limits(self, before: CoilState, after: CoilState, seconds
   most = @supply.slew_rate * seconds
   @supply.min_voltage <= voltage <= @supply.max_voltage
     and last - most <= voltage <= last + most
+    and @supply.accounts_for(after.output, last, before.is_tripped, seconds)
     and after.is_tripped == (before.is_tripped or after.temperature >= @thermal.trip_temperature)
     and if before.is_tripped {
       voltage == 0.0 or voltage == last - most > 0.0 or voltage == last + most < 0.0

@@ -26,6 +26,30 @@ pub type Limit =
 // What a supply does for one tick. `limit` is what decided the voltage, if the request didn't.
 pub data Output { request: F64, voltage: F64, limit: Limit? }
 
+// Whether an output meets its request, or else names a limit that really decided its voltage.
+pub spec fn Supply.accounts_for(
+  self,
+  output: Output,
+  last: F64,
+  is_tripped: Bool,
+  seconds: F64,
+) -> Bool {
+  (request, voltage, most) = (output.request, output.voltage, @slew_rate * seconds)
+  limit = output.limit else return not is_tripped and voltage == request
+  is_tripped == (limit == :overheating) and match limit {
+    :min_voltage => request < voltage == @min_voltage
+    :max_voltage => request > voltage == @max_voltage
+    :slew_rate => request > voltage == last + most or request < voltage == last - most
+    :not_a_number => request.is_nan() and heads_for_zero(voltage, last, most)
+    :overheating => heads_for_zero(voltage, last, most)
+  }
+}
+
+spec fn heads_for_zero(voltage: F64, last: F64, most: F64) -> Bool {
+  voltage
+    == if last - most > 0.0 { last - most } else if last + most < 0.0 { last + most } else { 0.0 }
+}
+
 // Works out the next tick's voltage from the last one.
 pub fn Supply.respond(self, request: F64, last: F64, is_tripped: Bool, seconds: F64) -> Output {
   require @is_valid(), @can_give(last), seconds > 0.0
@@ -39,21 +63,12 @@ pub fn Supply.respond(self, request: F64, last: F64, is_tripped: Bool, seconds: 
 
   // A request is met unless a limit is reported, and none is reported without cause.
   claim identical(result.request, request)
-  claim if result.limit is none { result.voltage == request }
+  claim @accounts_for(result, last, is_tripped, seconds)
   claim (result.limit is none)
     == (not is_tripped and @min_voltage <= request <= @max_voltage and is_in_reach)
-  claim (result.limit == :overheating) == is_tripped
-  claim if result.limit == :max_voltage { request > result.voltage == @max_voltage }
-  claim if result.limit == :min_voltage { request < result.voltage == @min_voltage }
-  claim if result.limit == :slew_rate {
-    request > result.voltage == last + most or request < result.voltage == last - most
-  }
 
   // **Trips.** A tripped coil's voltage goes to 0 as fast as it may, whatever is requested.
-  claim if is_tripped {
-    result.voltage
-      == if last - most > 0.0 { last - most } else if last + most < 0.0 { last + most } else { 0.0 }
-  }
+  claim if is_tripped { heads_for_zero(result.voltage, last, most) }
 
   change = @slew_rate * seconds
   (low, high) = (last - change, last + change)
