@@ -20,6 +20,7 @@
 - Before the controller's first call, and for any coil that it leaves alone, a supply is asked for the voltage that holds the coil's start current.
 - A request of NaN is taken as 0 V, and an infinite one as the end of the supply's range.
 - If a request is beyond both the range and the slew rate, the limit that's reported is the one that decided the voltage.
+- Among limits that first show in the same sample, the supplies' come before the trips, since they hold from the start of the tick. Other ties are in the order of the coils.
 - Temperatures are compared with their trips at the end of each tick, and a coil that's exactly at its trip temperature trips.
 - A trip doesn't end the run, and a run that lasts all its ticks counts as held, however far the ring has moved.
 - A run starts with no current in the wall.

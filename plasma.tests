@@ -273,6 +273,18 @@ test "a ring that's lost to a weak supply has that supply's limit in its report"
   expect uncontrolled(weak, brief).limits.is_empty()
 }
 
+test "a limit that holds from the start of a tick is listed before a trip at its end" {
+  var design = idle_design()
+  design.coils[2].thermal.heat_capacity = 1e-3
+  design.coils[2].thermal.cooling = 0.0
+  scenario = Scenario { ..brief, ticks: 1, tick_seconds: 1e-3, steps_per_tick: 10, delay_ticks: 0 }
+  report = run(Machine(design), scenario, (_, _, edit voltages) => {
+    (voltages[2], voltages[3]) = (50.0, 200.0)
+  })
+
+  expect report.causes() == [(3, :max_voltage), (2, :overheating)]
+}
+
 // A machine whose ring has no current, so that it stays where it is.
 fn idle_design() -> Design {
   var design = small_design()

@@ -14,23 +14,32 @@ pub data LimitReached {
   sample_count: Size,
 }
 
-// Lists each coil's limits once, earliest first. Ties are in the order of the coils, and then of
-// Limit's cases.
+// Lists each coil's limits once, earliest first. Within a tick, a supply's limits hold from its
+// start, and trips come at its end. Other ties are in the order of the coils.
 pub fn limits_reached(samples: [Sample]) -> List<LimitReached> {
   // Nothing is made up, nothing is left out or dated too late, and the earliest comes first.
   claim every entry in result { is_shown(samples, entry) }
-  claim every n, sample in samples { lists_coils(result, sample.coils, sample.coils.size, n) }
+  claim every n, sample in samples {
+    lists_coils(result, sample.coils, sample.coils.size, sample.coils.size, n)
+  }
+
   claim is_in_order(result)
+  claim has_no_repeats(result)
 
   var reached = List<LimitReached>()
   for n, sample in samples {
     for coil, state in sample.coils {
-      invariant every entry in reached { is_shown(samples, entry) and entry.first_sample <= n }
-      invariant lists_coils(reached, sample.coils, coil, n)
+      invariant every entry in reached { is_shown(samples, entry) and moment(entry) <= 2 * n }
+      invariant lists_coils(reached, sample.coils, coil, 0, n)
 
       if state.output.limit is some(limit) and limit is not :overheating {
         record(edit reached, coil, limit, n)
       }
+    }
+
+    for coil, state in sample.coils {
+      invariant every entry in reached { is_shown(samples, entry) and moment(entry) <= 2 * n + 1 }
+      invariant lists_coils(reached, sample.coils, sample.coils.size, coil, n)
 
       if state.is_tripped { record(edit reached, coil, :overheating, n) }
     }
@@ -45,11 +54,18 @@ spec fn is_shown(samples: [Sample], entry: LimitReached) -> Bool {
     and is_at(samples[entry.first_sample].coils[entry.coil], entry.limit)
 }
 
-// Whether each limit that the first `count` coils are at in sample n is listed, from then or
-// earlier.
-spec fn lists_coils(reached: [LimitReached], states: [CoilState], count: Int, n: Int) -> Bool {
+// Whether sample n's limits are listed, from then or earlier, for so many of its supplies and so
+// many of its trips.
+spec fn lists_coils(
+  reached: [LimitReached],
+  states: [CoilState],
+  supplies: Int,
+  trips: Int,
+  n: Int,
+) -> Bool {
   every coil, state in states {
     every limit: Limit {
+      count = if limit is :overheating { trips } else { supplies }
       if coil < count and is_at(state, limit) { lists(reached, coil, limit, n) }
     }
   }
@@ -62,7 +78,20 @@ spec fn lists(reached: [LimitReached], coil: Int, limit: Limit, n: Int) -> Bool 
 }
 
 spec fn is_in_order(reached: [LimitReached]) -> Bool {
-  every i in 1..reached.size { reached[i - 1].first_sample <= reached[i].first_sample }
+  every i in 1..reached.size { moment(reached[i - 1]) <= moment(reached[i]) }
+}
+
+// When a limit was first reached. It's even for the start of a tick, and odd for its end.
+spec fn moment(entry: LimitReached) -> Int {
+  2 * entry.first_sample + if entry.limit is :overheating { 1 } else { 0 }
+}
+
+spec fn has_no_repeats(reached: [LimitReached]) -> Bool {
+  every i, a in reached {
+    every j, b in reached {
+      if a.coil == b.coil and a.limit == b.limit { i == j }
+    }
+  }
 }
 
 spec fn is_at(state: CoilState, limit: Limit) -> Bool {

@@ -34,5 +34,6 @@ test "the limits are those that a search for each one finds, earliest first" (ro
     }
   }
 
-  expect limits_reached(rows.map(sample_of)) == expected.sorted_by(entry => entry.first_sample)
+  expected.sort_by(entry => (entry.first_sample, entry.limit == :overheating))
+  expect limits_reached(rows.map(sample_of)) == expected
 }
