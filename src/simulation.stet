@@ -39,6 +39,7 @@ pub type Machine {
 export fn Machine.new(design: Design) -> Machine fails Problem {
   // The limits that a run obeys are the ones that were given.
   claim if succeeds { identical(result.coils, design.coils) }
+  claim if succeeds { result.travel.fits(design.ring, design.wall) }
 
   design.check_parts()
   travel = find_travel(design.ring, design.wall)

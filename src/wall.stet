@@ -44,13 +44,51 @@ pub data Contact {
 // How far the ring can move each way.
 pub data Travel { floor: Contact, ceiling: Contact }
 
+// Whether the ring touches no segment between the two ends, and at each end touches the one that's
+// named.
+pub spec fn Travel.fits(self, ring: Ring, wall: [WallSegment]) -> Bool {
+  is_floor(@floor, ring, wall)
+    and is_ceiling(@ceiling, ring, wall)
+    and every piece in wall { is_clear_of(piece, ring, @floor.height, @ceiling.height) }
+}
+
+spec fn is_floor(contact: Contact, ring: Ring, wall: [WallSegment]) -> Bool {
+  piece = wall.get(contact.segment) else return false
+  ring.heights_touching(piece.from, piece.to)?.high == contact.height
+}
+
+spec fn is_ceiling(contact: Contact, ring: Ring, wall: [WallSegment]) -> Bool {
+  piece = wall.get(contact.segment) else return false
+  ring.heights_touching(piece.from, piece.to)?.low == contact.height
+}
+
+spec fn is_clear_of(piece: WallSegment, ring: Ring, low: F64, high: F64) -> Bool {
+  span = ring.heights_touching(piece.from, piece.to) else return true
+  span.high <= low or span.low >= high
+}
+
 pub fn find_travel(ring: Ring, wall: [WallSegment]) -> Travel fails Problem {
   claim if succeeds { result.floor.height < ring.center.z < result.ceiling.height }
+  claim if succeeds { result.fits(ring, wall) }
 
   var floor: Contact? = none, ceiling: Contact? = none
   for segment, piece in wall {
-    invariant if floor is some(below) { below.height < ring.center.z }
-    invariant if ceiling is some(above) { above.height > ring.center.z }
+    invariant if floor is some(below) {
+      below.height < ring.center.z and is_floor(below, ring, wall)
+    }
+
+    invariant if ceiling is some(above) {
+      above.height > ring.center.z and is_ceiling(above, ring, wall)
+    }
+
+    invariant every passed in wall[..segment] {
+      is_clear_of(
+        passed,
+        ring,
+        floor?.height else -F64.infinity(),
+        ceiling?.height else F64.infinity(),
+      )
+    }
 
     span = ring.heights_touching(piece.from, piece.to) else continue
     if span.low > ring.center.z {
