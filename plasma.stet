@@ -4,7 +4,9 @@
 import ./src/limits { LimitReached, limits_reached }
 import ./src/problem { Problem }
 import ./src/scenario { Scenario }
-import ./src/simulation { Machine, Sample, Simulation, obeys_limits, shows_requests }
+import ./src/simulation {
+  Machine, Sample, Simulation, has_kept_clear, obeys_limits, shows_requests,
+}
 import ./src/wall { Contact }
 
 // What happened in a run.
@@ -85,6 +87,9 @@ export fn run(
     }
   }
 
+  // A ring that's held didn't touch the wall between its samples either.
+  claim if succeeds and result.contact is none { has_kept_clear(machine.travel) }
+
   // What `limits_reached` claims is true of this report.
   claim if succeeds { result.limits == limits_reached(result.samples) }
 
@@ -94,6 +99,10 @@ export fn run(
   var requests = machine.coils.map(coil => coil.start_voltage())
   for tick in 0..scenario.ticks {
     invariant samples.size == tick + 1 and consult.calls.size == max(tick - delay, 0)
+    invariant if machine.travel.contact(samples[tick].height) is none {
+      has_kept_clear(machine.travel)
+    }
+
     invariant shows_requests(samples[tick], requests)
     invariant if tick <= delay { identical(requests, start_voltages) }
 

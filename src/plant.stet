@@ -18,7 +18,7 @@ import ./wall { Travel }
 // All that a step needs to know about a machine.
 pub type Plant {
   ring: Ring,
-  travel: Travel,
+  pub readonly travel: Travel,
   decay_rates: List<F64>,
   coil_shares: List<List<F64>>,
   start_amplitudes: List<F64>,

@@ -34,6 +34,7 @@ pub type Machine {
   instruments: Instruments,
 }
   claim @travel.floor.height < @travel.ceiling.height
+  claim identical(@plant.travel, @travel)
 
 // Checks a design, and prepares it for any number of runs. The design isn't needed afterward.
 export fn Machine.new(design: Design) -> Machine fails Problem {
@@ -83,6 +84,11 @@ pub spec fn shows_requests(sample: Sample, requests: [F64]) -> Bool {
     and every i, state in sample.coils { identical(state.output.request, requests[i]) }
 }
 
+// Whether the ring has been clear of the wall after every jump and every step so far.
+pub spec fn has_kept_clear(travel: Travel) -> Bool {
+  every Motion.put_ring_back(motion) returned _ { travel.contact(motion.height) is none }
+}
+
 // Runs the tick that begins with the sample `last`, and returns the one that it ends with.
 pub fn Simulation.advance(
   edit self,
@@ -97,6 +103,9 @@ pub fn Simulation.advance(
   claim if succeeds { obeys_limits(machine, last, result, scenario.tick_seconds) }
   claim if succeeds { shows_requests(result, requests) }
   claim if succeeds { result.height.is_finite() }
+  claim if succeeds and machine.travel.contact(result.height) is none {
+    has_kept_clear(machine.travel)
+  }
 
   outputs = List.filled_by(machine.coils.size, i => {
     (voltage, is_tripped) = (last.coils[i].output.voltage, last.coils[i].is_tripped)
@@ -123,6 +132,8 @@ fn Simulation.drive(
   steps: Int,
   edit loads: [Load],
 ) -> F64 {
+  claim if machine.travel.contact(@motion.height) is none { has_kept_clear(machine.travel) }
+
   @motion.apply(machine.plant, coil => outputs[coil].voltage)
   @motion.jump(machine.plant, upset)
   for i in 0..loads.size { loads[i].current = @motion.coil_current(machine.plant, i) }
@@ -130,6 +141,8 @@ fn Simulation.drive(
   // The jump is part of the first step, so that's taken even if the ring is now at the wall.
   var taken = 0
   loop {
+    invariant if machine.travel.contact(@motion.height) is none { has_kept_clear(machine.travel) }
+
     @motion.step(machine.plant, upset)
     taken += 1
     for i in 0..loads.size {
