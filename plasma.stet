@@ -30,7 +30,7 @@ export fn run(
   machine: Machine,
   scenario: Scenario,
   controller: fn(Int, [F64], edit [F64]),
-) -> Report fails Problem {
+) -> Report fails Problem uses nothing {
   spec delay = scenario.delay_ticks
   spec floor = machine.travel.floor
   spec ceiling = machine.travel.ceiling

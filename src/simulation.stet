@@ -37,7 +37,7 @@ pub type Machine {
   claim identical(@plant.travel, @travel)
 
 // Checks a design, and prepares it for any number of runs. The design isn't needed afterward.
-export fn Machine.new(design: Design) -> Machine fails Problem {
+export fn Machine.new(design: Design) -> Machine fails Problem uses nothing {
   // The limits that a run obeys are the ones that were given.
   claim if succeeds { identical(result.coils, design.coils) }
   claim if succeeds { result.travel.fits(design.ring, design.wall) }
