@@ -1,4 +1,5 @@
 import ./closeness { is_within }
+import ./magnetics { Filament, inductance }
 
 fn coil(cooling: F64) -> Coil {
   Coil {
@@ -43,4 +44,26 @@ test "a coil that has cooled down is still tripped" {
   cooled = coil(5.0)
   cold = cooled.hold(cooled.hold(cooled.start(), 100.0, 1.0), 0.0, 1e9)
   expect is_within(cold.temperature, 20.0, 1e-13) and cold.is_tripped
+}
+
+test "a coil's winding stands in for its evenly filled rectangle" {
+  (width, height) = each((0.4, 0.05), (0.05, 0.4))
+  turns = each(2.5, -7.25)
+  winding = Coil { ..coil(0.0), width, height, turns }.winding()
+  at = each(Point { r: 1.0, z: 0.4 }, Point { r: 1.4, z: -0.1 })
+  other = Winding { filaments: [Filament { at, turns: 1.0 }] }
+  var filaments = List<Filament>()
+  for i in -20..20 {
+    for j in -20..20 {
+      (r, z) = (1.0 + width * (F64(i) + 0.5) / 40.0, height * (F64(j) + 0.5) / 40.0)
+      filaments.push(Filament { at: Point { r, z }, turns: turns / 1600.0 })
+    }
+  }
+
+  expect is_within(inductance(winding, other), inductance(Winding { filaments }, other), 1e-3)
+}
+
+test "a current that reverses during a step heats its coil by the mean of its square" {
+  load = coil(0.0).carry(Load { current: 3.0, temperature: 0.0 }, -3.0, 1.0)
+  expect load == Load { current: -3.0, temperature: 6.0 }
 }

@@ -55,6 +55,23 @@ test "a coil may be inside the vessel, but not in the ring's way" {
   expect check_changed((edit d) => { d.coils[3].center = center }) fails :coil_in_path(3)
 }
 
+test "a long coil is in the ring's way if any of its four ends is" {
+  (center, width, height) = each(
+    (Point { r: 1.0, z: 0.9 }, 0.04, 0.42),
+    (Point { r: 1.0, z: -0.9 }, 0.04, 0.42),
+    (Point { r: 1.42, z: 0.0 }, 0.42, 0.04),
+    (Point { r: 0.58, z: 0.0 }, 0.42, 0.04),
+  )
+
+  expect check_changed((edit d) => {
+    d.coils[3] = Coil { ..d.coils[3], center, width, height }
+  }) fails :coil_in_path(3)
+
+  expect check_changed((edit d) => {
+    d.coils[3] = Coil { ..d.coils[3], center, width: 0.9 * width, height: 0.9 * height }
+  }) succeeds
+}
+
 fn check_sensor(measures: Quantity, noise: F64 = 0.0) {
   check_changed((edit d) => d.sensors.push(Sensor { measures, noise }))
 }

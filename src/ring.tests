@@ -61,6 +61,7 @@ test "a level line is touched by the ring's tips" {
 type Tenths = Int where 10 <= it <= 30
 
 test "the ring touches a line where it touches some point of it" (ends: [Tenths; 4]) {
+  ring = Ring { ..tall, half_height: each(1.0, 0.3, 1.6) }
   from = Point { r: F64(ends[0]) / 10.0, z: F64(ends[1]) / 10.0 }
   to = Point { r: F64(ends[2]) / 10.0, z: F64(ends[3]) / 10.0 }
   var heights = List<F64>()
@@ -68,11 +69,11 @@ test "the ring touches a line where it touches some point of it" (ends: [Tenths;
     point = between(from, to, F64(step) / 2000.0)
     x = (point.r - 2.0) / 0.5
     if x.abs() > 1.0 + 1e-12 { continue }
-    reach = (1.0 - x * x).abs().sqrt()
+    reach = ring.half_height * (1.0 - x * x).abs().sqrt()
     heights.extend([point.z - reach, point.z + reach])
   }
 
-  span = tall.heights_touching(from, to)
+  span = ring.heights_touching(from, to)
   expect (span is none) == heights.is_empty()
   if span is some(found) {
     expect found.low.is_near(heights.min() else F64.nan(), 1e-3)

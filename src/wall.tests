@@ -34,3 +34,9 @@ test "a ring needs room, and a wall on both sides" {
 test "a segment's resistance is that of its length around the machine" {
   expect is_within(shelf(0.0).resistance(), 1e-6 * (2.0 * pi * 2.0) / (2.0 * 0.01), 1e-14)
 }
+
+test "a slanted segment's resistance goes by its length, its mean radius and its thickness" {
+  (from, to) = (Point { r: 1.0, z: 0.0 }, Point { r: 1.3, z: -0.4 })
+  cone = WallSegment { from, to, thickness: 0.002, resistivity: 3e-8 }
+  expect is_within(cone.resistance(), 3e-8 * (2.0 * pi * 1.15) / (0.5 * 0.002), 1e-14)
+}
