@@ -7,6 +7,11 @@ test "the ring stops at the first stable balance in the direction of the force" 
   expect slide(6.2, -20.0, 20.0, z => z.sin()).is_near(pi, 1e-11)
 }
 
+test "a balance isn't skipped if the force is turned back for a two-hundredth of the travel" {
+  start = F64(each(0..20)) / 100.0
+  expect slide(start, 0.0, 1.0, z => (z - 0.6) * (z - 0.605)).is_near(0.6, 1e-9)
+}
+
 test "a ring that nothing holds back goes all the way" {
   expect slide(1e-12, -1.0, 2.0, z => z) == 2.0
   expect slide(-1e-12, -1.0, 2.0, z => z) == -1.0
