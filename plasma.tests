@@ -88,6 +88,7 @@ test "the same seed repeats a run, and another doesn't" {
   design = noisy(small_design())
   expect controlled(design, brief) == controlled(design, brief)
   expect controlled(design, brief) != controlled(design, Scenario { ..brief, seed: 8 })
+  expect controlled(design, brief) != controlled(design, Scenario { ..brief, seed: 7 + (1 << 63) })
 }
 
 test "making one sensor quiet leaves the others' noise as it was" {
@@ -112,6 +113,17 @@ test "the noise is the same whatever the steps, the delay, the controller and th
   for n, sample in calm.samples {
     noise = busy.samples[n].readings[0] - busy.samples[n].height
     expect noise.is_near(sample.readings[0] - sample.height, 1e-15)
+  }
+}
+
+test "each sample has the time and the readings of its own moment" {
+  var design = small_design(1e-3)
+  design.sensors.extend([0, 2].map(coil => Sensor { measures: :coil_current(coil), noise: 0.0 }))
+  scenario = Scenario { ..brief, ticks: 40, steps_per_tick: 3, disturbances: [push] }
+  for n, sample in controlled(design, scenario).samples {
+    expect sample.time.is_near(1e-4 * F64(n), 1e-15) and sample.readings[0] == sample.height
+    expect sample.readings[1].is_near(sample.coils[0].current, 1e-8)
+    expect sample.readings[2].is_near(sample.coils[2].current, 1e-8)
   }
 }
 

@@ -56,6 +56,55 @@ test "sensors follow the ring, the coils and the wall's eddy currents" {
   expect is_within(readings[1], model.currents[3], 1e-4) and is_within(readings[2], flux, 1e-6)
 }
 
+test "a probe at any angle reads the field that the flux loops around it imply" {
+  (at, angle) = (Point { r: 1.3, z: -0.3 }, each(0.0, 0.7, 2.0, pi, -1.2))
+  loops = [(1e-4, 0.0), (-1e-4, 0.0), (0.0, 1e-4), (0.0, -1e-4)].map(((dr, dz)) => {
+    Quantity.flux(Point { r: at.r + dr, z: at.z + dz })
+  })
+
+  quantities: List<Quantity> = [:field(Probe { at, angle })]
+  (plant, instruments) = set_up(small_design(), noiseless(quantities + loops[..]))
+  var motion = plant.start(1e-4), rng = random.new(0)
+  motion.jump(plant, Upset { force: 5e3, extra_current: -5e4 })
+  readings = instruments.read(motion, edit rng)
+  upward = (readings[1] - readings[2]) / 2e-4 / (tau * at.r)
+  outward = (readings[4] - readings[3]) / 2e-4 / (tau * at.r)
+  expect is_within(readings[0], outward * angle.cos() + upward * angle.sin(), 1e-5)
+}
+
+test "a flux loop follows the ring to either end of a travel that's off center" {
+  var design = Design { ..small_design(1.9), coils: [] }
+  for edit segment in design.wall {
+    (segment.from.z, segment.to.z) = (segment.from.z + 2.0, segment.to.z + 2.0)
+    segment.thickness = 0.0
+  }
+
+  (force, height) = each((1.0, 2.3), (-1.0, 1.7))
+  at = Point { r: 1.25, z: 2.1 }
+  (plant, instruments) = set_up(design, noiseless([:flux(at)]))
+  var motion = plant.start(1e-4), rng = random.new(0)
+  motion.jump(plant, Upset { force })
+  flux_loop = Winding { filaments: [Filament { at, turns: 1.0 }] }
+  flux = 3e5 * inductance(flux_loop, design.ring.winding(height))
+  expect is_within(instruments.read(motion, edit rng)[0], flux, 1e-8)
+}
+
+test "every kind of sensor has noise, and it's Gaussian" {
+  at = Point { r: 1.3, z: -0.3 }
+  measures = each(Quantity.height, :coil_current(0), :flux(at), :field(Probe { at, angle: 1.0 }))
+  (plant, instruments) = set_up(small_design(), [0.0, 2.0].map(noise => Sensor { measures, noise }))
+  motion = plant.start(1e-4)
+  var rng = random.new(2)
+  errors = List.filled_by(20_000, _ => {
+    readings = instruments.read(motion, edit rng)
+    (readings[1] - readings[0]).abs()
+  })
+
+  // These are the shares that lie beyond one and two standard deviations.
+  expect is_within(F64(errors.count(error => error > 2.0)) / 20_000.0, 0.3173, 0.04)
+  expect is_within(F64(errors.count(error => error > 4.0)) / 20_000.0, 0.0455, 0.12)
+}
+
 test "each sensor has its own noise, of the size that was set" {
   sensors = [2.0, 0.0, 0.5].map(noise => Sensor { measures: :height, noise })
   (plant, instruments) = set_up(small_design(), sensors)
