@@ -2,7 +2,8 @@ import ./src/closeness { is_within }
 import ./src/coil { CoilState, Thermal }
 import ./src/design { Design }
 import ./src/disturbances { Disturbance }
-import ./src/sensors { Sensor }
+import ./src/magnetics { Point }
+import ./src/sensors { Probe, Sensor }
 import ./src/small_machine { small_design }
 import ./src/supply { Limit, Supply }
 
@@ -149,6 +150,17 @@ test "a run that overflows fails, and doesn't pass for one that was held" {
   var design = small_design(1e-3)
   design.ring.current = 1e300
   expect uncontrolled(design, brief) fails :overflow
+}
+
+test "a reading or a time that overflows fails the run too" {
+  var loud = idle_design(), cold = idle_design()
+  loud.sensors[0].noise = F64.max_value()
+  expect uncontrolled(loud, brief) fails :overflow
+
+  cold.coils = []
+  for edit segment in cold.wall { segment.thickness = 0.0 }
+  expect uncontrolled(cold, Scenario { ..brief, tick_seconds: 1e308, ticks: 1 }) succeeds
+  expect uncontrolled(cold, Scenario { ..brief, tick_seconds: 1e308, ticks: 2 }) fails :overflow
 }
 
 const push = Disturbance { first_tick: 10, ticks: 20, force: 2e3, extra_current: 0.0 }
@@ -448,6 +460,47 @@ fn with_number(field: Int, x: F64) -> (Design, Scenario) {
 
   (d, s)
 }
+
+// Expects Machine.new to refuse the small machine after a change, and to say why.
+fn expect_refusal(problem: Problem, change: fn(edit Design)) {
+  var design = small_design()
+  change(edit design)
+  _ = Machine(design) catch found {
+    expect found == problem
+    return
+  }
+
+  panic("it was accepted, though {problem}")
+}
+
+test "no machine is built with a number that isn't finite" {
+  x = each(F64.nan(), F64.infinity(), -F64.infinity())
+  expect_refusal(:bad_wall_segment(2), (edit d) => { d.wall[2].from.z = x })
+  expect_refusal(:bad_coil(2), (edit d) => { d.coils[2].center.z = x })
+  expect_refusal(:bad_coil(2), (edit d) => { d.coils[2].height = x })
+  expect_refusal(:bad_coil(2), (edit d) => { d.coils[2].resistance = x })
+  expect_refusal(:bad_coil(2), (edit d) => { d.coils[2].start_current = x })
+  expect_refusal(:bad_thermal(2), (edit d) => { d.coils[2].thermal.heat_capacity = x })
+  expect_refusal(:bad_thermal(2), (edit d) => { d.coils[2].thermal.coolant_temperature = x })
+  expect_refusal(:bad_supply(2), (edit d) => { d.coils[2].supply.min_voltage = x })
+  expect_refusal(:bad_sensor(0), (edit d) => { d.sensors[0].noise = x })
+  expect_refusal(:bad_sensor(0), (edit d) => {
+    d.sensors[0].measures = :field(Probe { at: Point { r: 2.0, z: x }, angle: 0.0 })
+  })
+}
+
+test "no machine is built with a part that's impossible, or in the ring's way" {
+  expect_refusal(:bad_ring, (edit d) => { d.ring.half_width = 0.0 })
+  expect_refusal(:bad_ring, (edit d) => { d.ring.half_height = 0.0 })
+  expect_refusal(:bad_coil(2), (edit d) => { d.coils[2].width = 2.9 })
+  expect_refusal(:bad_coil(2), (edit d) => { d.coils[2].height = 0.0 })
+  expect_refusal(:bad_thermal(2), (edit d) => { d.coils[2].thermal.cooling = -1.0 })
+  expect_refusal(:bad_thermal(2), (edit d) => { d.coils[2].thermal.trip_temperature = F64.nan() })
+  expect_refusal(:coil_in_path(2), (edit d) => { d.coils[2].center.r = 1.0 })
+  expect_refusal(:no_wall_below, (edit d) => d.wall.truncate(2))
+}
+
+expect explain(:no_wall_above) == "the ring needs a wall segment or a limiter above it"
 
 test "an extreme number is refused, or gives a run that's finite and inside the wall" {
   (design, scenario) = with_number(each(0..18), each(5e-324, 1e-150, 1e150, F64.max_value()))
