@@ -362,6 +362,31 @@ test "each coil starts at its own coolant's temperature, and warms and cools fro
   for i in 0..2 { expect report.end().coils[i].temperature == coolants[i] }
 }
 
+test "a coil that's over its trip temperature only in the middle of a tick doesn't trip" {
+  // Its temperature lags its current. It's 84 degrees as the pulse ends, and peaks at 91 soon
+  // after.
+  var design = idle_design()
+  design.coils[2].supply.slew_rate = F64.infinity()
+  (design.coils[2].thermal.heat_capacity, design.coils[2].thermal.cooling) = (20.0, 2e3)
+  tripped = [1, 100].map(ticks_per_pulse => {
+    scenario = Scenario {
+      ..brief,
+      tick_seconds: 0.01 / F64(ticks_per_pulse),
+      ticks: 2 * ticks_per_pulse,
+      steps_per_tick: 100 / ticks_per_pulse,
+      delay_ticks: 0,
+    }
+
+    report = run(Machine(design), scenario, (tick, _, edit voltages) => {
+      voltages[2] = if tick < ticks_per_pulse { 100.0 } else { 0.0 }
+    })
+
+    report.end().coils[2].is_tripped
+  })
+
+  expect tripped == [false, true]
+}
+
 test "a coil's heat is what its supply put in, once its current has died away" {
   var design = idle_design()
   design.coils = [design.coils[2]]
@@ -524,4 +549,19 @@ test "the circuits get the voltage that's reported, and not the one that's reque
 
   expect greedy.causes() == [(2, :slew_rate), (2, :max_voltage)] and modest.limits.is_empty()
   expect modest.samples.map(sample => sample.height) == greedy.samples.map(sample => sample.height)
+}
+
+test "after a request of NaN, the circuits get the voltage that's on its way to 0" {
+  machine = Machine(small_design())
+  scenario = Scenario { ..brief, ticks: 20 }
+  broken = run(machine, scenario, (tick, _, edit voltages) => {
+    voltages[2] = if tick < 10 { 100.0 } else { F64.nan() }
+  })
+
+  sound = run(machine, scenario, (tick, _, edit voltages) => {
+    voltages[2] = broken.samples[tick + 1].coils[2].output.voltage
+  })
+
+  expect broken.samples[11..14].map(sample => sample.coils[2].output.voltage) == [60.0, 20.0, 0.0]
+  expect sound.end().height == broken.end().height
 }
