@@ -1,4 +1,5 @@
 import ./closeness { is_within }
+import ./magnetics { Point }
 import ./plain_model { Inputs, PlainModel }
 import ./small_machine { small_design }
 import ./wall { find_travel }
@@ -94,4 +95,24 @@ test "a disturbance can turn the ring's current around" {
     induced = motion.coil_current(plant, i) - coil.start_current
     expect is_within(induced, 4.0 * (model.currents[i] - coil.start_current), 1e-6)
   }
+}
+
+test "a ring that's pushed from one stable balance to another stays at the second" {
+  // Two coils beside a round ring's path each draw it level with themselves.
+  var design = small_design(1e-6)
+  (design.ring.half_height, design.ring.current) = (0.22, 1e3)
+  design.coils = design.coils[..2]
+  design.coils[0].center = Point { r: 1.3, z: 0.3 }
+  design.coils[1].center = Point { r: 1.3, z: -0.3 }
+  for edit segment in design.wall { segment.thickness = 0.0 }
+  plant = plant_of(design)
+  var motion = plant.start(1e-4)
+  heights = [0.0, -300.0, 0.0].map(force => {
+    motion.jump(plant, Upset { force })
+    motion.step(plant, Upset { force })
+    motion.height
+  })
+
+  expect heights[0] > 0.1 and plant.travel.floor.height < heights[1] < heights[2]
+  expect is_within(heights[2], -heights[0], 1e-6)
 }

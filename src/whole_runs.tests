@@ -83,17 +83,18 @@ test "a run is held or lost as the plain model's is, with the same motion, heat 
   expect_agreement(report, gentle.run_plainly(design, scenario))
 }
 
-// A machine with nothing alike above and below. Its ring can go 0.2 m up from a height of 2 m, and
+// A machine with nothing alike above and below. Its ring can go 0.2 m up from `start`, and
 // 0.4 m down.
-fn lopsided_design() -> Design {
-  var design = small_design(2.0)
+fn lopsided_design(start: F64) -> Design {
+  var design = small_design(start)
+  middle = start - 0.1
   for i, edit segment in design.wall {
-    (segment.from.z, segment.to.z) = (segment.from.z + 1.9, segment.to.z + 1.9)
+    (segment.from.z, segment.to.z) = (segment.from.z + middle, segment.to.z + middle)
     segment.thickness = 0.006 + 0.001 * F64(i)
   }
 
   design.wall[8].resistivity = 0.0
-  for edit coil in design.coils { coil.center.z += 1.9 }
+  for edit coil in design.coils { coil.center.z += middle }
   (design.coils[0].start_current, design.coils[2].start_current) = (2e3, -500.0)
   (design.coils[3].turns, design.coils[3].resistance) = (6.5, 0.03)
   design.coils[3].thermal.heat_capacity = 500.0
@@ -101,12 +102,13 @@ fn lopsided_design() -> Design {
 }
 
 test "a lopsided machine gives the plain model's run, all the way to either end" {
+  design = lopsided_design(each(2.0, -2.0))
   (force, segment) = each((1e4, 0), (-1e4, 5))
   push = Disturbance { first_tick: 10, ticks: 1000, force, extra_current: 0.0 }
   scenario = Scenario { ..pushed, steps_per_tick: 8, delay_ticks: 20, disturbances: [push] }
-  report = gentle.run(lopsided_design(), scenario)
+  report = gentle.run(design, scenario)
   expect report.contact?.segment == segment
-  expect_agreement(report, gentle.run_plainly(lopsided_design(), scenario))
+  expect_agreement(report, gentle.run_plainly(design, scenario))
 }
 
 type Few = Int where 0 <= it <= 12
