@@ -103,7 +103,10 @@ export fn run(
       has_kept_clear(machine.travel)
     }
 
+    // The requests are the last tick's, which until the controller's first call are the start's.
     invariant shows_requests(samples[tick], requests)
+
+    // Without this, the proof needs a much longer search.
     invariant if tick <= delay { identical(requests, start_voltages) }
 
     if machine.travel.contact(samples[tick].height) is not none { break }

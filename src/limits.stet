@@ -39,6 +39,8 @@ pub fn limits_reached(samples: [Sample]) -> List<LimitReached> {
 
     for coil, state in sample.coils {
       invariant every entry in reached { is_shown(samples, entry) and moment(entry) <= 2 * n + 1 }
+
+      // All of the sample's supplies are done by now.
       invariant lists_coils(reached, sample.coils, sample.coils.size, coil, n)
 
       if state.is_tripped { record(edit reached, coil, :overheating, n) }
