@@ -72,10 +72,12 @@ hosts/c/demo.c is a fuller caller, which builds in the same way. It holds a ring
 ## The model
 - Every part is a full circle around one axis. Each coil and wall segment is a circuit, which is coupled to all the others and to the ring. Walls are thin sheets, and resistances don't change with temperature.
 - The ring is a rigid ellipse that only moves vertically. The pull of the coils' start currents is what makes it unstable. Disturbances can push it or change its current, which is otherwise fixed.
-- It has no inertia, so it's always where the forces on it balance. If the wall can't give it a balance, it's lost in one step.
+- It has no inertia, so it's always where the forces on it balance. When a disturbance begins or ends, it jumps there at once. If the wall can't give it a balance, it's lost in one step.
 - Sensors measure its height, a coil's current, the flux through a loop or the field at a probe, each with its own Gaussian noise.
 
-To see whether a result is accurate, double `steps_per_tick` and halve the wall segments, and compare. The library doesn't warn of a step that's too long.
+To see whether a result is accurate, double `steps_per_tick`, cut each wall segment in two, and compare the heights and temperatures. Once a step is as short as plasma.h asks, halving it quarters its error. The library doesn't warn of a step that's too long.
+
+Two runs that are both held don't settle a case that's at the very edge, so try a slightly harder one too. On one machine, the largest push that's held is 2,304.9 N at one step a tick, 2,303.0 N at two, 2,302.6 N at four and 2,302.4 N at 64.
 
 On one core, with 4 coils and 2 sensors:
 
@@ -85,25 +87,31 @@ On one core, with 4 coils and 2 sensors:
 | 200 | 0.1 s | 1.2 s |
 | 1,000 | 3.4 s | 4.3 s |
 
-Those million samples take 290 MB. Running out of memory ends the process, unless the call is inside `plasma_TRY`, as one is in hosts/c/tests.c.
+A disturbance that changes in every tick makes such a run take about half as long again. Those million samples take 290 MB. Running out of memory ends the process, unless the call is inside `plasma_TRY`, as one is in hosts/c/tests.c.
 
 ## What's proved
 For every run that returns a report, whatever the controller asks for:
-- The controller is called once in each tick from the delay on, with the readings that the report shows exactly that many ticks earlier.
-- Each tick's voltages in the report are within their supplies' ranges, and differ from the last by no more than the slew rate allows, up to rounding.
-- A coil trips at the first tick's end that finds it at or above its trip temperature, and never otherwise. It stays tripped, and its voltage goes to 0 as fast as it may.
-- Every sample but the last is between the heights at which the ring touches the wall. A contact is reported exactly when the last one isn't, and nothing else ends a run early.
-- `limits` has every limit that the samples show and no other, in order of when each first shows.
+- The controller is called once in each tick from the delay on. It's handed the tick's number, the readings that the report shows exactly that many ticks earlier, and the last tick's requests. The requests that it leaves are that tick's in the report. Until its first call, they're the voltages that hold the start currents. The calls are proved in proved.stet, of the real `run` with a wrapper around the controller that notes each one.
+- Each tick's voltages in the report are within the ranges that the design gave, and differ from the last by no more than the slew rate allows, up to rounding.
+- Each of those voltages is exactly what was requested, or else the sample names a limit that really decided it.
+- A coil trips at the first tick's end that finds it at or above its trip temperature, and never otherwise. It stays tripped, and its voltage goes to 0 as fast as it may. This says nothing of a peak in the middle of a tick.
+- Every sample but the last is between the heights at which the ring touches the wall. A contact is reported exactly when the last one isn't, and nothing else ends a run early. A ring that's held was between those heights after every step and jump too.
+- Those two heights are the nearest at which the ring touches any of the design's segments, and a contact names such a segment. Where it touches a single segment is only tested.
+- `limits` has every limit that the samples show, once for each coil, and no other. They're in order of when each first shows, with a tick's supply limits before its trips.
 
-A supply is also proved to give exactly what it's asked for, unless it names a limit.
+The compiler also checks that building a machine and running it use no clock, file or other source of chance, apart from your controller.
+
+The proofs stop at the report. They don't say that its heights, currents, temperatures or readings are right, or that a run returns one.
 
 ## What's only tested
-- The physics: inductances against textbook values, and motion, currents and readings against a slow model that solves the circuit equations directly. That model shares the inductances and resistances. Nothing has been compared with a real machine.
-- Heating, noise, disturbances, and that a seed repeats a run.
-- Finding the heights at which the ring touches the wall, and stopping in the middle of a tick when it does.
-- That the supplies get the controller's latest request, the circuits get the reported voltages, and each sample's readings are of its own moment.
-- That each limit is listed once, with its last sample and count.
+- The physics, and so that a ring that can't be held isn't shown as held. Inductances and resistances are set beside textbook values and finely divided shapes. Motion, currents and readings are set beside a slow model that solves the circuit equations directly, and shares those inductances and resistances. Nothing has been compared with a real machine.
+- Whole runs under a controller, against that model with its own delay, supplies, disturbances, heating and trips. They include rings that are lost in four ways, a lopsided machine, and pushes within 4 N on each side of the largest that's held.
+- Heating against exact solutions, and that halving the step quarters the error in the motion and the heat, even after a sudden disturbance.
+- Noise, disturbances, and that a seed repeats a run.
+- That a contact stops the run in the step in which it happens.
+- That the circuits get the reported voltages, and each sample's time and readings are of its own moment.
+- Each limit's last sample and count, and that other ties are in the order of the coils.
 - That sound input is accepted, and bad input is refused with a `Problem`.
 - The calls from C, including several at once.
 
-Each sample is checked at run time, and a run whose numbers overflow fails with `overflow`. Indexes are checked at run time too, so a bug there would stop the process.
+Each sample is checked at run time, and a run whose numbers overflow fails with `overflow`. Indexes, the sizes of lists and what a supply takes for granted are checked at run time too, so a bug there would stop the process.
