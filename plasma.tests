@@ -362,7 +362,7 @@ test "each coil starts at its own coolant's temperature, and warms and cools fro
   for i in 0..2 { expect report.end().coils[i].temperature == coolants[i] }
 }
 
-test "a coil that's over its trip temperature only in the middle of a tick doesn't trip" {
+test "a coil that's over its trip temperature only in the middle of a tick trips too" {
   // Its temperature lags its current. It's 84 degrees as the pulse ends, and peaks at 91 soon
   // after.
   var design = idle_design()
@@ -384,7 +384,27 @@ test "a coil that's over its trip temperature only in the middle of a tick doesn
     report.end().coils[2].is_tripped
   })
 
-  expect tripped == [false, true]
+  expect tripped == [true, true]
+}
+
+test "a coil trips if a pulse that the ring induces overheats it, and is over within the tick" {
+  // It peaks at over 200 degrees, and is back under 90 by the end of the tick.
+  var design = small_design()
+  design.coils = [design.coils[2]]
+  design.coils[0].center = Point { r: 1.25, z: 0.0 }
+  (design.coils[0].thermal.heat_capacity, design.coils[0].thermal.cooling) = (2.0, 400.0)
+  drop = Disturbance { first_tick: 0, ticks: 2, force: 0.0, extra_current: -1e5 }
+  scenario = Scenario {
+    ..brief,
+    tick_seconds: 0.02,
+    ticks: 2,
+    steps_per_tick: 200,
+    disturbances: [drop],
+  }
+
+  report = uncontrolled(design, scenario)
+  expect report.samples.all(sample => sample.coils[0].temperature < 90.0)
+  expect report.causes() == [(0, :overheating)]
 }
 
 test "a coil's heat is what its supply put in, once its current has died away" {
