@@ -407,6 +407,52 @@ test "a coil trips if a pulse that the ring induces overheats it, and is over wi
   expect report.causes() == [(0, :overheating)]
 }
 
+// Gives a coil that cools quickly 10 ms of each voltage, in steps of 0.2 ms, and returns its
+// states.
+fn pulsed(volts: [i8], steps_per_tick: Size, trip_temperature: F64) -> List<CoilState> {
+  var design = idle_design()
+  (design.coils, design.wall) = ([design.coils[2]], [design.wall[0], design.wall[5]])
+  design.coils[0].supply.slew_rate = F64.infinity()
+  design.coils[0].thermal = Thermal {
+    heat_capacity: 5.0,
+    cooling: 2e3,
+    coolant_temperature: 20.0,
+    trip_temperature,
+  }
+
+  ticks_per_pulse = 50 / steps_per_tick
+  scenario = Scenario {
+    ..brief,
+    tick_seconds: 2e-4 * F64(steps_per_tick),
+    ticks: ticks_per_pulse * volts.size,
+    steps_per_tick,
+    delay_ticks: 0,
+  }
+
+  report = run(Machine(design), scenario, (tick, _, edit voltages) => {
+    voltages[0] = F64(volts[tick / ticks_per_pulse])
+  })
+
+  report.samples.map(sample => sample.coils[0])
+}
+
+type Pulses = List<i8> where it.size <= 6
+
+test "a coil trips in the tick of the first step that's too hot, however long a tick is" (
+  volts: Pulses,
+  chosen: u16,
+) {
+  steps = each(1, 5, 50)
+  heats = pulsed(volts, 1, F64.infinity()).map(state => state.temperature)
+
+  // The trip is just under one of the temperatures that the coil reaches, or under its highest.
+  for reached in [heats[Int(chosen) % heats.size], heats.max() else 20.0] {
+    trip = max(reached - 1e-6, 20.5)
+    expected = heats.find_where(heat => heat >= trip).map(step => step.ceil_div(steps))
+    expect pulsed(volts, steps, trip).find_where(state => state.is_tripped) == expected
+  }
+}
+
 test "a coil's heat is what its supply put in, once its current has died away" {
   var design = idle_design()
   design.coils = [design.coils[2]]
