@@ -2,7 +2,6 @@
 
 ## Open questions about the spec
 - **What does a trip do to a coil?** Here its supply stops listening, and goes to 0 V as fast as its slew rate allows, so a trip breaks no limit either. The circuit stays closed, and can still carry induced current. A breaker that opens it would be another model.
-- **Should a coil trip if it's too hot only in the middle of a tick?** Here it doesn't, since its protection looks once a tick. That takes a long tick and a coil that cools quickly: in one test, with ticks of 10 ms, a coil that trips at 90 degrees peaks at 91 and carries on. Tripping on the peak would be safer, but a sample would then need a new field to show why.
 - **Should a run warn that it's too close to call?** Rule 5 can only be met to within the error of the steps and of the wall's segments, so a ring that's just beyond holding may be shown as held. Nothing warns of that, or of a step that's too long. README.md says how to check.
 - **Which limit was "the" one?** A harmless brush with the slew rate may come long before the trip that loses the ring, so every limit that was reached is reported, earliest first.
 - **What does the controller see before the first reading is due?** Nothing. It isn't called, since any reading would be younger than the delay.
@@ -23,7 +22,7 @@
 - A request of NaN is taken as 0 V, and an infinite one as the end of the supply's range.
 - If a request is beyond both the range and the slew rate, the limit that's reported is the one that decided the voltage.
 - Among limits that first show in the same sample, the supplies' come before the trips, since they hold from the start of the tick. Other ties are in the order of the coils.
-- Temperatures are compared with their trips at the end of each tick, and a coil that's exactly at its trip temperature trips.
+- A coil trips if it's at or above its trip temperature after any step, even if it has cooled by the end of the tick. Its supply finishes that tick first, since voltages are steady during one.
 - A trip doesn't end the run, and a run that lasts all its ticks counts as held, however far the ring has moved.
 - A run starts with no current in the wall.
 - When a disturbance begins or ends, or the ring starts out of balance, it jumps to its balance at the start of that tick, in no time. If that takes it to the wall, it stays there, and the run ends with the tick's first step.

@@ -63,7 +63,7 @@ out/level   # Held at 0.2 s
 ```
 
 out/plasma.h describes the fields. Build a machine once, and run any number of scenarios on it, from several threads if you like. A report has:
-- `samples`: the start and each tick after it, with the ring's height, the readings, and each coil's request, voltage, current, temperature and trip.
+- `samples`: the start and each tick after it, with the ring's height, the readings, and each coil's request, voltage, current, temperature, peak temperature and trip.
 - `limits`: each limit that a coil reached (lowest or highest voltage, slew rate, overheating, or a request of NaN), earliest first, with when it was first and last reached.
 - `contact`: the wall segment that ended the run, if one did.
 
@@ -94,7 +94,7 @@ For every run that returns a report, whatever the controller asks for:
 - The controller is called once in each tick from the delay on. It's handed the tick's number, the readings that the report shows exactly that many ticks earlier, and the last tick's requests. The requests that it leaves are that tick's in the report. Until its first call, they're the voltages that hold the start currents. The calls are proved in proved.stet, of the real `run` with a wrapper around the controller that notes each one.
 - Each tick's voltages in the report are within the ranges that the design gave, and differ from the last by no more than the slew rate allows, up to rounding.
 - Each of those voltages is exactly what was requested, or else the sample names a limit that really decided it.
-- A coil trips at the first tick's end that finds it at or above its trip temperature, and never otherwise. It stays tripped, and its voltage goes to 0 as fast as it may. This says nothing of a peak in the middle of a tick.
+- A coil trips in the first tick whose peak temperature is at or above its trip temperature, and never otherwise. It stays tripped, and its voltage goes to 0 as fast as it may. No tick ends with a coil that hot and not tripped. That the peak is the highest of all the tick's steps is only tested.
 - Every sample but the last is between the heights at which the ring touches the wall. A contact is reported exactly when the last one isn't, and nothing else ends a run early. A ring that's held was between those heights after every step and jump too.
 - Those two heights are the nearest at which the ring touches any of the design's segments, and a contact names such a segment. Where it touches a single segment is only tested.
 - `limits` has every limit that the samples show, once for each coil, and no other. They're in order of when each first shows, with a tick's supply limits before its trips.

@@ -405,6 +405,7 @@ test "a coil trips if a pulse that the ring induces overheats it, and is over wi
   report = uncontrolled(design, scenario)
   expect report.samples.all(sample => sample.coils[0].temperature < 90.0)
   expect report.causes() == [(0, :overheating)]
+  expect report.samples[1].coils[0].peak_temperature > 200.0
 }
 
 // Gives a coil that cools quickly 10 ms of each voltage, in steps of 0.2 ms, and returns its
@@ -450,6 +451,15 @@ test "a coil trips in the tick of the first step that's too hot, however long a 
     trip = max(reached - 1e-6, 20.5)
     expected = heats.find_where(heat => heat >= trip).map(step => step.ceil_div(steps))
     expect pulsed(volts, steps, trip).find_where(state => state.is_tripped) == expected
+  }
+}
+
+test "a sample's peak temperature is the highest of its own tick" (volts: Pulses) {
+  steps = each(1, 5, 50)
+  heats = pulsed(volts, 1, F64.infinity()).map(state => state.temperature)
+  for n, state in pulsed(volts, steps, F64.infinity()) {
+    highest = heats[max(n - 1, 0) * steps..n * steps + 1].max() else F64.nan()
+    expect state.peak_temperature.is_near(highest, 1e-9)
   }
 }
 

@@ -40,6 +40,9 @@ pub data CoilState {
   output: Output,
   current: F64,
   temperature: F64,
+  // The highest temperature of that tick, at its start or after any of its steps. This is what
+  // trips the coil.
+  peak_temperature: F64,
   is_tripped: Bool,
 }
 
@@ -68,6 +71,7 @@ pub fn Coil.start(self) -> CoilState {
     output: Output { request: @start_voltage(), voltage: @start_voltage(), limit: none },
     current: @start_current,
     temperature: @thermal.coolant_temperature,
+    peak_temperature: @thermal.coolant_temperature,
     is_tripped: false,
   }
 }
@@ -79,14 +83,23 @@ pub spec fn Coil.obeys_limits(self, before: CoilState, after: CoilState, seconds
   @supply.min_voltage <= voltage <= @supply.max_voltage
     and last - most <= voltage <= last + most
     and @supply.accounts_for(after.output, last, before.is_tripped, seconds)
-    and after.is_tripped == (before.is_tripped or after.temperature >= @thermal.trip_temperature)
+    and after.is_tripped
+      == (before.is_tripped or after.peak_temperature >= @thermal.trip_temperature)
+    and (after.is_tripped or not (after.temperature >= @thermal.trip_temperature))
     and if before.is_tripped {
       voltage == 0.0 or voltage == last - most > 0.0 or voltage == last + most < 0.0
     }
 }
 
-// A coil's current and temperature at the end of a step.
-pub data Load { current: F64, temperature: F64 }
+// A coil's current and temperature at the end of a step, and its highest temperature so far in the
+// tick.
+pub type Load { pub current: F64, temperature: F64, peak_temperature: F64 }
+  claim @temperature.is_nan() or @temperature <= @peak_temperature
+
+// The load that the next tick starts with.
+pub fn CoilState.load(self) -> Load {
+  Load { current: @current, temperature: @temperature, peak_temperature: @temperature }
+}
 
 // The kelvins that each watt of net heating at the start of a step adds by its end. That's exact
 // for a steady power, however quickly the coil cools.
@@ -100,15 +113,18 @@ pub fn Coil.carry(self, load: Load, current: F64, kelvins_per_watt: F64) -> Load
   mean_square = (load.current * load.current + load.current * current + current * current) / 3.0
   cooling_watts = @thermal.cooling * (load.temperature - @thermal.coolant_temperature)
   rise = (mean_square * @resistance - cooling_watts) * kelvins_per_watt
-  Load { current, temperature: load.temperature + rise }
+  temperature = load.temperature + rise
+  Load { current, temperature, peak_temperature: max(load.peak_temperature, temperature) }
 }
 
 // The coil's state after a tick that ends with this load.
 pub fn Coil.after(self, before: CoilState, output: Output, load: Load) -> CoilState {
   // **Trips.** Overheating trips a coil, nothing else does, and nothing resets it.
-  claim result.is_tripped == (before.is_tripped or result.temperature >= @thermal.trip_temperature)
+  claim result.is_tripped
+    == (before.is_tripped or result.peak_temperature >= @thermal.trip_temperature)
   claim identical(result.output, output)
 
-  is_tripped = before.is_tripped or load.temperature >= @thermal.trip_temperature
-  CoilState { output, current: load.current, temperature: load.temperature, is_tripped }
+  Load { current, temperature, peak_temperature } = load
+  is_tripped = before.is_tripped or peak_temperature >= @thermal.trip_temperature
+  CoilState { output, current, temperature, peak_temperature, is_tripped }
 }

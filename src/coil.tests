@@ -21,7 +21,7 @@ fn coil(cooling: F64) -> Coil {
 
 // The state after a tick of one step, with a steady current.
 fn Coil.hold(self, before: CoilState, current: F64, seconds: F64) -> CoilState {
-  start = Load { current, temperature: before.temperature }
+  start = Load { ..before.load(), current }
   @after(before, before.output, @carry(start, current, @thermal.kelvins_per_watt(seconds)))
 }
 
@@ -64,6 +64,6 @@ test "a coil's winding stands in for its evenly filled rectangle" {
 }
 
 test "a current that reverses during a step heats its coil by the mean of its square" {
-  load = coil(0.0).carry(Load { current: 3.0, temperature: 0.0 }, -3.0, 1.0)
-  expect load == Load { current: -3.0, temperature: 6.0 }
+  load = coil(0.0).carry(Load { current: 3.0, temperature: 0.0, peak_temperature: 0.0 }, -3.0, 1.0)
+  expect load == Load { current: -3.0, temperature: 6.0, peak_temperature: 6.0 }
 }

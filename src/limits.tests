@@ -6,7 +6,7 @@ type Row = [(Limit?, Bool); 2]
 fn sample_of(row: Row) -> Sample {
   coils = row.map(((limit, is_tripped)) => {
     output = Output { request: 0.0, voltage: 0.0, limit }
-    CoilState { output, current: 0.0, temperature: 0.0, is_tripped }
+    CoilState { output, current: 0.0, temperature: 0.0, peak_temperature: 0.0, is_tripped }
   })
 
   Sample { time: 0.0, height: 0.0, coils, readings: [] }

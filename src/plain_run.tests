@@ -53,10 +53,6 @@ pub fn plain_run(
       }
     }
 
-    for i, coil in design.coils {
-      if coils[i].temperature >= coil.thermal.trip_temperature { coils[i].is_tripped = true }
-    }
-
     samples.push(PlainSample { height: model.height, coils })
   }
 
@@ -78,6 +74,7 @@ fn step(design: Design, edit model: PlainModel, edit coils: [PlainCoil], seconds
     second = warming(coil, model.currents[i], coils[i].temperature + first * seconds)
     coils[i].temperature += (first + second) / 2.0 * seconds
     coils[i].current = model.currents[i]
+    if coils[i].temperature >= coil.thermal.trip_temperature { coils[i].is_tripped = true }
   }
 }
 

@@ -112,7 +112,7 @@ pub fn Simulation.advance(
     machine.coils[i].supply.respond(requests[i], voltage, is_tripped, scenario.tick_seconds)
   })
 
-  var loads = last.coils.map(coil => Load { current: coil.current, temperature: coil.temperature })
+  var loads = last.coils.map(coil => coil.load())
   upset = @schedule.upset(tick)
   share = @drive(machine, outputs, upset, scenario.steps_per_tick, edit loads)
   coils = List.filled_by(machine.coils.size, i => {

@@ -39,7 +39,7 @@ static void summarize(const char *title, Tokamak tokamak, plasma_Scenario scenar
   double farthest = 0, hottest = -INFINITY;
   for (size_t n = 0; n < report.samples.size; n++) {
     farthest = fmax(farthest, fabs(samples[n].height));
-    for (int c = 0; c < COIL_COUNT; c++) hottest = fmax(hottest, samples[n].coils.data[c].temperature);
+    for (int c = 0; c < COIL_COUNT; c++) hottest = fmax(hottest, samples[n].coils.data[c].peak_temperature);
   }
 
   printf("%s: ", title);
