@@ -231,6 +231,17 @@ test "a push that throws the ring at the wall ends the run, however hard the coi
   expect is_within(report.end().time, 1e-3 + 1e-4 / F64(steps_per_tick), 1e-12)
 }
 
+test "a ring that's thrown at the wall isn't blamed on a coil that would overheat afterward" {
+  // The ring's jump induces a current in the coil, which has had no time to warm it.
+  var design = small_design()
+  design.coils[2].center = Point { r: 1.25, z: 0.3 }
+  design.coils[2].thermal = Thermal { ..design.coils[2].thermal, heat_capacity: 0.1, cooling: 0.0 }
+  blow = Disturbance { ..push, force: 2e5 }
+  report = uncontrolled(design, Scenario { ..brief, tick_seconds: 2e-4, disturbances: [blow] })
+  expect report.contact?.segment == 0 and report.end().coils[2].current.abs() > 1e3
+  expect report.causes() == [] and report.end().coils[2].temperature.is_near(20.0, 1e-9)
+}
+
 test "a disturbance that makes no sense is refused" {
   bad = each(
     Disturbance { ..push, first_tick: -1 },
