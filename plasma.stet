@@ -2,6 +2,7 @@
 // that wants to try its controller.
 
 import ./src/limits { LimitReached, limits_reached }
+import ./src/plant { Motion }
 import ./src/problem { Problem }
 import ./src/scenario { Scenario }
 import ./src/simulation {
@@ -89,6 +90,9 @@ export fn run(
 
   // A ring that's held didn't touch the wall between its samples either.
   claim if succeeds and result.contact is none { has_kept_clear(machine.travel) }
+
+  // No time passes once the ring has touched the wall.
+  claim before Motion.step(motion) { machine.travel.contact(motion.height) is none }
 
   // What `limits_reached` claims is true of this report.
   claim if succeeds { result.limits == limits_reached(result.samples) }

@@ -103,6 +103,7 @@ pub fn Simulation.advance(
   claim if succeeds { obeys_limits(machine, last, result, scenario.tick_seconds) }
   claim if succeeds { shows_requests(result, requests) }
   claim if succeeds { result.height.is_finite() }
+  claim before Motion.step(motion) { machine.travel.contact(motion.height) is none }
   claim if succeeds and machine.travel.contact(result.height) is none {
     has_kept_clear(machine.travel)
   }
@@ -132,6 +133,7 @@ fn Simulation.drive(
   steps: Int,
   edit loads: [Load],
 ) -> F64 {
+  claim before Motion.step(motion) { machine.travel.contact(motion.height) is none }
   claim if machine.travel.contact(@motion.height) is none { has_kept_clear(machine.travel) }
 
   @motion.apply(machine.plant, coil => outputs[coil].voltage)
