@@ -72,7 +72,7 @@ hosts/c/demo.c is a fuller caller, which builds in the same way. It holds a ring
 ## The model
 - Every part is a full circle around one axis. Each coil and wall segment is a circuit, which is coupled to all the others and to the ring. Walls are thin sheets, and resistances don't change with temperature.
 - The ring is a rigid ellipse that only moves vertically. The pull of the coils' start currents is what makes it unstable. Disturbances can push it or change its current, which is otherwise fixed.
-- It has no inertia, so it's always where the forces on it balance. When a disturbance begins or ends, it jumps there at once. If the wall can't give it a balance, it's lost in one step.
+- It has no inertia, so it's always where the forces on it balance. When a disturbance begins or ends, it jumps there at once. If the wall can't give it a balance, it's lost at once.
 - Sensors measure its height, a coil's current, the flux through a loop or the field at a probe, each with its own Gaussian noise.
 
 To see whether a result is accurate, double `steps_per_tick`, cut each wall segment in two, and compare the heights and temperatures. Once a step is as short as plasma.h asks, halving it quarters its error. The library doesn't warn of a step that's too long.
@@ -95,7 +95,7 @@ For every run that returns a report, whatever the controller asks for:
 - Each tick's voltages in the report are within the ranges that the design gave, and differ from the last by no more than the slew rate allows, up to rounding.
 - Each of those voltages is exactly what was requested, or else the sample names a limit that really decided it.
 - A coil trips in the first tick whose peak temperature is at or above its trip temperature, and never otherwise. It stays tripped, and its voltage goes to 0 as fast as it may. No tick ends with a coil that hot and not tripped. That the peak is the highest of all the tick's steps is only tested.
-- Every sample but the last is between the heights at which the ring touches the wall. A contact is reported exactly when the last one isn't, and nothing else ends a run early. A ring that's held was between those heights after every step and jump too.
+- Every sample but the last is between the heights at which the ring touches the wall. A contact is reported exactly when the last one isn't, and nothing else ends a run early. A ring that's held was between those heights after every step and jump too, and no step is taken after a contact.
 - Those two heights are the nearest at which the ring touches any of the design's segments, and a contact names such a segment. Where it touches a single segment is only tested.
 - `limits` has every limit that the samples show, once for each coil, and no other. They're in order of when each first shows, with a tick's supply limits before its trips.
 
@@ -108,7 +108,6 @@ The proofs stop at the report. They don't say that its heights, currents, temper
 - Whole runs under a controller, against that model with its own delay, supplies, disturbances, heating and trips. They include rings that are lost in four ways, a lopsided machine, and pushes within 4 N on each side of the largest that's held.
 - Heating against exact solutions, and that halving the step quarters the error in the motion and the heat, even after a sudden disturbance.
 - Noise, disturbances, and that a seed repeats a run.
-- That a contact stops the run in the step in which it happens.
 - That the circuits get the reported voltages, and each sample's time and readings are of its own moment.
 - Each limit's last sample and count, and that other ties are in the order of the coils.
 - That sound input is accepted, and bad input is refused with a `Problem`.

@@ -18,7 +18,8 @@ pub data Report {
   // this is empty, the supplies gave all that they were asked for.
   limits: List<LimitReached>,
   // Sample n is the machine after n ticks, so sample 0 is the start. A contact cuts the last tick
-  // short, at the end of the step in which it happened.
+  // short, at the end of the step in which it happened. If the ring jumped to the wall as that tick
+  // began, the last two samples have the same time.
   samples: List<Sample>,
 }
 

@@ -228,7 +228,7 @@ test "a push that throws the ring at the wall ends the run, however hard the coi
   })
 
   expect report.contact?.segment == if sign > 0.0 { 0 } else { 5 }
-  expect is_within(report.end().time, 1e-3 + 1e-4 / F64(steps_per_tick), 1e-12)
+  expect is_within(report.end().time, 1e-3, 1e-12)
 }
 
 test "a ring that's thrown at the wall isn't blamed on a coil that would overheat afterward" {

@@ -117,17 +117,15 @@ pub fn Motion.step(edit self, plant: Plant, upset: Upset) {
 type Pace = sudden | steady
 
 // Given amplitudes that leave out the ring's flux, puts the ring at the height where the currents
-// that it induces balance it. A ring that has touched the wall stays there.
+// that it induces balance it.
 fn Motion.put_ring_back(edit self, plant: Plant, upset: Upset, pace: Pace) {
   gains = if pace is :sudden { plant.sudden_gains[..] } else { @gains[..] }
   current = plant.ring.current + upset.extra_current
-  if plant.travel.contact(@height) is none {
-    @height = slide(@height, plant.travel.floor.height, plant.travel.ceiling.height, height => {
-      plant.ring_coupling.read(height, edit @coupling)
-      induced = current * weighted_dot(@coupling.slopes, @coupling.values, gains)
-      current * (math.dot(@coupling.slopes, @amplitudes) - induced) + upset.force
-    })
-  }
+  @height = slide(@height, plant.travel.floor.height, plant.travel.ceiling.height, height => {
+    plant.ring_coupling.read(height, edit @coupling)
+    induced = current * weighted_dot(@coupling.slopes, @coupling.values, gains)
+    current * (math.dot(@coupling.slopes, @amplitudes) - induced) + upset.force
+  })
 
   (@ring_current, @balanced_for) = (current, upset)
   plant.ring_coupling.read(@height, edit @coupling)

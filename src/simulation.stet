@@ -140,9 +140,8 @@ fn Simulation.drive(
   @motion.jump(machine.plant, upset)
   for i in 0..loads.size { loads[i].current = @motion.coil_current(machine.plant, i) }
 
-  // The jump is part of the first step, so that's taken even if the ring is now at the wall.
   var taken = 0
-  loop {
+  while taken < steps and machine.travel.contact(@motion.height) is none {
     invariant if machine.travel.contact(@motion.height) is none { has_kept_clear(machine.travel) }
 
     @motion.step(machine.plant, upset)
@@ -151,11 +150,9 @@ fn Simulation.drive(
       current = @motion.coil_current(machine.plant, i)
       loads[i] = machine.coils[i].carry(loads[i], current, @kelvins_per_watt[i])
     }
-
-    if taken == steps or machine.travel.contact(@motion.height) is not none {
-      return F64(taken) / F64(steps)
-    }
   }
+
+  F64(taken) / F64(steps)
 }
 
 fn Simulation.sample(edit self, machine: Machine, time: F64, take coils: List<CoilState>) -> Sample
