@@ -3,6 +3,7 @@
 #include <stdio.h>
 #include <stdlib.h>
 #include <string.h>
+#include <time.h>
 #include "tokamak.h"
 
 #define EXPECT(condition) \
@@ -155,6 +156,36 @@ static void test_a_long_run(const plasma_Machine *machine) {
   plasma_drop_Report(&report);
 }
 
+typedef struct { double seconds, last_current; } Ramp;
+
+// Lowers the ring's current by 1/8 A in each tick, with a disturbance for each tick. Either they
+// all last and add up, or each lasts one tick and gives the whole drop so far.
+static Ramp ramp_down(const plasma_Machine *machine, bool is_cumulative) {
+  enum { TICKS = 200000 };
+  plasma_Scenario scenario = standard_scenario();
+  scenario.ticks = TICKS;
+  scenario.disturbances = (plasma_DisturbanceList){.data = calloc(TICKS, sizeof(plasma_Disturbance)), .size = TICKS};
+  for (int n = 0; n < TICKS; n++) {
+    scenario.disturbances.data[n] = (plasma_Disturbance){
+      .first_tick = n, .ticks = is_cumulative ? INT64_MAX : 1, .extra_current = -0.125 * (is_cumulative ? 1 : n + 1),
+    };
+  }
+
+  clock_t start = clock();
+  plasma_Report report = run(machine, scenario, control, &(Controller){0});
+  Ramp ramp = {(double)(clock() - start) / CLOCKS_PER_SEC, last_sample(report).coils.data[UPPER_SHAPING].current};
+  EXPECT(!report.contact.is_some);
+  plasma_drop_Report(&report);
+  free(scenario.disturbances.data);
+  return ramp;
+}
+
+static void test_disturbances_that_pile_up_stay_quick(const plasma_Machine *machine) {
+  Ramp waveform = ramp_down(machine, false), staircase = ramp_down(machine, true);
+  EXPECT(staircase.last_current == waveform.last_current);
+  EXPECT(staircase.seconds < 10 * waveform.seconds);
+}
+
 int main(void) {
   Tokamak tokamak = standard_tokamak();
   plasma_Machine machine = build(design_of(&tokamak));
@@ -167,5 +198,6 @@ int main(void) {
   test_threads_share_a_machine(&machine);
   test_a_finer_wall_gives_the_same_motion();
   test_a_long_run(&machine);
+  test_disturbances_that_pile_up_stay_quick(&machine);
   plasma_drop_Machine(&machine);
 }
