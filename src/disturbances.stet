@@ -18,27 +18,55 @@ pub fn Disturbance.is_valid(self) -> Bool {
   @first_tick >= 0 and @ticks >= 0 and @force.is_finite() and @extra_current.is_finite()
 }
 
-// A recorded waveform has a disturbance for every tick, so a tick only looks at those that have
-// begun and haven't ended. `waiting` has the next to begin at its end.
-pub type Schedule { waiting: List<Disturbance>, active: List<Disturbance> = [] }
+// The first tick that it no longer covers. No run gets as far as the largest Int.
+fn Disturbance.end_tick(self) -> Int { @first_tick.saturating_add(@ticks) }
 
-pub fn Schedule.new(disturbances: [Disturbance]) -> Schedule {
-  Schedule { waiting: disturbances.sorted_by(disturbance => disturbance.first_tick).reversed() }
+// A recorded waveform has a disturbance for every tick, and they may all overlap. So a tick only
+// looks at those that begin or end in it.
+pub type Schedule {
+  // In the order that they begin, and then their indexes in the order that they end.
+  disturbances: List<Disturbance>,
+  ending_order: List<Size>,
+  begun: Size = 0,
+  ended: Size = 0,
+
+  // A tree with a leaf for each disturbance, in which node k is the sum of nodes 2k and 2k + 1. A
+  // running total would keep the rounding of those that had ended.
+  sums: List<Upset>,
+}
+
+pub fn Schedule.new(given: [Disturbance]) -> Schedule {
+  disturbances = given.sorted_by(disturbance => disturbance.first_tick)
+  var ending_order: List<Size> = List.filled_by(disturbances.size, i => i)
+  ending_order.sort_by_int(i => disturbances[i].end_tick())
+  Schedule { disturbances, ending_order, sums: List.filled(2 * max(given.size, 1), Upset {}) }
 }
 
 // The sum of the disturbances in a tick. Ask for the ticks in order.
 pub fn Schedule.upset(edit self, tick: Size) -> Upset {
-  while @waiting.last() is some(next) and next.first_tick <= tick {
-    @active.push(next)
-    _ = @waiting.pop()
+  while @disturbances.get(@begun) is some(next) and next.first_tick <= tick {
+    @set(@begun, Upset { force: next.force, extra_current: next.extra_current })
+    @begun += 1
   }
 
-  @active.retain(disturbance => tick - disturbance.first_tick < disturbance.ticks)
-  var upset = Upset {}
-  for disturbance in @active {
-    upset.force += disturbance.force
-    upset.extra_current += disturbance.extra_current
+  while @ending_order.get(@ended) is some(next) and @disturbances[next].end_tick() <= tick {
+    @set(next, Upset {})
+    @ended += 1
   }
 
-  upset
+  @sums[1]
+}
+
+// Sets what one disturbance adds.
+fn Schedule.set(edit self, index: Size, upset: Upset) {
+  var node = @disturbances.size + index
+  @sums[node] = upset
+  while node > 1 {
+    node /= 2
+    (a, b) = (@sums[2 * node], @sums[2 * node + 1])
+    @sums[node] = Upset {
+      force: a.force + b.force,
+      extra_current: a.extra_current + b.extra_current,
+    }
+  }
 }
