@@ -6,6 +6,7 @@ import ./src/magnetics { Point }
 import ./src/sensors { Probe, Sensor }
 import ./src/small_machine { small_design }
 import ./src/supply { Limit, Supply }
+import ./src/wall { WallSegment }
 
 const brief = Scenario {
   tick_seconds: 1e-4,
@@ -651,4 +652,22 @@ test "after a request of NaN, the circuits get the voltage that's on its way to 
 
   expect broken.samples[11..14].map(sample => sample.coils[2].output.voltage) == [60.0, 20.0, 0.0]
   expect sound.end().height == broken.end().height
+}
+
+// A machine with walls and coils only at its sides, and a limiter this far above it and below it.
+fn open_design(above: F64, below: F64) -> Design {
+  var design = small_design(5e-3)
+  for edit coil in design.coils[..2] { coil.center.r = 1.35 }
+  design.wall = design.wall[2..4] + design.wall[7..9]
+  for z in [above, -below] {
+    (from, to) = (Point { r: 0.5, z }, Point { r: 1.5, z })
+    design.wall.push(WallSegment { from, to, thickness: 0.0, resistivity: 0.0 })
+  }
+
+  design
+}
+
+test "a limiter that's a long way off leaves a held ring held" {
+  report = controlled(open_design(0.7, each(0.7, 1e3, 1e6)), brief)
+  expect report.contact is none and report.end().height.abs() < 1e-3
 }
