@@ -671,3 +671,25 @@ test "a limiter that's a long way off leaves a held ring held" {
   report = controlled(open_design(0.7, each(0.7, 1e3, 1e6)), brief)
   expect report.contact is none and report.end().height.abs() < 1e-3
 }
+
+type Doublings = Int where 0 <= it <= 40
+
+test "limiters that the ring never touches can be at any distance, and the run is the same" (
+  above: Doublings,
+  below: Doublings,
+  newtons: i8,
+) {
+  shove = Disturbance { ..push, force: 5.0 * F64(newtons) }
+  reports = [(0, 0), (above, below)].map(((up, down)) => {
+    var design = open_design(F64(0.7).ldexp(up), F64(0.7).ldexp(down))
+    probe = Probe { at: Point { r: 0.75, z: 0.2 }, angle: 1.0 }
+    design.sensors.push(Sensor { measures: :field(probe), noise: 0.0 })
+    controlled(design, Scenario { ..brief, ticks: 60, disturbances: [shove] })
+  })
+
+  expect reports.all(report => report.contact is none)
+  for n, near in reports[0].samples {
+    far = reports[1].samples[n]
+    expect far.height.is_near(near.height, 1e-6) and far.readings[1].is_near(near.readings[1], 1e-6)
+  }
+}

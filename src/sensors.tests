@@ -89,6 +89,25 @@ test "a flux loop follows the ring to either end of a travel that's off center" 
   expect is_within(instruments.read(motion, edit rng)[0], flux, 1e-8)
 }
 
+test "a flux loop reads a small ring that passes it anywhere on a long travel" (
+  meters: i8,
+  mm: i8,
+) {
+  at = Point { r: 1.02, z: F64(meters) }
+  center = Point { r: 1.0, z: at.z + 1e-3 * F64(mm) }
+  ring = Ring { center, half_width: 0.01, half_height: 0.015, current: 1.0 }
+  var design = Design { ..small_design(), ring, coils: [] }
+  design.wall = [design.wall[0], design.wall[5]]
+  for edit piece in design.wall {
+    (piece.from.z, piece.to.z) = (200.0 * piece.from.z, 200.0 * piece.to.z)
+  }
+
+  (plant, instruments) = set_up(design, noiseless([:flux(at)]))
+  var rng = random.new(0)
+  flux = inductance(Winding { filaments: [Filament { at, turns: 1.0 }] }, ring.winding(center.z))
+  expect is_within(instruments.read(plant.start(1e-4), edit rng)[0], flux, 1e-6)
+}
+
 test "every kind of sensor has noise, and it's Gaussian" {
   at = Point { r: 1.3, z: -0.3 }
   measures = each(Quantity.height, :coil_current(0), :flux(at), :field(Probe { at, angle: 1.0 }))
