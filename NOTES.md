@@ -26,6 +26,6 @@
 - A trip doesn't end the run, and a run that lasts all its ticks counts as held, however far the ring has moved.
 - A run starts with no current in the wall.
 - When a disturbance begins or ends, or the ring starts out of balance, it jumps to its balance at the start of that tick, in no time. If that takes it to the wall, the run ends at that moment. The last sample still shows what the supplies had just switched to, and any limit on that.
-- The ring needs a wall segment or a limiter above and below it, and no coil or sensor may be in its way.
+- The ring needs a wall segment or a limiter above and below it, and no coil or sensor may be in its way. A limiter may be far off, but a travel of over 1e50 times the ring's radius is refused as `overflow`.
 - Conductors are refused as overlapping only if their circuits can't be told apart, as when one is given twice. A partial overlap may be accepted.
 - Each coil has its own supply. For a pair in anti-series, ask for opposite voltages.

@@ -672,6 +672,18 @@ test "a limiter that's a long way off leaves a held ring held" {
   expect report.contact is none and report.end().height.abs() < 1e-3
 }
 
+test "a ring that's driven off reaches its limiter, however far, or else the machine is refused" {
+  far = each(1e3, 1e49, 1e51, F64.max_value())
+  var design = open_design(0.7, far)
+  design.coils = [design.coils[0]]
+  design.coils[0].start_current = -3e4
+  if far > 1e50 {
+    expect uncontrolled(design, brief) fails :overflow
+  } else {
+    expect uncontrolled(design, brief).contact?.segment == 5
+  }
+}
+
 type Doublings = Int where 0 <= it <= 40
 
 test "limiters that the ring never touches can be at any distance, and the run is the same" (

@@ -1,25 +1,28 @@
 // Finds where a ring with no inertia comes to rest.
 
-import ./profile { cell_count }
-
 // Slides from `start` the way that the force points, until the force vanishes or an end is reached.
-// Returns NaN if the force overflows.
+// It goes in strides, over each of which the force should be nearly straight. Returns NaN if the
+// force overflows, or a stride is lost in rounding.
 //
 // Newton's method would be as happy with a balance that's unstable, or one behind the ring, and so
 // would show a ring that the wall can't slow as if it were held.
-pub fn slide(start: F64, low: F64, high: F64, force_at: fn(F64) -> F64) -> F64 {
+pub fn slide(
+  start: F64,
+  low: F64,
+  high: F64,
+  stride_at: fn(F64) -> F64,
+  force_at: fn(F64) -> F64,
+) -> F64 {
   var here = Probe { height: start, force: force_at(start) }
   if not here.force.is_finite() { return F64.nan() }
   if here.force == 0.0 { return start }
 
   (direction, end) = if here.force > 0.0 { (1.0, high) } else { (-1.0, low) }
-  stride = (high - low) / F64(cell_count)
-  for strides in 1..=cell_count + 1 {
-    height = (start + direction * F64(strides) * stride).clamp(low, high)
+  while here.height != end {
+    height = (here.height + direction * stride_at(here.height)).clamp(low, high)
     next = Probe { height, force: force_at(height) }
-    if not next.force.is_finite() { return F64.nan() }
+    if not next.force.is_finite() or height == here.height { return F64.nan() }
     if next.force * direction < 0.0 { return close_in(here, next, force_at) }
-    if height == end { break }
     here = next
   }
 

@@ -8,7 +8,7 @@ import ./problem { Problem }
 import ./rows { are_finite }
 
 // The coils come first, in their order, and then the segments that conduct.
-pub type Circuits { windings: List<Winding>, pub readonly modes: List<Mode> }
+pub type Circuits { pub readonly windings: List<Winding>, pub readonly modes: List<Mode> }
 
 pub fn Circuits.new(design: Design) -> Circuits fails Problem {
   var windings = design.coils.map(coil => coil.winding())

@@ -67,6 +67,23 @@ pub fn inductance(first: Winding, second: Winding) -> F64 {
   total
 }
 
+// Roughly how near a winding comes to the nearest of some others, though never nearer than their
+// patches' spread. Its inductances with them bend on no smaller a scale than this.
+pub fn clearance(winding: Winding, others: [Winding]) -> F64 {
+  var least = F64.infinity()
+  for other in others {
+    for a in winding.filaments {
+      for b in other.filaments {
+        // A true distance would need squares, which can overflow.
+        apart = max((a.at.r - b.at.r).abs(), (a.at.z - b.at.z).abs())
+        least = min(least, max(apart, max(a.spread, b.spread)))
+      }
+    }
+  }
+
+  least
+}
+
 // Maxwell's formula for two loops. Its elliptic integrals are worked out together, by the
 // arithmetic-geometric mean of the least and the greatest distance between the loops, which leaves
 // a sum of positive terms that loses no digits when the loops are far apart.

@@ -10,6 +10,7 @@ import ./balance { slide }
 import ./circuits { Circuits }
 import ./decay { mean_remaining }
 import ./design { Design }
+import ./magnetics { clearance }
 import ./profile { Profile, Tangents }
 import ./ring { Ring }
 import ./rows { add_scaled, weighted_dot }
@@ -40,9 +41,12 @@ pub fn Plant.new(design: Design, circuits: Circuits, travel: Travel) -> Plant {
     decay_rates: circuits.modes.map(mode => mode.decay_rate),
     coil_shares: List.filled_by(design.coils.size, coil => circuits.coil_shares(coil)),
     start_amplitudes,
-    ring_coupling: Profile(travel.floor.height, travel.ceiling.height, height => {
-      circuits.coupling(design.ring.winding(height))
-    }),
+    ring_coupling: Profile(
+      travel.floor.height,
+      travel.ceiling.height,
+      height => clearance(design.ring.winding(height), circuits.windings),
+      height => circuits.coupling(design.ring.winding(height)),
+    ),
     sudden_gains: List.filled(circuits.modes.size, 1.0),
   }
 }
@@ -121,11 +125,18 @@ type Pace = sudden | steady
 fn Motion.put_ring_back(edit self, plant: Plant, upset: Upset, pace: Pace) {
   gains = if pace is :sudden { plant.sudden_gains[..] } else { @gains[..] }
   current = plant.ring.current + upset.extra_current
-  @height = slide(@height, plant.travel.floor.height, plant.travel.ceiling.height, height => {
-    plant.ring_coupling.read(height, edit @coupling)
-    induced = current * weighted_dot(@coupling.slopes, @coupling.values, gains)
-    current * (math.dot(@coupling.slopes, @amplitudes) - induced) + upset.force
-  })
+  (low, high) = (plant.travel.floor.height, plant.travel.ceiling.height)
+  @height = slide(
+    @height,
+    low,
+    high,
+    height => plant.ring_coupling.cell_height(height),
+    height => {
+      plant.ring_coupling.read(height, edit @coupling)
+      induced = current * weighted_dot(@coupling.slopes, @coupling.values, gains)
+      current * (math.dot(@coupling.slopes, @amplitudes) - induced) + upset.force
+    },
+  )
 
   (@ring_current, @balanced_for) = (current, upset)
   plant.ring_coupling.read(@height, edit @coupling)

@@ -3,7 +3,7 @@
 import math { tau }
 import random { Rng }
 import ./circuits { Circuits }
-import ./magnetics { Filament, Point, Winding, inductance }
+import ./magnetics { Filament, Point, Winding, clearance, inductance }
 import ./plant { Motion }
 import ./profile { Profile }
 import ./ring { Ring }
@@ -79,10 +79,15 @@ pub fn Instruments.new(
   })
 
   windings = sensors.map(sensor => sensor.winding())
-  per_ring_ampere = Profile(travel.floor.height, travel.ceiling.height, height => {
-    ring_winding = ring.winding(height)
-    windings.map(winding => inductance(winding, ring_winding))
-  })
+  per_ring_ampere = Profile(
+    travel.floor.height,
+    travel.ceiling.height,
+    height => clearance(ring.winding(height), windings),
+    height => {
+      ring_winding = ring.winding(height)
+      windings.map(winding => inductance(winding, ring_winding))
+    },
+  )
 
   Instruments { sensors, per_mode, per_ring_ampere }
 }

@@ -45,6 +45,9 @@ export fn Machine.new(design: Design) -> Machine fails Problem uses nothing {
   design.check_parts()
   travel = find_travel(design.ring, design.wall)
   design.check_path(travel)
+
+  // Far beyond this the force on a runaway ring underflows, so it would stop and pass for held.
+  if travel.ceiling.height - travel.floor.height > 1e50 * design.ring.center.r { fail :overflow }
   circuits = Circuits(design)
   Machine {
     coils: design.coils,
