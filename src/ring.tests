@@ -53,6 +53,30 @@ test "a wide, a round and a tall ring are each pulled as their own ellipse would
   expect is_within(pull(at, height => ring.winding(height)), expected, 2e-3)
 }
 
+// The ring's ellipse, cut into 1,920 patches.
+fn finely_filled(ring: Ring, height: F64) -> Winding {
+  var filaments = List<Filament>()
+  for band in 0..20 {
+    for spoke in 0..96 {
+      (share, angle) = ((F64(band) + 0.5) / 20.0, pi * F64(spoke) / 48.0)
+      r = ring.center.r + share * ring.half_width * angle.cos()
+      z = height + share * ring.half_height * angle.sin()
+      filaments.push(Filament { at: Point { r, z }, turns: 2.0 * share / (20.0 * 96.0) })
+    }
+  }
+
+  Winding { filaments }
+}
+
+test "a fat ring near the axis, and a slender one, are pulled as their ellipses would be" {
+  (r, half_width, half_height, at) =
+    each((0.85, 0.6, 1.2, Point { r: 1.5, z: 0.8 }), (1.0, 0.1, 0.5, Point { r: 1.12, z: 0.18 }))
+
+  ring = Ring { ..tall, center: Point { r, z: 0.0 }, half_width, half_height }
+  expected = pull(at, height => finely_filled(ring, height))
+  expect is_within(pull(at, height => ring.winding(height)), expected, 0.02)
+}
+
 test "a level line is touched by the ring's tips" {
   span = tall.heights_touching(Point { r: 1.0, z: 3.0 }, Point { r: 3.0, z: 3.0 })
   expect span == Span { low: 2.0, high: 4.0 }
