@@ -53,15 +53,18 @@ test "a wide, a round and a tall ring are each pulled as their own ellipse would
   expect is_within(pull(at, height => ring.winding(height)), expected, 2e-3)
 }
 
-// The ring's ellipse, cut into 1,920 patches.
+// The ring's ellipse, cut into 1,920 patches, or more if it's slender.
 fn finely_filled(ring: Ring, height: F64) -> Winding {
+  elongation = max(ring.half_height / ring.half_width, ring.half_width / ring.half_height)
+  fineness = (elongation / 5.0).ceil().to_int() else panic("it's finite")
+  (bands, spokes) = (20 * fineness, 96 * fineness)
   var filaments = List<Filament>()
-  for band in 0..20 {
-    for spoke in 0..96 {
-      (share, angle) = ((F64(band) + 0.5) / 20.0, pi * F64(spoke) / 48.0)
+  for band in 0..bands {
+    for spoke in 0..spokes {
+      (share, angle) = ((F64(band) + 0.5) / F64(bands), 2.0 * pi * F64(spoke) / F64(spokes))
       r = ring.center.r + share * ring.half_width * angle.cos()
       z = height + share * ring.half_height * angle.sin()
-      filaments.push(Filament { at: Point { r, z }, turns: 2.0 * share / (20.0 * 96.0) })
+      filaments.push(Filament { at: Point { r, z }, turns: 2.0 * share / F64(bands * spokes) })
     }
   }
 
@@ -75,6 +78,34 @@ test "a fat ring near the axis, and a slender one, are pulled as their ellipses 
   ring = Ring { ..tall, center: Point { r, z: 0.0 }, half_width, half_height }
   expected = pull(at, height => finely_filled(ring, height))
   expect is_within(pull(at, height => ring.winding(height)), expected, 0.02)
+}
+
+// A half axis in centimeters, for a ring whose center is a meter from the axis.
+type HalfWidth = Int where 7 <= it <= 70
+type HalfHeight = Int where 7 <= it <= 140
+
+test "a ring of any shape has its ellipse's field, all around it and close by" (
+  wide: HalfWidth,
+  high: HalfHeight,
+  bearing: u8,
+) {
+  (half_width, half_height) = (F64(wide) / 100.0, F64(high) / 100.0)
+  ring = Ring { ..tall, center: Point { r: 1.0, z: 0.0 }, half_width, half_height }
+  (angle, gap) = (pi * F64(bearing) / 128.0, 0.3 * min(half_width, half_height))
+  at = Point { r: 1.0 + (half_width + gap) * angle.cos(), z: (half_height + gap) * angle.sin() }
+  (found, expected) =
+    (flux_slopes(ring.winding(0.0), at), flux_slopes(finely_filled(ring, 0.0), at))
+  expect (found.0 - expected.0).hypot(found.1 - expected.1) <= 0.02 * expected.0.hypot(expected.1)
+}
+
+// How a winding's flux through a loop changes as the loop grows, and as it rises.
+fn flux_slopes(winding: Winding, at: Point) -> (F64, F64) {
+  fluxes = [(0.0, 0.0), (1e-6, 0.0), (0.0, 1e-6)].map(((dr, dz)) => {
+    moved = Filament { at: Point { r: at.r + dr, z: at.z + dz }, turns: 1.0 }
+    inductance(winding, Winding { filaments: [moved] })
+  })
+
+  (fluxes[1] - fluxes[0], fluxes[2] - fluxes[0])
 }
 
 test "a level line is touched by the ring's tips" {
