@@ -77,7 +77,7 @@ hosts/c/demo.c is a fuller caller, which builds in the same way. It holds a ring
 
 To see whether a result is accurate, double `steps_per_tick`, cut each wall segment in two, and compare the heights and temperatures. Once a step is as short as plasma.h asks, halving it quarters its error. The library doesn't warn of a step that's too long.
 
-Two runs that are both held don't settle a case that's at the very edge, so try a slightly harder one too. On one machine, the largest push that's held is 2,304.9 N at one step a tick, 2,303.0 N at two, 2,302.6 N at four and 2,302.4 N at 64.
+Two runs that are both held don't settle a case that's at the very edge, so try a slightly harder one too. On one machine, the largest push that's held is 2,469.2 N at one step a tick, 2,467.4 N at two, 2,466.9 N at four and 2,466.8 N at 64.
 
 On one core, with 4 coils and 2 sensors:
 

@@ -23,14 +23,21 @@ pub fn Ring.is_valid(self) -> Bool {
 }
 
 // The ring as one turn, with its center at `height`. From outside, an ellipse's field is that of a
-// sheet between its foci, so the filaments lie at the Gauss-Chebyshev points of that line.
+// sheet between its foci, so the filaments lie at the Gauss-Chebyshev points of that line. A
+// slender ring needs more of them, or a wall at its side could tell them apart.
 pub fn Ring.winding(self, height: F64) -> Winding {
-  focus = ((@half_height - @half_width) * (@half_height + @half_width)).abs().sqrt()
+  (long, short) = (max(@half_height, @half_width), min(@half_height, @half_width))
+  focus = ((long - short) * (long + short)).sqrt()
   (across, up) = if @half_height > @half_width { (0.0, focus) } else { (focus, 0.0) }
-  filaments = [1.0, 2.0, 3.0, 4.0, 5.0].map(k => {
-    angle = k * pi / 6.0
-    at = Point { r: @center.r + across * angle.cos(), z: height + up * angle.cos() }
-    Filament { at, turns: angle.sin().powi(2) / 3.0 }
+  count = (3.0 * long / short).round().to_int_clamped(5, 64)
+  filaments = List.filled_by(count, k => {
+    angle = pi * F64(k + 1) / F64(count + 1)
+
+    // A loop's area goes as the square of its radius, so the ring's outer half counts for more.
+    // This moves the filaments out to the ellipse's mean square radius.
+    r = (@center.r + across * angle.cos()).hypot(short * angle.sin() / F64(3.0).sqrt())
+    at = Point { r, z: height + up * angle.cos() }
+    Filament { at, turns: 2.0 * angle.sin().powi(2) / F64(count + 1) }
   })
 
   Winding { filaments }

@@ -33,23 +33,10 @@ fn pull(at: Point, winding_at: fn(F64) -> Winding) -> F64 {
 test "a wide, a round and a tall ring are each pulled as their own ellipse would be" {
   (half_width, half_height) = each((1.0, 0.4), (0.7, 0.7), (0.4, 1.0))
 
-  // It's far from the axis, since the filaments ignore how the ellipse bends around that.
+  // It's far from the axis, where the filaments should be all but exact.
   ring = Ring { ..tall, center: Point { r: 100.0, z: 0.0 }, half_width, half_height }
   at = each(Point { r: 100.0, z: 1.4 }, Point { r: 101.3, z: -0.6 }, Point { r: 99.0, z: 1.0 })
-  expected = pull(at, height => {
-    var filaments = List<Filament>()
-    for band in 0..20 {
-      for spoke in 0..24 {
-        (share, angle) = ((F64(band) + 0.5) / 20.0, pi * F64(spoke) / 12.0)
-        r = 100.0 + share * half_width * angle.cos()
-        z = height + share * half_height * angle.sin()
-        filaments.push(Filament { at: Point { r, z }, turns: 2.0 * share / (20.0 * 24.0) })
-      }
-    }
-
-    Winding { filaments }
-  })
-
+  expected = pull(at, height => finely_filled(ring, height))
   expect is_within(pull(at, height => ring.winding(height)), expected, 2e-3)
 }
 

@@ -22,11 +22,14 @@ test "probes read a round ring's field as Biot and Savart give it" {
   ring = Ring { center: Point { r: 1.0, z: 0.1 }, half_width: 0.2, half_height: 0.2, current }
   at = Point { r: each(0.1, 1.5), z: each(-0.3, 0.9) }
   var outward = 0.0, upward = 0.0
-  for step in 0..1000 {
-    cosine = (tau * F64(step) / 1000.0).cos()
-    cubed = (at.r * at.r + 1.0 - 2.0 * at.r * cosine + (at.z - 0.1).powi(2)).pow(1.5)
-    outward += mu0 * current / 2000.0 * (at.z - 0.1) * cosine / cubed
-    upward += mu0 * current / 2000.0 * (1.0 - at.r * cosine) / cubed
+  for filament in ring.winding(0.1).filaments {
+    (r, scale) = (filament.at.r, mu0 * current * filament.turns * filament.at.r / 2000.0)
+    for step in 0..1000 {
+      cosine = (tau * F64(step) / 1000.0).cos()
+      cubed = (at.r * at.r + r * r - 2.0 * at.r * r * cosine + (at.z - 0.1).powi(2)).pow(1.5)
+      outward += scale * (at.z - 0.1) * cosine / cubed
+      upward += scale * (r - at.r * cosine) / cubed
+    }
   }
 
   probes = noiseless([0.0, pi / 2.0].map(angle => Quantity.field(Probe { at, angle })))

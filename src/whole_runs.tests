@@ -153,7 +153,7 @@ fn strained_design() -> Design {
 }
 
 test "the largest push that's held is the plain model's, to a few newtons, at any step" {
-  (force, is_held) = each((2299.0, true), (2306.0, false), (2320.0, false))
+  (force, is_held) = each((2463.0, true), (2470.0, false), (2484.0, false))
   (design, firm) = (strained_design(), Gains { per_meter: 6937.0, per_speed: 6.0 })
   push = Disturbance { first_tick: 10, ticks: 50, force, extra_current: 0.0 }
   scenario = Scenario { ..pushed, ticks: 1000, delay_ticks: 0, disturbances: [push] }

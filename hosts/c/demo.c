@@ -69,7 +69,7 @@ static void print_csv(void) {
 
 static void compare_machines(void) {
   plasma_Scenario late = standard_scenario();
-  late.delay_ticks = 30;
+  late.delay_ticks = 40;
   Tokamak weak = standard_tokamak(), light = standard_tokamak();
   for (int c = UPPER_CONTROL; c <= LOWER_CONTROL; c++) {
     weak.coils[c].supply = (plasma_Supply){.min_voltage = -15, .max_voltage = 15, .slew_rate = INFINITY};
@@ -77,7 +77,7 @@ static void compare_machines(void) {
   }
 
   summarize("Sound machine", standard_tokamak(), standard_scenario());
-  summarize("3 ms of delay", standard_tokamak(), late);
+  summarize("4 ms of delay", standard_tokamak(), late);
   summarize("15 V supplies", weak, standard_scenario());
   summarize("Light coils", light, standard_scenario());
 }

@@ -28,7 +28,7 @@ typedef struct { Controller controller; int64_t calls; double seen[2000][SENSOR_
 
 static void record(void *context, int64_t tick, plasma_F64Slice readings, plasma_MutableF64Slice volts) {
   Recorder *recorder = context;
-  EXPECT(readings.size == SENSOR_COUNT && volts.size == COIL_COUNT && tick == 30 + recorder->calls);
+  EXPECT(readings.size == SENSOR_COUNT && volts.size == COIL_COUNT && tick == 40 + recorder->calls);
   memcpy(recorder->seen[recorder->calls++], readings.data, sizeof recorder->seen[0]);
   control(&recorder->controller, tick, readings, volts);
 }
@@ -36,10 +36,10 @@ static void record(void *context, int64_t tick, plasma_F64Slice readings, plasma
 static void test_readings_are_delayed_and_stop_at_contact(const plasma_Machine *machine) {
   static Recorder recorder;
   plasma_Scenario scenario = standard_scenario();
-  scenario.delay_ticks = 30;
+  scenario.delay_ticks = 40;
   plasma_Report report = run(machine, scenario, record, &recorder);
   EXPECT(report.contact.is_some && last_sample(report).height == report.contact.value.height);
-  EXPECT(recorder.calls > 0 && recorder.calls == (int64_t)report.samples.size - 1 - 30);
+  EXPECT(recorder.calls > 0 && recorder.calls == (int64_t)report.samples.size - 1 - 40);
   for (int64_t n = 0; n < recorder.calls; n++) {
     EXPECT(memcmp(recorder.seen[n], report.samples.data[n].readings.data, sizeof recorder.seen[n]) == 0);
   }
