@@ -218,6 +218,21 @@ test "halving the step quarters the error, even after a start out of balance or 
   expect is_within((heats[0] - heats[1]) / (heats[1] - heats[2]), 4.0, 0.05)
 }
 
+test "a step of a tenth of the wall's L/R is short enough, however thin the wall is" {
+  thickness = each(1e-2, 1e-3, 1e-4, 1e-5)
+  var design = small_design()
+  for edit segment in design.wall { segment.thickness = thickness }
+  for edit coil in design.coils { coil.start_current = 0.0 }
+  tick_seconds = 0.1 * (6e-7 * thickness * 0.35 / 7e-7)
+  heights = [1, 2, 4].map(steps_per_tick => {
+    scenario = Scenario { ..brief, tick_seconds, ticks: 20, steps_per_tick, disturbances: [push] }
+    uncontrolled(design, scenario).end().height
+  })
+
+  expect is_within(heights[0], heights[2], 1e-3)
+  expect is_within((heights[0] - heights[1]) / (heights[1] - heights[2]), 4.0, 0.05)
+}
+
 test "a push that throws the ring at the wall ends the run, however hard the coils pull back" {
   var design = small_design()
   design.coils[3].supply = Supply { min_voltage: -1e7, max_voltage: 1e7, slew_rate: F64.infinity() }

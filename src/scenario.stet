@@ -10,8 +10,9 @@ pub data Scenario {
   // How long the run lasts, if the ring is held. The report has a sample for each tick.
   ticks: Int,
   // How many steps the currents take in each tick, at least 1. A step should be a tenth or less of
-  // the time in which the ring's drift doubles, of each coil's L/R, and of its heat capacity over
-  // its cooling.
+  // the time in which the ring's drift doubles, of each coil's L/R, of its heat capacity over its
+  // cooling, and of the wall's L/R. That's about 6e-7 times the wall's thickness, times its
+  // distance from the ring's center line, over its resistivity.
   steps_per_tick: Int,
   // How old the readings are when the controller gets them. It may be 0.
   delay_ticks: Int,
