@@ -59,6 +59,11 @@ export fn run(
     }
   }
 
+  // The supplies start at those voltages, so the first tick's slew is measured from there.
+  claim if succeeds {
+    result.samples[0].coils.all(coil => identical(coil.output.voltage, coil.output.request))
+  }
+
   // **Supply limits** and **Trips**, for every coil in every tick.
   claim if succeeds {
     result.samples[0].coils.all(coil => not coil.is_tripped and coil.output.limit is none)
