@@ -2,7 +2,9 @@
 
 ## Open questions about the spec
 - **What does a trip do to a coil?** Here its supply stops listening, and goes to 0 V as fast as its slew rate allows, so a trip breaks no limit either. The circuit stays closed, and can still carry induced current. A breaker that opens it would be another model.
-- **Should a run warn that it's too close to call?** Rule 5 can only be met to within the error of the steps and of the wall's segments, so a ring that's just beyond holding may be shown as held. Nothing warns of that, or of a step that's too long. README.md says how to check.
+- **Should a run warn that it's too close to call?** Rule 5 can only be met to within the error of the steps and of the shapes, so a ring that's just beyond holding may be shown as held. Nothing warns of that, or of a step that's too long, which usually errs toward "held". One machine that fine steps lose to any push is shown holding 4 kN with a step of 0.4 ms. README.md says how to check. The library could instead refuse a long step, or choose the step itself.
+- **Do any coils have a close conducting case?** If so, they need finer patches than the nine or so that they get, as README.md says. That would make every machine slower to build.
+- **Should conductors that partly overlap be refused?** Here they're accepted. A wall that's given once whole and again in halves conducts twice as well, and its ring takes nearly twice as long to be lost. Refusing them needs a rule for parts that only touch or cross.
 - **Which limit was "the" one?** A harmless brush with the slew rate may come long before the trip that loses the ring, so every limit that was reached is reported, earliest first.
 - **What does the controller see before the first reading is due?** Nothing. It isn't called, since any reading would be younger than the delay.
 

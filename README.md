@@ -79,15 +79,19 @@ To see whether a result is accurate, double `steps_per_tick`, cut each wall segm
 
 Two runs that are both held don't settle a case that's at the very edge, so try a slightly harder one too. On one machine, the largest push that's held is 2,469.2 N at one step a tick, 2,467.4 N at two, 2,466.9 N at four and 2,466.8 N at 64.
 
+The shapes are approximate too, in ways that this check can't show:
+- The ring's field is within 2% of its ellipse's, if it's at most 20 times as tall as wide and reaches at most 70% of the way to the axis. Small errors count for much more when the wall can only just slow the ring.
+- A coil is about nine thin loops. In a conducting case a few millimeters from it, its quickest response can come out 30% too weak.
+
 On one core, with 4 coils and 2 sensors:
 
 | Wall segments | To build the machine | A million ticks of one step |
 |-:|-:|-:|
 | 48 | 0.02 s | 0.7 s |
 | 200 | 0.1 s | 1.2 s |
-| 1,000 | 3.4 s | 4.3 s |
+| 1,000 | 3.4 s | 4.5 s |
 
-A disturbance that changes in every tick makes such a run take about half as long again. Those million samples take 290 MB. Running out of memory ends the process, unless the call is inside `plasma_TRY`, as one is in hosts/c/tests.c.
+A disturbance that changes in every tick makes such a run take nearly twice as long. Those million samples take 340 MB. Running out of memory ends the process, unless the call is inside `plasma_TRY`, as one is in hosts/c/tests.c.
 
 ## What's proved
 For every run that returns a report, whatever the controller asks for:
@@ -104,9 +108,10 @@ The compiler also checks that building a machine and running it use no clock, fi
 The proofs stop at the report. They don't say that its heights, currents, temperatures or readings are right, or that a run returns one.
 
 ## What's only tested
-- The physics, and so that a ring that can't be held isn't shown as held. Inductances and resistances are set beside textbook values and finely divided shapes. Motion, currents and readings are set beside a slow model that solves the circuit equations directly, and shares those inductances and resistances. Nothing has been compared with a real machine.
+- The physics, and so that a ring that can't be held isn't shown as held. Inductances and resistances are set beside textbook values and finely divided shapes, including rings of any shape in the range above. Motion, currents and readings are set beside a slow model that solves the circuit equations directly, and shares those inductances and resistances. Nothing has been compared with a real machine.
 - Whole runs under a controller, against that model with its own delay, supplies, disturbances, heating and trips. They include rings that are lost in four ways, a lopsided machine, and pushes within 4 N on each side of the largest that's held.
 - Heating against exact solutions, and that halving the step quarters the error in the motion and the heat, even after a sudden disturbance.
+- That moving a limiter that the ring doesn't touch, however far, leaves the run as it was.
 - Noise, disturbances, and that a seed repeats a run.
 - That the circuits get the reported voltages, and each sample's time and readings are of its own moment.
 - Each limit's last sample and count, and that other ties are in the order of the coils.

@@ -23,7 +23,8 @@ pub type Quantity =
   | field(Probe)  // In teslas.
 
 // A magnetic probe. It points away from the axis at an `angle` of 0, and upward at pi / 2. Within a
-// quarter of a wall segment's length, it only gets a rough idea of that segment's own field.
+// quarter of a wall segment's length, it only gets a rough idea of that segment's own field. Right
+// on a segment it reads the mean of the two sides, so put it on the side that you mean.
 pub data Probe { at: Point, angle: F64 }
 
 pub fn Sensor.is_valid(self, coil_count: Size) -> Bool {
