@@ -80,7 +80,7 @@ To see whether a result is accurate, double `steps_per_tick`, cut each wall segm
 Two runs that are both held don't settle a case that's at the very edge, so try a slightly harder one too. On one machine, the largest push that's held is 2,469.2 N at one step a tick, 2,467.4 N at two, 2,466.9 N at four and 2,466.8 N at 64.
 
 The shapes are approximate too, in ways that this check can't show:
-- The ring's field is within 2% of its ellipse's, if it's at most 20 times as tall as wide and reaches at most 70% of the way to the axis. Small errors count for much more when the wall can only just slow the ring.
+- A third of its shorter half axis from its surface, the ring's field is within 2% of its ellipse's. That's for rings from 20 times as tall as wide to 10 times as wide as tall, which reach at most 70% of the way to the axis. Small errors count for much more when the wall can only just slow the ring.
 - A coil is about nine thin loops. In a conducting case a few millimeters from it, its quickest response can come out 30% too weak.
 
 On one core, with 4 coils and 2 sensors:
@@ -111,7 +111,7 @@ The proofs stop at the report. They don't say that its heights, currents, temper
 - The physics, and so that a ring that can't be held isn't shown as held. Inductances and resistances are set beside textbook values and finely divided shapes, including rings of any shape in the range above. Motion, currents and readings are set beside a slow model that solves the circuit equations directly, and shares those inductances and resistances. Nothing has been compared with a real machine.
 - Whole runs under a controller, against that model with its own delay, supplies, disturbances, heating and trips. They include rings that are lost in four ways, a lopsided machine, and pushes within 4 N on each side of the largest that's held.
 - Heating against exact solutions, and that halving the step quarters the error in the motion and the heat, even after a sudden disturbance.
-- That moving a limiter that the ring doesn't touch, however far, leaves the run as it was.
+- That moving a limiter that the ring doesn't touch, up to 2^40 times as far away, leaves the run as it was.
 - Noise, disturbances, and that a seed repeats a run.
 - That the circuits get the reported voltages, and each sample's time and readings are of its own moment.
 - Each limit's last sample and count, and that other ties are in the order of the coils.

@@ -109,6 +109,8 @@ export fn run(
   var requests = machine.coils.map(coil => coil.start_voltage())
   for tick in 0..scenario.ticks {
     invariant samples.size == tick + 1 and consult.calls.size == max(tick - delay, 0)
+
+    // If the ring is clear now, it has been after every step, or that tick would have ended there.
     invariant if machine.travel.contact(samples[tick].height) is none {
       has_kept_clear(machine.travel)
     }

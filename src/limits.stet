@@ -30,6 +30,8 @@ pub fn limits_reached(samples: [Sample]) -> List<LimitReached> {
   for n, sample in samples {
     for coil, state in sample.coils {
       invariant every entry in reached { is_shown(samples, entry) and moment(entry) <= 2 * n }
+
+      // The earlier coils' supplies are done, and none of the sample's trips.
       invariant lists_coils(reached, sample.coils, coil, 0, n)
 
       if state.output.limit is some(limit) and limit is not :overheating {

@@ -145,8 +145,6 @@ fn Simulation.drive(
 
   var taken = 0
   while taken < steps and machine.travel.contact(@motion.height) is none {
-    invariant if machine.travel.contact(@motion.height) is none { has_kept_clear(machine.travel) }
-
     @motion.step(machine.plant, upset)
     taken += 1
     for i in 0..loads.size {
