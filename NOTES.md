@@ -1,12 +1,8 @@
 # Notes
 
 ## Open questions about the spec
-- **What does a trip do to a coil?** Here its supply stops listening, and goes to 0 V as fast as its slew rate allows, so a trip breaks no limit either. The circuit stays closed, and can still carry induced current. A breaker that opens it would be another model.
-- **Should a run warn that it's too close to call?** Rule 5 can only be met to within the error of the steps and of the shapes, so a ring that's just beyond holding may be shown as held. Nothing warns of that, or of a step that's too long, which usually errs toward "held". One machine that fine steps lose to any push is shown holding 4 kN with a step of 0.4 ms. README.md says how to check. The library could instead refuse a long step, or choose the step itself.
-- **Do any coils have a close conducting case?** If so, they need finer patches than the nine or so that they get, as README.md says. That would make every machine slower to build.
-- **Should conductors that partly overlap be refused?** Here they're accepted. A wall that's given once whole and again in halves conducts twice as well, and its ring takes nearly twice as long to be lost. Refusing them needs a rule for parts that only touch or cross.
-- **Which limit was "the" one?** A harmless brush with the slew rate may come long before the trip that loses the ring, so every limit that was reached is reported, earliest first.
-- **What does the controller see before the first reading is due?** Nothing. It isn't called, since any reading would be younger than the delay.
+- **Should the library choose the step?** Nothing warns of a step that's too long, which usually errs toward "held".
+- **Should wall segments that partly overlap be refused?** Here they're accepted. A wall that's given once whole and again in halves conducts twice as well, and its ring takes nearly twice as long to be lost. Refusing them needs a rule for parts that only touch or cross.
 
 ## Rules that must always hold
 1. My controller sees only sensor readings, and they're exactly as many ticks old as I set.
@@ -19,15 +15,19 @@
 
 ## Other rules
 - A request is applied in the tick in which it's made. All of the loop's delay is in the readings, and it's the same for every sensor.
+- The controller isn't called before the first reading is due.
 - The controller isn't told what was really applied, or that a coil has tripped. It can only learn that from a sensor.
 - Before the controller's first call, and for any coil that it leaves alone, a supply is asked for the voltage that holds the coil's start current.
 - A request of NaN is taken as 0 V, and an infinite one as the end of the supply's range.
 - If a request is beyond both the range and the slew rate, the limit that's reported is the one that decided the voltage.
+- Every limit that was reached is reported, earliest first.
 - Among limits that first show in the same sample, the supplies' come before the trips, since they hold from the start of the tick. Other ties are in the order of the coils.
 - A coil trips if it's at or above its trip temperature after any step, even if it has cooled by the end of the tick. Its supply finishes that tick first, since voltages are steady during one.
-- A trip doesn't end the run, and a run that lasts all its ticks counts as held, however far the ring has moved.
+- A tripped coil's supply ramps to 0 V as fast as its slew rate allows. Its circuit stays closed, and can still carry induced current.
+- A trip doesn't end the run. A ring that lasts all its ticks is held, however far it has moved, and there's no warning of a close call.
 - A run starts with no current in the wall.
 - When a disturbance begins or ends, or the ring starts out of balance, it jumps to its balance at the start of that tick, in no time. If that takes it to the wall, the run ends at that moment. The last sample still shows what the supplies had just switched to, and any limit on that.
 - The ring needs a wall segment or a limiter above and below it, and no coil or sensor may be in its way. A limiter may be far off, but a travel of over 1e50 times the ring's radius is refused as `overflow`.
 - Conductors are refused as overlapping only if their circuits can't be told apart, as when one is given twice. A partial overlap may be accepted.
+- Coils may partly overlap, since windings can be interleaved. Each keeps its nine or so patches, even in a close conducting case.
 - Each coil has its own supply. For a pair in anti-series, ask for opposite voltages.

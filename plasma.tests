@@ -368,6 +368,21 @@ test "a steady current heats its coil by I squared R, until it trips for good" {
   expect states[3000].temperature < 25.0 and states[3000].is_tripped
 }
 
+test "a tripped coil's circuit stays closed, so the ring still induces a current in it" {
+  var design = small_design()
+  (design.coils, design.wall) = ([design.coils[2]], [design.wall[0], design.wall[5]])
+  (design.coils[0].center.z, design.coils[0].thermal.trip_temperature) = (0.0, 20.0 + 1e-6)
+  drop = Disturbance { first_tick: 590, ticks: 10, force: 0.0, extra_current: -3e4 }
+  report = uncontrolled(design, Scenario {
+    ..brief,
+    disturbances: [Disturbance { ..drop, first_tick: 0 }, drop],
+  })
+
+  (before, after) = (report.samples[590].coils[0], report.samples[591].coils[0])
+  expect before.is_tripped and before.current.abs() < 1.0
+  expect after.output.voltage == 0.0 and after.current > 100.0
+}
+
 test "each coil starts at its own coolant's temperature, and warms and cools from there" {
   var design = idle_design()
   design.coils[2].start_current = 4e3  // That takes 320 kW, until the supply is turned off.

@@ -26,6 +26,13 @@ test "a part that's given twice is named by its own index" {
   expect Circuits(design) fails :coil_overlaps(3)
 }
 
+test "coils may partly overlap, as interleaved windings do" {
+  var design = small_design()
+  design.coils[3].center = design.coils[2].center
+  design.coils[3].center.z += each(0.001, 0.01, 0.02, 0.039)
+  expect Circuits(design) succeeds
+}
+
 test "numbers that overflow aren't mistaken for an overlap" {
   var design = small_design()
   match each(0..3) {
