@@ -89,6 +89,71 @@ static void test_bad_input_is_explained(const plasma_Machine *machine) {
   EXPECT(report.kind == plasma_ReportOrProblem_failed && report.failed.kind == plasma_Problem_bad_timing);
 }
 
+static void do_nothing(void *context, int64_t tick, plasma_F64Slice readings, plasma_MutableF64Slice volts) {
+  (void)context, (void)tick, (void)readings, (void)volts;
+}
+
+// The standard machine with another wall. The design points into both.
+static plasma_Design with_wall(Tokamak *tokamak, plasma_WallSegment *wall, size_t count) {
+  *tokamak = standard_tokamak();
+  plasma_Design design = design_of(tokamak);
+  design.wall = (plasma_WallSegmentList){.data = wall, .size = count};
+  return design;
+}
+
+enum { ACCEPTED = -1 };
+
+// The segment that's named as overlapping, or ACCEPTED.
+static int overlap_in(plasma_WallSegment *wall, size_t count) {
+  Tokamak tokamak;
+  plasma_Design design = with_wall(&tokamak, wall, count);
+  plasma_MachineOrProblem machine = plasma_Machine_new(&design);
+  if (machine.kind == plasma_MachineOrProblem_ok) {
+    plasma_drop_Machine(&machine.ok);
+    return ACCEPTED;
+  }
+  EXPECT(machine.failed.kind == plasma_Problem_wall_segment_overlaps);
+  return (int)machine.failed.wall_segment_overlaps;
+}
+
+static void test_a_wall_that_is_given_again_in_halves_is_refused(void) {
+  plasma_WallSegment wall[3 * SEGMENT_COUNT], *halves = wall + SEGMENT_COUNT;
+  fill_wall(wall, SEGMENT_COUNT);
+  for (int i = 0; i < SEGMENT_COUNT; i++) {
+    plasma_Point middle = {(wall[i].from.r + wall[i].to.r) / 2, (wall[i].from.z + wall[i].to.z) / 2};
+    halves[2 * i] = halves[2 * i + 1] = wall[i];
+    halves[2 * i].to = halves[2 * i + 1].from = middle;
+  }
+  EXPECT(overlap_in(wall, 3 * SEGMENT_COUNT) == 48);
+
+  Tokamak tokamak;
+  plasma_Machine machine = build(with_wall(&tokamak, halves, 2 * SEGMENT_COUNT));
+  plasma_Report report = run(&machine, standard_scenario(), do_nothing, NULL);
+  EXPECT(report.contact.is_some && fabs(last_sample(report).time - 36.6e-3) < 0.051e-3);
+  plasma_drop_Report(&report);
+  plasma_drop_Machine(&machine);
+}
+
+static void test_segments_may_meet_cross_or_run_side_by_side(void) {
+  const struct { plasma_Point from, to; double thickness; int named; } cases[] = {
+    {{0.5, 0.1}, {0.5, 0.3}, 0.01, 49},
+    {{0.5, 0.3}, {0.5, 0.1}, 0.01, 49},
+    {{0.50005, 0.1}, {0.50005, 0.3}, 0.01, 49},
+    {{0.502, 0.1}, {0.502, 0.3}, 0.01, ACCEPTED},
+    {{0.5, 0.1}, {0.5, 0.3}, 0, ACCEPTED},
+    {{0.5, 0.2}, {0.5, 0.4}, 0.01, ACCEPTED},
+    {{0.45, 0.1}, {0.55, 0.1}, 0.01, ACCEPTED},
+    {{0.5, 0.1}, {0.55, 0.1}, 0.01, ACCEPTED},
+  };
+  plasma_WallSegment wall[50];
+  fill_wall(wall, SEGMENT_COUNT);
+  wall[48] = (plasma_WallSegment){{0.5, 0}, {0.5, 0.2}, 0.01, 7e-7};
+  for (size_t i = 0; i < sizeof cases / sizeof cases[0]; i++) {
+    wall[49] = (plasma_WallSegment){cases[i].from, cases[i].to, cases[i].thickness, 7e-7};
+    EXPECT(overlap_in(wall, 50) == cases[i].named);
+  }
+}
+
 typedef struct { const plasma_Machine *machine; uint64_t seed; double last_height; } Job;
 
 static void *do_job(void *context) {
@@ -194,6 +259,8 @@ int main(void) {
   test_readings_are_delayed_and_stop_at_contact(&machine);
   test_supplies_and_trips_hold_against_any_request();
   test_bad_input_is_explained(&machine);
+  test_a_wall_that_is_given_again_in_halves_is_refused();
+  test_segments_may_meet_cross_or_run_side_by_side();
   test_an_endless_run_stops_at_a_heap_limit(&machine);
   test_threads_share_a_machine(&machine);
   test_a_finer_wall_gives_the_same_motion();
