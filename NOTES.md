@@ -2,7 +2,6 @@
 
 ## Open questions about the spec
 - **Should the library choose the step?** Nothing warns of a step that's too long, which usually errs toward "held".
-- **Should wall segments that partly overlap be refused?** Here they're accepted. A wall that's given once whole and again in halves conducts twice as well, and its ring takes nearly twice as long to be lost. Refusing them needs a rule for parts that only touch or cross.
 
 ## Rules that must always hold
 1. My controller sees only sensor readings, and they're exactly as many ticks old as I set.
@@ -12,6 +11,7 @@
 5. The motion and the heating follow the circuit equations, so a ring that can't be held is never shown as held.
 6. The limits in the report are the ones that were reached, in the order that they were reached.
 7. The same machine, scenario and controller give me the same run again.
+8. Two conducting segments that lie along each other are never accepted, in any order.
 
 ## Other rules
 - A request is applied in the tick in which it's made. All of the loop's delay is in the readings, and it's the same for every sensor.
@@ -28,6 +28,7 @@
 - A run starts with no current in the wall.
 - When a disturbance begins or ends, or the ring starts out of balance, it jumps to its balance at the start of that tick, in no time. If that takes it to the wall, the run ends at that moment. The last sample still shows what the supplies had just switched to, and any limit on that.
 - The ring needs a wall segment or a limiter above and below it, and no coil or sensor may be in its way. A limiter may be far off, but a travel of over 1e50 times the ring's radius is refused as `overflow`.
-- Conductors are refused as overlapping only if their circuits can't be told apart, as when one is given twice. A partial overlap may be accepted.
+- Any conductor is refused as overlapping if its circuit can't be told from the earlier ones, as when a coil is given twice. Segments that lie along each other are looked for before that.
+- In the rule for segments that lie along each other, lengths that are within a billionth of each other count as equal.
 - Coils may partly overlap, since windings can be interleaved. Each keeps its nine or so patches, even in a close conducting case.
 - Each coil has its own supply. For a pair in anti-series, ask for opposite voltages.

@@ -75,6 +75,8 @@ hosts/c/demo.c is a fuller caller, which builds in the same way. It holds a ring
 - It has no inertia, so it's always where the forces on it balance. When a disturbance begins or ends, it jumps there at once. If the wall can't give it a balance, it's lost at once.
 - Sensors measure its height, a coil's current, the flux through a loop or the field at a probe, each with its own Gaussian noise.
 
+Give each piece of wall once. Two conducting segments lie along each other if both ends of the shorter are within a hundredth of the thinner one's thickness of the longer one's line, and they share over a hundredth of the shorter one's length. The first segment that lies along an earlier one is refused, as `wall_segment_overlaps`. Segments may meet, cross or run side by side, and a limiter may be anywhere. Two different outlines of one curve may escape this rule, since their corners aren't on each other's lines, and that wall then conducts twice as well.
+
 To see whether a result is accurate, double `steps_per_tick`, cut each wall segment in two, and compare the heights and temperatures. Once a step is as short as plasma.h asks, halving it quarters its error. The library doesn't warn of a step that's too long.
 
 Two runs that are both held don't settle a case that's at the very edge, so try a slightly harder one too. On one machine, the largest push that's held is 2,469.2 N at one step a tick, 2,467.4 N at two, 2,466.9 N at four and 2,466.8 N at 64.
@@ -102,6 +104,8 @@ For every run that returns a report, whatever the controller asks for:
 - Every sample but the last is between the heights at which the ring touches the wall. A contact is reported exactly when the last one isn't, and nothing else ends a run early. A ring that's held was between those heights after every step and jump too, and no step is taken after a contact.
 - Those two heights are the nearest at which the ring touches any of the design's segments, and a contact names such a segment. Where it touches a single segment is only tested.
 - `limits` has every limit that the samples show, once for each coil, and no other. They're in order of when each first shows, with a tick's supply limits before its trips.
+
+No machine is built with two segments that the test for lying along each other picks out, in either order. That this test measures its hundredths rightly is only tested.
 
 The compiler also checks that building a machine and running it use no clock, file or other source of chance, apart from your controller.
 

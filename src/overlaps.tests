@@ -52,3 +52,47 @@ test "no stretch of a plate conducts twice, and a plate that's given once is acc
 
   expect refused_among(cuts.map(cut => cut.segment(F64(degrees).to_radians()))) == first_repeat
 }
+
+fn piece(from: (F64, F64), to: (F64, F64), thickness: F64 = 0.01) -> WallSegment {
+  ends = [from, to].map(((r, z)) => Point { r, z })
+  WallSegment { from: ends[0], to: ends[1], thickness, resistivity: 7e-7 }
+}
+
+test "the tolerances are the same in either order, and whichever way each segment goes" {
+  (other, is_refused) = each(
+    // Both ends are within a hundredth of the thinner one's thickness, on either side.
+    (piece((0.500099, 0.15), (0.499901, 0.25)), true),
+    (piece((0.500101, 0.15), (0.5, 0.25)), false),
+    (piece((0.5, 0.15), (0.499899, 0.25)), false),
+    (piece((0.500099, 0.15), (0.500099, 0.25), 0.1), true),
+    (piece((0.500101, 0.15), (0.500101, 0.25), 0.1), false),
+    (piece((0.500009, 0.15), (0.500009, 0.25), 0.001), true),
+    (piece((0.500011, 0.15), (0.500011, 0.25), 0.001), false),
+
+    // They share over a hundredth of the shorter one.
+    (piece((0.5, 0.2989), (0.5, 0.3989)), true),
+    (piece((0.5, 0.2991), (0.5, 0.3991)), false),
+    (piece((0.5, -0.9), (0.5, 0.1021)), true),
+    (piece((0.5, -0.9), (0.5, 0.1019)), false),
+
+    // Only the shorter one's ends count. The upright one's are near the line of both of these.
+    (piece((0.5, 0.2), (0.50012, 0.39)), false),
+    (piece((0.5, 0.2), (0.50012, 0.41)), true),
+  )
+
+  var pair: List<WallSegment> = [piece((0.5, 0.1), (0.5, 0.3)), other]
+  for edit segment in pair {
+    if each(false, true) { (segment.from, segment.to) = (segment.to, segment.from) }
+  }
+
+  if each(false, true) { pair.reverse() }
+  expect refused_among(pair) == if is_refused { 1 } else { none }
+}
+
+test "of two equal lengths either may be the shorter, however they're rounded" (mm: u8) {
+  // The upright one's ends are both near the slanted one's line, but not the other way around.
+  (z, slant) = (1e-3 * F64(mm), F64(8e-4))
+  upright = piece((0.5, z), (0.5, z + 0.2))
+  slanted = piece((0.5, z + 0.1), (0.5 + 0.2 * slant.sin(), z + 0.1 + 0.2 * slant.cos()))
+  expect refused_among([upright, slanted]) == 1 and refused_among([slanted, upright]) == 1
+}

@@ -11,7 +11,7 @@ import ./rows { are_finite }
 import ./scenario { Scenario }
 import ./sensors { Instruments }
 import ./supply { Output }
-import ./wall { Travel, find_travel }
+import ./wall { Travel, find_overlap, find_travel, lie_along }
 
 // The whole machine at one moment of a run.
 pub data Sample {
@@ -42,12 +42,20 @@ export fn Machine.new(design: Design) -> Machine fails Problem uses nothing {
   claim if succeeds { identical(result.coils, design.coils) }
   claim if succeeds { result.travel.fits(design.ring, design.wall) }
 
+  // No piece of wall conducts twice, whichever of the two segments comes first.
+  claim if succeeds {
+    every i, a in design.wall {
+      every j, b in design.wall { i == j or not lie_along(a, b) }
+    }
+  }
+
   design.check_parts()
   travel = find_travel(design.ring, design.wall)
   design.check_path(travel)
 
   // Far beyond this the force on a runaway ring underflows, so it would stop and pass for held.
   if travel.ceiling.height - travel.floor.height > 1e50 * design.ring.center.r { fail :overflow }
+  if find_overlap(design.wall) is some(segment) { fail :wall_segment_overlaps(segment) }
   circuits = Circuits(design)
   Machine {
     coils: design.coils,

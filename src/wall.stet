@@ -6,7 +6,8 @@ import ./problem { Problem }
 import ./ring { Ring }
 
 // A straight piece of the wall's cross-section, which goes all the way around the machine. It
-// carries one current, so keep it shorter than its distance from the ring's center line.
+// carries one current, so keep it shorter than its distance from the ring's center line. Two that
+// conduct may meet, cross or run side by side, but mustn't lie along each other.
 pub data WallSegment {
   // The ends of the surface that the ring can touch.
   from: Point,
@@ -30,7 +31,55 @@ pub fn WallSegment.conducts(self) -> Bool { @thickness > 0.0 }
 pub fn WallSegment.winding(self) -> Winding { Winding.strip(@from, @to) }
 
 pub fn WallSegment.resistance(self) -> F64 {
-  @resistivity * pi * (@from.r + @to.r) / (distance(@from, @to) * @thickness)
+  @resistivity * pi * (@from.r + @to.r) / (@length() * @thickness)
+}
+
+fn WallSegment.length(self) -> F64 { distance(@from, @to) }
+
+// Whether two segments give the same piece of conducting wall twice.
+pub fn lie_along(a: WallSegment, b: WallSegment) -> Bool {
+  a.conducts() and b.conducts() and (a.lies_on(b) or b.lies_on(a))
+}
+
+// Whether this segment is no longer than the other, has both ends on the other's line, and shares
+// some of its length with it.
+fn WallSegment.lies_on(self, longer: WallSegment) -> Bool {
+  // Lengths that are meant to be equal may be rounded apart.
+  if @length() > longer.length() * (1.0 + 1e-9) { return false }
+
+  (first, second) = (longer.locate(@from), longer.locate(@to))
+  reach = longer.length() / 2.0
+  shared = min(max(first.along, second.along), reach) - max(min(first.along, second.along), -reach)
+  max(first.across.abs(), second.across.abs()) <= min(@thickness, longer.thickness) / 100.0
+    and shared > @length() / 100.0
+}
+
+// How far a point is along a segment's line, and across it.
+data Offset { along: F64, across: F64 }
+
+// It's measured from the middle, so that the segment's direction doesn't even change the rounding.
+fn WallSegment.locate(self, point: Point) -> Offset {
+  (cosine, sine) = ((@to.r - @from.r) / @length(), (@to.z - @from.z) / @length())
+  (r, z) = (point.r - (@from.r + @to.r) / 2.0, point.z - (@from.z + @to.z) / 2.0)
+  Offset { along: r * cosine + z * sine, across: z * cosine - r * sine }
+}
+
+// The first segment that lies along an earlier one.
+pub fn find_overlap(wall: [WallSegment]) -> Size? {
+  claim if result is some(found) {
+    found < wall.size and any j in 0..found { lie_along(wall[found], wall[j]) }
+  }
+
+  claim every i in 0..(result else wall.size) {
+    every j in 0..i { not lie_along(wall[i], wall[j]) }
+  }
+
+  for i, segment in wall {
+    // A long list of limiters needs no search.
+    if segment.conducts() and wall[..i].any(earlier => lie_along(segment, earlier)) { return i }
+  }
+
+  none
 }
 
 // Where the ring meets the wall.
