@@ -154,6 +154,64 @@ static void test_segments_may_meet_cross_or_run_side_by_side(void) {
   }
 }
 
+// A machine whose wall is 2 mm thick, and whose height sensor is exact.
+static plasma_Machine thin_walled_machine(double volts) {
+  Tokamak tokamak = standard_tokamak();
+  for (int i = 0; i < SEGMENT_COUNT; i++) tokamak.wall[i].thickness = 0.002;
+  for (int c = UPPER_CONTROL; c <= LOWER_CONTROL; c++) {
+    tokamak.coils[c].supply.min_voltage = -volts;
+    tokamak.coils[c].supply.max_voltage = volts;
+  }
+  tokamak.sensors[HEIGHT_SENSOR].noise = 0;
+  return build(design_of(&tokamak));
+}
+
+static void overcorrect(void *context, int64_t tick, plasma_F64Slice readings, plasma_MutableF64Slice volts) {
+  double *last = context, height = readings.data[HEIGHT_SENSOR];
+  volts.data[LOWER_CONTROL] = 2000 * height + 4000 * (tick == 0 ? 0 : height - *last);
+  volts.data[UPPER_CONTROL] = -volts.data[LOWER_CONTROL];
+  *last = height;
+}
+
+static plasma_Report run_in_long_ticks(const plasma_Machine *machine, int64_t steps) {
+  plasma_Disturbance push = {.first_tick = 10, .ticks = 10, .force = 100};
+  plasma_Scenario scenario = {
+    .tick_seconds = 1e-3, .ticks = 200, .steps_per_tick = steps, .disturbances = {.data = &push, .size = 1},
+  };
+  return run(machine, scenario, overcorrect, &(double){0});
+}
+
+static void test_one_step_a_tick_does_not_hide_a_loss(void) {
+  plasma_Machine machine = thin_walled_machine(1000);
+  plasma_Report report = run_in_long_ticks(&machine, 1), fine = run_in_long_ticks(&machine, 1024);
+  EXPECT(fine.contact.is_some && fabs(last_sample(fine).time - 89e-3) <= 0.5e-3);
+  EXPECT(report.contact.is_some && fabs(last_sample(report).time - 90e-3) <= 5e-3);
+  plasma_drop_Report(&report);
+  plasma_drop_Report(&fine);
+  plasma_drop_Machine(&machine);
+}
+
+static bool has_reached(plasma_Report report, int coil, plasma_Limit limit) {
+  for (size_t i = 0; i < report.limits.size; i++) {
+    if ((int)report.limits.data[i].coil == coil && report.limits.data[i].limit == limit) return true;
+  }
+  return false;
+}
+
+static void test_one_step_a_tick_does_not_hide_a_swing(void) {
+  plasma_Machine machine = thin_walled_machine(100);
+  plasma_Report report = run_in_long_ticks(&machine, 1);
+  EXPECT(!report.contact.is_some);
+  double swing = 0;
+  for (size_t n = 181; n <= 200; n++) swing = fmax(swing, fabs(report.samples.data[n].height));
+  EXPECT(25e-3 <= swing && swing <= 35e-3);
+  for (int c = UPPER_CONTROL; c <= LOWER_CONTROL; c++) {
+    EXPECT(has_reached(report, c, plasma_Limit_min_voltage) && has_reached(report, c, plasma_Limit_max_voltage));
+  }
+  plasma_drop_Report(&report);
+  plasma_drop_Machine(&machine);
+}
+
 typedef struct { const plasma_Machine *machine; uint64_t seed; double last_height; } Job;
 
 static void *do_job(void *context) {
@@ -261,6 +319,8 @@ int main(void) {
   test_bad_input_is_explained(&machine);
   test_a_wall_that_is_given_again_in_halves_is_refused();
   test_segments_may_meet_cross_or_run_side_by_side();
+  test_one_step_a_tick_does_not_hide_a_loss();
+  test_one_step_a_tick_does_not_hide_a_swing();
   test_an_endless_run_stops_at_a_heap_limit(&machine);
   test_threads_share_a_machine(&machine);
   test_a_finer_wall_gives_the_same_motion();
