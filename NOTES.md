@@ -1,7 +1,8 @@
 # Notes
 
 ## Open questions about the spec
-- **Should the library choose the step?** Nothing warns of a step that's too long, which usually errs toward "held".
+- **Should the steps allow for what happens later in a run?** They're chosen from the machine as the run starts. A later drop in the ring's current, or a swing close to the wall, makes it quicker than that, which widens the edge that README.md describes. Allowing for the worst of them would refuse ordinary runs, since a falling current passes through a point where the drift has no limit.
+- **Should a near-insulator take part in a jump?** It does, as before, and adds no steps. Close to the ring, it has moved the edge by 5%, so README.md says to give it as a limiter. Leaving it out of jumps would change reports that already ask for enough steps.
 
 ## Rules that must always hold
 1. My controller sees only sensor readings, and they're exactly as many ticks old as I set.
@@ -12,6 +13,8 @@
 6. The limits in the report are the ones that were reached, in the order that they were reached.
 7. The same machine, scenario and controller give me the same run again.
 8. Two conducting segments that lie along each other are never accepted, in any order.
+9. Asking for too few steps never shows a lost ring as held, except at the very edge that README.md describes.
+10. Asking for the count that a report gives repeats that report exactly.
 
 ## Other rules
 - A request is applied in the tick in which it's made. All of the loop's delay is in the readings, and it's the same for every sensor.
@@ -25,6 +28,10 @@
 - A coil trips if it's at or above its trip temperature after any step, even if it has cooled by the end of the tick. Its supply finishes that tick first, since voltages are steady during one.
 - A tripped coil's supply ramps to 0 V as fast as its slew rate allows. Its circuit stays closed, and can still carry induced current.
 - A trip doesn't end the run. A ring that lasts all its ticks is held, however far it has moved, and there's no warning of a close call.
+- Where I ask for enough steps, I get just that many. The count never changes the timing of ticks, delays, slew limits or samples.
+- The count doesn't depend on the controller, the seed or the run's length, so even a run of no ticks can be refused. Of the disturbances, it only depends on those in tick 0.
+- A ring that jumps to the wall as the run starts needs no more steps than I ask for, so it's never refused for them. One that only insulators hold up is lost in its first step.
+- A run that needs more steps than an int64_t can hold is refused as `overflow`.
 - A run starts with no current in the wall.
 - When a disturbance begins or ends, or the ring starts out of balance, it jumps to its balance at the start of that tick, in no time. If that takes it to the wall, the run ends at that moment. The last sample still shows what the supplies had just switched to, and any limit on that.
 - The ring needs a wall segment or a limiter above and below it, and no coil or sensor may be in its way. A limiter may be far off, but a travel of over 1e50 times the ring's radius is refused as `overflow`.

@@ -66,6 +66,7 @@ out/plasma.h describes the fields. Build a machine once, and run any number of s
 - `samples`: the start and each tick after it, with the ring's height, the readings, and each coil's request, voltage, current, temperature, peak temperature and trip.
 - `limits`: each limit that a coil reached (lowest or highest voltage, slew rate, overheating, or a request of NaN), earliest first, with when it was first and last reached.
 - `contact`: the wall segment that ended the run, if one did.
+- `steps_per_tick`: how many steps each tick got. Asking for that many gives the same report again.
 
 hosts/c/demo.c is a fuller caller, which builds in the same way. It holds a ring against a push, and then loses it to a long delay, weak supplies and an overheated coil, as hosts/c/demo.txt shows. With `--csv` it prints a run for plotting.
 
@@ -77,9 +78,22 @@ hosts/c/demo.c is a fuller caller, which builds in the same way. It holds a ring
 
 Give each piece of wall once. Two conducting segments lie along each other if both ends of the shorter are within a hundredth of the thinner one's thickness of the longer one's line, and they share over a hundredth of the shorter one's length. The first segment that lies along an earlier one is refused, as `wall_segment_overlaps`. Segments may meet, cross or run side by side, and a limiter may be anywhere. Two different outlines of one curve may escape this rule, since their corners aren't on each other's lines, and that wall then conducts twice as well.
 
-To see whether a result is accurate, double `steps_per_tick`, cut each wall segment in two, and compare the heights and temperatures. Once a step is as short as plasma.h asks, halving it quarters its error. The library doesn't warn of a step that's too long.
+## Steps and accuracy
+`steps_per_tick` is the fewest steps that a tick gets. The library takes more if that's needed to make **a step at most a tenth of the machine's shortest time scale**. It works those out once, as the run starts:
+- The ring's is the time in which a pushed ring, at the speed that follows its jump, would move as far again. That's the wall's L/R as the ring feels it, and less for a ring that's unstable. It's 2.1 ms on the demo's machine.
+- Each coil's L/R, among the conductors around it.
+- Each coil's heat capacity over its cooling.
 
-Two runs that are both held don't settle a case that's at the very edge, so try a slightly harder one too. On one machine, the largest push that's held is 2,469.2 N at one step a tick, 2,467.4 N at two, 2,466.9 N at four and 2,466.8 N at 64.
+A poor conductor adds no steps, because the quickest currents are left out if together they only cause a lag of under a hundredth of both the tick and the time scale. Those that fade within a nanosecond never count for the ring. A ring that jumps to the wall as the run starts is reported as lost at once.
+
+If a tick needs over 10,000 steps and you asked for fewer than it needs, the run is refused as `too_few_steps`, before your controller is called. That problem and its explanation give the count, and asking for that many runs it.
+
+**The rule can't settle a run at the very edge,** where a push or a gain that's a few percent larger or smaller would change the verdict. Such a ring may be shown as held though finer steps lose it, or the reverse. In 4,000 searches for the largest push or gain that's held, on variants of the demo's machine, 16 times the steps still held one that was 1% smaller in 98% of them. The edge is widest in these cases:
+- The ring swings widely, with its supplies at their limits. Held and lost can then alternate over a wide range of gains, and with each count of steps.
+- The machine gets much quicker than it started, as when the ring loses much of its current, or comes close to a wall.
+- A near-insulator is close to the ring. It takes part in each jump, and the next step is too slow to undo that, which has moved the edge by 5%. Give it no thickness instead.
+
+To see whether a result is accurate, ask for **twice the report's `steps_per_tick`**, cut each wall segment in two, and compare the heights and temperatures. Doubling your own request may change nothing. Halving a step usually quarters its error. Two runs that are both held don't settle a case at the very edge, so try a slightly harder one too.
 
 The shapes are approximate too, in ways that this check can't show:
 - A third of its shorter half axis from its surface, the ring's field is within 2% of its ellipse's. That's for rings from 20 times as tall as wide to 10 times as wide as tall, which reach at most 70% of the way to the axis. Small errors count for much more when the wall can only just slow the ring.
@@ -104,6 +118,9 @@ For every run that returns a report, whatever the controller asks for:
 - Every sample but the last is between the heights at which the ring touches the wall. A contact is reported exactly when the last one isn't, and nothing else ends a run early. A ring that's held was between those heights after every step and jump too, and no step is taken after a contact.
 - Those two heights are the nearest at which the ring touches any of the design's segments, and a contact names such a segment. Where it touches a single segment is only tested.
 - `limits` has every limit that the samples show, once for each coil, and no other. They're in order of when each first shows, with a tick's supply limits before its trips.
+- Every tick is given the count of steps that the report shows. That's at least what you asked for, and never over 10,000 unless you asked for it. That it's enough is only tested.
+
+A run that's refused for too few steps hasn't called the controller, and names a count that's over both 10,000 and what you asked for.
 
 No machine is built with two segments that the test for lying along each other picks out, in either order. That this test measures its hundredths rightly is only tested.
 
@@ -115,6 +132,7 @@ The proofs stop at the report. They don't say that its heights, currents, temper
 - The physics, and so that a ring that can't be held isn't shown as held. Inductances and resistances are set beside textbook values and finely divided shapes, including rings of any shape in the range above. Motion, currents and readings are set beside a slow model that solves the circuit equations directly, and shares those inductances and resistances. Nothing has been compared with a real machine.
 - Whole runs under a controller, against that model with its own delay, supplies, disturbances, heating and trips. They include rings that are lost in four ways, a lopsided machine, and pushes within 4 N on each side of the largest that's held.
 - Heating against exact solutions, and that halving the step quarters the error in the motion and the heat, even after a sudden disturbance.
+- The rule for steps: that asking for one gives the motion, the heat and the end that a thousand give.
 - That moving a limiter that the ring doesn't touch, up to 2^40 times as far away, leaves the run as it was.
 - Noise, disturbances, and that a seed repeats a run.
 - That the circuits get the reported voltages, and each sample's time and readings are of its own moment.

@@ -21,6 +21,8 @@ pub data Report {
   // short, at the end of the step in which it happened. If the ring jumped to the wall as that tick
   // began, the last two samples have the same time.
   samples: List<Sample>,
+  // How many steps each tick got. Asking for this many gives the same report again.
+  steps_per_tick: Int,
 }
 
 // Runs a scenario until its last tick, or until the ring touches the wall.
@@ -100,6 +102,17 @@ export fn run(
   // No time passes once the ring has touched the wall.
   claim before Motion.step(motion) { machine.travel.contact(motion.height) is none }
 
+  // **Steps.** A tick gets at least the steps that were asked for, and never over 10,000 unasked.
+  spec asked = scenario.steps_per_tick
+  claim if succeeds { asked <= result.steps_per_tick <= max(asked, 10_000) }
+  claim if succeeds {
+    every Simulation.drive(steps: given) returned _ { given == result.steps_per_tick }
+  }
+
+  claim if fails Problem.too_few_steps(needed) {
+    needed > max(asked, 10_000) and consult.calls.size == 0
+  }
+
   // What `limits_reached` claims is true of this report.
   claim if succeeds { result.limits == limits_reached(result.samples) }
 
@@ -130,7 +143,12 @@ export fn run(
   }
 
   contact = machine.travel.contact(samples[samples.size - 1].height)
-  Report { contact, limits: limits_reached(samples), samples }
+  Report {
+    contact,
+    limits: limits_reached(samples),
+    samples,
+    steps_per_tick: simulation.steps_per_tick,
+  }
 }
 
 // A claim can't name a callback's calls, so they all go through here. proved.stet shows that they

@@ -224,11 +224,13 @@ test "a step of a tenth of the wall's L/R is short enough, however thin the wall
   for edit segment in design.wall { segment.thickness = thickness }
   for edit coil in design.coils { coil.start_current = 0.0 }
   tick_seconds = 0.1 * (6e-7 * thickness * 0.35 / 7e-7)
-  heights = [1, 2, 4].map(steps_per_tick => {
-    scenario = Scenario { ..brief, tick_seconds, ticks: 20, steps_per_tick, disturbances: [push] }
-    uncontrolled(design, scenario).end().height
+  scenario = Scenario { ..brief, tick_seconds, ticks: 20, disturbances: [push] }
+  fewest = uncontrolled(design, scenario).steps_per_tick
+  heights = [1, 2, 4].map(times => {
+    uncontrolled(design, Scenario { ..scenario, steps_per_tick: times * fewest }).end().height
   })
 
+  expect fewest <= 2
   expect is_within(heights[0], heights[2], 1e-3)
   expect is_within((heights[0] - heights[1]) / (heights[1] - heights[2]), 4.0, 0.05)
 }

@@ -17,6 +17,7 @@ pub type Problem =
   | bad_timing
   | bad_disturbance(Size)
   | overflow
+  | too_few_steps(Int)  // This number is how many steps a tick needs.
 
 pub Problem is Shown {
   fn text(self) -> Text {
@@ -45,6 +46,8 @@ pub Problem is Shown {
         + "and no negative length or delay"
       :bad_disturbance(i) => "disturbance {i} needs finite numbers, and no negative start or length"
       :overflow => "the numbers are too large or too small to compute with"
+      :too_few_steps(needed) => "a tick this long needs {needed} steps on this machine, "
+        + "so ask for that many, or shorten the tick"
     }
   }
 }

@@ -9,10 +9,9 @@ pub data Scenario {
   tick_seconds: F64,
   // How long the run lasts, if the ring is held. The report has a sample for each tick.
   ticks: Int,
-  // How many steps the currents take in each tick, at least 1. A step should be a tenth or less of
-  // the time in which the ring's drift doubles, of each coil's L/R, of its heat capacity over its
-  // cooling, and of the wall's L/R. That's about 6e-7 times the wall's thickness, times its
-  // distance from the ring's center line, over its resistivity.
+  // The fewest steps that the currents take in each tick, at least 1. They take more if that's
+  // needed to make a step a tenth of the machine's shortest time scale, and the report says how
+  // many. A run that needs over 10,000 is refused, unless this asks for as many as it needs.
   steps_per_tick: Int,
   // How old the readings are when the controller gets them. It may be 0.
   delay_ticks: Int,

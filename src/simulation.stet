@@ -10,6 +10,7 @@ import ./problem { Problem }
 import ./rows { are_finite }
 import ./scenario { Scenario }
 import ./sensors { Instruments }
+import ./steps { choose_steps, steps_needed }
 import ./supply { Output }
 import ./wall { Travel, find_overlap, find_travel, lie_along }
 
@@ -66,15 +67,25 @@ export fn Machine.new(design: Design) -> Machine fails Problem uses nothing {
 }
 
 // The part of a run's state that isn't in its samples.
-pub type Simulation { motion: Motion, kelvins_per_watt: List<F64>, rng: Rng, schedule: Schedule }
+pub type Simulation {
+  pub readonly steps_per_tick: Int,
+  motion: Motion,
+  kelvins_per_watt: List<F64>,
+  rng: Rng,
+  schedule: Schedule,
+}
 
-pub fn Simulation.new(machine: Machine, scenario: Scenario) -> Simulation {
-  step_seconds = scenario.tick_seconds / F64(scenario.steps_per_tick)
+pub fn Simulation.new(machine: Machine, scenario: Scenario) -> Simulation fails Problem {
+  var schedule = Schedule(scenario.disturbances)
+  needed = steps_needed(machine.plant, machine.coils, scenario.tick_seconds, schedule.upset(0))
+  steps_per_tick = choose_steps(scenario.steps_per_tick, needed else fail :overflow)
+  step_seconds = scenario.tick_seconds / F64(steps_per_tick)
   Simulation {
+    steps_per_tick,
     motion: machine.plant.start(step_seconds),
     kelvins_per_watt: machine.coils.map(coil => coil.thermal.kelvins_per_watt(step_seconds)),
     rng: random.new(scenario.seed),
-    schedule: Schedule(scenario.disturbances),
+    schedule,
   }
 }
 
@@ -97,7 +108,8 @@ pub spec fn shows_requests(sample: Sample, requests: [F64]) -> Bool {
 
 // Whether the ring has been clear of the wall after every jump and every step so far.
 pub spec fn has_kept_clear(travel: Travel) -> Bool {
-  every Motion.put_ring_back(motion) returned _ { travel.contact(motion.height) is none }
+  (every Motion.jump(motion) returned _ { travel.contact(motion.height) is none })
+    and every Motion.step(motion) returned _ { travel.contact(motion.height) is none }
 }
 
 // Runs the tick that begins with the sample `last`, and returns the one that it ends with.
@@ -126,7 +138,7 @@ pub fn Simulation.advance(
 
   var loads = last.coils.map(coil => coil.load())
   upset = @schedule.upset(tick)
-  share = @drive(machine, outputs, upset, scenario.steps_per_tick, edit loads)
+  share = @drive(machine, outputs, upset, @steps_per_tick, edit loads)
   coils = List.filled_by(machine.coils.size, i => {
     machine.coils[i].after(last.coils[i], outputs[i], loads[i])
   })

@@ -186,7 +186,13 @@ static void test_one_step_a_tick_does_not_hide_a_loss(void) {
   plasma_Report report = run_in_long_ticks(&machine, 1), fine = run_in_long_ticks(&machine, 1024);
   EXPECT(fine.contact.is_some && fabs(last_sample(fine).time - 89e-3) <= 0.5e-3);
   EXPECT(report.contact.is_some && fabs(last_sample(report).time - 90e-3) <= 5e-3);
+  EXPECT(report.steps_per_tick > 1 && fine.steps_per_tick == 1024);
+
+  plasma_Report again = run_in_long_ticks(&machine, report.steps_per_tick);
+  EXPECT(again.steps_per_tick == report.steps_per_tick && again.samples.size == report.samples.size);
+  for (size_t n = 0; n < report.samples.size; n++) EXPECT(again.samples.data[n].height == report.samples.data[n].height);
   plasma_drop_Report(&report);
+  plasma_drop_Report(&again);
   plasma_drop_Report(&fine);
   plasma_drop_Machine(&machine);
 }
@@ -210,6 +216,72 @@ static void test_one_step_a_tick_does_not_hide_a_swing(void) {
   }
   plasma_drop_Report(&report);
   plasma_drop_Machine(&machine);
+}
+
+static void test_the_demo_gets_the_steps_that_it_asks_for(void) {
+  enum { SOUND, LATE, WEAK, LIGHT };
+  for (int flaw = SOUND; flaw <= LIGHT; flaw++) {
+    Tokamak tokamak = standard_tokamak();
+    plasma_Scenario scenario = standard_scenario();
+    if (flaw == LATE) scenario.delay_ticks = 40;
+    for (int c = UPPER_CONTROL; c <= LOWER_CONTROL; c++) {
+      if (flaw == WEAK) tokamak.coils[c].supply = (plasma_Supply){-15, 15, INFINITY};
+      if (flaw == LIGHT) tokamak.coils[c].thermal.heat_capacity = 10;
+    }
+    plasma_Machine machine = build(design_of(&tokamak));
+    plasma_Report report = run(&machine, scenario, control, &(Controller){0});
+    EXPECT(report.steps_per_tick == 2);
+    plasma_drop_Report(&report);
+    plasma_drop_Machine(&machine);
+  }
+}
+
+static void test_a_poor_conductor_adds_no_steps(void) {
+  plasma_WallSegment wall[49];
+  fill_wall(wall, SEGMENT_COUNT);
+  wall[48] = (plasma_WallSegment){{0.5, 0}, {0.5, 0.2}, 0.01, 1e6};
+  Tokamak tokamak;
+  plasma_Machine machine = build(with_wall(&tokamak, wall, 49));
+  plasma_Report report = run(&machine, standard_scenario(), control, &(Controller){0});
+  EXPECT(report.steps_per_tick == 2 && !report.contact.is_some);
+  plasma_drop_Report(&report);
+  plasma_drop_Machine(&machine);
+}
+
+static void test_a_ring_with_no_balance_is_lost_at_once(void) {
+  Tokamak tokamak = standard_tokamak();
+  tokamak.coils[UPPER_SHAPING].start_current = tokamak.coils[LOWER_SHAPING].start_current = 20000;
+  plasma_Design design = design_of(&tokamak);
+  design.ring.center.z = 5e-3;
+  plasma_Machine machine = build(design);
+  plasma_Report report = run(&machine, standard_scenario(), control, &(Controller){0});
+  EXPECT(report.contact.is_some && last_sample(report).time == 0);
+  plasma_drop_Report(&report);
+  plasma_drop_Machine(&machine);
+}
+
+static void count_calls(void *context, int64_t tick, plasma_F64Slice readings, plasma_MutableF64Slice volts) {
+  (void)tick, (void)readings, (void)volts;
+  ++*(int *)context;
+}
+
+static void test_a_very_long_tick_is_refused_until_its_steps_are_asked_for(const plasma_Machine *machine) {
+  int calls = 0;
+  plasma_Scenario scenario = {.tick_seconds = 100, .ticks = 1, .steps_per_tick = 1};
+  plasma_ReportOrProblem refused = plasma_run(machine, &scenario, count_calls, &calls);
+  EXPECT(refused.kind == plasma_ReportOrProblem_failed && refused.failed.kind == plasma_Problem_too_few_steps);
+  EXPECT(calls == 0);
+
+  char sentence[200];
+  plasma_Text why = plasma_explain(&refused.failed);
+  snprintf(sentence, sizeof sentence, "%.*s", (int)why.size, why.data);
+  plasma_drop_Text(&why);
+  scenario.steps_per_tick = atoll(sentence + strcspn(sentence, "0123456789"));
+  EXPECT(scenario.steps_per_tick == refused.failed.too_few_steps);
+
+  plasma_Report report = run(machine, scenario, count_calls, &calls);
+  EXPECT(report.steps_per_tick == scenario.steps_per_tick && calls == 1);
+  plasma_drop_Report(&report);
 }
 
 typedef struct { const plasma_Machine *machine; uint64_t seed; double last_height; } Job;
@@ -321,6 +393,10 @@ int main(void) {
   test_segments_may_meet_cross_or_run_side_by_side();
   test_one_step_a_tick_does_not_hide_a_loss();
   test_one_step_a_tick_does_not_hide_a_swing();
+  test_the_demo_gets_the_steps_that_it_asks_for();
+  test_a_poor_conductor_adds_no_steps();
+  test_a_ring_with_no_balance_is_lost_at_once();
+  test_a_very_long_tick_is_refused_until_its_steps_are_asked_for(&machine);
   test_an_endless_run_stops_at_a_heap_limit(&machine);
   test_threads_share_a_machine(&machine);
   test_a_finer_wall_gives_the_same_motion();
