@@ -132,7 +132,7 @@ The proofs stop at the report. They don't say that its heights, currents, temper
 - The physics, and so that a ring that can't be held isn't shown as held. Inductances and resistances are set beside textbook values and finely divided shapes, including rings of any shape in the range above. Motion, currents and readings are set beside a slow model that solves the circuit equations directly, and shares those inductances and resistances. Nothing has been compared with a real machine.
 - Whole runs under a controller, against that model with its own delay, supplies, disturbances, heating and trips. They include rings that are lost in four ways, a lopsided machine, and pushes within 4 N on each side of the largest that's held.
 - Heating against exact solutions, and that halving the step quarters the error in the motion and the heat, even after a sudden disturbance.
-- The rule for steps: that asking for one gives the motion, the heat and the end that a thousand give.
+- The rule for steps: that asking for one gives the motion, the heat and the end that a thousand give, that asking for a report's count repeats it, and that the count doesn't depend on the controller, the seed or the run's length.
 - That moving a limiter that the ring doesn't touch, up to 2^40 times as far away, leaves the run as it was.
 - Noise, disturbances, and that a seed repeats a run.
 - That the circuits get the reported voltages, and each sample's time and readings are of its own moment.

@@ -35,19 +35,20 @@ fn Trial.design(self) -> Design {
   design
 }
 
-fn Trial.run(self, machine: Machine, steps_per_tick: Int) -> Report {
+fn Trial.scenario(self) -> Scenario {
   push = Disturbance { first_tick: 0, ticks: 1, force: 100.0 * F64(@push), extra_current: 0.0 }
-  tick_seconds = F64(1.25e-4).ldexp(@long_tick)
-  scenario = Scenario {
-    tick_seconds,
+  Scenario {
+    tick_seconds: F64(1.25e-4).ldexp(@long_tick),
     ticks: 4,
-    steps_per_tick,
+    steps_per_tick: 1,
     delay_ticks: 0,
     seed: 0,
     disturbances: [push],
   }
+}
 
-  run(machine, scenario, (tick, _, edit voltages) => {
+fn Trial.run(self, machine: Machine, steps_per_tick: Int) -> Report {
+  run(machine, Scenario { ..@scenario(), steps_per_tick }, (tick, _, edit voltages) => {
     voltages[2] = if tick == 1 { 10.0 * F64(@voltage) } else { 0.0 }
   })
 }
@@ -75,4 +76,28 @@ test "asking for one step gives the motion, the heat and the end that a thousand
   // A step spreads its heat evenly. If it's a tenth of the cooling time, and the current rises from
   // nothing, that leaves 2.5% too little.
   expect_alike(found, fine, 0.03, sample => sample.coils[2].peak_temperature - 20.0)
+}
+
+type Few = Int where 1 <= it <= 40
+
+test "asking for a report's count, or for fewer, repeats it exactly" (trial: Trial, asked: Few) {
+  machine = Machine(trial.design())
+  report = trial.run(machine, 1)
+  expect trial.run(machine, report.steps_per_tick) == report
+  other = trial.run(machine, asked)
+  expect other.steps_per_tick == max(asked, report.steps_per_tick)
+  expect other == report or asked > report.steps_per_tick
+}
+
+test "the count doesn't depend on the controller, the seed, the delay or the run's length" (
+  trial: Trial,
+  seed: u64,
+  delay_ticks: Level,
+  ticks: Level,
+  voltage: i8,
+) {
+  machine = Machine(trial.design())
+  scenario = Scenario { ..trial.scenario(), seed, delay_ticks, ticks }
+  report = run(machine, scenario, (_, _, edit voltages) => voltages.fill(F64(voltage)))
+  expect report.steps_per_tick == trial.run(machine, 1).steps_per_tick
 }
