@@ -19,6 +19,7 @@
 ## Other rules
 - A request is applied in the tick in which it's made. All of the loop's delay is in the readings, and it's the same for every sensor.
 - The controller isn't called before the first reading is due.
+- Each sample's noise is fresh, and tells nothing of the next one's.
 - The controller isn't told what was really applied, or that a coil has tripped. It can only learn that from a sensor.
 - Before the controller's first call, and for any coil that it leaves alone, a supply is asked for the voltage that holds the coil's start current.
 - A request of NaN is taken as 0 V, and an infinite one as the end of the supply's range.

@@ -134,7 +134,7 @@ The proofs stop at the report. They don't say that its heights, currents, temper
 - Heating against exact solutions, and that halving the step quarters the error in the motion and the heat, even after a sudden disturbance.
 - The rule for steps: that asking for one gives the motion, the heat and the end that a thousand give, that asking for a report's count repeats it, and that the count doesn't depend on the controller, the seed or the run's length.
 - That moving a limiter that the ring doesn't touch, up to 2^40 times as far away, leaves the run as it was.
-- Noise, disturbances, and that a seed repeats a run.
+- Noise, including that it's fresh in each sample, disturbances, and that a seed repeats a run.
 - That the circuits get the reported voltages, and each sample's time and readings are of its own moment.
 - Each limit's last sample and count, and that other ties are in the order of the coils.
 - That sound input is accepted, and bad input is refused with a `Problem`.

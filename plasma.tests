@@ -1,3 +1,4 @@
+import math
 import ./src/closeness { is_within }
 import ./src/coil { CoilState, Thermal }
 import ./src/design { Design }
@@ -91,6 +92,18 @@ test "the same seed repeats a run, and another doesn't" {
   expect controlled(design, brief) == controlled(design, brief)
   expect controlled(design, brief) != controlled(design, Scenario { ..brief, seed: 8 })
   expect controlled(design, brief) != controlled(design, Scenario { ..brief, seed: 7 + (1 << 63) })
+}
+
+test "each sample has fresh noise, of the size that was set" {
+  report = controlled(noisy(small_design()), Scenario { ..brief, ticks: 10_000 })
+  errors = report.samples.map(sample => sample.readings[0] - sample.height)
+  mean = math.sum(errors) / F64(errors.size)
+  noise = errors.map(error => error - mean)
+  squares = math.dot(noise, noise)
+  expect noise.size == 10_001 and is_within((squares / 10_000.0).sqrt(), 1e-4, 0.05)
+  for lag in 1..=10 {
+    expect (math.dot(noise[lag..], noise[..10_001 - lag]) / squares).abs() < 0.05
+  }
 }
 
 test "making one sensor quiet leaves the others' noise as it was" {

@@ -46,6 +46,27 @@ static void test_readings_are_delayed_and_stop_at_contact(const plasma_Machine *
   plasma_drop_Report(&report);
 }
 
+static void test_noise_is_fresh_in_each_sample(const plasma_Machine *machine) {
+  enum { SAMPLES = 10001 };
+  plasma_Scenario scenario = standard_scenario();
+  scenario.ticks = SAMPLES - 1;
+  plasma_Report report = run(machine, scenario, control, &(Controller){0});
+  EXPECT(report.samples.size == SAMPLES);
+
+  static double errors[SAMPLES];
+  double mean = 0, squares = 0, products = 0;
+  for (int n = 0; n < SAMPLES; n++) {
+    errors[n] = report.samples.data[n].readings.data[HEIGHT_SENSOR] - report.samples.data[n].height;
+    mean += errors[n] / SAMPLES;
+  }
+  for (int n = 0; n < SAMPLES; n++) {
+    squares += (errors[n] - mean) * (errors[n] - mean);
+    if (n > 0) products += (errors[n] - mean) * (errors[n - 1] - mean);
+  }
+  EXPECT(fabs(sqrt(squares / SAMPLES) / 1e-4 - 1) <= 0.05 && fabs(products / squares) <= 0.05);
+  plasma_drop_Report(&report);
+}
+
 static void ask_wildly(void *context, int64_t tick, plasma_F64Slice readings, plasma_MutableF64Slice volts) {
   (void)context, (void)readings;
   const double requests[] = {INFINITY, -INFINITY, NAN, -1e308, 1e308, 5e-324};
@@ -387,6 +408,7 @@ int main(void) {
   memset(&tokamak, 0xff, sizeof tokamak);  // The machine has its own copy.
 
   test_readings_are_delayed_and_stop_at_contact(&machine);
+  test_noise_is_fresh_in_each_sample(&machine);
   test_supplies_and_trips_hold_against_any_request();
   test_bad_input_is_explained(&machine);
   test_a_wall_that_is_given_again_in_halves_is_refused();
