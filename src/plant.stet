@@ -159,6 +159,8 @@ const insulating_rate = 1e9
 // The force that opposes a small, sudden move of the ring, from the balance that it first jumps to
 // under `upset`. It's none if that jump ends the run.
 pub fn Plant.ring_response(self, upset: Upset) -> Response? {
+  // This doesn't call `jump`, since the claims about contact take each of its calls for a real
+  // move.
   var motion = @start(0.0)
   add_scaled(edit motion.amplitudes, motion.coupling.values, motion.ring_current)
   motion.put_ring_back(self, upset, :sudden)
