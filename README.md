@@ -64,11 +64,22 @@ out/level   # Held at 0.2 s
 
 out/plasma.h describes the fields. Build a machine once, and run any number of scenarios on it, from several threads if you like. A report has:
 - `samples`: the start and each tick after it, with the ring's height, the readings, and each coil's request, voltage, current, temperature, peak temperature and trip.
-- `limits`: each limit that a coil reached (lowest or highest voltage, slew rate, overheating, or a request of NaN), earliest first, with when it was first and last reached.
+- `limits`: each limit that a coil reached (lowest or highest voltage, slew rate, current limit, overheating, or a request of NaN), earliest first, with when it was first and last reached.
 - `contact`: the wall segment that ended the run, if one did.
 - `steps_per_tick`: how many steps each tick got. Asking for that many gives the same report again.
 
 hosts/c/demo.c is a fuller caller, which builds in the same way. It holds a ring against a push, and then loses it to a long delay, weak supplies and an overheated coil, as hosts/c/demo.txt shows. With `--csv` it prints a run for plotting.
+
+## Current limits
+A supply may have a current limit, in amperes, which is the same in both directions:
+
+```
+supply.current_limit = (plasma_F64OrNone){.is_some = true, .value = 1000};
+```
+
+If the sample that a tick starts from has the true current at or beyond it, a request with that current's sign is taken as 0 V. The supply heads there as fast as its slew rate allows, and the tick shows `current_limit`. Any other request is treated as usual. This is no trip: it's judged afresh each tick, and your controller isn't told. The limit has to be above 0, and above the size of the start current.
+
+**The current can pass the limit, and is never clipped.** It does so during a tick, while the supply ramps down, or by induction. Long ticks overshoot more, and more steps don't change that.
 
 ## The model
 - Every part is a full circle around one axis. Each coil and wall segment is a circuit, which is coupled to all the others and to the ring. Walls are thin sheets, and resistances don't change with temperature.

@@ -590,6 +590,21 @@ test "no run of requests takes a supply past its limits" (requests: List<F64>) {
   expect report.causes().has((0, :not_a_number))
 }
 
+test "a current that's induced past the limit isn't clipped, and only blocks requests while it lasts" {
+  var design = small_design()
+  design.coils[2].supply.current_limit = 100.0
+  drop = Disturbance { ..push, ticks: 100, force: 0.0, extra_current: -3e4 }
+  scenario = Scenario { ..brief, ticks: 130, disturbances: [drop] }
+  report = run(Machine(design), scenario, (_, _, edit voltages) => voltages[2..].fill(0.01))
+  states = report.samples.map(sample => sample.coils[2])
+  expect report.causes() == [(2, :current_limit)] and states.any(state => state.current > 200.0)
+  for n in 3..states.size {
+    expect states[n].output.voltage == if states[n - 1].current >= 100.0 { 0.0 } else { 0.01 }
+  }
+
+  expect states[130].output.limit is none and not states[130].is_tripped
+}
+
 // A machine with one of each part, which is quick to build, and has one number changed.
 fn with_number(field: Int, x: F64) -> (Design, Scenario) {
   var d = small_design(1e-3), s = Scenario { ..brief, ticks: 5, disturbances: [push] }

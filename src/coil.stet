@@ -3,7 +3,7 @@
 import ./decay { mean_remaining }
 import ./magnetics { Point, Winding }
 import ./rows { are_finite }
-import ./supply { Output, Supply }
+import ./supply { Output, Supply, is_ramping_down }
 
 // A coil with a rectangular cross-section, and a supply of its own.
 pub data Coil {
@@ -82,13 +82,13 @@ pub spec fn Coil.obeys_limits(self, before: CoilState, after: CoilState, seconds
   most = @supply.slew_rate * seconds
   @supply.min_voltage <= voltage <= @supply.max_voltage
     and last - most <= voltage <= last + most
-    and @supply.accounts_for(after.output, last, before.is_tripped, seconds)
+    and @supply.accounts_for(after.output, last, before.current, before.is_tripped, seconds)
+    and (not @supply.pushes_past_limit(voltage, before.current)
+      or is_ramping_down(voltage, last, most))
     and after.is_tripped
       == (before.is_tripped or after.peak_temperature >= @thermal.trip_temperature)
     and (after.is_tripped or not (after.temperature >= @thermal.trip_temperature))
-    and if before.is_tripped {
-      voltage == 0.0 or voltage == last - most > 0.0 or voltage == last + most < 0.0
-    }
+    and if before.is_tripped { voltage == 0.0 or is_ramping_down(voltage, last, most) }
 }
 
 // A coil's current and temperature at the end of a step, and its highest temperature so far in the

@@ -22,6 +22,7 @@ pub fn Design.check_parts(self) fails Problem {
     if not coil.thermal.is_valid() { fail :bad_thermal(i) }
     if not coil.supply.is_valid() { fail :bad_supply(i) }
     if not coil.supply.can_give(coil.start_voltage()) { fail :start_beyond_supply(i) }
+    if coil.supply.is_at_limit(coil.start_current) { fail :start_beyond_supply(i) }
   }
 
   for i, sensor in @sensors {

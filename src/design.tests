@@ -48,6 +48,25 @@ test "a part that couldn't be built is refused" {
   }) fails :start_beyond_supply(2)
 }
 
+test "a current limit has to be above 0" {
+  amperes = each(0.0, -1.0, F64.nan())
+  expect check_changed((edit d) => { d.coils[2].supply.current_limit = amperes }) fails :bad_supply(
+    2
+  )
+  expect check_changed((edit d) => { d.coils[2].supply.current_limit = F64.infinity() }) succeeds
+}
+
+test "a start current has to be under the current limit, either way" {
+  (sign, amperes) = (each(1.0, -1.0), each(99.9, 100.0, 100.1))
+  var design = small_design()
+  (design.coils[2].start_current, design.coils[2].supply.current_limit) = (sign * amperes, 100.0)
+  if amperes < 100.0 {
+    expect design.check_parts() succeeds
+  } else {
+    expect design.check_parts() fails :start_beyond_supply(2)
+  }
+}
+
 test "a coil may be inside the vessel, but not in the ring's way" {
   expect check_changed((edit d) => { d.coils[3].center = Point { r: 1.25, z: 0.3 } }) succeeds
   expect check_changed((edit d) => { d.coils[3].center = Point { r: 1.0, z: 0.72 } }) succeeds

@@ -35,7 +35,9 @@ pub fn plain_run(
     if not shown.is_empty() { requests = controller(shown) }
     for i, coil in design.coils {
       most = coil.supply.slew_rate * scenario.tick_seconds
-      wanted = if coils[i].is_tripped { 0.0 } else { requests[i] }
+      is_blocked = coils[i].current.abs() >= (coil.supply.current_limit else F64.infinity())
+        and requests[i] * coils[i].current > 0.0
+      wanted = if coils[i].is_tripped or is_blocked { 0.0 } else { requests[i] }
       reached = wanted.clamp(coils[i].voltage - most, coils[i].voltage + most)
       coils[i].voltage = reached.clamp(coil.supply.min_voltage, coil.supply.max_voltage)
     }

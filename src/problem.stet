@@ -31,8 +31,10 @@ pub Problem is Shown {
       :bad_thermal(i) => "coil {i} needs a finite, positive heat capacity, no negative cooling, "
         + "and a trip temperature above its coolant's"
       :bad_supply(i) =>
-        "coil {i}'s supply needs a finite range that includes 0 V, and a positive slew rate"
-      :start_beyond_supply(i) => "coil {i}'s supply can't give the voltage for its start current"
+        "coil {i}'s supply needs a finite range that includes 0 V, and a positive slew rate, "
+          + "and any current limit has to be above 0"
+      :start_beyond_supply(i) => "coil {i}'s supply can't give the voltage for its start current, "
+        + "or that current is at or beyond its limit"
       :bad_sensor(i) => "sensor {i} needs finite numbers, no negative noise, "
         + "and a place off the axis or a coil that exists"
       :ring_touches_wall(i) => "the ring starts out touching wall segment {i}"

@@ -132,8 +132,14 @@ pub fn Simulation.advance(
   }
 
   outputs = List.filled_by(machine.coils.size, i => {
-    (voltage, is_tripped) = (last.coils[i].output.voltage, last.coils[i].is_tripped)
-    machine.coils[i].supply.respond(requests[i], voltage, is_tripped, scenario.tick_seconds)
+    CoilState { output, current, is_tripped, .. } = last.coils[i]
+    machine.coils[i].supply.respond(
+      requests[i],
+      output.voltage,
+      current,
+      is_tripped,
+      scenario.tick_seconds,
+    )
   })
 
   var loads = last.coils.map(coil => coil.load())

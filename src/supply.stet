@@ -7,42 +7,70 @@ pub data Supply {
   max_voltage: F64,
   // In volts per second. It may be INFINITY.
   slew_rate: F64,
+  // In amperes, either way, if it has one. In a tick that starts with the current at or beyond
+  // this, a request with that current's sign is taken as 0 V. The current itself is never clipped.
+  current_limit: F64? = none,
 }
 
 pub fn Supply.is_valid(self) -> Bool {
-  @min_voltage.is_finite() and @max_voltage.is_finite() and @can_give(0.0) and @slew_rate > 0.0
+  @min_voltage.is_finite()
+    and @max_voltage.is_finite()
+    and @can_give(0.0)
+    and @slew_rate > 0.0
+    and (@current_limit is none or @current_limit is some(amperes) and amperes > 0.0)
 }
 
 pub fn Supply.can_give(self, voltage: F64) -> Bool { @min_voltage <= voltage <= @max_voltage }
+
+pub fn Supply.is_at_limit(self, current: F64) -> Bool {
+  @current_limit is some(amperes) and current.abs() >= amperes
+}
 
 // What can keep a coil from getting the voltage that was requested.
 pub type Limit =
   | min_voltage
   | max_voltage
   | slew_rate
-  | not_a_number  // The request was NaN, which is taken as 0 V.
-  | overheating   // The coil has tripped.
+  | not_a_number   // The request was NaN, which is taken as 0 V.
+  | overheating    // The coil has tripped.
+  | current_limit  // The request would have pushed the current further, so it's taken as 0 V.
 
 // What a supply does for one tick. `limit` is what decided the voltage, if the request didn't.
 pub data Output { request: F64, voltage: F64, limit: Limit? }
 
 // Whether an output meets its request, or else names a limit that really decided its voltage.
+// `last` and `current` are those that the tick starts from.
 pub spec fn Supply.accounts_for(
   self,
   output: Output,
   last: F64,
+  current: F64,
   is_tripped: Bool,
   seconds: F64,
 ) -> Bool {
   (request, voltage, most) = (output.request, output.voltage, @slew_rate * seconds)
-  limit = output.limit else return not is_tripped and voltage == request
-  is_tripped == (limit == :overheating) and match limit {
-    :min_voltage => request < voltage == @min_voltage
-    :max_voltage => request > voltage == @max_voltage
-    :slew_rate => request > voltage == last + most or request < voltage == last - most
-    :not_a_number => request.is_nan() and heads_for_zero(voltage, last, most)
-    :overheating => heads_for_zero(voltage, last, most)
-  }
+  is_blocked = not is_tripped and @pushes_past_limit(request, current)
+  limit = output.limit else return not is_tripped and not is_blocked and voltage == request
+  is_tripped == (limit == :overheating)
+    and is_blocked == (limit == :current_limit)
+    and match limit {
+      :min_voltage => request < voltage == @min_voltage
+      :max_voltage => request > voltage == @max_voltage
+      :slew_rate => request > voltage == last + most or request < voltage == last - most
+      :not_a_number => request.is_nan() and heads_for_zero(voltage, last, most)
+      :overheating | :current_limit => heads_for_zero(voltage, last, most)
+    }
+}
+
+// Whether a voltage has the sign of a current that's at or beyond the limit.
+pub spec fn Supply.pushes_past_limit(self, voltage: F64, current: F64) -> Bool {
+  amperes = @current_limit else return false
+  (voltage > 0.0 and current >= amperes) or (voltage < 0.0 and current <= -amperes)
+}
+
+// Whether a voltage is nearer to 0 than the last by all that the slew rate allows.
+pub spec fn is_ramping_down(voltage: F64, last: F64, most: F64) -> Bool {
+  voltage == last - most > 0.0 or voltage == last + most < 0.0
 }
 
 spec fn heads_for_zero(voltage: F64, last: F64, most: F64) -> Bool {
@@ -50,8 +78,15 @@ spec fn heads_for_zero(voltage: F64, last: F64, most: F64) -> Bool {
     == if last - most > 0.0 { last - most } else if last + most < 0.0 { last + most } else { 0.0 }
 }
 
-// Works out the next tick's voltage from the last one.
-pub fn Supply.respond(self, request: F64, last: F64, is_tripped: Bool, seconds: F64) -> Output {
+// Works out the next tick's voltage from the last one, and the current that it left.
+pub fn Supply.respond(
+  self,
+  request: F64,
+  last: F64,
+  current: F64,
+  is_tripped: Bool,
+  seconds: F64,
+) -> Output {
   require @is_valid(), @can_give(last), seconds > 0.0
 
   spec most = @slew_rate * seconds
@@ -63,17 +98,24 @@ pub fn Supply.respond(self, request: F64, last: F64, is_tripped: Bool, seconds: 
 
   // A request is met unless a limit is reported, and none is reported without cause.
   claim identical(result.request, request)
-  claim @accounts_for(result, last, is_tripped, seconds)
+  claim @accounts_for(result, last, current, is_tripped, seconds)
   claim (result.limit is none)
-    == (not is_tripped and @min_voltage <= request <= @max_voltage and is_in_reach)
+    == (not is_tripped
+      and @min_voltage <= request <= @max_voltage
+      and is_in_reach
+      and not @pushes_past_limit(request, current))
 
   // **Trips.** A tripped coil's voltage goes to 0 as fast as it may, whatever is requested.
   claim if is_tripped { heads_for_zero(result.voltage, last, most) }
 
+  // **Current limit.** Only a supply that's on its way to 0 V pushes a current further past it.
+  claim if @pushes_past_limit(result.voltage, current) {
+    is_ramping_down(result.voltage, last, most)
+  }
+
   change = @slew_rate * seconds
   (low, high) = (last - change, last + change)
-  if is_tripped or request.is_nan() {
-    limit = if is_tripped { Limit.overheating } else { :not_a_number }
+  if @reason_for_zero(request, current, is_tripped) is some(limit) {
     return Output { request, voltage: F64(0.0).clamp(low, high), limit }
   }
 
@@ -88,4 +130,12 @@ pub fn Supply.respond(self, request: F64, last: F64, is_tripped: Bool, seconds: 
   } else {
     Output { request, voltage: request, limit: none }
   }
+}
+
+// Why a request is taken as 0 V, if it is.
+fn Supply.reason_for_zero(self, request: F64, current: F64, is_tripped: Bool) -> Limit? {
+  if is_tripped { return :overheating }
+  if request.is_nan() { return :not_a_number }
+  is_same_sign = if current > 0.0 { request > 0.0 } else { request < 0.0 }
+  if @is_at_limit(current) and is_same_sign { :current_limit } else { none }
 }

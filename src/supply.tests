@@ -2,7 +2,7 @@ const supply = Supply { min_voltage: -50.0, max_voltage: 100.0, slew_rate: 60.0 
 
 // The answer to a request, in a tick that allows a change of 30 V.
 fn after(last: F64, request: F64, is_tripped: Bool) -> (F64, Limit?) {
-  output = supply.respond(request, last, is_tripped, 0.5)
+  output = supply.respond(request, last, 0.0, is_tripped, 0.5)
   (output.voltage, output.limit)
 }
 
@@ -22,5 +22,26 @@ test "a supply gives what it can, and says what held it back" {
 
 test "a supply with no slew limit crosses its whole range in one tick" {
   quick = Supply { ..supply, slew_rate: F64.infinity() }
-  expect quick.respond(F64.infinity(), -50.0, false, 1e-6).voltage == 100.0
+  expect quick.respond(F64.infinity(), -50.0, 0.0, false, 1e-6).voltage == 100.0
+}
+
+test "at its current limit, a supply takes a request of that sign as 0 V" {
+  limited = Supply { ..supply, min_voltage: -100.0, current_limit: 500.0 }
+  sign = each(1.0, -1.0)
+  (last, request, current, is_tripped, voltage, limit) = each<(F64, F64, F64, Bool, F64, Limit?)>(
+    (20.0, 20.0, 499.9, false, 20.0, none),
+    (20.0, 20.0, 500.0, false, 0.0, :current_limit),
+    (0.0, 5e-324, 501.0, false, 0.0, :current_limit),
+    (90.0, F64.infinity(), 501.0, false, 60.0, :current_limit),
+    (-90.0, 1.0, 501.0, false, -60.0, :current_limit),
+    (20.0, 0.0, 501.0, false, 0.0, none),
+    (90.0, 0.0, 501.0, false, 60.0, :slew_rate),
+    (20.0, -10.0, 501.0, false, -10.0, none),
+    (90.0, -10.0, 501.0, false, 60.0, :slew_rate),
+    (90.0, F64.nan(), 501.0, false, 60.0, :not_a_number),
+    (90.0, 90.0, 501.0, true, 60.0, :overheating),
+  )
+
+  output = limited.respond(sign * request, sign * last, sign * current, is_tripped, 0.5)
+  expect (output.voltage, output.limit) == (sign * voltage, limit)
 }

@@ -63,7 +63,7 @@ const pushed = Scenario {
   ],
 }
 
-type Flaw = nothing | long_delay | weak_supplies | slow_supplies | light_coils
+type Flaw = nothing | long_delay | weak_supplies | slow_supplies | low_current | light_coils
 
 test "a run is held or lost as the plain model's is, with the same motion, heat and trips" {
   flaw = each(Flaw.all)
@@ -74,6 +74,7 @@ test "a run is held or lost as the plain model's is, with the same motion, heat 
       :long_delay => scenario.delay_ticks = 25
       :weak_supplies => (coil.supply.min_voltage, coil.supply.max_voltage) = (-10.0, 15.0)
       :slow_supplies => coil.supply.slew_rate = 1e3
+      :low_current => coil.supply.current_limit = 1e3
       :light_coils => (coil.thermal.heat_capacity, coil.thermal.cooling) = (3.0, 50.0)
     }
   }

@@ -11,6 +11,7 @@ static const char *const limit_names[] = {
   [plasma_Limit_slew_rate] = "slew rate",
   [plasma_Limit_overheating] = "overheating",
   [plasma_Limit_not_a_number] = "request of NaN",
+  [plasma_Limit_current_limit] = "current limit",
 };
 
 static void give_up(plasma_Problem problem) {

@@ -246,7 +246,7 @@ static void test_the_demo_gets_the_steps_that_it_asks_for(void) {
     plasma_Scenario scenario = standard_scenario();
     if (flaw == LATE) scenario.delay_ticks = 40;
     for (int c = UPPER_CONTROL; c <= LOWER_CONTROL; c++) {
-      if (flaw == WEAK) tokamak.coils[c].supply = (plasma_Supply){-15, 15, INFINITY};
+      if (flaw == WEAK) tokamak.coils[c].supply = (plasma_Supply){.min_voltage = -15, .max_voltage = 15, .slew_rate = INFINITY};
       if (flaw == LIGHT) tokamak.coils[c].thermal.heat_capacity = 10;
     }
     plasma_Machine machine = build(design_of(&tokamak));
@@ -303,6 +303,63 @@ static void test_a_very_long_tick_is_refused_until_its_steps_are_asked_for(const
   plasma_Report report = run(machine, scenario, count_calls, &calls);
   EXPECT(report.steps_per_tick == scenario.steps_per_tick && calls == 1);
   plasma_drop_Report(&report);
+}
+
+static plasma_Report run_design(plasma_Design design, plasma_Scenario scenario, plasma_run_controller controller,
+                                void *context) {
+  plasma_Machine machine = build(design);
+  plasma_Report report = run(&machine, scenario, controller, context);
+  plasma_drop_Machine(&machine);
+  return report;
+}
+
+static plasma_Problem refusal_of(plasma_Design design) {
+  plasma_MachineOrProblem machine = plasma_Machine_new(&design);
+  EXPECT(machine.kind == plasma_MachineOrProblem_failed);
+  return machine.failed;
+}
+
+static plasma_CoilState coil_in(plasma_Report report, size_t sample, int coil) {
+  return report.samples.data[sample].coils.data[coil];
+}
+
+static void raise_and_reverse(void *context, int64_t tick, plasma_F64Slice readings, plasma_MutableF64Slice volts) {
+  (void)context, (void)readings;
+  volts.data[UPPER_CONTROL] = tick < 10 ? 100 : -20;
+}
+
+static void test_a_current_limit_ramps_its_supply_to_zero(void) {
+  Tokamak tokamak = standard_tokamak();
+  tokamak.coils[UPPER_CONTROL].supply.slew_rate = 3e5;
+  tokamak.coils[UPPER_CONTROL].supply.current_limit = (plasma_F64OrNone){.is_some = true, .value = 500};
+  plasma_Design design = design_of(&tokamak);
+  design.ring.current = 0;
+  plasma_Scenario scenario = standard_scenario();
+  scenario.delay_ticks = scenario.disturbances.size = 0;
+  plasma_Report report = run_design(design, scenario, raise_and_reverse, NULL);
+
+  const double volts[] = {0, 30, 60, 90, 100, 100, 100, 70, 40, 10, 0, -20};
+  for (size_t n = 1; n <= 11; n++) {
+    plasma_Output output = coil_in(report, n, UPPER_CONTROL).output;
+    EXPECT(fabs(output.voltage - volts[n]) < 1e-9);
+    if (n <= 3) EXPECT(output.limit.is_some && output.limit.value == plasma_Limit_slew_rate);
+    else if (7 <= n && n <= 10) EXPECT(output.limit.is_some && output.limit.value == plasma_Limit_current_limit);
+    else EXPECT(!output.limit.is_some);
+  }
+  EXPECT(fabs(coil_in(report, 5, UPPER_CONTROL).current - 446) < 1);
+  EXPECT(fabs(coil_in(report, 6, UPPER_CONTROL).current - 554) < 1);
+  EXPECT(fabs(coil_in(report, 8, UPPER_CONTROL).current - 648) < 1);
+  plasma_drop_Report(&report);
+}
+
+static void test_a_current_limit_has_to_be_above_zero(void) {
+  const double limits[] = {0, -1, NAN};
+  for (int i = 0; i < 3; i++) {
+    Tokamak tokamak = standard_tokamak();
+    tokamak.coils[UPPER_CONTROL].supply.current_limit = (plasma_F64OrNone){.is_some = true, .value = limits[i]};
+    plasma_Problem problem = refusal_of(design_of(&tokamak));
+    EXPECT(problem.kind == plasma_Problem_bad_supply && problem.bad_supply == UPPER_CONTROL);
+  }
 }
 
 typedef struct { const plasma_Machine *machine; uint64_t seed; double last_height; } Job;
@@ -419,6 +476,8 @@ int main(void) {
   test_a_poor_conductor_adds_no_steps();
   test_a_ring_with_no_balance_is_lost_at_once();
   test_a_very_long_tick_is_refused_until_its_steps_are_asked_for(&machine);
+  test_a_current_limit_ramps_its_supply_to_zero();
+  test_a_current_limit_has_to_be_above_zero();
   test_an_endless_run_stops_at_a_heap_limit(&machine);
   test_threads_share_a_machine(&machine);
   test_a_finer_wall_gives_the_same_motion();
