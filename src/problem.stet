@@ -18,6 +18,7 @@ pub type Problem =
   | bad_disturbance(Size)
   | overflow
   | too_few_steps(Int)  // This number is how many steps a tick needs.
+  | bad_string(Size)
 
 pub Problem is Shown {
   fn text(self) -> Text {
@@ -50,6 +51,8 @@ pub Problem is Shown {
       :overflow => "the numbers are too large or too small to compute with"
       :too_few_steps(needed) => "a tick this long needs {needed} steps on this machine, "
         + "so ask for that many, or shorten the tick"
+      :bad_string(i) => "string {i} needs two or more coils that exist, aren't already named, "
+        + "and have the same start current"
     }
   }
 }
