@@ -30,6 +30,8 @@ pub data Report {
 // `controller` is called at the start of each tick from `delay_ticks` on. It gets the tick's
 // number, the sensors' readings from `delay_ticks` earlier, and a voltage for each coil, which it
 // may change. Those hold what it last asked for, which at first is each coil's start voltage.
+// A string's voltage is asked for at its lead's place. Its other places are handed the same, and
+// what's written there has no effect.
 export fn run(
   machine: Machine,
   scenario: Scenario,
@@ -119,7 +121,7 @@ export fn run(
   scenario.check()
   var simulation = Simulation(machine, scenario)
   var samples: List<Sample> = [simulation.first_sample(machine)]
-  var requests = machine.coils.map(coil => coil.start_voltage())
+  var requests = machine.start_voltages()
   for tick in 0..scenario.ticks {
     invariant samples.size == tick + 1 and consult.calls.size == max(tick - delay, 0)
 
@@ -137,6 +139,7 @@ export fn run(
     if machine.travel.contact(samples[tick].height) is not none { break }
     if tick >= scenario.delay_ticks {
       consult(controller, tick, samples[tick - scenario.delay_ticks].readings, edit requests)
+      machine.wiring.follow_leads(edit requests)
     }
 
     samples.push(simulation.advance(machine, scenario, tick, samples[tick], requests))

@@ -1,6 +1,8 @@
+import ./coil { Coil }
 import ./magnetics { Point }
 import ./small_machine { shaping_coil, small_design }
 import ./wall { WallSegment }
+import ./wiring { CoilString }
 
 test "a limiter has no circuit" {
   var design = small_design()
@@ -24,6 +26,18 @@ test "a part that's given twice is named by its own index" {
   expect Circuits(design) fails :wall_segment_overlaps(10)
   design.coils[3].center = design.coils[2].center
   expect Circuits(design) fails :coil_overlaps(3)
+}
+
+test "a string hides no overlap, and changes no part's index" {
+  var design = small_design()
+  design.strings = [CoilString { coils: each<List<Int>>([2, 3], [3, 2], [0, 1]) }]
+  expect Circuits(design).modes.size == 13
+  design.wall.push(design.wall[4])
+  expect Circuits(design) fails :wall_segment_overlaps(10)
+  (design.coils[3].center, design.coils[3].turns) = (design.coils[2].center, each(4.0, -4.0, 7.0))
+  expect Circuits(design) fails :coil_overlaps(3)
+  design.coils[2] = Coil { ..design.coils[0], start_current: 0.0 }
+  expect Circuits(design) fails :coil_overlaps(2)
 }
 
 test "coils may partly overlap, as interleaved windings do" {

@@ -5,7 +5,7 @@ import ./magnetics { Point, Winding }
 import ./rows { are_finite }
 import ./supply { Output, Supply, is_ramping_down }
 
-// A coil with a rectangular cross-section, and a supply of its own.
+// A coil with a rectangular cross-section.
 pub data Coil {
   center: Point,
   // In meters.
@@ -18,6 +18,7 @@ pub data Coil {
   // In amperes. The supply starts at the voltage that holds this steady. It's the pull of these
   // currents that makes a ring unstable.
   start_current: F64,
+  // In a string, only the lead's is used.
   supply: Supply,
   thermal: Thermal,
 }
@@ -36,13 +37,15 @@ pub data Thermal {
 
 // A coil at one moment of a run.
 pub data CoilState {
-  // What its supply did during the tick that has just ended.
+  // What its supply did during the tick that has just ended. All of a string's coils show the same
+  // output, whose voltage is the whole string's, and the same current.
   output: Output,
   current: F64,
   temperature: F64,
   // The highest temperature of that tick, at its start or after any of its steps. This is what
   // trips the coil.
   peak_temperature: F64,
+  // Whether it has overheated itself. That turns off the supply of any string that it's in.
   is_tripped: Bool,
 }
 
@@ -64,11 +67,9 @@ pub fn Thermal.is_valid(self) -> Bool {
 
 pub fn Coil.winding(self) -> Winding { Winding.block(@center, @width, @height, @turns) }
 
-pub fn Coil.start_voltage(self) -> F64 { @start_current * @resistance }
-
-pub fn Coil.start(self) -> CoilState {
+pub fn Coil.start(self, voltage: F64) -> CoilState {
   CoilState {
-    output: Output { request: @start_voltage(), voltage: @start_voltage(), limit: none },
+    output: Output { request: voltage, voltage, limit: none },
     current: @start_current,
     temperature: @thermal.coolant_temperature,
     peak_temperature: @thermal.coolant_temperature,
@@ -76,19 +77,29 @@ pub fn Coil.start(self) -> CoilState {
   }
 }
 
-// What holds from one tick to the next, whatever was requested.
-pub spec fn Coil.obeys_limits(self, before: CoilState, after: CoilState, seconds: F64) -> Bool {
+// What holds of its supply from one tick to the next, whatever was requested. It's off once a coil
+// that it drives has tripped.
+pub spec fn Coil.obeys_supply(
+  self,
+  before: CoilState,
+  after: CoilState,
+  is_off: Bool,
+  seconds: F64,
+) -> Bool {
   (last, voltage) = (before.output.voltage, after.output.voltage)
   most = @supply.slew_rate * seconds
   @supply.min_voltage <= voltage <= @supply.max_voltage
     and last - most <= voltage <= last + most
-    and @supply.accounts_for(after.output, last, before.current, before.is_tripped, seconds)
+    and @supply.accounts_for(after.output, last, before.current, is_off, seconds)
     and (not @supply.pushes_past_limit(voltage, before.current)
       or is_ramping_down(voltage, last, most))
-    and after.is_tripped
-      == (before.is_tripped or after.peak_temperature >= @thermal.trip_temperature)
+    and if is_off { voltage == 0.0 or is_ramping_down(voltage, last, most) }
+}
+
+// What holds of its own trip from one tick to the next.
+pub spec fn Coil.obeys_trip(self, before: CoilState, after: CoilState) -> Bool {
+  after.is_tripped == (before.is_tripped or after.peak_temperature >= @thermal.trip_temperature)
     and (after.is_tripped or not (after.temperature >= @thermal.trip_temperature))
-    and if before.is_tripped { voltage == 0.0 or is_ramping_down(voltage, last, most) }
 }
 
 // A coil's current and temperature at the end of a step, and its highest temperature so far in the

@@ -27,7 +27,7 @@ fn Coil.hold(self, before: CoilState, current: F64, seconds: F64) -> CoilState {
 
 test "an uncooled coil keeps all its heat, and trips at exactly its limit" {
   bare = coil(0.0)
-  warm = bare.hold(bare.start(), 10.0, 25.0)
+  warm = bare.hold(bare.start(0.0), 10.0, 25.0)
   expect warm.temperature == 70.0 and not warm.is_tripped
   hot = bare.hold(warm, -10.0, 5.0)
   expect hot.temperature == 80.0 and hot.is_tripped
@@ -35,14 +35,14 @@ test "an uncooled coil keeps all its heat, and trips at exactly its limit" {
 
 test "a cooled coil nears the temperature at which its heat is all taken away" {
   cooled = coil(5.0)
-  warm = cooled.hold(cooled.start(), 10.0, 20.0)
+  warm = cooled.hold(cooled.start(0.0), 10.0, 20.0)
   expect is_within(warm.temperature, 60.0 - 40.0 * F64(-1.0).exp(), 1e-14)
   expect is_within(cooled.hold(warm, 10.0, 1e9).temperature, 60.0, 1e-14)
 }
 
 test "a coil that has cooled down is still tripped" {
   cooled = coil(5.0)
-  cold = cooled.hold(cooled.hold(cooled.start(), 100.0, 1.0), 0.0, 1e9)
+  cold = cooled.hold(cooled.hold(cooled.start(0.0), 100.0, 1.0), 0.0, 1e9)
   expect is_within(cold.temperature, 20.0, 1e-13) and cold.is_tripped
 }
 

@@ -6,9 +6,19 @@ import ./problem { Problem }
 import ./ring { Ring }
 import ./sensors { Sensor }
 import ./wall { Travel, WallSegment }
+import ./wiring { CoilString, Wiring }
 
 // The parts of a machine. Each is a full circle around the same vertical axis.
-pub data Design { ring: Ring, coils: List<Coil>, wall: List<WallSegment>, sensors: List<Sensor> }
+pub data Design {
+  ring: Ring,
+  coils: List<Coil>,
+  wall: List<WallSegment>,
+  sensors: List<Sensor>,
+  // It may be empty. A coil that's in no string has a supply of its own.
+  strings: List<CoilString> = [],
+}
+
+pub fn Design.wiring(self) -> Wiring fails Problem { Wiring(@coils, @strings) }
 
 // Fails unless each part makes sense by itself.
 pub fn Design.check_parts(self) fails Problem {
@@ -17,11 +27,13 @@ pub fn Design.check_parts(self) fails Problem {
     if not segment.is_valid() { fail :bad_wall_segment(i) }
   }
 
+  wiring = @wiring()
   for i, coil in @coils {
     if not coil.is_valid() { fail :bad_coil(i) }
     if not coil.thermal.is_valid() { fail :bad_thermal(i) }
+    if not wiring.is_lead(i) { continue }
     if not coil.supply.is_valid() { fail :bad_supply(i) }
-    if not coil.supply.can_give(coil.start_voltage()) { fail :start_beyond_supply(i) }
+    if not coil.supply.can_give(wiring.start_voltage(@coils, i)) { fail :start_beyond_supply(i) }
     if coil.supply.is_at_limit(coil.start_current) { fail :start_beyond_supply(i) }
   }
 

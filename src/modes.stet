@@ -38,6 +38,11 @@ pub fn find_modes(inductances: [List<F64>], resistances: [F64]) -> List<Mode> {
   panic("Jacobi's method always settles")
 }
 
+// Fails as `find_modes` would, without the work of finding them.
+pub fn check_distinct(inductances: [List<F64>]) fails Overlap {
+  _ = without_shared_inductance(inductances)
+}
+
 // Makes one pattern for each circuit, by the Gram-Schmidt process.
 fn without_shared_inductance(inductances: [List<F64>]) -> List<List<F64>> {
   var patterns = List<List<F64>>()

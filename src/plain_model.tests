@@ -29,7 +29,8 @@ pub fn PlainModel.new(design: Design) -> PlainModel {
   }
 }
 
-// `push_rate` is in newtons per second, and `ramp` is the ring's current's, in amperes per second.
+// A string gets the sum of its coils' voltages. `push_rate` is in newtons per second, and `ramp` is
+// the ring's current's, in amperes per second.
 pub data Inputs { voltages: List<F64>, push_rate: F64 = 0.0, ramp: F64 = 0.0 }
 
 // One step of the midpoint method.
@@ -79,6 +80,16 @@ fn PlainModel.rates(self, inputs: Inputs) -> List<F64> {
     balance.push(@ring_current * slope)
     pull += slope * @currents[i]
     stiffness += @ring_current * @currents[i] * (mutual[2] - 2.0 * mutual[1] + mutual[0]) / 1e-8
+  }
+
+  // Around a string, the coils' voltages add up to its supply's, and their currents change alike.
+  for string in @design.strings {
+    lead = string.coils[0]
+    for i in string.coils[1..] {
+      for k in 0..equations[i].size { equations[lead][k] += equations[i][k] }
+      equations[i].fill(0.0)
+      (equations[i][i], equations[i][lead]) = (1.0, -1.0)
+    }
   }
 
   // The force on the ring stays at zero.

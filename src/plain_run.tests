@@ -22,7 +22,13 @@ pub fn plain_run(
   seconds = scenario.tick_seconds / F64(scenario.steps_per_tick)
   var model = PlainModel(design)
   var push = -model.pull(), extra_current = 0.0
-  var requests = design.coils.map(coil => coil.start_current * coil.resistance)
+  var requests = List.filled_by(design.coils.size, i => {
+    math.sum_of(
+      in_series(design, i),
+      k => design.coils[k].start_current * design.coils[k].resistance,
+    )
+  })
+
   var coils = List.filled_by(requests.size, i => PlainCoil {
     voltage: requests[i],
     current: design.coils[i].start_current,
@@ -33,13 +39,15 @@ pub fn plain_run(
   for tick in 0..scenario.ticks {
     shown = samples[..max(tick + 1 - scenario.delay_ticks, 0)].map(sample => sample.height)
     if not shown.is_empty() { requests = controller(shown) }
-    for i, coil in design.coils {
-      most = coil.supply.slew_rate * scenario.tick_seconds
-      is_blocked = coils[i].current.abs() >= (coil.supply.current_limit else F64.infinity())
-        and requests[i] * coils[i].current > 0.0
-      wanted = if coils[i].is_tripped or is_blocked { 0.0 } else { requests[i] }
+    for i in 0..coils.size {
+      string = in_series(design, i)
+      (supply, request) = (design.coils[string[0]].supply, requests[string[0]])
+      most = supply.slew_rate * scenario.tick_seconds
+      is_blocked = coils[i].current.abs() >= (supply.current_limit else F64.infinity())
+        and request * coils[i].current > 0.0
+      wanted = if string.any(k => coils[k].is_tripped) or is_blocked { 0.0 } else { request }
       reached = wanted.clamp(coils[i].voltage - most, coils[i].voltage + most)
-      coils[i].voltage = reached.clamp(coil.supply.min_voltage, coil.supply.max_voltage)
+      coils[i].voltage = reached.clamp(supply.min_voltage, supply.max_voltage)
     }
 
     (force, amperes) = upset_in(scenario, tick)
@@ -61,6 +69,12 @@ pub fn plain_run(
   PlainReport { samples, is_held: true }
 }
 
+// The coils on the same supply as this one, with their lead first.
+fn in_series(design: Design, coil: Int) -> List<Int> {
+  string = design.strings.first_where(it => it.coils.has(coil)) else return [coil]
+  string.coils
+}
+
 // The push on the ring, and the change in its current.
 fn upset_in(scenario: Scenario, tick: Int) -> (F64, F64) {
   active = scenario.disturbances.filter(it => it.first_tick <= tick < it.first_tick + it.ticks)
@@ -70,7 +84,8 @@ fn upset_in(scenario: Scenario, tick: Int) -> (F64, F64) {
 // The temperatures follow the currents by Heun's method.
 fn step(design: Design, edit model: PlainModel, edit coils: [PlainCoil], seconds: F64) {
   before = copy model.currents
-  model.step(Inputs { voltages: coils.map(coil => coil.voltage) }, seconds)
+  voltages = List.filled_by(coils.size, i => coils[i].voltage / F64(in_series(design, i).size))
+  model.step(Inputs { voltages }, seconds)
   for i, coil in design.coils {
     first = warming(coil, before[i], coils[i].temperature)
     second = warming(coil, model.currents[i], coils[i].temperature + first * seconds)

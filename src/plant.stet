@@ -87,7 +87,7 @@ pub fn Plant.start(self, step_seconds: F64) -> Motion {
   }
 }
 
-// Sets the coils' voltages for the steps that follow.
+// Sets the coils' voltages for the steps that follow. A string gets the sum of its coils'.
 pub fn Motion.apply(edit self, plant: Plant, voltage_of: fn(Size) -> F64) {
   @drive.fill(0.0)
   for coil, shares in plant.coil_shares {
@@ -148,7 +148,8 @@ pub fn Motion.coil_current(self, plant: Plant, coil: Size) -> F64 {
   math.dot(plant.coil_shares[coil], @amplitudes)
 }
 
-// The current in a coil after a brief pulse of its voltage, with the ring held still.
+// The current in a coil after a brief pulse of its voltage, with the ring held still. In a string,
+// it's the whole string's.
 pub fn Plant.coil_response(self, coil: Size) -> Response {
   Response { parts: @parts(@coil_shares[coil]), opposed: 0.0 }
 }

@@ -13,6 +13,7 @@ import ./sensors { Instruments }
 import ./steps { choose_steps, steps_needed }
 import ./supply { Output }
 import ./wall { Travel, find_overlap, find_travel, lie_along }
+import ./wiring { Wiring }
 
 // The whole machine at one moment of a run.
 pub data Sample {
@@ -30,6 +31,7 @@ pub data Sample {
 // change it, so threads can share one.
 pub type Machine {
   pub readonly coils: List<Coil>,
+  pub readonly wiring: Wiring,
   pub readonly travel: Travel,
   plant: Plant,
   instruments: Instruments,
@@ -60,10 +62,16 @@ export fn Machine.new(design: Design) -> Machine fails Problem uses nothing {
   circuits = Circuits(design)
   Machine {
     coils: design.coils,
+    wiring: design.wiring(),
     travel,
     plant: Plant(design, circuits, travel),
     instruments: Instruments(design.sensors, design.ring, circuits, travel),
   }
+}
+
+// For each coil, the voltage that holds its circuit's start current.
+pub fn Machine.start_voltages(self) -> List<F64> {
+  List.filled_by(@coils.size, i => @wiring.start_voltage(@coils, i))
 }
 
 // The part of a run's state that isn't in its samples.
@@ -90,13 +98,19 @@ pub fn Simulation.new(machine: Machine, scenario: Scenario) -> Simulation fails 
 }
 
 pub fn Simulation.first_sample(edit self, machine: Machine) -> Sample fails Problem {
-  @sample(machine, 0.0, machine.coils.map(coil => coil.start()))
+  voltages = machine.start_voltages()
+  @sample(machine, 0.0, List.filled_by(voltages.size, i => machine.coils[i].start(voltages[i])))
 }
 
-// What holds for each coil from one sample to the next, whatever was requested.
+// What holds for each coil and each supply from one sample to the next, whatever was requested.
 pub spec fn obeys_limits(machine: Machine, before: Sample, after: Sample, seconds: F64) -> Bool {
   before.coils.size == after.coils.size == machine.coils.size and every i, coil in machine.coils {
-    coil.obeys_limits(before.coils[i], after.coils[i], seconds)
+    leads = machine.wiring.leads
+    is_off = any j, state in before.coils { leads[j] == i and state.is_tripped }
+    coil.obeys_trip(before.coils[i], after.coils[i])
+      and if leads[i] == i {
+        coil.obeys_supply(before.coils[i], after.coils[i], is_off, seconds)
+      }
   }
 }
 
@@ -131,17 +145,7 @@ pub fn Simulation.advance(
     has_kept_clear(machine.travel)
   }
 
-  outputs = List.filled_by(machine.coils.size, i => {
-    CoilState { output, current, is_tripped, .. } = last.coils[i]
-    machine.coils[i].supply.respond(
-      requests[i],
-      output.voltage,
-      current,
-      is_tripped,
-      scenario.tick_seconds,
-    )
-  })
-
+  outputs = machine.outputs(last.coils, requests, scenario.tick_seconds)
   var loads = last.coils.map(coil => coil.load())
   upset = @schedule.upset(tick)
   share = @drive(machine, outputs, upset, @steps_per_tick, edit loads)
@@ -150,6 +154,19 @@ pub fn Simulation.advance(
   })
 
   @sample(machine, (F64(tick) + share) * scenario.tick_seconds, coils)
+}
+
+// What each coil's supply does in the tick that starts from these states.
+fn Machine.outputs(self, last: [CoilState], requests: [F64], seconds: F64) -> List<Output> {
+  var is_off = List.filled(last.size, false)
+  for i, state in last {
+    if state.is_tripped { is_off[@wiring.leads[i]] = true }
+  }
+
+  @wiring.leads.map(lead => {
+    (voltage, current) = (last[lead].output.voltage, last[lead].current)
+    @coils[lead].supply.respond(requests[lead], voltage, current, is_off[lead], seconds)
+  })
 }
 
 // Takes a tick's steps, and returns the share of the tick that passed, which is less than 1 if the
@@ -165,7 +182,13 @@ fn Simulation.drive(
   claim before Motion.step(motion) { machine.travel.contact(motion.height) is none }
   claim if machine.travel.contact(@motion.height) is none { has_kept_clear(machine.travel) }
 
-  @motion.apply(machine.plant, coil => outputs[coil].voltage)
+  // Each of a string's coils shows its whole voltage, which mustn't be applied more than once.
+  @motion.apply(machine.plant, i => if machine.wiring.is_lead(i) {
+    outputs[i].voltage
+  } else {
+    0.0
+  })
+
   @motion.jump(machine.plant, upset)
   for i in 0..loads.size { loads[i].current = @motion.coil_current(machine.plant, i) }
 

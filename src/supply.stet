@@ -32,7 +32,7 @@ pub type Limit =
   | max_voltage
   | slew_rate
   | not_a_number   // The request was NaN, which is taken as 0 V.
-  | overheating    // The coil has tripped.
+  | overheating    // The coil has tripped, or another in its string has.
   | current_limit  // The request would have pushed the current further, so it's taken as 0 V.
 
 // What a supply does for one tick. `limit` is what decided the voltage, if the request didn't.

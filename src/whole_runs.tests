@@ -11,6 +11,7 @@ import ./simulation { Machine }
 import ./small_machine { small_design }
 import ./supply { Supply }
 import ./wall { WallSegment }
+import ./wiring { CoilString }
 
 // A controller that gives coils 2 and 3 opposite voltages, for the ring's height and for its speed.
 data Gains { per_meter: F64, per_speed: F64 }
@@ -82,6 +83,53 @@ test "a run is held or lost as the plain model's is, with the same motion, heat 
   report = gentle.run(design, scenario)
   expect (report.contact is none) == (flaw == :nothing)
   expect_agreement(report, gentle.run_plainly(design, scenario))
+}
+
+test "a pair in anti-series is held or lost as the plain model's is" {
+  (flaw, lead) = (each(Flaw.all), each(2, 3))
+  var design = small_design(5e-3), scenario = pushed
+  design.strings = [CoilString { coils: [lead, 5 - lead] }]
+  design.coils[5 - lead].turns = -4.0
+
+  // Each coil gets about half of the voltage, so the supply and the gains are twice a lone coil's.
+  edit supply = design.coils[lead].supply
+  (supply.min_voltage, supply.max_voltage, supply.slew_rate) = (-200.0, 200.0, 8e5)
+  match flaw {
+    :nothing => {}
+    :long_delay => scenario.delay_ticks = 25
+    :weak_supplies => (supply.min_voltage, supply.max_voltage) = (-20.0, 30.0)
+    :slow_supplies => supply.slew_rate = 2e3
+    :low_current => supply.current_limit = 1e3
+    :light_coils => design.coils[3].thermal.heat_capacity = 3.0
+  }
+
+  doubled = Gains { per_meter: 6000.0, per_speed: 12.0 }
+  report = doubled.run(design, scenario)
+  expect (report.contact is none) == (flaw == :nothing)
+  expect_agreement(report, doubled.run_plainly(design, scenario))
+}
+
+type Place = Int where 0 <= it <= 3
+
+test "any strings of any windings give the plain model's run" (
+  swaps: [Place; 3],
+  is_reversed: [Bool; 4],
+  amperes: i8,
+  sizes: Place,
+) {
+  var design = small_design(1e-3), order = [0, 1, 2, 3]
+  for i, other in swaps { order.swap(i, other) }
+  for i, edit coil in design.coils {
+    if is_reversed[i] { coil.turns *= -1.0 }
+    (coil.start_current, coil.resistance) = (3.0 * F64(amperes), 0.01 * F64(i))
+    coil.thermal.heat_capacity = 10.0
+  }
+
+  // There are two pairs, or else one string of two, three or four.
+  design.strings = [CoilString { coils: order[..max(sizes + 1, 2)] }]
+  if sizes == 0 { design.strings.push(CoilString { coils: order[2..] }) }
+  scenario = Scenario { ..pushed, ticks: 30, disturbances: [pushed.disturbances[1]] }
+  expect_agreement(gentle.run(design, scenario), gentle.run_plainly(design, scenario))
 }
 
 // A machine with nothing alike above and below. Its ring can go 0.2 m up from `start`, and

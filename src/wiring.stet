@@ -1,6 +1,7 @@
 // Which coils are in series, and so whose supply each one is on.
 
 import ./coil { Coil }
+import ./magnetics { Filament, Winding }
 import ./problem { Problem }
 
 // Coils that are in series, as one circuit. Opposite turns put them in anti-series.
@@ -34,6 +35,26 @@ pub fn Wiring.new(coils: [Coil], strings: [CoilString]) -> Wiring fails Problem 
 
 pub fn Wiring.is_lead(self, coil: Size) -> Bool { @leads[coil] == coil }
 
+// How many of the coils before this one have a supply in use.
+pub fn Wiring.leads_before(self, coil: Size) -> Size {
+  var count: Size = 0
+  for i in 0..coil {
+    if @is_lead(i) { count += 1 }
+  }
+
+  count
+}
+
+// All the turns of a lead's circuit.
+pub fn Wiring.winding(self, coils: [Coil], lead: Size) -> Winding {
+  var filaments = List<Filament>()
+  for i, coil in coils {
+    if @leads[i] == lead { filaments.extend(coil.winding().filaments) }
+  }
+
+  Winding { filaments }
+}
+
 // The resistance of a lead's whole circuit.
 pub fn Wiring.resistance(self, coils: [Coil], lead: Size) -> F64 {
   var total = coils[lead].resistance
@@ -48,4 +69,9 @@ pub fn Wiring.resistance(self, coils: [Coil], lead: Size) -> F64 {
 pub fn Wiring.start_voltage(self, coils: [Coil], coil: Size) -> F64 {
   lead = @leads[coil]
   coils[lead].start_current * @resistance(coils, lead)
+}
+
+// Gives each coil the request that was made at its lead's place.
+pub fn Wiring.follow_leads(self, edit requests: [F64]) {
+  for i, lead in @leads { requests[i] = requests[lead] }
 }
