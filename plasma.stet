@@ -116,7 +116,9 @@ export fn run(
   }
 
   // What `limits_reached` claims is true of this report.
-  claim if succeeds { result.limits == limits_reached(result.samples) }
+  claim if succeeds {
+    result.limits == limits_reached(result.samples, machine.wiring.leads)
+  }
 
   scenario.check()
   var simulation = Simulation(machine, scenario)
@@ -148,7 +150,7 @@ export fn run(
   contact = machine.travel.contact(samples[samples.size - 1].height)
   Report {
     contact,
-    limits: limits_reached(samples),
+    limits: limits_reached(samples, machine.wiring.leads),
     samples,
     steps_per_tick: simulation.steps_per_tick,
   }

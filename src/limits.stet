@@ -5,7 +5,7 @@ import ./simulation { Sample }
 import ./supply { Limit }
 
 // A limit that one coil reached, and the samples that show it. Overheating counts from the sample
-// at which the coil trips.
+// at which the coil trips. A string's supply has its limits under its lead.
 pub data LimitReached {
   coil: Size,
   limit: Limit,
@@ -15,12 +15,13 @@ pub data LimitReached {
 }
 
 // Lists each coil's limits once, earliest first. Within a tick, a supply's limits hold from its
-// start, and trips come at its end. Other ties are in the order of the coils.
-pub fn limits_reached(samples: [Sample]) -> List<LimitReached> {
+// start, and trips come at its end. Other ties are in the order of the coils. `leads` has each
+// coil's lead.
+pub fn limits_reached(samples: [Sample], leads: [Size]) -> List<LimitReached> {
   // Nothing is made up, nothing is left out or dated too late, and the earliest comes first.
-  claim every entry in result { is_shown(samples, entry) }
+  claim every entry in result { is_shown(samples, leads, entry) }
   claim every n, sample in samples {
-    lists_coils(result, sample.coils, sample.coils.size, sample.coils.size, n)
+    lists_coils(result, sample.coils, leads, sample.coils.size, sample.coils.size, n)
   }
 
   claim is_in_order(result)
@@ -29,21 +30,25 @@ pub fn limits_reached(samples: [Sample]) -> List<LimitReached> {
   var reached = List<LimitReached>()
   for n, sample in samples {
     for coil, state in sample.coils {
-      invariant every entry in reached { is_shown(samples, entry) and moment(entry) <= 2 * n }
+      invariant every entry in reached {
+        is_shown(samples, leads, entry) and moment(entry) <= 2 * n
+      }
 
       // The earlier coils' supplies are done, and none of the sample's trips.
-      invariant lists_coils(reached, sample.coils, coil, 0, n)
+      invariant lists_coils(reached, sample.coils, leads, coil, 0, n)
 
-      if state.output.limit is some(limit) and limit is not :overheating {
+      if state.output.limit is some(limit) and limit is not :overheating and leads[coil] == coil {
         record(edit reached, coil, limit, n)
       }
     }
 
     for coil, state in sample.coils {
-      invariant every entry in reached { is_shown(samples, entry) and moment(entry) <= 2 * n + 1 }
+      invariant every entry in reached {
+        is_shown(samples, leads, entry) and moment(entry) <= 2 * n + 1
+      }
 
       // All of the sample's supplies are done by now.
-      invariant lists_coils(reached, sample.coils, sample.coils.size, coil, n)
+      invariant lists_coils(reached, sample.coils, leads, sample.coils.size, coil, n)
 
       if state.is_tripped { record(edit reached, coil, :overheating, n) }
     }
@@ -52,10 +57,14 @@ pub fn limits_reached(samples: [Sample]) -> List<LimitReached> {
   reached
 }
 
-spec fn is_shown(samples: [Sample], entry: LimitReached) -> Bool {
+spec fn is_shown(samples: [Sample], leads: [Size], entry: LimitReached) -> Bool {
   entry.first_sample < samples.size
     and entry.coil < samples[entry.first_sample].coils.size
-    and is_at(samples[entry.first_sample].coils[entry.coil], entry.limit)
+    and is_at(
+      samples[entry.first_sample].coils[entry.coil],
+      leads.get(entry.coil) == entry.coil,
+      entry.limit,
+    )
 }
 
 // Whether sample n's limits are listed, from then or earlier, for so many of its supplies and so
@@ -63,6 +72,7 @@ spec fn is_shown(samples: [Sample], entry: LimitReached) -> Bool {
 spec fn lists_coils(
   reached: [LimitReached],
   states: [CoilState],
+  leads: [Size],
   supplies: Int,
   trips: Int,
   n: Int,
@@ -70,7 +80,9 @@ spec fn lists_coils(
   every coil, state in states {
     every limit: Limit {
       count = if limit is :overheating { trips } else { supplies }
-      if coil < count and is_at(state, limit) { lists(reached, coil, limit, n) }
+      if coil < count and is_at(state, leads.get(coil) == coil, limit) {
+        lists(reached, coil, limit, n)
+      }
     }
   }
 }
@@ -98,8 +110,8 @@ spec fn has_no_repeats(reached: [LimitReached]) -> Bool {
   }
 }
 
-spec fn is_at(state: CoilState, limit: Limit) -> Bool {
-  if limit is :overheating { state.is_tripped } else { state.output.limit == limit }
+spec fn is_at(state: CoilState, is_lead: Bool, limit: Limit) -> Bool {
+  if limit is :overheating { state.is_tripped } else { is_lead and state.output.limit == limit }
 }
 
 fn record(edit reached: List<LimitReached>, coil: Size, limit: Limit, sample: Size) {

@@ -13,9 +13,11 @@ fn sample_of(row: Row) -> Sample {
 }
 
 test "the limits are those that a search for each one finds, earliest first" (rows: List<Row>) {
+  leads = each<List<Size>>([0, 1], [0, 0], [1, 1])
   var expected = List<LimitReached>()
   for coil in 0..2 {
     for limit in Limit.all {
+      if leads[coil] != coil and limit != :overheating { continue }
       var found = List<Size>()
       for n, row in rows {
         (cause, is_tripped) = row[coil]
@@ -35,5 +37,5 @@ test "the limits are those that a search for each one finds, earliest first" (ro
   }
 
   expected.sort_by(entry => (entry.first_sample, entry.limit == :overheating))
-  expect limits_reached(rows.map(sample_of)) == expected
+  expect limits_reached(rows.map(sample_of), leads) == expected
 }
