@@ -89,4 +89,34 @@ static inline void control(void *context, int64_t tick, plasma_F64Slice readings
   volts.data[UPPER_CONTROL] = -volts.data[LOWER_CONTROL];
 }
 
+// Puts the control coils in anti-series, on one supply with the range of both. The design points into `tokamak`.
+static inline plasma_Design paired_design_of(Tokamak *tokamak) {
+  static int64_t coils[] = {UPPER_CONTROL, LOWER_CONTROL};
+  static plasma_CoilString pair = {.coils = {.data = coils, .size = 2}};
+  tokamak->coils[LOWER_CONTROL].turns = -4;
+  tokamak->coils[UPPER_CONTROL].supply = (plasma_Supply){.min_voltage = -200, .max_voltage = 200, .slew_rate = 2e6};
+  plasma_Design design = design_of(tokamak);
+  design.strings = (plasma_CoilStringList){.data = &pair, .size = 1};
+  return design;
+}
+
+// A controller for that pair, which asks for its whole voltage at the lead's place.
+typedef struct { bool has_started; double last_height; } PairController;
+
+static inline void control_pair(void *context, int64_t tick, plasma_F64Slice readings, plasma_MutableF64Slice volts) {
+  (void)tick;
+  PairController *controller = context;
+  double height = readings.data[HEIGHT_SENSOR];
+  double change = controller->has_started ? height - controller->last_height : 0;
+  *controller = (PairController){.has_started = true, .last_height = height};
+  volts.data[UPPER_CONTROL] = -6000 * height - 60000 * change;
+}
+
+static inline Tokamak with_exact_sensors(Tokamak tokamak) {
+  for (int i = 0; i < SENSOR_COUNT; i++) tokamak.sensors[i].noise = 0;
+  return tokamak;
+}
+
+static inline plasma_F64OrNone amperes(double limit) { return (plasma_F64OrNone){.is_some = true, .value = limit}; }
+
 #endif
