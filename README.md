@@ -68,7 +68,23 @@ out/plasma.h describes the fields. Build a machine once, and run any number of s
 - `contact`: the wall segment that ended the run, if one did.
 - `steps_per_tick`: how many steps each tick got. Asking for that many gives the same report again.
 
-hosts/c/demo.c is a fuller caller, which builds in the same way. It holds a ring against a push, and then loses it to a long delay, weak supplies and an overheated coil, as hosts/c/demo.txt shows. With `--csv` it prints a run for plotting.
+hosts/c/demo.c is a fuller caller, which builds in the same way. It holds a ring against a push, and then loses it to a long delay, weak supplies and an overheated coil, as hosts/c/demo.txt shows. Then a pair in anti-series holds it, and loses it to a current limit. With `--csv` it prints a run for plotting.
+
+## Coils in series
+A design may list strings. Each names two or more coils that are in series on one supply, and the first is its lead. Opposite turns make anti-series.
+
+```
+plasma_CoilString pair = {.coils = {.data = (int64_t[]){2, 3}, .size = 2}};
+design.strings = (plasma_CoilStringList){.data = &pair, .size = 1};
+```
+
+- A string is one circuit, on its lead's supply, with all its coils' resistances and inductances, including those between them. The other coils' supplies are ignored, and may be blank.
+- Ask for the whole string's voltage at the lead's place. What you write at the others has no effect, and at the next call they hold the string's request. It starts as the voltage that holds the start current through the whole string.
+- In a sample, each of its coils shows the string's request, voltage, limit and current. A current sensor on any of them reads that current.
+- Each coil heats by its own resistance, and is marked as tripped only if it overheats itself. Once any has, the supply ramps to 0 V for good, and the circuit stays closed.
+- `limits` lists the supply's limits under the lead, and overheating under the coils that overheated.
+
+The first string that has fewer than two coils, names one that doesn't exist or is already named, or has differing start currents is refused as `bad_string`. Coils that overlap are refused in a string too.
 
 ## Current limits
 A supply may have a current limit, in amperes, which is the same in both directions:
@@ -81,8 +97,10 @@ If the sample that a tick starts from has the true current at or beyond it, a re
 
 **The current can pass the limit, and is never clipped.** It does so during a tick, while the supply ramps down, or by induction. Long ticks overshoot more, and more steps don't change that.
 
+A caller that uses neither strings nor current limits leaves those fields zero, as any initializer that omits them does. `-Wextra` warns of an initializer that omits them without naming its fields.
+
 ## The model
-- Every part is a full circle around one axis. Each coil and wall segment is a circuit, which is coupled to all the others and to the ring. Walls are thin sheets, and resistances don't change with temperature.
+- Every part is a full circle around one axis. Each string, other coil and wall segment is a circuit, which is coupled to all the others and to the ring. Walls are thin sheets, and resistances don't change with temperature.
 - The ring is a rigid ellipse that only moves vertically. The pull of the coils' start currents is what makes it unstable. Disturbances can push it or change its current, which is otherwise fixed.
 - It has no inertia, so it's always where the forces on it balance. When a disturbance begins or ends, it jumps there at once. If the wall can't give it a balance, it's lost at once.
 - Sensors measure its height, a coil's current, the flux through a loop or the field at a probe, each with its own Gaussian noise.
@@ -92,7 +110,7 @@ Give each piece of wall once. Two conducting segments lie along each other if bo
 ## Steps and accuracy
 `steps_per_tick` is the fewest steps that a tick gets. The library takes more if that's needed to make **a step at most a tenth of the machine's shortest time scale**. It works those out once, as the run starts:
 - The ring's is the time in which a pushed ring, at the speed that follows its jump, would move as far again. That's the wall's L/R as the ring feels it, and less for a ring that's unstable. It's 2.1 ms on the demo's machine.
-- Each coil's L/R, among the conductors around it.
+- Each coil's L/R, among the conductors around it. A string's replaces those of its coils.
 - Each coil's heat capacity over its cooling.
 
 A poor conductor adds no steps, because the quickest currents are left out if together they only cause a lag of under a hundredth of both the tick and the time scale. Those that fade within a nanosecond never count for the ring. A ring that jumps to the wall as the run starts is reported as lost at once.

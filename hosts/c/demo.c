@@ -1,4 +1,5 @@
 // Tries one controller on a sound machine, and then with a long delay, weak supplies and light coils.
+// Then it tries a pair of coils in anti-series, with and without a current limit.
 // With --csv, it prints the sound machine's run for plotting.
 #include <stdio.h>
 #include <stdlib.h>
@@ -22,20 +23,30 @@ static void give_up(plasma_Problem problem) {
 }
 
 // The caller frees the report.
-static plasma_Report simulate(Tokamak tokamak, plasma_Scenario scenario) {
-  plasma_Design design = design_of(&tokamak);
+static plasma_Report simulate(plasma_Design design, plasma_Scenario scenario, plasma_run_controller controller,
+                              void *context) {
   plasma_MachineOrProblem machine = plasma_Machine_new(&design);
   if (machine.kind == plasma_MachineOrProblem_failed) give_up(machine.failed);
 
-  Controller controller = {0};
-  plasma_ReportOrProblem report = plasma_run(&machine.ok, &scenario, control, &controller);
+  plasma_ReportOrProblem report = plasma_run(&machine.ok, &scenario, controller, context);
   plasma_drop_Machine(&machine.ok);
   if (report.kind == plasma_ReportOrProblem_failed) give_up(report.failed);
   return report.ok;
 }
 
-static void summarize(const char *title, Tokamak tokamak, plasma_Scenario scenario) {
-  plasma_Report report = simulate(tokamak, scenario);
+static plasma_Report simulate_apart(Tokamak tokamak, plasma_Scenario scenario) {
+  return simulate(design_of(&tokamak), scenario, control, &(Controller){0});
+}
+
+static plasma_Report simulate_pair(plasma_F64OrNone current_limit) {
+  Tokamak tokamak = with_exact_sensors(standard_tokamak());
+  plasma_Design design = paired_design_of(&tokamak);
+  tokamak.coils[UPPER_CONTROL].supply.current_limit = current_limit;
+  return simulate(design, standard_scenario(), control_pair, &(PairController){0});
+}
+
+// Frees the report.
+static void summarize(const char *title, plasma_Report report) {
   const plasma_Sample *samples = report.samples.data;
   double farthest = 0, hottest = -INFINITY;
   for (size_t n = 0; n < report.samples.size; n++) {
@@ -58,7 +69,7 @@ static void summarize(const char *title, Tokamak tokamak, plasma_Scenario scenar
 }
 
 static void print_csv(void) {
-  plasma_Report report = simulate(standard_tokamak(), standard_scenario());
+  plasma_Report report = simulate_apart(standard_tokamak(), standard_scenario());
   puts("seconds,height,volts,amperes,degrees");
   for (size_t n = 0; n < report.samples.size; n++) {
     plasma_Sample sample = report.samples.data[n];
@@ -77,10 +88,12 @@ static void compare_machines(void) {
     light.coils[c].thermal.heat_capacity = 10;
   }
 
-  summarize("Sound machine", standard_tokamak(), standard_scenario());
-  summarize("4 ms of delay", standard_tokamak(), late);
-  summarize("15 V supplies", weak, standard_scenario());
-  summarize("Light coils", light, standard_scenario());
+  summarize("Sound machine", simulate_apart(standard_tokamak(), standard_scenario()));
+  summarize("4 ms of delay", simulate_apart(standard_tokamak(), late));
+  summarize("15 V supplies", simulate_apart(weak, standard_scenario()));
+  summarize("Light coils", simulate_apart(light, standard_scenario()));
+  summarize("Anti-series pair", simulate_pair((plasma_F64OrNone){.is_some = false}));
+  summarize("Pair limited to 1,000 A", simulate_pair(amperes(1000)));
 }
 
 int main(int argc, char **argv) {
