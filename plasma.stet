@@ -6,9 +6,10 @@ import ./src/plant { Motion }
 import ./src/problem { Problem }
 import ./src/scenario { Scenario }
 import ./src/simulation {
-  Machine, Sample, Simulation, has_kept_clear, obeys_limits, shows_requests,
+  Machine, Sample, Simulation, has_kept_clear, obeys_limits, shows_requests, shows_whole_strings,
 }
 import ./src/wall { Contact }
+import ./src/wiring { series_resistance }
 
 // What happened in a run.
 pub data Report {
@@ -55,8 +56,12 @@ export fn run(
     }
   }
 
-  // Until its first call, each supply is asked to hold its coil's start current.
-  spec start_voltages = machine.coils.map(coil => coil.start_current * coil.resistance)
+  // Until its first call, each supply is asked to hold its start current, through all of its coils.
+  spec leads = machine.wiring.leads
+  spec start_voltages = leads.map(lead => {
+    machine.coils[lead].start_current * series_resistance(machine.coils, leads, lead, leads.size)
+  })
+
   claim if succeeds {
     every n, sample in result.samples {
       if n <= delay { shows_requests(sample, start_voltages) }
@@ -68,7 +73,12 @@ export fn run(
     result.samples[0].coils.all(coil => identical(coil.output.voltage, coil.output.request))
   }
 
-  // **Supply limits** and **Trips**, for every coil in every tick.
+  // **Strings.** Each is one circuit.
+  claim if succeeds {
+    every sample in result.samples { shows_whole_strings(machine, sample) }
+  }
+
+  // **Supply limits**, the **Current limit** and **Trips**, for every coil in every tick.
   claim if succeeds {
     result.samples[0].coils.all(coil => not coil.is_tripped and coil.output.limit is none)
   }
@@ -134,6 +144,8 @@ export fn run(
 
     // The requests are the last tick's, which until the controller's first call are the start's.
     invariant shows_requests(samples[tick], requests)
+
+    invariant every i, lead in leads { identical(requests[i], requests[lead]) }
 
     // Without this, the proof needs a much longer search.
     invariant if tick <= delay { identical(requests, start_voltages) }

@@ -4,7 +4,7 @@
 import ./plasma { Report, run }
 import ./src/problem { Problem }
 import ./src/scenario { Scenario }
-import ./src/simulation { Machine, shows_requests }
+import ./src/simulation { Machine, shows_leads_requests, shows_requests }
 
 pub fn watched_run(
   machine: Machine,
@@ -25,7 +25,7 @@ pub fn watched_run(
   }
 
   // The voltages that it's handed are the last tick's requests, so they tell it nothing of the
-  // machine. The ones that it leaves are this tick's.
+  // machine. The ones that it leaves at the leads' places are this tick's.
   claim if succeeds {
     every asked(tick: now, voltages: offered) returned _ {
       0 <= now < result.samples.size and shows_requests(result.samples[now], offered)
@@ -34,7 +34,8 @@ pub fn watched_run(
 
   claim if succeeds {
     every answered(tick: now, voltages: wanted) returned _ {
-      0 <= now + 1 < result.samples.size and shows_requests(result.samples[now + 1], wanted)
+      0 <= now + 1 < result.samples.size
+        and shows_leads_requests(machine, result.samples[now + 1], wanted)
     }
   }
 

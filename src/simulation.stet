@@ -13,7 +13,7 @@ import ./sensors { Instruments }
 import ./steps { choose_steps, steps_needed }
 import ./supply { Output }
 import ./wall { Travel, find_overlap, find_travel, lie_along }
-import ./wiring { Wiring }
+import ./wiring { Wiring, are_leads_of, start_alike }
 
 // The whole machine at one moment of a run.
 pub data Sample {
@@ -38,11 +38,13 @@ pub type Machine {
 }
   claim @travel.floor.height < @travel.ceiling.height
   claim identical(@plant.travel, @travel)
+  claim start_alike(@wiring.leads, @coils)
 
 // Checks a design, and prepares it for any number of runs. The design isn't needed afterward.
 export fn Machine.new(design: Design) -> Machine fails Problem uses nothing {
   // The limits that a run obeys are the ones that were given.
   claim if succeeds { identical(result.coils, design.coils) }
+  claim if succeeds { are_leads_of(result.wiring.leads, design.strings) }
   claim if succeeds { result.travel.fits(design.ring, design.wall) }
 
   // No piece of wall conducts twice, whichever of the two segments comes first.
@@ -114,6 +116,22 @@ pub spec fn obeys_limits(machine: Machine, before: Sample, after: Sample, second
   }
 }
 
+// Whether each coil shows its lead's request, voltage, limit and current.
+pub spec fn shows_whole_strings(machine: Machine, sample: Sample) -> Bool {
+  sample.coils.size == machine.wiring.leads.size and every i, lead in machine.wiring.leads {
+    identical(sample.coils[i].output, sample.coils[lead].output)
+      and sample.coils[i].current == sample.coils[lead].current
+  }
+}
+
+// Whether each coil shows the request that was made at its lead's place.
+pub spec fn shows_leads_requests(machine: Machine, sample: Sample, requests: [F64]) -> Bool {
+  sample.coils.size == requests.size == machine.wiring.leads.size
+    and every i, lead in machine.wiring.leads {
+      identical(sample.coils[i].output.request, requests[lead])
+    }
+}
+
 // Whether these are the voltages that were requested for the tick that ends with this sample.
 pub spec fn shows_requests(sample: Sample, requests: [F64]) -> Bool {
   sample.coils.size == requests.size
@@ -138,7 +156,8 @@ pub fn Simulation.advance(
   require last.coils.size == requests.size == machine.coils.size
 
   claim if succeeds { obeys_limits(machine, last, result, scenario.tick_seconds) }
-  claim if succeeds { shows_requests(result, requests) }
+  claim if succeeds { shows_leads_requests(machine, result, requests) }
+  claim if succeeds { shows_whole_strings(machine, result) }
   claim if succeeds { result.height.is_finite() }
   claim before Motion.step(motion) { machine.travel.contact(motion.height) is none }
   claim if succeeds and machine.travel.contact(result.height) is none {
@@ -158,8 +177,14 @@ pub fn Simulation.advance(
 
 // What each coil's supply does in the tick that starts from these states.
 fn Machine.outputs(self, last: [CoilState], requests: [F64], seconds: F64) -> List<Output> {
+  require last.size == @wiring.leads.size
+
   var is_off = List.filled(last.size, false)
   for i, state in last {
+    invariant every lead, off in is_off {
+      off == any j in 0..i { @wiring.leads[j] == lead and last[j].is_tripped }
+    }
+
     if state.is_tripped { is_off[@wiring.leads[i]] = true }
   }
 
@@ -179,8 +204,13 @@ fn Simulation.drive(
   steps: Int,
   edit loads: [Load],
 ) -> F64 {
+  require loads.size == machine.coils.size
+
   claim before Motion.step(motion) { machine.travel.contact(motion.height) is none }
   claim if machine.travel.contact(@motion.height) is none { has_kept_clear(machine.travel) }
+  claim every i, load in loads {
+    identical(load.current, loads[machine.wiring.leads[i]].current)
+  }
 
   // Each of a string's coils shows its whole voltage, which mustn't be applied more than once.
   @motion.apply(machine.plant, i => if machine.wiring.is_lead(i) {
@@ -190,14 +220,27 @@ fn Simulation.drive(
   })
 
   @motion.jump(machine.plant, upset)
-  for i in 0..loads.size { loads[i].current = @motion.coil_current(machine.plant, i) }
+  leads = machine.wiring.leads
+  for i in 0..loads.size {
+    invariant every k in 0..i {
+      identical(loads[k].current, @motion.coil_current(machine.plant, leads[k]))
+    }
+
+    loads[i].current = @motion.coil_current(machine.plant, leads[i])
+  }
 
   var taken = 0
   while taken < steps and machine.travel.contact(@motion.height) is none {
+    invariant every k, load in loads { identical(load.current, loads[leads[k]].current) }
+
     @motion.step(machine.plant, upset)
     taken += 1
     for i in 0..loads.size {
-      current = @motion.coil_current(machine.plant, i)
+      invariant every k in 0..i {
+        identical(loads[k].current, @motion.coil_current(machine.plant, leads[k]))
+      }
+
+      current = @motion.coil_current(machine.plant, leads[i])
       loads[i] = machine.coils[i].carry(loads[i], current, @kelvins_per_watt[i])
     }
   }

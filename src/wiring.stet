@@ -13,14 +13,75 @@ pub data CoilString {
 
 // Each coil's lead. A coil that's in no string is its own.
 pub type Wiring { pub readonly leads: List<Size> }
+  claim every lead in @leads { lead < @leads.size and @leads[lead] == lead }
+
+// Whether each string's coils follow its first, and no other coil follows another.
+pub spec fn are_leads_of(leads: [Size], strings: [CoilString]) -> Bool {
+  (every string in strings {
+    string.coils.size >= 2
+      and every i in string.coils { 0 <= i < leads.size and leads[i] == string.coils[0] }
+  })
+    and every i, lead in leads {
+      lead == i or any string in strings { string.coils.has(i) }
+    }
+}
+
+// Whether every coil has a lead, whose start current it shares.
+pub spec fn start_alike(leads: [Size], coils: [Coil]) -> Bool {
+  leads.size == coils.size and every i, lead in leads {
+    lead == i or (lead < coils.size and coils[i].start_current == coils[lead].start_current)
+  }
+}
 
 pub fn Wiring.new(coils: [Coil], strings: [CoilString]) -> Wiring fails Problem {
+  claim if succeeds {
+    are_leads_of(result.leads, strings) and start_alike(result.leads, coils)
+  }
+
   var leads: List<Size> = List.filled_by(coils.size, i => i)
   var is_named = List.filled(coils.size, false)
   for s, string in strings {
+    invariant leads.size == is_named.size and start_alike(leads, coils)
+    invariant every i, lead in leads {
+      lead < leads.size
+        and leads[lead] == lead
+        and if is_named[i] { is_named[lead] } else { lead == i }
+    }
+
+    invariant every done in strings[..s] {
+      done.coils.size >= 2 and every i in done.coils {
+        0 <= i < leads.size and is_named[i] and leads[i] == done.coils[0]
+      }
+    }
+
+    invariant every i in 0..leads.size {
+      leads[i] == i or any done in strings { done.coils.has(i) }
+    }
+
     if string.coils.size < 2 { fail :bad_string(s) }
     lead = string.coils[0]
-    for i in string.coils {
+    for k, i in string.coils {
+      invariant leads.size == is_named.size and start_alike(leads, coils)
+      invariant every j, first in leads {
+        first < leads.size
+          and leads[first] == first
+          and if is_named[j] { is_named[first] } else { first == j }
+      }
+
+      invariant every done in strings[..s] {
+        done.coils.size >= 2 and every j in done.coils {
+          0 <= j < leads.size and is_named[j] and leads[j] == done.coils[0]
+        }
+      }
+
+      invariant every j in 0..leads.size {
+        leads[j] == j or any done in strings { done.coils.has(j) }
+      }
+
+      invariant every j in string.coils[..k] {
+        0 <= j < leads.size and is_named[j] and leads[j] == lead
+      }
+
       if not (0 <= i < coils.size) or is_named[i] { fail :bad_string(s) }
 
       // A bad number would otherwise be blamed on the string, or on its lead's supply.
@@ -57,12 +118,27 @@ pub fn Wiring.winding(self, coils: [Coil], lead: Size) -> Winding {
 
 // The resistance of a lead's whole circuit.
 pub fn Wiring.resistance(self, coils: [Coil], lead: Size) -> F64 {
+  claim identical(result, series_resistance(coils, @leads, lead, coils.size))
+
   var total = coils[lead].resistance
   for i, coil in coils {
+    invariant identical(total, series_resistance(coils, @leads, lead, i))
+
     if i != lead and @leads[i] == lead { total += coil.resistance }
   }
 
   total
+}
+
+// A lead's resistance, plus that of each coil that follows it among the first `count`.
+pub spec fn series_resistance(coils: [Coil], leads: [Size], lead: Int, count: Int) -> F64 {
+  last = coils.get(count - 1) else return coils.get(lead)?.resistance else 0.0
+  before = series_resistance(coils, leads, lead, count - 1)
+  if count - 1 != lead and leads.get(count - 1) is some(its) and its == lead {
+    before + last.resistance
+  } else {
+    before
+  }
 }
 
 // The voltage that holds the start current of the circuit that a coil is in.
@@ -73,5 +149,15 @@ pub fn Wiring.start_voltage(self, coils: [Coil], coil: Size) -> F64 {
 
 // Gives each coil the request that was made at its lead's place.
 pub fn Wiring.follow_leads(self, edit requests: [F64]) {
-  for i, lead in @leads { requests[i] = requests[lead] }
+  require requests.size == @leads.size
+
+  claim every i, lead in @leads { identical(requests[i], (old requests)[lead]) }
+
+  for i, lead in @leads {
+    invariant every k, its in @leads {
+      identical(requests[k], (old requests)[if k < i { its } else { k }])
+    }
+
+    requests[i] = requests[lead]
+  }
 }
