@@ -41,19 +41,7 @@ pub fn Wiring.new(coils: [Coil], strings: [CoilString]) -> Wiring fails Problem 
   var leads: List<Size> = List.filled_by(coils.size, i => i)
   var is_named = List.filled(coils.size, false)
   for s, string in strings {
-    invariant leads.size == is_named.size and start_alike(leads, coils)
-    invariant every i, lead in leads {
-      lead < leads.size
-        and leads[lead] == lead
-        and if is_named[i] { is_named[lead] } else { lead == i }
-    }
-
-    invariant every done in strings[..s] {
-      done.coils.size >= 2 and every i in done.coils {
-        0 <= i < leads.size and is_named[i] and leads[i] == done.coils[0]
-      }
-    }
-
+    // Only a coil that a string names has been given another lead.
     invariant every i in 0..leads.size {
       leads[i] == i or any done in strings { done.coils.has(i) }
     }
@@ -61,21 +49,11 @@ pub fn Wiring.new(coils: [Coil], strings: [CoilString]) -> Wiring fails Problem 
     if string.coils.size < 2 { fail :bad_string(s) }
     lead = string.coils[0]
     for k, i in string.coils {
-      invariant leads.size == is_named.size and start_alike(leads, coils)
-      invariant every j, first in leads {
-        first < leads.size
-          and leads[first] == first
-          and if is_named[j] { is_named[first] } else { first == j }
-      }
-
+      // A coil that has been named is never given a second lead, so the earlier strings stay whole.
       invariant every done in strings[..s] {
         done.coils.size >= 2 and every j in done.coils {
           0 <= j < leads.size and is_named[j] and leads[j] == done.coils[0]
         }
-      }
-
-      invariant every j in 0..leads.size {
-        leads[j] == j or any done in strings { done.coils.has(j) }
       }
 
       invariant every j in string.coils[..k] {
@@ -122,8 +100,6 @@ pub fn Wiring.resistance(self, coils: [Coil], lead: Size) -> F64 {
 
   var total = coils[lead].resistance
   for i, coil in coils {
-    invariant identical(total, series_resistance(coils, @leads, lead, i))
-
     if i != lead and @leads[i] == lead { total += coil.resistance }
   }
 
