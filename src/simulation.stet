@@ -213,14 +213,9 @@ fn Simulation.drive(
   }
 
   // Each of a string's coils shows its whole voltage, which mustn't be applied more than once.
-  @motion.apply(machine.plant, i => if machine.wiring.is_lead(i) {
-    outputs[i].voltage
-  } else {
-    0.0
-  })
-
-  @motion.jump(machine.plant, upset)
   leads = machine.wiring.leads
+  @motion.apply(machine.plant, i => if leads[i] == i { outputs[i].voltage } else { 0.0 })
+  @motion.jump(machine.plant, upset)
   for i in 0..loads.size {
     invariant every k in 0..i {
       identical(loads[k].current, @motion.coil_current(machine.plant, leads[k]))
