@@ -34,6 +34,7 @@ pub type Limit =
   | not_a_number   // The request was NaN, which is taken as 0 V.
   | overheating    // The coil has tripped, or another in its string has.
   | current_limit  // The request would have pushed the current further, so it's taken as 0 V.
+  | sag            // The supply would have given another voltage at its full strength.
 
 // What a supply does for one tick. `limit` is what decided the voltage, if the request didn't.
 pub data Output { request: F64, voltage: F64, limit: Limit? }
@@ -59,6 +60,7 @@ pub spec fn Supply.accounts_for(
       :slew_rate => request > voltage == last + most or request < voltage == last - most
       :not_a_number => request.is_nan() and heads_for_zero(voltage, last, most)
       :overheating | :current_limit => heads_for_zero(voltage, last, most)
+      :sag => false
     }
 }
 
@@ -130,6 +132,26 @@ pub fn Supply.respond(
   } else {
     Output { request, voltage: request, limit: none }
   }
+}
+
+// The same for a supply that has only a share of its range, which is 1 if it isn't sagging. It's
+// the request that's cut, so the voltage still changes no faster than the slew rate.
+pub fn Supply.respond_with_share(
+  self,
+  share: F64,
+  request: F64,
+  last: F64,
+  current: F64,
+  is_tripped: Bool,
+  seconds: F64,
+) -> Output {
+  usual = @respond(request, last, current, is_tripped, seconds)
+  if share == 1.0 { return usual }
+
+  // Adding 0 keeps a dead supply from showing -0 V.
+  cut = request.clamp(share * @min_voltage, share * @max_voltage) + 0.0
+  voltage = @respond(cut, last, current, is_tripped, seconds).voltage
+  if voltage == usual.voltage { usual } else { Output { request, voltage, limit: :sag } }
 }
 
 // Why a request is taken as 0 V, if it is.

@@ -45,3 +45,43 @@ test "at its current limit, a supply takes a request of that sign as 0 V" {
   output = limited.respond(sign * request, sign * last, sign * current, is_tripped, 0.5)
   expect (output.voltage, output.limit) == (sign * voltage, limit)
 }
+
+test "a sag cuts the request, and is named only if that changes the voltage" {
+  (share, last, request, voltage, limit) = each<(F64, F64, F64, F64, Limit?)>(
+    (0.5, 40.0, 50.0, 50.0, none),
+    (0.5, 40.0, 51.0, 50.0, :sag),
+    (0.5, -20.0, -26.0, -25.0, :sag),
+    (0.5, 40.0, F64.infinity(), 50.0, :sag),
+    (0.0, 20.0, -1.0, 0.0, :sag),
+    (0.0, 20.0, 0.0, 0.0, none),
+    (1.0, 90.0, 101.0, 100.0, :max_voltage),
+
+    // The slew rate holds on the way down too, and it's named if it alone decides the voltage.
+    (0.0, 100.0, 100.0, 70.0, :sag),
+    (0.0, 100.0, 70.0, 70.0, none),
+    (0.0, 100.0, 60.0, 70.0, :slew_rate),
+    (0.5, 20.0, 90.0, 50.0, :slew_rate),
+    (0.0, -50.0, 90.0, -20.0, :slew_rate),
+  )
+
+  output = supply.respond_with_share(share, request, last, 0.0, false, 0.5)
+  expect output == Output { request, voltage, limit }
+}
+
+test "a sag doesn't hide a trip, a blocked request or a request of NaN" {
+  limited = Supply { ..supply, current_limit: 500.0 }
+  (share, (last, voltage)) = (each(0.0, 0.1), each((20.0, 0.0), (90.0, 60.0)))
+  (request, current, is_tripped, limit) = each<(F64, F64, Bool, Limit?)>(
+    (90.0, 0.0, true, :overheating),
+    (90.0, 500.0, false, :current_limit),
+    (F64.nan(), 0.0, false, :not_a_number),
+  )
+
+  output = limited.respond_with_share(share, request, last, current, is_tripped, 0.5)
+  expect (output.voltage, output.limit) == (voltage, limit)
+}
+
+test "a dead supply shows 0 V, and not -0 V" {
+  output = supply.respond_with_share(each(0.0, -0.0), each(9.0, -9.0), 0.0, 0.0, false, 0.5)
+  expect output.voltage.bits() == 0
+}

@@ -13,6 +13,7 @@ static const char *const limit_names[] = {
   [plasma_Limit_overheating] = "overheating",
   [plasma_Limit_not_a_number] = "request of NaN",
   [plasma_Limit_current_limit] = "current limit",
+  [plasma_Limit_sag] = "sag",
 };
 
 static void give_up(plasma_Problem problem) {
