@@ -130,7 +130,7 @@ export fn run(
     result.limits == limits_reached(result.samples, machine.wiring.leads)
   }
 
-  scenario.check()
+  scenario.check(machine.coils.size)
   var simulation = Simulation(machine, scenario)
   var samples: List<Sample> = [simulation.first_sample(machine)]
   var requests = machine.start_voltages()

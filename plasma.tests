@@ -4,6 +4,7 @@ import ./src/coil { CoilState, Thermal }
 import ./src/design { Design }
 import ./src/disturbances { Disturbance }
 import ./src/magnetics { Point }
+import ./src/sags { Sag }
 import ./src/sensors { Probe, Sensor }
 import ./src/small_machine { small_design }
 import ./src/supply { Limit, Supply }
@@ -285,6 +286,19 @@ test "a disturbance that makes no sense is refused" {
     ..brief,
     disturbances: [push, bad],
   }) fails :bad_disturbance(1)
+}
+
+test "the first sag that makes no sense is refused, even in a run that it wouldn't touch" {
+  sound = Sag { coil: 3, first_tick: 0, ticks: 0, share: 1.0 }
+  bad = each(
+    Sag { ..sound, coil: each(4, -1, Int.min_value()) },
+    Sag { ..sound, first_tick: -1 },
+    Sag { ..sound, ticks: -1 },
+    Sag { ..sound, share: each(-5e-324, 1.0 + F64.epsilon(), F64.nan(), F64.infinity()) },
+  )
+
+  scenario = Scenario { ..brief, ticks: 0, sags: [sound, bad, bad] }
+  expect controlled(small_design(), scenario) fails :bad_sag(1)
 }
 
 // Each sample's height and coil currents, when coil 2 gets a steady voltage and the ring is upset.

@@ -1,5 +1,5 @@
-// A whole run on the plain model, with its own delay, supplies, disturbances, heating and trips.
-// Its only sensor is the ring's height, with no noise.
+// A whole run on the plain model, with its own delay, supplies, sags, disturbances, heating and
+// trips. Its only sensor is the ring's height, with no noise.
 
 import math
 import ./coil { Coil }
@@ -46,7 +46,14 @@ pub fn plain_run(
       is_blocked = coils[i].current.abs() >= (supply.current_limit else F64.infinity())
         and request * coils[i].current > 0.0
       wanted = if string.any(k => coils[k].is_tripped) or is_blocked { 0.0 } else { request }
-      reached = wanted.clamp(coils[i].voltage - most, coils[i].voltage + most)
+      var cut = wanted
+      for sag in scenario.sags {
+        if string.has(sag.coil) and sag.first_tick <= tick < sag.first_tick + sag.ticks {
+          cut = cut.clamp(sag.share * supply.min_voltage, sag.share * supply.max_voltage)
+        }
+      }
+
+      reached = cut.clamp(coils[i].voltage - most, coils[i].voltage + most)
       coils[i].voltage = reached.clamp(supply.min_voltage, supply.max_voltage)
     }
 

@@ -19,6 +19,7 @@ pub type Problem =
   | overflow
   | too_few_steps(Int)  // This number is how many steps a tick needs.
   | bad_string(Size)
+  | bad_sag(Size)
 
 pub Problem is Shown {
   fn text(self) -> Text {
@@ -53,6 +54,8 @@ pub Problem is Shown {
         + "so ask for that many, or shorten the tick"
       :bad_string(i) => "string {i} needs two or more coils that exist, aren't already named, "
         + "and have the same start current"
+      :bad_sag(i) => "sag {i} needs a coil that exists, no negative start or length, "
+        + "and a share from 0 to 1"
     }
   }
 }

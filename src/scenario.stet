@@ -2,6 +2,7 @@
 
 import ./disturbances { Disturbance }
 import ./problem { Problem }
+import ./sags { Sag }
 
 // The conditions of one run.
 pub data Scenario {
@@ -18,12 +19,18 @@ pub data Scenario {
   // The same seed gives the same noise.
   seed: u64,
   disturbances: List<Disturbance>,
+  // It may be empty. The controller isn't told of them.
+  sags: List<Sag> = [],
 }
 
-pub fn Scenario.check(self) fails Problem {
+pub fn Scenario.check(self, coil_count: Size) fails Problem {
   if @ticks < 0 or @delay_ticks < 0 or @steps_per_tick < 1 { fail :bad_timing }
   if not (@tick_seconds.is_finite() and @tick_seconds > 0.0) { fail :bad_timing }
   for i, disturbance in @disturbances {
     if not disturbance.is_valid() { fail :bad_disturbance(i) }
+  }
+
+  for i, sag in @sags {
+    if not sag.is_valid(coil_count) { fail :bad_sag(i) }
   }
 }

@@ -8,6 +8,7 @@ import ./disturbances { Schedule }
 import ./plant { Motion, Plant, Upset }
 import ./problem { Problem }
 import ./rows { are_finite }
+import ./sags { SagQueue }
 import ./scenario { Scenario }
 import ./sensors { Instruments }
 import ./steps { choose_steps, steps_needed }
@@ -83,6 +84,10 @@ pub type Simulation {
   kelvins_per_watt: List<F64>,
   rng: Rng,
   schedule: Schedule,
+  // For each coil's supply, its sags, and the share of its range that they left it in the last
+  // tick.
+  sags: List<SagQueue>,
+  shares: List<F64>,
 }
 
 pub fn Simulation.new(machine: Machine, scenario: Scenario) -> Simulation fails Problem {
@@ -96,6 +101,8 @@ pub fn Simulation.new(machine: Machine, scenario: Scenario) -> Simulation fails 
     kelvins_per_watt: machine.coils.map(coil => coil.thermal.kelvins_per_watt(step_seconds)),
     rng: random.new(scenario.seed),
     schedule,
+    sags: List.filled_by(machine.coils.size, i => SagQueue(scenario.sags, machine.wiring.leads, i)),
+    shares: List.filled(machine.coils.size, 1.0),
   }
 }
 
@@ -164,19 +171,26 @@ pub fn Simulation.advance(
     has_kept_clear(machine.travel)
   }
 
-  outputs = machine.outputs(last.coils, requests, scenario.tick_seconds)
+  for i, edit queue in @sags { @shares[i] = queue.share(tick) }
+  outputs = machine.outputs(last.coils, requests, @shares, scenario.tick_seconds)
   var loads = last.coils.map(coil => coil.load())
   upset = @schedule.upset(tick)
-  share = @drive(machine, outputs, upset, @steps_per_tick, edit loads)
+  passed = @drive(machine, outputs, upset, @steps_per_tick, edit loads)
   coils = List.filled_by(machine.coils.size, i => {
     machine.coils[i].after(last.coils[i], outputs[i], loads[i])
   })
 
-  @sample(machine, (F64(tick) + share) * scenario.tick_seconds, coils)
+  @sample(machine, (F64(tick) + passed) * scenario.tick_seconds, coils)
 }
 
 // What each coil's supply does in the tick that starts from these states.
-fn Machine.outputs(self, last: [CoilState], requests: [F64], seconds: F64) -> List<Output> {
+fn Machine.outputs(
+  self,
+  last: [CoilState],
+  requests: [F64],
+  shares: [F64],
+  seconds: F64,
+) -> List<Output> {
   require last.size == @wiring.leads.size
 
   var is_off = List.filled(last.size, false)
@@ -190,7 +204,14 @@ fn Machine.outputs(self, last: [CoilState], requests: [F64], seconds: F64) -> Li
 
   @wiring.leads.map(lead => {
     (voltage, current) = (last[lead].output.voltage, last[lead].current)
-    @coils[lead].supply.respond(requests[lead], voltage, current, is_off[lead], seconds)
+    @coils[lead].supply.respond_with_share(
+      shares[lead],
+      requests[lead],
+      voltage,
+      current,
+      is_off[lead],
+      seconds,
+    )
   })
 }
 

@@ -6,6 +6,7 @@ import ./design { Design }
 import ./disturbances { Disturbance }
 import ./magnetics { Point }
 import ./plain_run { PlainReport, plain_run }
+import ./sags { Sag }
 import ./scenario { Scenario }
 import ./simulation { Machine }
 import ./small_machine { small_design }
@@ -179,6 +180,34 @@ test "any mix of delay, upsets and windings gives the plain model's run" (
   })
 
   scenario = Scenario { ..pushed, ticks: 16, delay_ticks, disturbances }
+  expect_agreement(gentle.run(design, scenario), gentle.run_plainly(design, scenario))
+}
+
+test "a ring rides through a sag or is lost to it as the plain model's is" {
+  (ticks, share, is_held) =
+    each((200, 0.8, true), (200, 0.6, false), (1, 0.0, true), (10, 0.0, false))
+  sags = [2, 3].map(coil => Sag { coil, first_tick: 10, ticks, share })
+  (design, scenario) = (small_design(5e-3), Scenario { ..pushed, steps_per_tick: 8, sags })
+  report = gentle.run(design, scenario)
+  expect (report.contact is none) == is_held
+  expect_agreement(report, gentle.run_plainly(design, scenario))
+}
+
+type Sags = List<(Place, Few, Few, Few)> where it.size <= 6
+
+test "any sags give the plain model's run" (drawn: Sags, delay_ticks: Few, is_paired: Bool) {
+  var design = small_design(0.02)
+  if is_paired {
+    (design.strings, design.coils[2].turns) = ([CoilString { coils: [3, 2] }], -4.0)
+  }
+
+  for edit coil in design.coils[2..] { (coil.start_current, coil.supply.slew_rate) = (500.0, 1e5) }
+  design.coils[2].supply.min_voltage = -60.0
+  sags = drawn.map(((coil, first_tick, ticks, twelfths)) => {
+    Sag { coil, first_tick, ticks, share: F64(twelfths) / 12.0 }
+  })
+
+  scenario = Scenario { ..pushed, ticks: 20, delay_ticks, sags }
   expect_agreement(gentle.run(design, scenario), gentle.run_plainly(design, scenario))
 }
 
