@@ -64,7 +64,7 @@ out/level   # Held at 0.2 s
 
 out/plasma.h describes the fields. Build a machine once, and run any number of scenarios on it, from several threads if you like. A report has:
 - `samples`: the start and each tick after it, with the ring's height, the readings, and each coil's request, voltage, current, temperature, peak temperature and trip.
-- `limits`: each limit that a coil reached (lowest or highest voltage, slew rate, current limit, overheating, or a request of NaN), earliest first, with when it was first and last reached.
+- `limits`: each limit that a coil reached (lowest or highest voltage, slew rate, current limit, sag, overheating, or a request of NaN), earliest first, with when it was first and last reached.
 - `contact`: the wall segment that ended the run, if one did.
 - `steps_per_tick`: how many steps each tick got. Asking for that many gives the same report again.
 
@@ -97,7 +97,25 @@ If the sample that a tick starts from has the true current at or beyond it, a re
 
 **The current can pass the limit, and is never clipped.** It does so during a tick, while the supply ramps down, or by induction. Long ticks overshoot more, and more steps don't change that.
 
-A caller that uses neither strings nor current limits leaves those fields zero, as any initializer that omits them does. `-Wextra` warns of an initializer that omits them without naming its fields.
+## Sags
+A scenario may list sags, in which a supply has only part of its voltage. This one halves coil 2's for 500 ticks:
+
+```
+plasma_Sag dip = {.coil = 2, .first_tick = 200, .ticks = 500, .share = 0.5};
+scenario.sags = (plasma_SagList){.data = &dip, .size = 1};
+```
+
+- In those ticks, a request is cut down to that share of the supply's lowest or highest voltage. A share of 0 is a dead supply, whose circuit stays closed.
+- Naming any coil of a string sags the string's supply.
+- Sags may be in any order, and may outlast the run. Where several cover one supply in a tick, the smallest share counts.
+- A sag also acts before your controller's first call. Your controller isn't told of it, and samples still show what was requested.
+- A tick shows the limit `sag` exactly when the supply would have given a different voltage had no sag covered that tick. Otherwise it shows what it would have anyway.
+
+**The slew rate still holds.** A slow supply ramps down to its share, so a short sag may end before it gets there, and it ramps back up afterward. For a voltage that collapses at once, the supply's slew rate has to allow that in one tick.
+
+The first sag whose coil doesn't exist, whose first tick or count is negative, or whose share isn't from 0 to 1 is refused as `bad_sag`, before your controller is called.
+
+A caller that uses no strings, current limits or sags leaves those fields zero, as any initializer that omits them does. `-Wextra` warns of an initializer that omits them without naming its fields.
 
 ## The model
 - Every part is a full circle around one axis. Each string, other coil and wall segment is a circuit, which is coupled to all the others and to the ring. Walls are thin sheets, and resistances don't change with temperature.

@@ -401,6 +401,12 @@ static double largest_current(plasma_Report report, int coil) {
   return largest;
 }
 
+static double farthest_height(plasma_Report report) {
+  double farthest = 0;
+  for (size_t n = 0; n < report.samples.size; n++) farthest = fmax(farthest, fabs(report.samples.data[n].height));
+  return farthest;
+}
+
 static bool show_one_circuit(plasma_CoilState a, plasma_CoilState b) {
   return a.current == b.current && a.output.request == b.output.request && a.output.voltage == b.output.voltage &&
          a.output.limit.is_some == b.output.limit.is_some &&
@@ -430,9 +436,8 @@ static void test_a_pair_holds_the_ring_as_one_circuit(void) {
   Tokamak tokamak = exact_tokamak();
   plasma_Design design = paired_design_of(&tokamak);
   plasma_Report report = run_pair(design, standard_scenario());
-  double farthest = 0;
+  double farthest = farthest_height(report);
   for (size_t n = 0; n < report.samples.size; n++) {
-    farthest = fmax(farthest, fabs(report.samples.data[n].height));
     EXPECT(show_one_circuit(coil_in(report, n, UPPER_CONTROL), coil_in(report, n, LOWER_CONTROL)));
   }
   EXPECT(!report.contact.is_some && 19e-3 <= farthest && farthest <= 21e-3);
@@ -585,6 +590,122 @@ static void test_the_first_bad_string_is_named(void) {
   }
 }
 
+// Each is written as {coil, first tick, count, share}.
+#define SAGS(...) \
+  ((plasma_SagList){.data = (plasma_Sag[]){__VA_ARGS__}, .size = sizeof((plasma_Sag[]){__VA_ARGS__}) / sizeof(plasma_Sag)})
+#define NO_SAGS ((plasma_SagList){0})
+
+static void ask_steadily(void *context, int64_t tick, plasma_F64Slice readings, plasma_MutableF64Slice volts) {
+  (void)tick, (void)readings;
+  memcpy(volts.data, context, COIL_COUNT * sizeof(double));
+}
+
+// A run whose ring has no current and no push, with steady requests for the control coils.
+static plasma_Report run_idle(Tokamak tokamak, int64_t ticks, int64_t delay, double upper, double lower,
+                              plasma_SagList sags) {
+  plasma_Design design = design_of(&tokamak);
+  design.ring.current = 0;
+  plasma_Scenario scenario = standard_scenario();
+  scenario.ticks = ticks, scenario.delay_ticks = delay, scenario.disturbances.size = 0, scenario.sags = sags;
+  return run_design(design, scenario, ask_steadily, (double[]){0, 0, upper, lower});
+}
+
+static bool is_listed(plasma_LimitReached reached, plasma_Limit limit, int count, int first, int last) {
+  return reached.coil == UPPER_CONTROL && reached.limit == limit && reached.sample_count == count &&
+         reached.first_sample == first && reached.last_sample == last;
+}
+
+static void test_a_sag_cuts_one_supply_for_its_ticks(void) {
+  Tokamak tokamak = exact_tokamak();
+  plasma_Report report = run_idle(tokamak, 8, 0, 80, -80, SAGS({2, 3, 3, 0.5}));
+  const double volts[] = {0, 80, 80, 80, 50, 50, 50, 80, 80};
+  for (size_t n = 1; n <= 8; n++) {
+    plasma_Output output = coil_in(report, n, UPPER_CONTROL).output;
+    EXPECT(output.voltage == volts[n] && output.request == 80 && coil_in(report, n, LOWER_CONTROL).output.voltage == -80);
+  }
+  EXPECT(report.limits.size == 1 && is_listed(report.limits.data[0], plasma_Limit_sag, 3, 4, 6));
+  plasma_drop_Report(&report);
+
+  report = run_idle(tokamak, 8, 0, 50, -80, NO_SAGS);
+  expect_same_report(run_idle(tokamak, 8, 0, 50, -80, SAGS({2, 3, 3, 0.5})), report);
+  plasma_drop_Report(&report);
+}
+
+static void test_the_deepest_sag_counts_in_either_order(void) {
+  Tokamak tokamak = exact_tokamak();
+  tokamak.coils[UPPER_CONTROL].supply.min_voltage = -60;
+  plasma_Report report = run_idle(tokamak, 9, 0, -80, 0, SAGS({2, 4, 2, 0.25}, {2, 2, 6, 0.5}));
+  const double volts[] = {0, -60, -60, -30, -30, -15, -15, -30, -30, -60};
+  for (size_t n = 1; n <= 9; n++) EXPECT(coil_in(report, n, UPPER_CONTROL).output.voltage == volts[n]);
+  EXPECT(report.limits.size == 2 && is_listed(report.limits.data[0], plasma_Limit_min_voltage, 3, 1, 9));
+  EXPECT(is_listed(report.limits.data[1], plasma_Limit_sag, 6, 3, 8));
+  expect_same_report(run_idle(tokamak, 9, 0, -80, 0, SAGS({2, 2, 6, 0.5}, {2, 4, 2, 0.25})), report);
+  plasma_drop_Report(&report);
+}
+
+static void test_a_sag_acts_before_the_first_call(void) {
+  Tokamak tokamak = exact_tokamak();
+  tokamak.coils[UPPER_CONTROL].start_current = 100;
+  plasma_Report report = run_idle(tokamak, 2000, 5000, 0, 0, SAGS({2, 0, 9999, 0.01}));
+  plasma_Output start = coil_in(report, 0, UPPER_CONTROL).output;
+  EXPECT(report.samples.size == 2001 && start.voltage == 2 && !start.limit.is_some);
+  for (size_t n = 1; n <= 2000; n++) {
+    plasma_Output output = coil_in(report, n, UPPER_CONTROL).output;
+    EXPECT(output.request == 2 && output.voltage == 1 && output.limit.is_some && output.limit.value == plasma_Limit_sag);
+  }
+  EXPECT(fabs(coil_in(report, 2000, UPPER_CONTROL).current / 50 - 1) <= 0.01);
+  plasma_drop_Report(&report);
+}
+
+static plasma_Report run_sagging_pair(plasma_SagList sags) {
+  Tokamak tokamak = exact_tokamak();
+  plasma_Scenario scenario = standard_scenario();
+  scenario.sags = sags;
+  return run_pair(paired_design_of(&tokamak), scenario);
+}
+
+static void test_a_pair_rides_through_a_shallow_or_short_sag(void) {
+  // The range is of how far a held ring moves, or of when another is lost.
+  struct { int64_t ticks; double share; bool is_held; double from, to; } cases[] = {
+    {500, 0.5, true, 22e-3, 24e-3},
+    {500, 0.25, false, 41e-3, 45e-3},
+    {40, 0, true, 48e-3, 53e-3},
+    {100, 0, false, 37e-3, 41e-3},
+  };
+  for (size_t i = 0; i < sizeof cases / sizeof cases[0]; i++) {
+    plasma_Report report = run_sagging_pair(SAGS({2, 200, cases[i].ticks, cases[i].share}));
+    double found = cases[i].is_held ? farthest_height(report) : last_sample(report).time;
+    EXPECT(report.contact.is_some != cases[i].is_held && cases[i].from <= found && found <= cases[i].to);
+    expect_reached(report, UPPER_CONTROL, plasma_Limit_sag, 20e-3, 21e-3);
+    for (size_t k = 0; k < report.limits.size; k++) EXPECT(report.limits.data[k].coil == UPPER_CONTROL);
+    expect_same_report(run_sagging_pair(SAGS({3, 200, cases[i].ticks, cases[i].share})), report);
+    plasma_drop_Report(&report);
+  }
+}
+
+static void test_a_sag_that_cuts_nothing_changes_nothing(void) {
+  plasma_Sag sags[] = {{2, 0, 2000, 1}, {2, 300, 0, 0}, {2, 2000, 10, 0}, {0, 0, 2000, 0}, {2, INT64_MAX, INT64_MAX, 0}};
+  plasma_Report report = run_sagging_pair(NO_SAGS);
+  for (size_t i = 0; i < sizeof sags / sizeof sags[0]; i++) expect_same_report(run_sagging_pair(SAGS(sags[i])), report);
+  plasma_drop_Report(&report);
+}
+
+static void test_the_first_bad_sag_is_named(const plasma_Machine *machine) {
+  plasma_Sag sound = {2, 0, 10, 0.5};
+  plasma_Sag bad[] = {{4, 0, 10, 0.5}, {-1, 0, 10, 0.5}, {2, -1, 10, 0.5}, {2, 0, -1, 0.5},
+                      {2, 0, 10, -0.1}, {2, 0, 10, 1.1}, {2, 0, 10, NAN}};
+  for (size_t i = 0; i < sizeof bad / sizeof bad[0]; i++) {
+    for (int named = 0; named <= 1; named++) {
+      int calls = 0;
+      plasma_Scenario scenario = standard_scenario();
+      scenario.sags = named == 0 ? SAGS(bad[i]) : SAGS(sound, bad[i]);
+      plasma_ReportOrProblem refused = plasma_run(machine, &scenario, count_calls, &calls);
+      EXPECT(refused.kind == plasma_ReportOrProblem_failed && refused.failed.kind == plasma_Problem_bad_sag);
+      EXPECT(refused.failed.bad_sag == named && calls == 0);
+    }
+  }
+}
+
 typedef struct { const plasma_Machine *machine; uint64_t seed; double last_height; } Job;
 
 static void *do_job(void *context) {
@@ -682,6 +803,29 @@ static void test_disturbances_that_pile_up_stay_quick(const plasma_Machine *mach
   EXPECT(staircase.seconds < 10 * waveform.seconds);
 }
 
+// A dip that deepens, with a sag for each tick. Either they all last, or each lasts one tick.
+static Ramp sag_down(const plasma_Machine *machine, int64_t length) {
+  enum { TICKS = 200000 };
+  plasma_Scenario scenario = standard_scenario();
+  scenario.ticks = TICKS;
+  scenario.sags = (plasma_SagList){.data = calloc(TICKS, sizeof(plasma_Sag)), .size = TICKS};
+  for (int n = 0; n < TICKS; n++) scenario.sags.data[n] = (plasma_Sag){UPPER_CONTROL, n, length, 1 - (double)n / TICKS};
+
+  clock_t start = clock();
+  plasma_Report report = run(machine, scenario, control, &(Controller){0});
+  Ramp ramp = {(double)(clock() - start) / CLOCKS_PER_SEC, last_sample(report).coils.data[UPPER_CONTROL].current};
+  EXPECT(!report.contact.is_some && has_reached(report, UPPER_CONTROL, plasma_Limit_sag));
+  plasma_drop_Report(&report);
+  free(scenario.sags.data);
+  return ramp;
+}
+
+static void test_sags_that_pile_up_stay_quick(const plasma_Machine *machine) {
+  Ramp waveform = sag_down(machine, 1), staircase = sag_down(machine, INT64_MAX);
+  EXPECT(staircase.last_current == waveform.last_current);
+  EXPECT(staircase.seconds < 10 * waveform.seconds);
+}
+
 int main(void) {
   Tokamak tokamak = standard_tokamak();
   plasma_Machine machine = build(design_of(&tokamak));
@@ -708,10 +852,17 @@ int main(void) {
   test_a_string_starts_steady_and_each_coil_has_its_own_heat();
   test_a_string_has_the_inductance_between_its_coils();
   test_the_first_bad_string_is_named();
+  test_a_sag_cuts_one_supply_for_its_ticks();
+  test_the_deepest_sag_counts_in_either_order();
+  test_a_sag_acts_before_the_first_call();
+  test_a_pair_rides_through_a_shallow_or_short_sag();
+  test_a_sag_that_cuts_nothing_changes_nothing();
+  test_the_first_bad_sag_is_named(&machine);
   test_an_endless_run_stops_at_a_heap_limit(&machine);
   test_threads_share_a_machine(&machine);
   test_a_finer_wall_gives_the_same_motion();
   test_a_long_run(&machine);
   test_disturbances_that_pile_up_stay_quick(&machine);
+  test_sags_that_pile_up_stay_quick(&machine);
   plasma_drop_Machine(&machine);
 }
