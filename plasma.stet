@@ -6,7 +6,8 @@ import ./src/plant { Motion }
 import ./src/problem { Problem }
 import ./src/scenario { Scenario }
 import ./src/simulation {
-  Machine, Sample, Simulation, has_kept_clear, obeys_limits, shows_requests, shows_whole_strings,
+  Machine, Sample, Simulation, has_kept_clear, obeys_limits, obeys_sags, shows_requests,
+  shows_whole_strings,
 }
 import ./src/wall { Contact }
 import ./src/wiring { series_resistance }
@@ -89,6 +90,22 @@ export fn run(
     }
   }
 
+  // **Sags**, for every supply in every tick.
+  claim if succeeds {
+    every n in 1..result.samples.size {
+      obeys_sags(machine, scenario, n - 1, result.samples[n - 1], result.samples[n])
+    }
+  }
+
+  // A run with a bad sag never starts, and it's the first that's named.
+  claim if scenario.sags.any(sag => not sag.is_valid(machine.coils.size)) {
+    fails and consult.calls.size == 0
+  }
+
+  claim if fails Problem.bad_sag(named) {
+    scenario.sags.find_where(sag => not sag.is_valid(machine.coils.size)) == named
+  }
+
   // **Contact.** The ring is clear of the wall until the last sample, and only a contact ends a run
   // early.
   claim if succeeds { 1 <= result.samples.size <= scenario.ticks + 1 }
@@ -136,6 +153,20 @@ export fn run(
   var requests = machine.start_voltages()
   for tick in 0..scenario.ticks {
     invariant samples.size == tick + 1 and consult.calls.size == max(tick - delay, 0)
+    invariant simulation.is_ready_for(machine, scenario, tick)
+
+    // The prover can find these too, but it takes minutes. A height of NaN would touch nothing.
+    invariant samples[tick].height.is_finite()
+    invariant every n in 0..tick { floor.height < samples[n].height < ceiling.height }
+    invariant every sample in samples { shows_whole_strings(machine, sample) }
+    invariant every n, sample in samples {
+      if n <= delay { shows_requests(sample, start_voltages) }
+    }
+
+    invariant every n in 1..samples.size {
+      obeys_limits(machine, samples[n - 1], samples[n], scenario.tick_seconds)
+        and obeys_sags(machine, scenario, n - 1, samples[n - 1], samples[n])
+    }
 
     // If the ring is clear now, it has been after every step, or that tick would have ended there.
     invariant if machine.travel.contact(samples[tick].height) is none {

@@ -8,7 +8,7 @@ import ./disturbances { Schedule }
 import ./plant { Motion, Plant, Upset }
 import ./problem { Problem }
 import ./rows { are_finite }
-import ./sags { SagQueue }
+import ./sags { SagQueue, is_share_in, sags_on }
 import ./scenario { Scenario }
 import ./sensors { Instruments }
 import ./steps { choose_steps, steps_needed }
@@ -91,18 +91,31 @@ pub type Simulation {
 }
 
 pub fn Simulation.new(machine: Machine, scenario: Scenario) -> Simulation fails Problem {
+  proved require every sag in scenario.sags { sag.is_valid(machine.coils.size) }
+
+  claim if succeeds { result.is_ready_for(machine, scenario, 0) }
+
   var schedule = Schedule(scenario.disturbances)
   needed = steps_needed(machine.plant, machine.coils, scenario.tick_seconds, schedule.upset(0))
   steps_per_tick = choose_steps(scenario.steps_per_tick, needed else fail :overflow)
   step_seconds = scenario.tick_seconds / F64(steps_per_tick)
+  var sags = List<SagQueue>()
+  for i in 0..machine.coils.size { sags.push(SagQueue(scenario.sags, machine.wiring.leads, i)) }
   Simulation {
     steps_per_tick,
     motion: machine.plant.start(step_seconds),
     kelvins_per_watt: machine.coils.map(coil => coil.thermal.kelvins_per_watt(step_seconds)),
     rng: random.new(scenario.seed),
     schedule,
-    sags: List.filled_by(machine.coils.size, i => SagQueue(scenario.sags, machine.wiring.leads, i)),
+    sags,
     shares: List.filled(machine.coils.size, 1.0),
+  }
+}
+
+// Whether each supply has the scenario's sags, and hasn't gone past this tick in them.
+pub spec fn Simulation.is_ready_for(self, machine: Machine, scenario: Scenario, tick: Int) -> Bool {
+  @sags.size == @shares.size == machine.coils.size and every i, queue in @sags {
+    identical(queue.given, sags_on(scenario.sags, machine.wiring.leads, i)) and queue.now <= tick
   }
 }
 
@@ -113,6 +126,7 @@ pub fn Simulation.first_sample(edit self, machine: Machine) -> Sample fails Prob
 
 // What holds for each coil and each supply from one sample to the next, whatever was requested.
 pub spec fn obeys_limits(machine: Machine, before: Sample, after: Sample, seconds: F64) -> Bool {
+  opaque
   before.coils.size == after.coils.size == machine.coils.size and every i, coil in machine.coils {
     leads = machine.wiring.leads
     is_off = any j, state in before.coils { leads[j] == i and state.is_tripped }
@@ -120,6 +134,33 @@ pub spec fn obeys_limits(machine: Machine, before: Sample, after: Sample, second
       and if leads[i] == i {
         coil.obeys_supply(before.coils[i], after.coils[i], is_off, seconds)
       }
+  }
+}
+
+// Whether each supply had the share of its range that the scenario's sags leave it in this tick.
+pub spec fn obeys_sags(
+  machine: Machine,
+  scenario: Scenario,
+  tick: Int,
+  before: Sample,
+  after: Sample,
+) -> Bool {
+  opaque
+  before.coils.size == after.coils.size == machine.coils.size and every i, coil in machine.coils {
+    leads = machine.wiring.leads
+    is_off = any j, state in before.coils { leads[j] == i and state.is_tripped }
+    (last, current) = (before.coils[i].output.voltage, before.coils[i].current)
+    leads[i] != i or any share: F64 {
+      is_share_in(share, sags_on(scenario.sags, leads, i), tick)
+        and coil.supply.follows_share(
+          share,
+          after.coils[i].output,
+          last,
+          current,
+          is_off,
+          scenario.tick_seconds,
+        )
+    }
   }
 }
 
@@ -161,7 +202,10 @@ pub fn Simulation.advance(
   requests: [F64],
 ) -> Sample fails Problem {
   require last.coils.size == requests.size == machine.coils.size
+  proved require @is_ready_for(machine, scenario, tick)
 
+  claim if succeeds { @is_ready_for(machine, scenario, tick + 1) }
+  claim if succeeds { obeys_sags(machine, scenario, tick, last, result) }
   claim if succeeds { obeys_limits(machine, last, result, scenario.tick_seconds) }
   claim if succeeds { shows_leads_requests(machine, result, requests) }
   claim if succeeds { shows_whole_strings(machine, result) }
@@ -171,7 +215,13 @@ pub fn Simulation.advance(
     has_kept_clear(machine.travel)
   }
 
-  for i, edit queue in @sags { @shares[i] = queue.share(tick) }
+  for i in 0..@sags.size {
+    invariant @is_ready_for(machine, scenario, tick)
+    invariant every k in 0..i { is_share_in(@shares[k], @sags[k].given, tick) }
+
+    @shares[i] = @sags[i].share(tick)
+  }
+
   outputs = machine.outputs(last.coils, requests, @shares, scenario.tick_seconds)
   var loads = last.coils.map(coil => coil.load())
   upset = @schedule.upset(tick)

@@ -60,8 +60,33 @@ pub spec fn Supply.accounts_for(
       :slew_rate => request > voltage == last + most or request < voltage == last - most
       :not_a_number => request.is_nan() and heads_for_zero(voltage, last, most)
       :overheating | :current_limit => heads_for_zero(voltage, last, most)
-      :sag => false
+      :sag => not request.is_nan() and voltage != request  // `follows_share` says the rest.
     }
+}
+
+// Whether an output is that of a supply with this share of its range, and names the sag exactly
+// when the whole range would have given another voltage.
+pub spec fn Supply.follows_share(
+  self,
+  share: F64,
+  output: Output,
+  last: F64,
+  current: F64,
+  is_tripped: Bool,
+  seconds: F64,
+) -> Bool {
+  (request, voltage, most) = (output.request, output.voltage, @slew_rate * seconds)
+  (low, high) = (share * @min_voltage, share * @max_voltage)
+  wanted = @taken_as(request, current, is_tripped)
+  usual = wanted.clamp(@min_voltage, @max_voltage).clamp(last - most, last + most)
+  voltage == wanted.clamp(low, high).clamp(last - most, last + most)
+    and (output.limit == :sag) == (voltage != usual)
+    // Whatever is requested, it's only beyond its share on its way down.
+    and (low <= voltage <= high or is_ramping_down(voltage, last, most))
+}
+
+spec fn Supply.taken_as(self, request: F64, current: F64, is_tripped: Bool) -> F64 {
+  if is_tripped or request.is_nan() or @pushes_past_limit(request, current) { 0.0 } else { request }
 }
 
 // Whether a voltage has the sign of a current that's at or beyond the limit.
@@ -97,6 +122,10 @@ pub fn Supply.respond(
   // **Supply limits.** They hold for any request, even NaN or an infinity.
   claim @min_voltage <= result.voltage <= @max_voltage
   claim last - most <= result.voltage <= last + most
+
+  // It gets as near to the request as they allow.
+  spec wanted = @taken_as(request, current, is_tripped)
+  claim result.voltage == wanted.clamp(@min_voltage, @max_voltage).clamp(last - most, last + most)
 
   // A request is met unless a limit is reported, and none is reported without cause.
   claim identical(result.request, request)
@@ -145,8 +174,26 @@ pub fn Supply.respond_with_share(
   is_tripped: Bool,
   seconds: F64,
 ) -> Output {
+  require @is_valid(), @can_give(last), seconds > 0.0, 0.0 <= share <= 1.0
+
+  // **Sags.**
+  claim @follows_share(share, result, last, current, is_tripped, seconds)
+
+  // No sag breaks the rules for **Supply limits**, **Trips** or the **Current limit**.
+  spec most = @slew_rate * seconds
+  claim @min_voltage <= result.voltage <= @max_voltage
+  claim last - most <= result.voltage <= last + most
+  claim identical(result.request, request)
+  claim @accounts_for(result, last, current, is_tripped, seconds)
+  claim if is_tripped { heads_for_zero(result.voltage, last, most) }
+  claim if @pushes_past_limit(result.voltage, current) {
+    is_ramping_down(result.voltage, last, most)
+  }
+
   usual = @respond(request, last, current, is_tripped, seconds)
   if share == 1.0 { return usual }
+
+  prove @min_voltage <= share * @min_voltage <= 0.0 <= share * @max_voltage <= @max_voltage
 
   // Adding 0 keeps a dead supply from showing -0 V.
   cut = request.clamp(share * @min_voltage, share * @max_voltage) + 0.0
