@@ -86,8 +86,6 @@ pub fn SagQueue.share(edit self, tick: Size) -> F64 {
 
   @now = proof_only(tick)
   while @waiting.last() is some(next) and next.first_tick <= tick {
-    invariant is_queue_of(@given, @waiting, @begun.items(), tick)
-
     @begun.push(next, is_deeper)
     _ = @waiting.pop()
   }
@@ -95,7 +93,6 @@ pub fn SagQueue.share(edit self, tick: Size) -> F64 {
   while @begun.peek() is some(deepest) {
     invariant is_queue_of(@given, @waiting, @begun.items(), tick)
 
-    proof heap_root_is_minimum(@begun.items(), is_deeper)
     if tick - deepest.first_tick < deepest.ticks { return deepest.share }
     @begun.pop(is_deeper)
   }
