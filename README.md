@@ -163,6 +163,7 @@ For every run that returns a report, whatever the controller asks for (a string'
 - Each of those voltages is exactly what was requested, or else the sample names a limit that really decided it.
 - In every sample, the coils of each of the design's strings show the same request, voltage, limit and current. That this is the right current is only tested.
 - A tick names the current limit exactly when it starts at or beyond that limit, the request has the current's sign, and no trip has turned the supply off. Its voltage then goes to 0 as fast as it may. Whatever is requested, a tick that starts there only has a voltage of the current's sign while that's falling at the full slew rate.
+- In each tick, a supply has the smallest share of the sags that cover that tick and name any of its coils, or its whole range if none does. Its voltage is as near to the request as that share and the slew rate allow, unless the request is taken as 0 V. So it's only beyond that share while it's falling at the full slew rate. The tick names the sag exactly when the whole range would have given another voltage. The other rules here hold whatever the sags are.
 - A coil trips in the first tick whose peak temperature is at or above its trip temperature, and never otherwise. It stays tripped, and from the next tick on its voltage, or its whole string's, goes to 0 as fast as it may. No tick ends with a coil that hot and not tripped. That the peak is the highest of all the tick's steps is only tested.
 - Every sample but the last is between the heights at which the ring touches the wall. A contact is reported exactly when the last one isn't, and nothing else ends a run early. A ring that's held was between those heights after every step and jump too, and no step is taken after a contact.
 - Those two heights are the nearest at which the ring touches any of the design's segments, and a contact names such a segment. Where it touches a single segment is only tested.
@@ -170,6 +171,8 @@ For every run that returns a report, whatever the controller asks for (a string'
 - Every tick is given the count of steps that the report shows. That's at least what you asked for, and never over 10,000 unless you asked for it. That it's enough is only tested.
 
 A run that's refused for too few steps hasn't called the controller, and names a count that's over both 10,000 and what you asked for.
+
+A run with a sag that fails the test for a sound one is refused without calling the controller, and `bad_sag` names the first such sag. That this test picks out the right sags is only tested.
 
 No machine is built with two segments that the test for lying along each other picks out, in either order. That this test measures its hundredths rightly is only tested.
 
@@ -179,13 +182,14 @@ The proofs stop at the report. They don't say that its heights, currents, temper
 
 ## What's only tested
 - The physics, and so that a ring that can't be held isn't shown as held. Inductances and resistances are set beside textbook values and finely divided shapes, including rings of any shape in the range above. Motion, currents and readings are set beside a slow model that solves the circuit equations directly, and shares those inductances and resistances. Nothing has been compared with a real machine.
-- Whole runs under a controller, against that model with its own delay, supplies, disturbances, heating and trips. They include rings that are lost in five ways, with separate coils and with a pair, strings of two to four coils in any order, a lopsided machine, and pushes within 4 N on each side of the largest that's held.
+- Whole runs under a controller, against that model with its own delay, supplies, sags, disturbances, heating and trips. They include rings that are lost in five ways, with separate coils and with a pair, rings that ride through a sag or are lost to it, strings of two to four coils in any order, a lopsided machine, and pushes within 4 N on each side of the largest that's held.
 - Heating against exact solutions, and that halving the step quarters the error in the motion and the heat, even after a sudden disturbance.
 - The rule for steps: that asking for one gives the motion, the heat and the end that a thousand give, that asking for a report's count repeats it, and that the count doesn't depend on the controller, the seed or the run's length.
 - That moving a limiter that the ring doesn't touch, up to 2^40 times as far away, leaves the run as it was.
 - Noise, including that it's fresh in each sample, disturbances, and that a seed repeats a run.
 - That the circuits get the reported voltages, and each sample's time and readings are of its own moment.
 - That a string's L/R replaces its coils' in the rule for steps, that its current sensors read its current, and that its other coils' supplies and requests change nothing in a report.
+- That a sag gives no warning in any earlier sample and adds no steps, and that a report is the same whatever the order of the sags, and whichever of a string's coils they name.
 - Each limit's last sample and count, and that other ties are in the order of the coils.
 - That sound input is accepted, and bad input is refused with a `Problem`.
 - The calls from C, including several at once.
