@@ -157,28 +157,47 @@ On one core, with 4 coils and 2 sensors:
 A disturbance that changes in every tick makes such a run take nearly twice as long. Those million samples take 340 MB. Running out of memory ends the process, unless the call is inside `plasma_TRY`, as one is in hosts/c/tests.c.
 
 ## What's proved
-For every run that returns a report, whatever the controller asks for (a string's supply is its lead's throughout):
-- The controller is called once in each tick from the delay on. It's handed the tick's number, the readings that the report shows exactly that many ticks earlier, and the last tick's requests. The requests that it leaves are that tick's in the report, with the lead's for all of a string's coils. Until its first call, they're the voltages that hold the start currents, through each string's whole resistance. The calls are proved in proved.stet, of the real `run` with a wrapper around the controller that notes each one.
-- Each tick's voltages in the report are within the ranges that the design gave, and differ from the last by no more than the slew rate allows, up to rounding.
-- Each of those voltages is exactly what was requested, or else the sample names a limit that really decided it.
-- In every sample, the coils of each of the design's strings show the same request, voltage, limit and current. That this is the right current is only tested.
-- A tick names the current limit exactly when it starts at or beyond that limit, the request has the current's sign, and no trip has turned the supply off. Its voltage then goes to 0 as fast as it may. Whatever is requested, a tick that starts there only has a voltage of the current's sign while that's falling at the full slew rate.
-- In each tick, a supply has the smallest share of the sags that cover that tick and name any of its coils, or its whole range if none does. Its voltage is as near to the request as that share and the slew rate allow, unless the request is taken as 0 V. So it's only beyond that share while it's falling at the full slew rate. The tick names the sag exactly when the whole range would have given another voltage. The other rules here hold whatever the sags are.
-- A coil trips in the first tick whose peak temperature is at or above its trip temperature, and never otherwise. It stays tripped, and from the next tick on its voltage, or its whole string's, goes to 0 as fast as it may. No tick ends with a coil that hot and not tripped. That the peak is the highest of all the tick's steps is only tested.
-- Every sample but the last is between the heights at which the ring touches the wall. A contact is reported exactly when the last one isn't, and nothing else ends a run early. A ring that's held was between those heights after every step and jump too, and no step is taken after a contact.
-- Those two heights are the nearest at which the ring touches any of the design's segments, and a contact names such a segment. Where it touches a single segment is only tested.
-- `limits` has every limit that the samples show, once for each coil, and no other. A string's supply has its limits under the lead alone. They're in order of when each first shows, with a tick's supply limits before its trips.
-- Every tick is given the count of steps that the report shows. That's at least what you asked for, and never over 10,000 unless you asked for it. That it's enough is only tested.
+These hold for every run that returns a report, whatever your controller asks for and whatever the sags are. A string's supply is its lead's throughout.
 
-A run that's refused for too few steps hasn't called the controller, and names a count that's over both 10,000 and what you asked for.
+**They're rules about the report.** The proofs don't say that its heights, currents, temperatures or readings are right, that the circuits get the voltages that it shows, or that a run returns a report at all.
 
-A run with a sag that fails the test for a sound one is refused without calling the controller, and `bad_sag` names the first such sag. That this test picks out the right sags is only tested.
+Your controller:
+- It's called once in each tick from the delay on. It's handed the tick's number, the readings from exactly that many ticks earlier, and the last tick's requests.
+- What it leaves in the voltages is that tick's request, with the lead's for all of a string's coils. Until its first call, each supply is asked for the voltage that holds its start current.
 
-No machine is built with two segments that the test for lying along each other picks out, in either order. That this test measures its hundredths rightly is only tested.
+Supplies:
+- Each tick's voltage is within the supply's range, and differs from the last by no more than the slew rate allows, up to rounding.
+- It's exactly what was requested, or else the sample names a limit that really decided it.
+- In each tick, a supply has the smallest share of the sags that cover that tick and name any of its coils, or its whole range if none does. Its voltage is as near to the request as that share and the slew rate allow, except that a trip, the current limit or a request of NaN sends it toward 0 V.
+- A voltage is only beyond a sag's share while it's ramping toward 0 at the full slew rate. A tick names the sag exactly when the whole range would have given another voltage.
+- A tick names the current limit exactly when it starts at or beyond that limit, the request has the current's sign, and no trip has turned the supply off. The voltage then goes to 0 as fast as it may.
+- A supply only pushes a current further past its limit while it's ramping toward 0 at the full slew rate. That's judged by the current that the tick starts with.
+- In every sample, a string's coils show the same request, voltage, limit and current.
+
+Trips:
+- A coil trips in the first tick whose peak temperature is at or above its trip temperature, and never otherwise. No tick ends with a coil that hot and not tripped. That the peak is the highest of all the tick's steps is only tested.
+- It stays tripped. From the next tick on, its voltage, or its whole string's, goes to 0 as fast as it may.
+
+The wall:
+- The ring is clear of the wall in every sample but the last. A contact is reported exactly when it isn't clear in the last, and nothing else ends a run early.
+- A ring that's held was clear after every step and jump too, and no step is taken after a contact.
+- Clear means between the nearest heights, above and below, at which the ring touches any segment. A contact names a segment that it touches there. Working out where it touches each segment is only tested.
+
+The list of limits:
+- `limits` has every limit that the supplies show and every coil that tripped, once each, and nothing else. A supply's limits are under its lead, and overheating is only under the coils that tripped.
+- They're in order of when each first shows, with a tick's supply limits before its trips.
+
+Steps:
+- The report's `steps_per_tick` is at least what you asked for, and never over 10,000 unless you asked for it. That each tick really takes that many steps, and that they're enough, is only tested.
+
+Three things are proved of refusals:
+- A run that's refused for too few steps hasn't called your controller, and names a count that's over both 10,000 and what you asked for.
+- A run with a bad sag is refused before your controller is called, and a `bad_sag` names the first one. Telling which sags are bad is only tested.
+- No machine is built with two conducting segments that lie along each other, in either order. Telling whether two segments do is only tested.
 
 The compiler also checks that building a machine and running it use no clock, file or other source of chance, apart from your controller.
 
-The proofs stop at the report. They don't say that its heights, currents, temperatures or readings are right, or that a run returns one.
+The claims are in plasma.stet and src/. Those on your controller's calls are in proved.stet, which gives the real `run` a controller that notes each call.
 
 ## What's only tested
 - The physics, and so that a ring that can't be held isn't shown as held. Inductances and resistances are set beside textbook values and finely divided shapes, including rings of any shape in the range above. Motion, currents and readings are set beside a slow model that solves the circuit equations directly, and shares those inductances and resistances. Nothing has been compared with a real machine.
