@@ -24,3 +24,32 @@ None of these breaks a written rule, but each could mislead a user. The worst is
 Two smaller things:
 - A run with no current in the ring and idle supplies is 3 to 8 times as slow. A million ticks with 200 segments took 19 s, against 2.5 s for a held ring.
 - A start current of 100 A through 0.07 ohms is refused on a 7 V supply, as `start_beyond_supply`, because the product rounds to just over 7.
+
+## 2027-01-09, at feeac81
+**Two bugs found.** Everything was tried from C, where the first review hadn't looked.
+
+### Bugs
+1. **A probe beside a central solenoid reads the field with the wrong sign.**
+   - Input: the demo's machine, with a fifth coil like its shaping coils, but centered at (0.57, 0), 0.1 m wide and 2 m tall, with 400 turns and a start current of 10,000 A. An exact probe points upward at (0.66, 0), which is just inside the vessel and 40 mm clear of that coil. Look at sample 0.
+   - Right answer: the solenoid changes the reading by **-0.226 T**, from 0.300 to 0.074 T, since its field comes back down outside it. A direct sum by Biot and Savart gives that, and so does the library if the same coil is given as 40 stacked slices.
+   - The program: it changes the reading by **+0.057 T**, to 0.357 T, with no warning.
+   - The solenoid's part has the wrong sign from 10 to 60 mm away, and at 29 of 31 heights along the wall. It jumps from +0.005 T at 60 mm to -0.234 T at 70 mm. For a slimmer solenoid with the same turns and current, at (0.16, 0) and 0.05 by 3 m, a probe 30 mm away reads +0.177 T where the field is -0.009 T.
+   - Real machines have probes in just this place, and a controller gets these readings. README.md says that a coil is about nine loops, but only warns of a coil in a case. plasma.h only warns of probes near wall segments. This is the first review's gap 6, but far beyond its 15%.
+2. **Very close limiters make an unstable ring stand still, and it's reported as held.** This is minor, since it takes a gap that few would set.
+   - Input: the demo's machine, with two limiters from r = 0.9 to 1.1 at z = 0.40001 and -0.40001, which leaves 10 µm each way. The ring starts at z = 1e-7. Use the standard scenario with no push, and a controller that does nothing.
+   - Right answer: lost at 26.3 ms. That's when the same ring passes 10 µm with no limiters, and a limiter carries no current. README.md says that one may be anywhere, and rule 5 in NOTES.md says that a ring that can't be held is never shown as held.
+   - The program: it's held, at rest at 0.38 µm. It's still held after 2 s, and with 32 steps a tick. A gap of 1 µm is held too, while one of 0.1 mm is rightly lost.
+
+### What else was tried
+- Growth rates on 120 machines, against a model that shares no code or inductance with the library. They had oval, boxy and D-shaped vessels, and radii from 0.3 to 7 m. The library was within 3%, or up to 6% slow for a fat ring near the axis.
+- Rules 13 and 15: 1,500 random runs against the build from before strings, and 1,500 against the one from before sags. The reports were the same to the bit.
+- The rule for steps, on 1,644 machines that get quicker during the run, by a ramp of the shaping coils, a slow fall in the ring's current, or a move toward a thin wall. With 16 times the steps, the largest push that's held was within 5% in 90% of them. The five disagreements that I mapped were wide or growing swings, as README.md warns. In 240 searches at the longest delay that any gain holds, finer steps changed the range of gains by 3% at most.
+- 14,000 machines with crossing segments, partly overlapping coils or nested solenoids. None was wrongly refused.
+- Machines with no coils, sensors or conducting wall, with 400 coils, and with 600 segments that mix perfect conductors and insulators. Tiny and slender rings, flux loops on the wall, probes on the axis, and the noise of 400 seeds against each other.
+- Callers with other rounding modes and floating-point traps, and the demo built as C99, static, with `-Ofast` and with sanitizers.
+
+### For the owner to decide
+1. **A coil can't be disconnected by giving it a high resistance.** With 1,000 ohms in the demo's coil 2, the standard scenario is refused as needing 12,697 steps. With a megohm it needs 12.7 million. README.md counts each coil's L/R, but also says that "a poor conductor adds no steps", which isn't so for a coil.
+2. **A slim or thick solenoid's current rises too fast.** The one at (0.16, 0) above gains 8% too much, and one at (0.15, 0) that's 0.2 by 2 m gains 16% too much. That's against both the separate model and the same coil as a string of pieces. Two thin coils 5 mm apart in anti-series have up to 29% too little inductance. README.md only gives a figure for a coil in a case.
+3. **An old caller that fills in its scenario field by field can now abort.** If it's from `malloc` and isn't zeroed, `sags` holds rubbish. Such a caller ran before sags, and after recompiling it aborted with "plasma: Memory". README.md says to leave the field zero, but the ticket says that a caller "only needs recompiling".
+4. **A box-shaped vessel that's given as its four sides loses a ring that it would hold.** With the demo's coils and controller, and a steel box 0.7 by 1.4 m, it's lost at 24.1 ms. With each side cut in two or more, it's held. plasma.h says to keep segments short, and README.md's check for accuracy would show this, but nothing refuses it.
