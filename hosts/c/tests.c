@@ -826,6 +826,57 @@ static void test_sags_that_pile_up_stay_quick(const plasma_Machine *machine) {
   EXPECT(staircase.seconds < 10 * waveform.seconds);
 }
 
+// A coil like the shaping coils, with 400 turns.
+static plasma_Coil solenoid(double r, double z, double width, double height, double amperes) {
+  plasma_Coil coil = standard_tokamak().coils[UPPER_SHAPING];
+  coil.center = (plasma_Point){r, z};
+  coil.width = width, coil.height = height, coil.turns = 400, coil.start_current = amperes;
+  return coil;
+}
+
+static plasma_Quantity probe(double r, double z, double angle) {
+  return (plasma_Quantity){.kind = plasma_Quantity_field, .field = {{r, z}, angle}};
+}
+
+// What an exact sensor reads in sample 0 of the standard machine, with these coils and this current in the ring.
+static double first_reading(plasma_Coil *coils, size_t count, double ring_current, plasma_Quantity measures) {
+  Tokamak tokamak = standard_tokamak();
+  plasma_Design design = design_of(&tokamak);
+  design.ring.current = ring_current;
+  design.coils = (plasma_CoilList){.data = coils, .size = count};
+  design.sensors = (plasma_SensorList){.data = &(plasma_Sensor){.measures = measures}, .size = 1};
+  plasma_Scenario scenario = standard_scenario();
+  scenario.ticks = 0;
+  plasma_Report report = run_design(design, scenario, do_nothing, NULL);
+  double reading = report.samples.data[0].readings.data[0];
+  plasma_drop_Report(&report);
+  return reading;
+}
+
+static void test_a_solenoid_lowers_the_reading_of_a_probe_beside_it(void) {
+  plasma_Coil coils[COIL_COUNT + 1] = {[COIL_COUNT] = solenoid(0.57, 0, 0.1, 2, 1e4)};
+  memcpy(coils, standard_tokamak().coils, COIL_COUNT * sizeof coils[0]);
+  plasma_Quantity upward = probe(0.66, 0, M_PI / 2);
+  EXPECT(fabs(first_reading(coils, COIL_COUNT, 3e5, upward) - 0.300) <= 0.001);
+  EXPECT(fabs(first_reading(coils, COIL_COUNT + 1, 3e5, upward) - 0.074) <= 0.005);
+}
+
+static void test_sensors_close_to_a_coil_read_its_true_field(void) {
+  plasma_Coil central = solenoid(0.57, 0, 0.1, 2, 1e4);
+  struct { plasma_Coil coil; plasma_Quantity measures; double reading; } cases[] = {
+    {central, probe(0.625, 0, M_PI / 2), -0.234},
+    {central, probe(0.66, 0.5, 0), 0.162},
+    {central, probe(0.66, 0.5, M_PI / 2), -0.272},
+    {central, probe(0.57, 1.02, 0), 1.175},
+    {central, {.kind = plasma_Quantity_flux, .flux = {0.625, 0}}, 2.230},
+    {solenoid(0.16, 0, 0.05, 3, 1e4), probe(0.215, 0, M_PI / 2), -0.00924},
+    {standard_tokamak().coils[UPPER_SHAPING], probe(0.923, 1, M_PI / 2), 0.408},
+  };
+  for (size_t i = 0; i < sizeof cases / sizeof cases[0]; i++) {
+    EXPECT(fabs(first_reading(&cases[i].coil, 1, 0, cases[i].measures) / cases[i].reading - 1) <= 0.005);
+  }
+}
+
 int main(void) {
   Tokamak tokamak = standard_tokamak();
   plasma_Machine machine = build(design_of(&tokamak));
@@ -864,5 +915,7 @@ int main(void) {
   test_a_long_run(&machine);
   test_disturbances_that_pile_up_stay_quick(&machine);
   test_sags_that_pile_up_stay_quick(&machine);
+  test_a_solenoid_lowers_the_reading_of_a_probe_beside_it();
+  test_sensors_close_to_a_coil_read_its_true_field();
   plasma_drop_Machine(&machine);
 }
