@@ -1,0 +1,92 @@
+// Coils of any shape in whole machines, beside their true fields.
+
+import math { pi }
+import /plasma { Report, run }
+import ./closeness { is_within }
+import ./coil { Coil }
+import ./design { Design }
+import ./magnetics { Point }
+import ./ring { Ring }
+import ./scenario { Scenario }
+import ./sensors { Probe, Quantity, Sensor }
+import ./simulation { Machine }
+import ./small_machine { shaping_coil, small_design }
+import ./true_field { true_field }
+import ./wall { WallSegment }
+
+type Level = Int where 0 <= it <= 8
+
+// Its longer side is from 30 mm to 3 m, and it's from 100 times as tall as wide to 100 times as
+// wide as tall. Its bore's radius is from a thousandth of its width to a thousand times that width.
+data Shape { size: Level, flatness: Level, bore: Level }
+
+// Goes from `first` to `last` in equal ratios.
+fn graded(level: Level, first: F64, last: F64) -> F64 {
+  first * (last / first).pow(F64(level) / 8.0)
+}
+
+fn Shape.coil(self) -> Coil {
+  (longer, aspect) = (graded(@size, 0.03, 3.0), graded(@flatness, 0.01, 100.0))
+  (width, height) = (longer * min(aspect, 1.0), longer / max(aspect, 1.0))
+  center = Point { r: width * (0.5 + graded(@bore, 1e-3, 1e3)), z: 0.0 }
+  Coil { ..shaping_coil(0.0, 1.0), center, width, height, turns: 400.0 }
+}
+
+// A machine whose ring has no current, and is far above the coils, between two limiters.
+fn far_from_ring(coils: [Coil], quantities: [Quantity]) -> Design {
+  design = small_design(100.0)
+  wall = [99.0, 101.0].map(z => {
+    (from, to) = (Point { r: 0.9, z }, Point { r: 1.1, z })
+    WallSegment { from, to, thickness: 0.0, resistivity: 0.0 }
+  })
+
+  sensors = quantities.map(measures => Sensor { measures, noise: 0.0 })
+  Design { ring: Ring { ..design.ring, current: 0.0 }, coils, wall, sensors }
+}
+
+const one_tick = Scenario {
+  tick_seconds: 1e-3,
+  ticks: 1,
+  steps_per_tick: 1,
+  delay_ticks: 0,
+  seed: 0,
+  disturbances: [],
+}
+
+fn with_ten_volts(design: Design, scenario: Scenario = one_tick) -> Report {
+  run(Machine(design), scenario, (_, _, edit voltages) => { voltages[0] = 10.0 })
+}
+
+// Two probes and a flux loop.
+fn sensors_at(at: Point) -> List<Quantity> {
+  [:field(Probe { at, angle: 0.0 }), :field(Probe { at, angle: pi / 2.0 }), :flux(at)]
+}
+
+fn expect_true_readings(coil: Coil, at: Point) {
+  found = with_ten_volts(far_from_ring([coil], sensors_at(at))).samples[0].readings
+  field = true_field(coil, at)
+  expect (found[0] - field.outward).hypot(found[1] - field.upward)
+    <= 0.02 * field.outward.hypot(field.upward)
+  expect is_within(found[2], field.flux, 0.02)
+}
+
+test "sensors read any coil's true field, all around it and from 1 mm away" (
+  shape: Shape,
+  place: i8,
+  distance: Level,
+) {
+  (coil, gap, share) = (shape.coil(), graded(distance, 1e-3, 1.0), F64(place) / 128.0)
+
+  // The sensors are on a rectangle that's this much larger on every side.
+  (across, up) = each((1.0, share), (-1.0, share), (share, 1.0), (share, -1.0))
+  r = coil.center.r + across * (coil.width / 2.0 + gap)
+  if r > 0.0 {
+    expect_true_readings(coil, Point { r, z: up * (coil.height / 2.0 + gap) })
+  }
+}
+
+test "a probe reads the faint field beside a very long solenoid" {
+  (r, width) = each((0.0151, 0.03), (0.005, 1e-4))
+  coil = Coil { ..shaping_coil(0.0, 1.0), center: Point { r, z: 0.0 }, width, height: 5.0 }
+  expect_true_readings(coil, Point { r: r + width / 2.0 + each(1e-3, 0.02), z: each(0.0, 0.37) })
+}
