@@ -877,6 +877,28 @@ static void test_sensors_close_to_a_coil_read_its_true_field(void) {
   }
 }
 
+static void test_a_solenoid_has_its_true_inductance(void) {
+  const struct { plasma_Coil coil; double amperes; } cases[] = {
+    {solenoid(0.16, 0, 0.05, 3, 0), 2.156},
+    {solenoid(0.15, 0, 0.2, 2, 0), 2.19},
+  };
+  for (size_t i = 0; i < sizeof cases / sizeof cases[0]; i++) {
+    Tokamak tokamak;
+    plasma_WallSegment limiters[] = {{.from = {0.9, 0.7}, .to = {1.1, 0.7}}, {.from = {0.9, -0.7}, .to = {1.1, -0.7}}};
+    plasma_Design design = with_wall(&tokamak, limiters, 2);
+    design.ring.current = 0, design.sensors.size = 0, design.coils.size = 1;
+    tokamak.coils[0] = tokamak.coils[1] = cases[i].coil;
+    plasma_Scenario scenario = {.tick_seconds = TICK_SECONDS, .ticks = 10, .steps_per_tick = 2};
+    plasma_Report report = run_design(design, scenario, ask_for_ten_volts, NULL);
+    EXPECT(fabs(coil_in(report, 10, 0).current / cases[i].amperes - 1) <= 0.005);
+    plasma_drop_Report(&report);
+
+    design.coils.size = 2;
+    plasma_Problem twice = refusal_of(design);
+    EXPECT(twice.kind == plasma_Problem_coil_overlaps && twice.coil_overlaps == 1);
+  }
+}
+
 int main(void) {
   Tokamak tokamak = standard_tokamak();
   plasma_Machine machine = build(design_of(&tokamak));
@@ -917,5 +939,6 @@ int main(void) {
   test_sags_that_pile_up_stay_quick(&machine);
   test_a_solenoid_lowers_the_reading_of_a_probe_beside_it();
   test_sensors_close_to_a_coil_read_its_true_field();
+  test_a_solenoid_has_its_true_inductance();
   plasma_drop_Machine(&machine);
 }
