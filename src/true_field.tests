@@ -33,3 +33,24 @@ pub fn true_field(coil: Coil, at: Point, steps: Size = 1000) -> Field {
 
   total
 }
+
+// The mean of its own flux over its turns, at points that crowd toward its edges.
+pub fn true_inductance(coil: Coil) -> F64 {
+  var total = 0.0
+  for (across, first_share) in crowded(8) {
+    for (up, second_share) in crowded(16) {
+      at = Point { r: coil.center.r + across * coil.width, z: coil.center.z + up * coil.height }
+      total += first_share * second_share * coil.turns * true_field(coil, at, 60).flux
+    }
+  }
+
+  total
+}
+
+// Places from -0.5 to 0.5, each with the share of that range that it stands for.
+fn crowded(count: Size) -> List<(F64, F64)> {
+  List.filled_by(count, k => {
+    angle = 2.0 * pi * (F64(k) + 0.5) / F64(count)
+    ((angle - angle.sin()) / (2.0 * pi) - 0.5, (1.0 - angle.cos()) / F64(count))
+  })
+}
