@@ -1,6 +1,7 @@
 // The inductances of circular loops that share one vertical axis.
 
 import math { pi }
+import ./blocks { Block, block_inductance }
 
 // The permeability of free space, in henries per meter.
 pub const mu0 = 4e-7 * pi
@@ -14,25 +15,32 @@ pub fn Point.is_valid(self) -> Bool { @r.is_finite() and @r > 0.0 and @z.is_fini
 // geometric mean distance from itself, which is what keeps its own inductance finite.
 pub data Filament { at: Point, turns: F64, spread: F64 = 0.0 }
 
-// Filaments that are wired in series.
-pub data Winding { filaments: List<Filament> }
+// Filaments and blocks that are wired in series.
+pub data Winding { filaments: List<Filament> = [], blocks: List<Block> = [] }
 
 // Maxwell's figure for a rectangle's geometric mean distance from itself, over its width plus its
 // height. It's within 0.3% for any shape.
-const spread_ratio = 0.2235
+pub const spread_ratio = 0.2235
 
-// A rectangular cross-section that's evenly filled with turns. It's cut into some nine patches, or
-// up to 64 if it's long and thin, so that they're about square.
+// A rectangular cross-section that's evenly filled with turns.
 pub fn Winding.block(center: Point, width: F64, height: F64, turns: F64) -> Winding {
-  aspect = (width / height).sqrt()
-  columns = (3.0 * aspect).round().to_int_clamped(1, 64)
-  rows = (3.0 / aspect).round().to_int_clamped(1, 64)
-  spread = spread_ratio * (width / F64(columns) + height / F64(rows))
-  var filaments = List<Filament>()
-  for across in midpoints(columns) {
-    for up in midpoints(rows) {
-      at = Point { r: center.r + (across - 0.5) * width, z: center.z + (up - 0.5) * height }
-      filaments.push(Filament { at, turns: turns / F64(columns * rows), spread })
+  Winding { blocks: [Block { center, width, height, turns }] }
+}
+
+// A rough likeness, whose field is far from the truth near a block. Each block is cut into some
+// nine patches, or up to 64 if it's long and thin, so that they're about square.
+pub fn Winding.sketch(self) -> Winding {
+  var filaments = copy @filaments
+  for Block { center, width, height, turns } in @blocks {
+    aspect = (width / height).sqrt()
+    columns = (3.0 * aspect).round().to_int_clamped(1, 64)
+    rows = (3.0 / aspect).round().to_int_clamped(1, 64)
+    spread = spread_ratio * (width / F64(columns) + height / F64(rows))
+    for across in midpoints(columns) {
+      for up in midpoints(rows) {
+        at = Point { r: center.r + (across - 0.5) * width, z: center.z + (up - 0.5) * height }
+        filaments.push(Filament { at, turns: turns / F64(columns * rows), spread })
+      }
     }
   }
 
@@ -59,9 +67,25 @@ pub fn between(from: Point, to: Point, share: F64) -> Point {
 // The flux through one winding for each ampere in the other, in henries. Of a winding and itself,
 // it's the self-inductance.
 pub fn inductance(first: Winding, second: Winding) -> F64 {
+  var total = filament_inductance(first.filaments, second.filaments)
+  total += mixed_inductance(first.blocks, second.filaments)
+  total += mixed_inductance(second.blocks, first.filaments)
+  for a in first.blocks {
+    for b in second.blocks { total += block_inductance(a, b) }
+  }
+
+  total
+}
+
+fn mixed_inductance(blocks: [Block], loops: [Filament]) -> F64 {
+  if loops.is_empty() { return 0.0 }
+  math.sum_of(blocks, block => filament_inductance(block.filaments_for(loops), loops))
+}
+
+fn filament_inductance(first: [Filament], second: [Filament]) -> F64 {
   var total = 0.0
-  for a in first.filaments {
-    for b in second.filaments { total += a.turns * b.turns * loop_inductance(a, b) }
+  for a in first {
+    for b in second { total += a.turns * b.turns * loop_inductance(a, b) }
   }
 
   total
@@ -87,7 +111,7 @@ pub fn clearance(winding: Winding, others: [Winding]) -> F64 {
 // Maxwell's formula for two loops. Its elliptic integrals are worked out together, by the
 // arithmetic-geometric mean of the least and the greatest distance between the loops, which leaves
 // a sum of positive terms that loses no digits when the loops are far apart.
-fn loop_inductance(a: Filament, b: Filament) -> F64 {
+pub fn loop_inductance(a: Filament, b: Filament) -> F64 {
   (dr, dz) = (a.at.r - b.at.r, a.at.z - b.at.z)
   apart = (dr * dr + dz * dz).sqrt()
 

@@ -1,6 +1,6 @@
-// The field of a coil whose turns fill its rectangle evenly, from the law of Biot and Savart. That's
-// integrated over the rectangle in closed form, and then around the axis, so it shares nothing with
-// the library's loops.
+// The field of a coil whose turns fill its rectangle evenly, from the law of Biot and Savart.
+// That's integrated over the rectangle in closed form, and then around the axis, so it shares
+// nothing with the library's loops.
 
 import math { pi }
 import ./coil { Coil }

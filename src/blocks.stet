@@ -1,0 +1,81 @@
+// A coil's cross-section, as its neighbors feel it.
+
+import ./magnetics { Filament, Point, loop_inductance }
+import ./patches { Patch, gauss_rule }
+
+// A rectangle that's evenly filled with turns.
+pub data Block { center: Point, width: F64, height: F64, turns: F64 }
+
+fn Block.corner(self, across: F64, up: F64) -> Point {
+  Point { r: @center.r + across * @width / 2.0, z: @center.z + up * @height / 2.0 }
+}
+
+// Filaments that some loops can't tell from the block. Each patch is at most a quarter of its
+// distance from the nearest loop, which is far finer than a reading usually needs. But the turns of
+// a long solenoid all but cancel each other's field beside it.
+pub fn Block.filaments_for(self, loops: [Filament]) -> List<Filament> {
+  whole = Patch { low: @corner(-1.0, -1.0), high: @corner(1.0, 1.0), share: @turns }
+  whole.filaments(patch => loops.all(other => {
+    // A loop may be on the block or inside it, so the cutting has to stop somewhere.
+    4.0 * patch.longer_side() <= max(patch.gap(other.at), max(other.spread, 1e-6 * @center.r))
+  }))
+}
+
+// The inductance of two blocks, even if they touch, overlap or are the same. It's within about
+// 0.1%, and far better for compact ones. It's an integral over the offsets from a turn of one to a
+// turn of the other, since turns only meet at one offset, so only one place needs small patches.
+pub fn block_inductance(a: Block, b: Block) -> F64 {
+  meeting = Point { r: b.center.r - a.center.r, z: b.center.z - a.center.z }
+  var total = 0.0
+  for across in offset_bands(a.width, b.width) {
+    for up in offset_bands(a.height, b.height) {
+      band = Patch {
+        low: Point { r: across.low, z: up.low },
+        high: Point { r: across.high, z: up.high },
+        share: across.share * up.share,
+      }
+
+      offsets = band.filaments(it => it.longer_side() <= it.gap(meeting) or it.share < 1e-7)
+      for offset in offsets {
+        pairs = overlap(a.width, b.width, offset.at.r) * overlap(a.height, b.height, offset.at.z)
+        total += offset.turns * pairs * mean_at_offset(a, b, offset)
+      }
+    }
+  }
+
+  a.turns * b.turns * total
+}
+
+// A range of offsets. `share` is its length over that of the longer of the two sides.
+data Band { low: F64, high: F64, share: F64 }
+
+// The offsets between two sides' points, apart from that of their middles. `overlap` is straight
+// across each band.
+fn offset_bands(first: F64, second: F64) -> List<Band> {
+  (inner, outer) = ((first - second).abs() / 2.0, (first + second) / 2.0)
+  [(-outer, -inner), (-inner, inner), (inner, outer)]
+    .filter(((low, high)) => low < high)
+    .map(((low, high)) => Band { low, high, share: (high - low) / max(first, second) })
+}
+
+// The share of the shorter side whose points have a partner at this offset.
+fn overlap(first: F64, second: F64, offset: F64) -> F64 {
+  min(((first + second) / 2.0 - offset.abs()) / min(first, second), 1.0)
+}
+
+// The mean inductance of the pairs of turns that have this offset. It depends on their radius, but
+// not on their height.
+fn mean_at_offset(a: Block, b: Block, offset: Filament) -> F64 {
+  inner = max(-a.width / 2.0, offset.at.r - b.width / 2.0)
+  outer = min(a.width / 2.0, offset.at.r + b.width / 2.0)
+  var mean = 0.0
+  for (place, weight) in gauss_rule {
+    across = inner + place * (outer - inner)
+    first = Point { r: a.center.r + across, z: a.center.z - b.center.z + offset.at.z }
+    second = Point { r: b.center.r + across - offset.at.r, z: 0.0 }
+    mean += weight
+      * loop_inductance(Filament { ..offset, at: first }, Filament { ..offset, at: second })
+  }
+
+  mean
+}

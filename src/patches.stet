@@ -1,0 +1,58 @@
+// Integrates over a rectangle, by cutting it into patches that are small where they need to be.
+
+import ./magnetics { Filament, Point, spread_ratio }
+
+// A rectangle, and the share of the whole that it stands for.
+pub data Patch { low: Point, high: Point, share: F64 }
+
+pub fn Patch.longer_side(self) -> F64 { max(@high.r - @low.r, @high.z - @low.z) }
+
+// Roughly how far a point is outside it. It's negative for one that's inside.
+pub fn Patch.gap(self, at: Point) -> F64 {
+  max(max(@low.r - at.r, at.r - @high.r), max(@low.z - at.z, at.z - @high.z))
+}
+
+// Gauss's three places in the range from 0 to 1, each with its weight.
+pub const gauss_rule: [(F64, F64); 3] = [
+  (0.5 - F64(0.15).sqrt(), 5.0 / 18.0),
+  (0.5, 8.0 / 18.0),
+  (0.5 + F64(0.15).sqrt(), 5.0 / 18.0),
+]
+
+// Halves the patch until each part is small enough, and gives each part nine filaments by Gauss's
+// rule. Their turns add up to the patch's share.
+pub fn Patch.filaments(self, is_small: fn(Patch) -> Bool) -> List<Filament> {
+  var filaments = List<Filament>(), waiting: List<Patch> = [self]
+  while waiting.pop() is some(patch) {
+    if not is_small(patch) and patch.halves() is some(halves) {
+      waiting.extend(halves)
+      continue
+    }
+
+    (width, height) = (patch.high.r - patch.low.r, patch.high.z - patch.low.z)
+    spread = spread_ratio * (width + height) / 3.0
+    for (across, first_weight) in gauss_rule {
+      for (up, second_weight) in gauss_rule {
+        at = Point { r: patch.low.r + across * width, z: patch.low.z + up * height }
+        filaments.push(Filament { at, turns: patch.share * first_weight * second_weight, spread })
+      }
+    }
+  }
+
+  filaments
+}
+
+// Cuts the longer side in two. It's none if rounding leaves no place between that side's ends.
+fn Patch.halves(self) -> [Patch; 2]? {
+  middle = Point { r: (@low.r + @high.r) / 2.0, z: (@low.z + @high.z) / 2.0 }
+  var first = Patch { ..self, share: @share / 2.0 }, second = first
+  if @high.r - @low.r > @high.z - @low.z {
+    if not (@low.r < middle.r < @high.r) { return none }
+    (first.high.r, second.low.r) = (middle.r, middle.r)
+  } else {
+    if not (@low.z < middle.z < @high.z) { return none }
+    (first.high.z, second.low.z) = (middle.z, middle.z)
+  }
+
+  [first, second]
+}
