@@ -10,19 +10,25 @@ fn Block.corner(self, across: F64, up: F64) -> Point {
   Point { r: @center.r + across * @width / 2.0, z: @center.z + up * @height / 2.0 }
 }
 
-// Filaments that some loops can't tell from the block. Each patch is at most a quarter of its
+// Outside it, its field only bends sharply near these.
+pub fn Block.corners(self) -> [Point; 4] {
+  [@corner(-1.0, -1.0), @corner(-1.0, 1.0), @corner(1.0, -1.0), @corner(1.0, 1.0)]
+}
+
+// Filaments that some loops can't tell from the block. Each patch is at most a third of its
 // distance from the nearest loop, which is far finer than a reading usually needs. But the turns of
-// a long solenoid all but cancel each other's field beside it.
+// a long solenoid all but cancel each other's field beside it, and a moving ring would feel any
+// step between one cut and the next as a force.
 pub fn Block.filaments_for(self, loops: [Filament]) -> List<Filament> {
   whole = Patch { low: @corner(-1.0, -1.0), high: @corner(1.0, 1.0), share: @turns }
   whole.filaments(patch => loops.all(other => {
     // A loop may be on the block or inside it, so the cutting has to stop somewhere.
-    4.0 * patch.longer_side() <= max(patch.gap(other.at), max(other.spread, 1e-6 * @center.r))
+    3.0 * patch.longer_side() <= max(patch.gap(other.at), max(other.spread, 1e-6 * @center.r))
   }))
 }
 
 // The inductance of two blocks, even if they touch, overlap or are the same. It's within about
-// 0.1%, and far better for compact ones. It's an integral over the offsets from a turn of one to a
+// 0.02%, and far better for compact ones. It's an integral over the offsets from a turn of one to a
 // turn of the other, since turns only meet at one offset, so only one place needs small patches.
 pub fn block_inductance(a: Block, b: Block) -> F64 {
   meeting = Point { r: b.center.r - a.center.r, z: b.center.z - a.center.z }

@@ -33,7 +33,7 @@ test "two blocks have the same inductance either way, and it's the sum of their 
 
   whole = block_inductance(a, b)
   expect is_within(block_inductance(b, a), whole, 1e-12)
-  expect is_within(inductance(Winding { blocks: quarters }, Winding { blocks: [b] }), whole, 2e-3)
+  expect is_within(inductance(Winding { blocks: quarters }, Winding { blocks: [b] }), whole, 2e-4)
 }
 
 test "a block's flux through a loop is the true one, even on it or inside it" (
@@ -46,5 +46,5 @@ test "a block's flux through a loop is the true one, even on it or inside it" (
   found =
     inductance(Winding { blocks: [block] }, Winding { filaments: [Filament { at, turns: 1.0 }] })
   coil = Coil { ..shaping_coil(0.0), center, width, height, turns }
-  expect is_within(found, true_field(coil, at).flux, 1e-5)
+  expect is_within(found, true_field(coil, at).flux, 1e-7)
 }

@@ -3,7 +3,7 @@
 import math
 import ./design { Design }
 import ./magnetics { Winding, inductance }
-import ./modes { Mode, Overlap, check_distinct, find_modes }
+import ./modes { Mode, find_modes, find_repeat }
 import ./problem { Problem }
 import ./rows { are_finite }
 import ./wiring { Wiring }
@@ -13,31 +13,51 @@ import ./wiring { Wiring }
 pub type Circuits {
   pub readonly windings: List<Winding>,
   pub readonly modes: List<Mode>,
+  // Those that give each coil its start current, and the wall none.
+  pub readonly start_amplitudes: List<F64>,
   circuit_of_coil: List<Size>,
 }
 
 pub fn Circuits.new(design: Design) -> Circuits fails Problem {
-  // Joining coils could hide an overlap, so first look for one with them all apart.
-  if not design.strings.is_empty() {
-    apart = list_circuits(design, Wiring(design.coils, []))
-    check_distinct(inductances_among(apart)) catch Overlap(e) { fail apart[e.circuit].overlap }
-  }
-
+  check_distinct(design)
   wiring = design.wiring()
   circuits = list_circuits(design, wiring)
-  inductances = inductances_among(circuits)
-  resistances = circuits.map(circuit => circuit.resistance)
-  modes = find_modes(inductances, resistances) catch e { fail circuits[e.circuit].overlap }
+  windings = circuits.map(circuit => circuit.winding)
+  var inductances = inductances_among(windings)
+  modes = find_modes(edit inductances, circuits.map(circuit => circuit.resistance))
   if not modes.all(mode => mode.decay_rate.is_finite()) { fail :overflow }
+
+  start_currents = circuits.map(circuit => circuit.start_current)
+  start_fluxes = List.filled_by(circuits.size, k => {
+    math.dot(List.filled_by(circuits.size, j => inductances[max(j, k)][min(j, k)]), start_currents)
+  })
+
   Circuits {
-    windings: circuits.map(circuit => circuit.winding),
+    windings,
     modes,
+    start_amplitudes: modes.map(mode => math.dot(mode.currents, start_fluxes)),
     circuit_of_coil: wiring.leads.map(lead => wiring.leads_before(lead)),
   }
 }
 
-// `overlap` is the refusal if it can't be told from the earlier ones.
-data Circuit { winding: Winding, resistance: F64, overlap: Problem }
+// Refuses the first conductor that can't be told from the earlier ones. That's judged on sketches
+// of the parts as they were given, so it doesn't depend on strings, or on how finely a run cuts
+// them.
+fn check_distinct(design: Design) fails Problem {
+  var sketches = design.coils.map(coil => coil.winding().sketch())
+  var refusals = List.filled_by(design.coils.size, i => Problem.coil_overlaps(i))
+  for i, segment in design.wall {
+    if not segment.conducts() { continue }
+    sketches.push(segment.winding())
+    refusals.push(:wall_segment_overlaps(i))
+  }
+
+  rows = inductances_among(sketches)
+  if not rows.all(row => row[row.size - 1] > 0.0) { fail :overflow }
+  if find_repeat(rows) is some(k) { fail refusals[k] }
+}
+
+data Circuit { winding: Winding, resistance: F64, start_current: F64 = 0.0 }
 
 fn list_circuits(design: Design, wiring: Wiring) -> List<Circuit> {
   var circuits = List<Circuit>()
@@ -46,36 +66,40 @@ fn list_circuits(design: Design, wiring: Wiring) -> List<Circuit> {
     circuits.push(Circuit {
       winding: wiring.winding(design.coils, lead),
       resistance: wiring.resistance(design.coils, lead),
-      overlap: :coil_overlaps(lead),
+      start_current: design.coils[lead].start_current,
     })
   }
 
-  for i, segment in design.wall {
+  for segment in design.wall {
     if not segment.conducts() { continue }
-    circuits.push(Circuit {
-      winding: segment.winding(),
-      resistance: segment.resistance(),
-      overlap: :wall_segment_overlaps(i),
-    })
+    circuits.push(Circuit { winding: segment.winding(), resistance: segment.resistance() })
   }
 
   circuits
 }
 
-// Row k has circuit k's inductance with each of the circuits 0 to k.
-fn inductances_among(circuits: [Circuit]) -> List<List<F64>> fails Problem {
-  rows = List.filled_by(circuits.size, k => {
-    circuits[..k + 1].map(other => inductance(circuits[k].winding, other.winding))
+// Row k has winding k's inductance with each of the windings 0 to k.
+fn inductances_among(windings: [Winding]) -> List<List<F64>> fails Problem {
+  rows = List.filled_by(windings.size, k => {
+    windings[..k + 1].map(other => inductance(windings[k], other))
   })
 
-  if not rows.all(row => are_finite(row) and row[row.size - 1] > 0.0) { fail :overflow }
+  if not rows.all(row => are_finite(row)) { fail :overflow }
   rows
 }
 
 // A winding's inductance with each mode.
 pub fn Circuits.coupling(self, winding: Winding) -> List<F64> {
-  inductances = @windings.map(other => inductance(winding, other))
-  @modes.map(mode => math.dot(mode.currents, inductances))
+  @in_modes(@windings.map(other => inductance(winding, other)))
+}
+
+// The same for a winding that has moved a little from `place`. It's smooth in that move.
+pub fn Circuits.coupling_near(self, place: Winding, winding: Winding) -> List<F64> {
+  @in_modes(@windings.map(other => inductance(winding, other.cut_for(place))))
+}
+
+fn Circuits.in_modes(self, fluxes: [F64]) -> List<F64> {
+  @modes.map(mode => math.dot(mode.currents, fluxes))
 }
 
 // How much of a coil's current is in each mode. It's also how hard its circuit's voltage drives

@@ -101,3 +101,24 @@ test "a tall, thin coil may stand close to the wall" {
   design = Design { ..small_design(), coils: [solenoid], wall: plate(0.6, each(3, 10, 40), 0.005) }
   expect Circuits(design) succeeds
 }
+
+test "coils that the sketches only just tell apart are accepted, with their own start currents" {
+  var design = small_design()
+  coil = design.coils[0]
+  if each(true, false) {
+    design.coils[2] = Coil { ..coil, start_current: -70.0 }
+    design.coils[2].center.z += each(1e-8, 1e-6, 1e-4)
+  } else {
+    // Their true fields add up to just the whole coil's.
+    for (i, up) in [(2, 0.25), (3, -0.25)] {
+      design.coils[i] = Coil { ..coil, height: coil.height / 2.0, start_current: 80.0 * up }
+      design.coils[i].center.z += up * coil.height
+    }
+  }
+
+  circuits = Circuits(design)
+  for i, other in design.coils {
+    current = math.dot(circuits.start_amplitudes, circuits.coil_shares(i))
+    expect current.is_near(other.start_current, 1e-6)
+  }
+}

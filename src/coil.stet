@@ -65,7 +65,7 @@ pub fn Thermal.is_valid(self) -> Bool {
     and @trip_temperature > @coolant_temperature
 }
 
-pub fn Coil.winding(self) -> Winding { Winding.block(@center, @width, @height, @turns).sketch() }
+pub fn Coil.winding(self) -> Winding { Winding.block(@center, @width, @height, @turns) }
 
 pub fn Coil.start(self, voltage: F64) -> CoilState {
   CoilState {

@@ -47,6 +47,14 @@ pub fn Winding.sketch(self) -> Winding {
   Winding { filaments }
 }
 
+// The winding with its blocks cut into filaments that `viewer`'s can't tell from them. To take a
+// slope, cut it once for both places, or the change of cut would be taken for part of that slope.
+pub fn Winding.cut_for(self, viewer: Winding) -> Winding {
+  var filaments = copy @filaments
+  for block in @blocks { filaments.append(block.filaments_for(viewer.filaments)) }
+  Winding { filaments }
+}
+
 // One turn of thin sheet, whose current is spread evenly from one edge to the other.
 pub fn Winding.strip(from: Point, to: Point) -> Winding {
   spread = spread_ratio * distance(from, to) / 4.0
@@ -91,22 +99,28 @@ fn filament_inductance(first: [Filament], second: [Filament]) -> F64 {
   total
 }
 
-// Roughly how near a winding comes to the nearest of some others, though never nearer than their
-// patches' spread. Its inductances with them bend on no smaller a scale than this.
+// Roughly how near a winding's filaments come to the nearest filament or corner of some others,
+// though never nearer than their patches' spread. Its inductances with them bend on no smaller a
+// scale than this.
 pub fn clearance(winding: Winding, others: [Winding]) -> F64 {
   var least = F64.infinity()
   for other in others {
     for a in winding.filaments {
       for b in other.filaments {
-        // A true distance would need squares, which can overflow.
-        apart = max((a.at.r - b.at.r).abs(), (a.at.z - b.at.z).abs())
-        least = min(least, max(apart, max(a.spread, b.spread)))
+        least = min(least, max(rough_distance(a.at, b.at), max(a.spread, b.spread)))
+      }
+
+      for block in other.blocks {
+        for corner in block.corners() { least = min(least, rough_distance(a.at, corner)) }
       }
     }
   }
 
   least
 }
+
+// A true distance would need squares, which can overflow.
+fn rough_distance(a: Point, b: Point) -> F64 { max((a.r - b.r).abs(), (a.z - b.z).abs()) }
 
 // Maxwell's formula for two loops. Its elliptic integrals are worked out together, by the
 // arithmetic-geometric mean of the least and the greatest distance between the loops, which leaves

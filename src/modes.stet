@@ -8,16 +8,16 @@ import ./rows { add_scaled, weighted_dot }
 // which makes its resistance its `decay_rate`, per second.
 pub data Mode { currents: List<F64>, decay_rate: F64 }
 
-// This circuit's flux is the same as that of some mix of the earlier ones.
-pub data Overlap { circuit: Size }
-
 // Finds as many modes as there are circuits, no two of which share any inductance or resistance.
-// Row k of `inductances` has circuit k's inductance with each of the circuits 0 to k.
-pub fn find_modes(inductances: [List<F64>], resistances: [F64]) -> List<Mode> {
+// Row k of `inductances` has circuit k's inductance with each of the circuits 0 to k. A circuit
+// that's too like a mix of the earlier ones for their accuracy is given a little more of its own.
+pub fn find_modes(edit inductances: [List<F64>], resistances: [F64]) -> List<Mode> {
   require inductances.size == resistances.size
 
-  var modes = without_shared_inductance(inductances).map(currents => {
-    Mode { currents, decay_rate: weighted_dot(currents, currents, resistances) }
+  patterns = without_shared_inductance(inductances, least_leakage)
+  for k, pattern in patterns { inductances[k][k] += pattern.added }
+  var modes = patterns.map(it => {
+    Mode { currents: it.currents, decay_rate: weighted_dot(it.currents, it.currents, resistances) }
   })
 
   // This is Jacobi's one-sided method. A rotation leaves the inductances as they are, and takes
@@ -38,26 +38,38 @@ pub fn find_modes(inductances: [List<F64>], resistances: [F64]) -> List<Mode> {
   panic("Jacobi's method always settles")
 }
 
-// Fails as `find_modes` would, without the work of finding them.
-pub fn check_distinct(inductances: [List<F64>]) fails Overlap {
-  _ = without_shared_inductance(inductances)
+// The share of a circuit's inductance that the earlier ones can't cancel is at least this. Any less
+// could be an error in the inductances, which would then be magnified in all the later circuits.
+const least_leakage = 1e-4
+
+// The first circuit whose flux is the same as that of some mix of the earlier ones.
+pub fn find_repeat(inductances: [List<F64>]) -> Size? {
+  without_shared_inductance(inductances, 1e-9).find_where(pattern => pattern.added != 0.0)
 }
 
-// Makes one pattern for each circuit, by the Gram-Schmidt process.
-fn without_shared_inductance(inductances: [List<F64>]) -> List<List<F64>> {
-  var patterns = List<List<F64>>()
+// `added` is the inductance that its circuit had to be given.
+data Pattern { currents: List<F64>, added: F64 }
+
+// Makes one pattern for each circuit, by the Gram-Schmidt process. Each keeps at least `leakage` of
+// its circuit's inductance.
+fn without_shared_inductance(inductances: [List<F64>], leakage: F64) -> List<Pattern> {
+  var patterns = List<Pattern>()
   for circuit, row in inductances {
-    var pattern = List.filled(inductances.size, 0.0), inductance = row[circuit]
-    pattern[circuit] = 1.0
+    var currents = List.filled(inductances.size, 0.0), left = row[circuit]
+    currents[circuit] = 1.0
     for earlier in patterns {
-      shared = math.dot(earlier[..row.size], row)
-      inductance -= shared * shared
-      add_scaled(edit pattern, earlier, -shared)
+      shared = math.dot(earlier.currents[..row.size], row)
+      left -= shared * shared
+      add_scaled(edit currents, earlier.currents, -shared)
     }
 
-    if not (inductance > 1e-9 * row[circuit]) { fail Overlap { circuit } }
-    scale = inductance.sqrt()
-    patterns.push(pattern.map(current => current / scale))
+    // If what's left is negative, the inductances are out by at least that much.
+    kept = max(left.abs(), leakage * row[circuit].abs())
+    scale = kept.sqrt()
+    patterns.push(Pattern {
+      currents: currents.map(current => current / scale),
+      added: kept - left,
+    })
   }
 
   patterns

@@ -12,14 +12,15 @@ pub fn Patch.gap(self, at: Point) -> F64 {
   max(max(@low.r - at.r, at.r - @high.r), max(@low.z - at.z, at.z - @high.z))
 }
 
-// Gauss's three places in the range from 0 to 1, each with its weight.
-pub const gauss_rule: [(F64, F64); 3] = [
-  (0.5 - F64(0.15).sqrt(), 5.0 / 18.0),
-  (0.5, 8.0 / 18.0),
-  (0.5 + F64(0.15).sqrt(), 5.0 / 18.0),
+// Gauss's four places in the range from 0 to 1, each with its weight.
+pub const gauss_rule: [(F64, F64); 4] = [
+  (0.06943184420297371, 0.17392742256872692),
+  (0.33000947820757187, 0.32607257743127305),
+  (0.6699905217924281, 0.32607257743127305),
+  (0.9305681557970263, 0.17392742256872692),
 ]
 
-// Halves the patch until each part is small enough, and gives each part nine filaments by Gauss's
+// Halves the patch until each part is small enough, and gives each part 16 filaments by Gauss's
 // rule. Their turns add up to the patch's share.
 pub fn Patch.filaments(self, is_small: fn(Patch) -> Bool) -> List<Filament> {
   var filaments = List<Filament>(), waiting: List<Patch> = [self]
@@ -30,7 +31,7 @@ pub fn Patch.filaments(self, is_small: fn(Patch) -> Bool) -> List<Filament> {
     }
 
     (width, height) = (patch.high.r - patch.low.r, patch.high.z - patch.low.z)
-    spread = spread_ratio * (width + height) / 3.0
+    spread = spread_ratio * (width + height) / 4.0
     for (across, first_weight) in gauss_rule {
       for (up, second_weight) in gauss_rule {
         at = Point { r: patch.low.r + across * width, z: patch.low.z + up * height }

@@ -54,7 +54,8 @@ pub fn PlainModel.pull(self) -> F64 {
   (below, above) = (@design.ring.winding(@height - 1e-4), @design.ring.winding(@height + 1e-4))
   var force = 0.0
   for i, winding in @windings {
-    slope = (inductance(above, winding) - inductance(below, winding)) / 2e-4
+    loops = winding.cut_for(above)
+    slope = (inductance(above, loops) - inductance(below, loops)) / 2e-4
     force += @ring_current * @currents[i] * slope
   }
 
@@ -72,7 +73,8 @@ fn PlainModel.rates(self, inputs: Inputs) -> List<F64> {
   rings = [-1e-4, 0.0, 1e-4].map(offset => @design.ring.winding(@height + offset))
   var equations = List<List<F64>>(), balance = List<F64>(), pull = 0.0, stiffness = 0.0
   for i, winding in @windings {
-    mutual = rings.map(ring => inductance(ring, winding))
+    loops = winding.cut_for(rings[1])
+    mutual = rings.map(ring => inductance(ring, loops))
     slope = (mutual[2] - mutual[0]) / 2e-4
     volts =
       (inputs.voltages.get(i) else 0.0) - @resistances[i] * @currents[i] - inputs.ramp * mutual[1]

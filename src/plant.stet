@@ -31,22 +31,19 @@ pub type Plant {
 }
 
 pub fn Plant.new(design: Design, circuits: Circuits, travel: Travel) -> Plant {
-  var start_amplitudes = List.filled(circuits.modes.size, 0.0)
-  for coil in design.coils {
-    add_scaled(edit start_amplitudes, circuits.coupling(coil.winding()), coil.start_current)
-  }
-
   Plant {
     ring: design.ring,
     travel,
     decay_rates: circuits.modes.map(mode => mode.decay_rate),
     coil_shares: List.filled_by(design.coils.size, coil => circuits.coil_shares(coil)),
-    start_amplitudes,
+    start_amplitudes: circuits.start_amplitudes,
     ring_coupling: Profile(
       travel.floor.height,
       travel.ceiling.height,
       height => clearance(design.ring.winding(height), circuits.windings),
-      height => circuits.coupling(design.ring.winding(height)),
+      (edge, offset) => {
+        circuits.coupling_near(design.ring.winding(edge), design.ring.winding(edge + offset))
+      },
     ),
     sudden_gains: List.filled(circuits.modes.size, 1.0),
   }

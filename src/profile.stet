@@ -10,13 +10,14 @@ type Cubics { c0: List<F64>, c1: List<F64>, c2: List<F64>, c3: List<F64> }
 // The functions at one height, and their slopes.
 pub data Tangents { values: List<F64>, slopes: List<F64> }
 
-// Tabulates `functions`, which gives the same number of values at every height. `clearance_at`
-// gives the ring's distance from the nearest part, which is the scale on which they bend.
+// Tabulates `functions`, which gives the same number of values at every height. It's given that as
+// an edge and a small offset from it, and has to be smooth in the offset. `clearance_at` gives the
+// ring's distance from the nearest part, which is the scale on which they bend.
 pub fn Profile.new(
   low: F64,
   high: F64,
   clearance_at: fn(F64) -> F64,
-  functions: fn(F64) -> List<F64>,
+  functions: fn(F64, F64) -> List<F64>,
 ) -> Profile {
   edges = cut_into_cells(low, high, clearance_at)
   cell_heights = List.filled_by(edges.size - 1, k => edges[k + 1] - edges[k])
@@ -25,7 +26,7 @@ pub fn Profile.new(
   // rounding not to matter.
   tangents = List.filled_by(edges.size, edge => {
     offset = 1e-3 * cell_heights[max(edge - 1, 0)]
-    (below, above) = (functions(edges[edge] - offset), functions(edges[edge] + offset))
+    (below, above) = (functions(edges[edge], -offset), functions(edges[edge], offset))
     Tangents {
       values: List.filled_by(below.size, k => (above[k] + below[k]) / 2.0),
       slopes: List.filled_by(below.size, k => (above[k] - below[k]) / (2.0 * offset)),

@@ -53,9 +53,10 @@ fn Sensor.winding(self) -> Winding {
   }
 }
 
-// The field is the flux through a narrow band between two loops, over the band's area.
+// The field is the flux through a narrow band between two loops, over the band's area. However
+// large the machine, the band has to be narrow beside a millimeter's gap to a coil.
 fn Probe.winding(self) -> Winding {
-  half_gap = 1e-5 * @at.r
+  half_gap = min(1e-5 * @at.r, 1e-4)
   (dr, dz) = (half_gap * @angle.sin(), -half_gap * @angle.cos())
   filaments = [1.0, -1.0].map(side => {
     at = Point { r: @at.r + side * dr, z: @at.z + side * dz }
@@ -84,8 +85,8 @@ pub fn Instruments.new(
     travel.floor.height,
     travel.ceiling.height,
     height => clearance(ring.winding(height), windings),
-    height => {
-      ring_winding = ring.winding(height)
+    (edge, offset) => {
+      ring_winding = ring.winding(edge + offset)
       windings.map(winding => inductance(winding, ring_winding))
     },
   )

@@ -1,7 +1,8 @@
 // Which coils are in series, and so whose supply each one is on.
 
+import ./blocks { Block }
 import ./coil { Coil }
-import ./magnetics { Filament, Winding }
+import ./magnetics { Winding }
 import ./problem { Problem }
 
 // Coils that are in series, as one circuit. Opposite turns put them in anti-series.
@@ -86,12 +87,12 @@ pub fn Wiring.leads_before(self, coil: Size) -> Size {
 
 // All the turns of a lead's circuit.
 pub fn Wiring.winding(self, coils: [Coil], lead: Size) -> Winding {
-  var filaments = List<Filament>()
+  var blocks = List<Block>()
   for i, coil in coils {
-    if @leads[i] == lead { filaments.extend(coil.winding().filaments) }
+    if @leads[i] == lead { blocks.extend(coil.winding().blocks) }
   }
 
-  Winding { filaments }
+  Winding { blocks }
 }
 
 // The resistance of a lead's whole circuit.

@@ -10,12 +10,12 @@ Sound machine: held for 200.0 ms, moved 18 mm, hottest coil 20.2 C
   coil 3, slew rate: first at 24.2 ms, last at 24.2 ms
   coil 2, lowest voltage: first at 24.3 ms, last at 62.1 ms
   coil 3, highest voltage: first at 24.3 ms, last at 62.1 ms
-  coil 2, highest voltage: first at 37.3 ms, last at 49.4 ms
-  coil 3, lowest voltage: first at 37.3 ms, last at 49.4 ms
+  coil 2, highest voltage: first at 37.3 ms, last at 49.2 ms
+  coil 3, lowest voltage: first at 37.3 ms, last at 49.2 ms
 15 V supplies: touched segment 12 after 39.4 ms, moved 299 mm, hottest coil 20.1 C
   coil 2, lowest voltage: first at 20.5 ms, last at 39.4 ms
   coil 3, highest voltage: first at 20.5 ms, last at 39.4 ms
-Light coils: touched segment 12 after 77.5 ms, moved 299 mm, hottest coil 106.0 C
+Light coils: touched segment 12 after 77.5 ms, moved 299 mm, hottest coil 106.1 C
   coil 2, slew rate: first at 20.5 ms, last at 20.5 ms
   coil 3, slew rate: first at 20.5 ms, last at 20.5 ms
   coil 2, lowest voltage: first at 20.6 ms, last at 20.9 ms
