@@ -6,8 +6,8 @@ import ./src/plant { Motion }
 import ./src/problem { Problem }
 import ./src/scenario { Scenario }
 import ./src/simulation {
-  Machine, Sample, Simulation, has_kept_clear, obeys_limits, obeys_sags, shows_requests,
-  shows_whole_strings,
+  Machine, Sample, Simulation, has_kept_clear, has_kept_current, obeys_limits, obeys_sags,
+  shows_requests, shows_whole_strings,
 }
 import ./src/wall { Contact }
 import ./src/wiring { series_resistance }
@@ -130,6 +130,9 @@ export fn run(
 
   // No time passes once the ring has touched the wall.
   claim before Motion.step(motion) { machine.travel.contact(motion.height) is none }
+
+  // **Quench.** No report shows a ring whose current has gone or reversed.
+  claim if succeeds { has_kept_current(machine) }
 
   // **Steps.** A tick gets at least the steps that were asked for, and never over 10,000 unasked.
   spec asked = scenario.steps_per_tick

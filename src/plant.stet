@@ -19,7 +19,7 @@ import ./wall { Travel }
 
 // All that a step needs to know about a machine.
 pub type Plant {
-  ring: Ring,
+  pub readonly ring: Ring,
   pub readonly travel: Travel,
   decay_rates: List<F64>,
   coil_shares: List<List<F64>>,

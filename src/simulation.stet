@@ -45,6 +45,7 @@ pub type Machine {
 export fn Machine.new(design: Design) -> Machine fails Problem uses nothing {
   // The limits that a run obeys are the ones that were given.
   claim if succeeds { identical(result.coils, design.coils) }
+  claim if succeeds { identical(result.plant.ring, design.ring) }
   claim if succeeds { are_leads_of(result.wiring.leads, design.strings) }
   claim if succeeds { result.travel.fits(design.ring, design.wall) }
 
@@ -190,6 +191,18 @@ pub spec fn shows_requests(sample: Sample, requests: [F64]) -> Bool {
 pub spec fn has_kept_clear(travel: Travel) -> Bool {
   (every Motion.jump(motion) returned _ { travel.contact(motion.height) is none })
     and every Motion.step(motion) returned _ { travel.contact(motion.height) is none }
+}
+
+// Whether the ring has had a current of the design's sign after every jump and every step so far.
+pub spec fn has_kept_current(machine: Machine) -> Bool {
+  designed = machine.plant.ring.current
+  (every Motion.jump(motion) returned _ { not is_gone(designed, motion.ring_current) })
+    and every Motion.step(motion) returned _ { not is_gone(designed, motion.ring_current) }
+}
+
+// A ring that was designed with no current has none to lose.
+spec fn is_gone(designed: F64, current: F64) -> Bool {
+  (designed > 0.0 and current <= 0.0) or (designed < 0.0 and current >= 0.0)
 }
 
 // Runs the tick that begins with the sample `last`, and returns the one that it ends with.
