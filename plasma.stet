@@ -27,7 +27,8 @@ pub data Report {
   steps_per_tick: Int,
 }
 
-// Runs a scenario until its last tick, or until the ring touches the wall.
+// Runs a scenario until its last tick, or until the ring touches the wall. It fails if it first
+// reaches a tick whose disturbances take away all of the ring's current, or reverse it.
 //
 // `controller` is called at the start of each tick from `delay_ticks` on. It gets the tick's
 // number, the sensors' readings from `delay_ticks` earlier, and a voltage for each coil, which it
@@ -134,6 +135,11 @@ export fn run(
   // **Quench.** No report shows a ring whose current has gone or reversed.
   claim if succeeds { has_kept_current(machine) }
 
+  // A run that fails for that names one of its ticks, and the controller is only called before it.
+  claim if fails Problem.ring_current_gone(named) {
+    0 <= named < scenario.ticks and consult.calls.size == max(named - delay, 0)
+  }
+
   // **Steps.** A tick gets at least the steps that were asked for, and never over 10,000 unasked.
   spec asked = scenario.steps_per_tick
   claim if succeeds { asked <= result.steps_per_tick <= max(asked, 10_000) }
@@ -176,6 +182,8 @@ export fn run(
       has_kept_clear(machine.travel)
     }
 
+    invariant has_kept_current(machine) and simulation.has_current(machine)
+
     // The requests are the last tick's, which until the controller's first call are the start's.
     invariant shows_requests(samples[tick], requests)
 
@@ -185,12 +193,13 @@ export fn run(
     invariant if tick <= delay { identical(requests, start_voltages) }
 
     if machine.travel.contact(samples[tick].height) is not none { break }
+    upset = simulation.upset(machine, tick)
     if tick >= scenario.delay_ticks {
       consult(controller, tick, samples[tick - scenario.delay_ticks].readings, edit requests)
       machine.wiring.follow_leads(edit requests)
     }
 
-    samples.push(simulation.advance(machine, scenario, tick, samples[tick], requests))
+    samples.push(simulation.advance(machine, scenario, tick, upset, samples[tick], requests))
   }
 
   contact = machine.travel.contact(samples[samples.size - 1].height)

@@ -10,7 +10,7 @@ pub data Disturbance {
   ticks: Int,
   // Upward, in newtons.
   force: F64,
-  // Added to the ring's current, in amperes.
+  // Added to the ring's current, in amperes. A run fails if these leave it none, or reverse it.
   extra_current: F64,
 }
 

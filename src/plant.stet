@@ -95,6 +95,8 @@ pub fn Motion.apply(edit self, plant: Plant, voltage_of: fn(Size) -> F64) {
 // What acts on the ring from outside: an upward force, and a change from its usual current.
 pub data Upset { force: F64 = 0.0, extra_current: F64 = 0.0 }
 
+pub fn Plant.ring_current(self, upset: Upset) -> F64 { @ring.current + upset.extra_current }
+
 // Moves the ring to its balance under a new upset, in no time, so that every circuit keeps its
 // flux. A step would spread that move over its length, which makes a push seem gentler than it is.
 pub fn Motion.jump(edit self, plant: Plant, upset: Upset) {
@@ -122,7 +124,7 @@ type Pace = sudden | steady
 // that it induces balance it.
 fn Motion.put_ring_back(edit self, plant: Plant, upset: Upset, pace: Pace) {
   gains = if pace is :sudden { plant.sudden_gains[..] } else { @gains[..] }
-  current = plant.ring.current + upset.extra_current
+  current = plant.ring_current(upset)
   (low, high) = (plant.travel.floor.height, plant.travel.ceiling.height)
   @height = slide(
     @height,

@@ -82,7 +82,7 @@ test "coils that repel the ring bring it back toward the middle" {
   expect 0.0 < heights[999] < heights[0] < 0.01
 }
 
-test "a disturbance can turn the ring's current around" {
+test "a jump induces currents in proportion to its change in the ring's, however large" {
   // The plain model can't pass through a current of 0, where the ring has no one balance. But the
   // ring stays in the middle, so four times its change induces four times as much.
   design = small_design()

@@ -1,4 +1,5 @@
-// Why a machine or a run was refused. A number is the index of the part that's at fault.
+// Why a machine or a run was refused, or a run failed. A number is the index of the part that's at
+// fault.
 pub type Problem =
   | bad_ring
   | bad_wall_segment(Size)
@@ -20,6 +21,7 @@ pub type Problem =
   | too_few_steps(Int)  // This number is how many steps a tick needs.
   | bad_string(Size)
   | bad_sag(Size)
+  | ring_current_gone(Int)  // This number is the tick in which it goes.
 
 pub Problem is Shown {
   fn text(self) -> Text {
@@ -56,6 +58,8 @@ pub Problem is Shown {
         + "and have the same start current"
       :bad_sag(i) => "sag {i} needs a coil that exists, no negative start or length, "
         + "and a share from 0 to 1"
+      :ring_current_gone(tick) =>
+        "the disturbances in tick {tick} leave the ring with no current, or reverse it"
     }
   }
 }

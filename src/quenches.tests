@@ -2,6 +2,7 @@
 
 import /plasma { Report, run }
 import ./disturbances { Disturbance }
+import ./sags { Sag }
 import ./scenario { Scenario }
 import ./simulation { Machine }
 import ./small_machine { small_design }
@@ -53,10 +54,25 @@ test "a run fails in the first tick that leaves the ring none of its current, if
   scenario = Scenario { ..brief, ticks, delay_ticks, disturbances }
   report = run(calm_machine(1e5 * F64(designed)), scenario, (_, _, edit _) => {
     calls += 1
-  }) catch _ {
-    expect gone is some(tick) and calls == max(tick - delay_ticks, 0)
+  }) catch problem {
+    expect gone is some(tick)
+      and problem == :ring_current_gone(tick)
+      and calls == max(tick - delay_ticks, 0)
     return
   }
 
   expect gone is none and report.samples.size == reached + 1
+}
+
+test "the refusals before a run come first, even if its first tick takes all of the current" {
+  quench = Disturbance { first_tick: 0, ticks: 1, force: 0.0, extra_current: each(-3e5, -6e5) }
+  (machine, scenario) = (calm_machine(3e5), Scenario { ..brief, disturbances: [quench] })
+  bad = Sag { coil: 9, first_tick: 0, ticks: 1, share: 0.5 }
+  expect left_alone(machine, scenario) fails :ring_current_gone(0)
+  expect left_alone(machine, Scenario { ..scenario, sags: [bad] }) fails :bad_sag(0)
+  expect left_alone(machine, Scenario { ..scenario, tick_seconds: 100.0 }) fails :too_few_steps(_)
+}
+
+fn left_alone(machine: Machine, scenario: Scenario) -> Report {
+  run(machine, scenario, (_, _, edit _) => {})
 }

@@ -94,7 +94,12 @@ pub type Simulation {
 pub fn Simulation.new(machine: Machine, scenario: Scenario) -> Simulation fails Problem {
   proved require every sag in scenario.sags { sag.is_valid(machine.coils.size) }
 
-  claim if succeeds { result.is_ready_for(machine, scenario, 0) }
+  claim if succeeds {
+    result.is_ready_for(machine, scenario, 0) and result.has_current(machine)
+  }
+
+  claim succeeds or fails Problem.overflow or fails Problem.too_few_steps(_)
+  claim if fails Problem.too_few_steps(needed) { needed > max(scenario.steps_per_tick, 10_000) }
 
   var schedule = Schedule(scenario.disturbances)
   needed = steps_needed(machine.plant, machine.coils, scenario.tick_seconds, schedule.upset(0))
@@ -200,9 +205,28 @@ pub spec fn has_kept_current(machine: Machine) -> Bool {
     and every Motion.step(motion) returned _ { not is_gone(designed, motion.ring_current) }
 }
 
+pub spec fn Simulation.has_current(self, machine: Machine) -> Bool {
+  not is_gone(machine.plant.ring.current, @motion.ring_current)
+}
+
+spec fn leaves_current(machine: Machine, upset: Upset) -> Bool {
+  not is_gone(machine.plant.ring.current, machine.plant.ring_current(upset))
+}
+
 // A ring that was designed with no current has none to lose.
 spec fn is_gone(designed: F64, current: F64) -> Bool {
   (designed > 0.0 and current <= 0.0) or (designed < 0.0 and current >= 0.0)
+}
+
+// The sum of a tick's disturbances. A ring with no current feels no force, and so would pass for
+// one that was held.
+pub fn Simulation.upset(edit self, machine: Machine, tick: Size) -> Upset fails Problem {
+  claim if succeeds { leaves_current(machine, result) }
+
+  upset = @schedule.upset(tick)
+  (designed, current) = (machine.plant.ring.current, machine.plant.ring_current(upset))
+  if designed != 0.0 and designed.sign() * current <= 0.0 { fail :ring_current_gone(tick) }
+  upset
 }
 
 // Runs the tick that begins with the sample `last`, and returns the one that it ends with.
@@ -211,6 +235,7 @@ pub fn Simulation.advance(
   machine: Machine,
   scenario: Scenario,
   tick: Size,
+  upset: Upset,
   last: Sample,
   requests: [F64],
 ) -> Sample fails Problem {
@@ -228,6 +253,12 @@ pub fn Simulation.advance(
     has_kept_clear(machine.travel)
   }
 
+  claim if (old self).has_current(machine) and leaves_current(machine, upset) {
+    has_kept_current(machine) and @has_current(machine)
+  }
+
+  claim succeeds or fails Problem.overflow
+
   for i in 0..@sags.size {
     invariant @is_ready_for(machine, scenario, tick)
     invariant every k in 0..i { is_share_in(@shares[k], @sags[k].given, tick) }
@@ -237,7 +268,6 @@ pub fn Simulation.advance(
 
   outputs = machine.outputs(last.coils, requests, @shares, scenario.tick_seconds)
   var loads = last.coils.map(coil => coil.load())
-  upset = @schedule.upset(tick)
   passed = @drive(machine, outputs, upset, @steps_per_tick, edit loads)
   coils = List.filled_by(machine.coils.size, i => {
     machine.coils[i].after(last.coils[i], outputs[i], loads[i])
@@ -292,6 +322,10 @@ fn Simulation.drive(
 
   claim before Motion.step(motion) { machine.travel.contact(motion.height) is none }
   claim if machine.travel.contact(@motion.height) is none { has_kept_clear(machine.travel) }
+  claim if (old self).has_current(machine) and leaves_current(machine, upset) {
+    has_kept_current(machine) and @has_current(machine)
+  }
+
   claim every i, load in loads {
     identical(load.current, loads[machine.wiring.leads[i]].current)
   }

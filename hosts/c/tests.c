@@ -920,6 +920,13 @@ static void expect_quench(const plasma_Machine *machine, plasma_Scenario scenari
   Witness witness = {0};
   plasma_ReportOrProblem report = plasma_run(machine, &scenario, control_and_note, &witness);
   EXPECT(report.kind == plasma_ReportOrProblem_failed && witness.last_tick == tick - 1);
+  EXPECT(report.failed.kind == plasma_Problem_ring_current_gone && report.failed.ring_current_gone == tick);
+
+  char expected[100];
+  sprintf(expected, "the disturbances in tick %d leave the ring with no current, or reverse it", (int)tick);
+  plasma_Text why = plasma_explain(&report.failed);
+  EXPECT(why.size == strlen(expected) && memcmp(why.data, expected, why.size) == 0);
+  plasma_drop_Text(&why);
 }
 
 // When the ring touches the wall under the demo's controller, or INFINITY if it's held.
