@@ -966,6 +966,24 @@ static void test_a_ring_that_keeps_some_current_is_reported(const plasma_Machine
   plasma_drop_Machine(&idle);
 }
 
+static void test_very_close_limiters_do_not_hold_a_ring(void) {
+  const struct { double limiter, start; } cases[] = {{0.40001, 1e-7}, {0.400001, 1e-8}};
+  for (size_t i = 0; i < sizeof cases / sizeof cases[0]; i++) {
+    double z = cases[i].limiter;
+    plasma_WallSegment wall[50] = {[48] = {.from = {0.9, z}, .to = {1.1, z}}, {.from = {0.9, -z}, .to = {1.1, -z}}};
+    fill_wall(wall, SEGMENT_COUNT);
+    Tokamak tokamak;
+    plasma_Design design = with_wall(&tokamak, wall, 50);
+    design.ring.center.z = cases[i].start;
+    plasma_Scenario scenario = standard_scenario();
+    scenario.disturbances.size = 0;
+    plasma_Report report = run_design(design, scenario, do_nothing, NULL);
+    EXPECT(report.contact.is_some && report.contact.value.segment == 48);
+    EXPECT(26e-3 <= last_sample(report).time && last_sample(report).time <= 27e-3);
+    plasma_drop_Report(&report);
+  }
+}
+
 int main(void) {
   Tokamak tokamak = standard_tokamak();
   plasma_Machine machine = build(design_of(&tokamak));
@@ -1009,5 +1027,6 @@ int main(void) {
   test_a_solenoid_has_its_true_inductance();
   test_a_run_fails_in_the_tick_that_takes_all_of_the_current(&machine);
   test_a_ring_that_keeps_some_current_is_reported(&machine);
+  test_very_close_limiters_do_not_hold_a_ring();
   plasma_drop_Machine(&machine);
 }
