@@ -1,0 +1,58 @@
+// Whole runs with limiters, beside the same runs without them.
+
+import /plasma { Report, run }
+import ./design { Design }
+import ./disturbances { Disturbance }
+import ./magnetics { Point }
+import ./scenario { Scenario }
+import ./sensors { Probe, Sensor }
+import ./simulation { Machine }
+import ./small_machine { small_design }
+import ./wall { WallSegment }
+
+// Sizes go down in steps of four.
+type Level = Int where 0 <= it <= 10
+
+fn shrunk(size: F64, level: Level) -> F64 { size.ldexp(-2 * level) }
+
+fn pushed(design: Design, force: F64) -> Report {
+  push = Disturbance { first_tick: 5, ticks: 10, force, extra_current: 0.0 }
+  scenario = Scenario {
+    tick_seconds: 1e-3,
+    ticks: 30,
+    steps_per_tick: 1,
+    delay_ticks: 0,
+    seed: 0,
+    disturbances: [push],
+  }
+
+  run(Machine(design), scenario, (_, _, edit _) => {})
+}
+
+test "limiters change nothing in a run until the ring touches one, however close they are" (
+  gaps: [Level; 2],
+  offset: Level,
+  push: Level,
+  is_downward: [Bool; 2],
+) {
+  signs = is_downward.map(it => if it { -1.0 } else { 1.0 })
+  var design = small_design(signs[0] * shrunk(1e-2, offset))
+  probe = Probe { at: Point { r: 0.75, z: 0.2 }, angle: 1.0 }
+  design.sensors.push(Sensor { measures: :field(probe), noise: 0.0 })
+  force = signs[1] * shrunk(1e3, push)
+  free = pushed(design, force)
+
+  // The ring has from 0.25 m of room each way down to 0.24 µm.
+  start = design.ring.center.z
+  (low, high) = (start - shrunk(0.25, gaps[0]), start + shrunk(0.25, gaps[1]))
+  for z in [low - 0.4, high + 0.4] {
+    (from, to) = (Point { r: 0.9, z }, Point { r: 1.1, z })
+    design.wall.push(WallSegment { from, to, thickness: 0.0, resistivity: 0.0 })
+  }
+
+  limited = pushed(design, force)
+  clear = limited.samples.size - if limited.contact is none { 0 } else { 1 }
+  expect limited.samples[..clear] == free.samples[..clear]
+  expect free.samples[..clear].all(sample => low < sample.height < high)
+  if limited.contact is none { expect clear == free.samples.size }
+}
