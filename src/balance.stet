@@ -1,8 +1,9 @@
 // Finds where a ring with no inertia comes to rest.
 
 // Slides from `start` the way that the force points, until the force vanishes or an end is reached.
-// It goes in strides, over each of which the force should be nearly straight. Returns NaN if the
-// force overflows, or a stride is lost in rounding.
+// It goes in strides, over each of which the force should be nearly straight. The last may pass the
+// end, so that the end has no effect on a balance before it. Returns NaN if the force overflows, or
+// a stride is lost in rounding.
 //
 // Newton's method would be as happy with a balance that's unstable, or one behind the ring, and so
 // would show a ring that the wall can't slow as if it were held.
@@ -18,11 +19,11 @@ pub fn slide(
   if here.force == 0.0 { return start }
 
   (direction, end) = if here.force > 0.0 { (1.0, high) } else { (-1.0, low) }
-  while here.height != end {
-    height = (here.height + direction * stride_at(here.height)).clamp(low, high)
+  while (end - here.height) * direction > 0.0 {
+    height = here.height + direction * stride_at(here.height)
     next = Probe { height, force: force_at(height) }
     if not next.force.is_finite() or height == here.height { return F64.nan() }
-    if next.force * direction < 0.0 { return close_in(here, next, force_at) }
+    if next.force * direction < 0.0 { return close_in(here, next, force_at).clamp(low, high) }
     here = next
   }
 

@@ -42,3 +42,8 @@ test "a narrow balance on a long travel is found, if the strides shorten toward 
 test "a stride that's too short to move the ring gives no balance" {
   expect slide(1e20, 0.0, 1e21, _ => 1.0, _ => 1.0).is_nan()
 }
+
+test "a balance that's just past an end isn't reached" {
+  expect slide(0.0, -1.0, 0.1, _ => 0.25, z => 0.11 - z) == 0.1
+  expect slide(0.0, -0.1, 1.0, _ => 0.25, z => -0.11 - z) == -0.1
+}

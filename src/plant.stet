@@ -38,6 +38,7 @@ pub fn Plant.new(design: Design, circuits: Circuits, travel: Travel) -> Plant {
     coil_shares: List.filled_by(design.coils.size, coil => circuits.coil_shares(coil)),
     start_amplitudes: circuits.start_amplitudes,
     ring_coupling: Profile(
+      design.ring.center.z,
       travel.floor.height,
       travel.ceiling.height,
       height => clearance(design.ring.winding(height), circuits.windings),

@@ -10,23 +10,30 @@ type Cubics { c0: List<F64>, c1: List<F64>, c2: List<F64>, c3: List<F64> }
 // The functions at one height, and their slopes.
 pub data Tangents { values: List<F64>, slopes: List<F64> }
 
-// Tabulates `functions`, which gives the same number of values at every height. It's given that as
-// an edge and a small offset from it, and has to be smooth in the offset. `clearance_at` gives the
-// ring's distance from the nearest part, which is the scale on which they bend.
+// Tabulates `functions` from `low` to `high`, and a little beyond. It gives the same number of
+// values at every height, which it's handed as an edge and a small offset, and has to be smooth in
+// that offset. `clearance_at` gives the ring's distance from the nearest part, which is the scale
+// on which they bend.
+//
+// The cells are laid outward from `start`, so the ends only decide how many there are. That's what
+// keeps a limiter from changing the ring's motion.
 pub fn Profile.new(
+  start: F64,
   low: F64,
   high: F64,
   clearance_at: fn(F64) -> F64,
   functions: fn(F64, F64) -> List<F64>,
 ) -> Profile {
-  edges = cut_into_cells(low, high, clearance_at)
+  knots = lay_knots(start, low, -1.0, clearance_at).reversed()
+    + lay_knots(start, high, 1.0, clearance_at)[1..]
+  edges = knots.map(knot => knot.height)
   cell_heights = List.filled_by(edges.size - 1, k => edges[k + 1] - edges[k])
 
   // The samples are near enough to each other to miss the curvature, and far enough apart for
   // rounding not to matter.
-  tangents = List.filled_by(edges.size, edge => {
-    offset = 1e-3 * cell_heights[max(edge - 1, 0)]
-    (below, above) = (functions(edges[edge], -offset), functions(edges[edge], offset))
+  tangents = knots.map(knot => {
+    offset = 1e-3 * knot.spacing
+    (below, above) = (functions(knot.height, -offset), functions(knot.height, offset))
     Tangents {
       values: List.filled_by(below.size, k => (above[k] + below[k]) / 2.0),
       slopes: List.filled_by(below.size, k => (above[k] - below[k]) / (2.0 * offset)),
@@ -40,28 +47,35 @@ pub fn Profile.new(
   Profile { edges, cells }
 }
 
-const fewest_cells = 256
-const cells_per_clearance = 32.0
+// An edge, and its distance from the next one out.
+data Knot { height: F64, spacing: F64 }
 
-// Starts from equal cells, and halves each until it's small beside its clearance. A limiter may be
-// any distance away, so no one size would suit them all.
-fn cut_into_cells(low: F64, high: F64, clearance_at: fn(F64) -> F64) -> List<F64> {
-  var edges: List<F64> = [low]
-  var tops = List.filled_by(fewest_cells, k => high - (high - low) * (F64(k) / F64(fewest_cells)))
-  while tops.pop() is some(top) {
-    bottom = edges[edges.size - 1]
-    middle = (bottom + top) / 2.0
+const cells_per_clearance = 64.0
+
+// A stride from just inside an end can reach into the second whole cell beyond it.
+const knots_beyond_end = 3
+
+// Makes each cell small beside its clearance. A limiter may be any distance away, so no one size
+// would suit them all.
+fn lay_knots(start: F64, end: F64, direction: F64, clearance_at: fn(F64) -> F64) -> List<Knot> {
+  var knots = List<Knot>(), height = start, beyond = 0
+  while beyond < knots_beyond_end {
+    // With no parts, the functions don't bend at all.
+    clearance = clearance_at(height)
+    wanted = if clearance.is_finite() {
+      clearance / cells_per_clearance
+    } else {
+      (end - start).abs()
+    }
 
     // Rounding would swamp the slopes of a cell that was any smaller.
-    can_halve = top - bottom > 1e-9 * middle.abs() and bottom < middle < top
-    if can_halve and top - bottom > clearance_at(middle) / cells_per_clearance {
-      tops.extend([top, middle])
-    } else {
-      edges.push(top)
-    }
+    spacing = max(wanted, max(1e-9 * height.abs(), F64.smallest_normal()))
+    knots.push(Knot { height, spacing })
+    if not ((end - height) * direction > 0.0) { beyond += 1 }
+    height += direction * spacing
   }
 
-  edges
+  knots
 }
 
 // Hermite's cubics. They match the slopes too, so the force on the ring has no jumps.

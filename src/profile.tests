@@ -1,5 +1,5 @@
 test "a profile gives its functions' values and slopes, from one end to the other" {
-  profile = Profile.new(-1.0, 2.0, _ => 1.0, (z, dz) => [(z + dz).sin(), (z + dz).powi(2)])
+  profile = Profile.new(0.3, -1.0, 2.0, _ => 0.75, (z, dz) => [(z + dz).sin(), (z + dz).powi(2)])
   for step in 0..=1000 {
     z = -1.0 + 3.0 * F64(step) / 1000.0
     found = profile.at(z)

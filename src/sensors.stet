@@ -82,6 +82,7 @@ pub fn Instruments.new(
 
   windings = sensors.map(sensor => sensor.winding())
   per_ring_ampere = Profile(
+    ring.center.z,
     travel.floor.height,
     travel.ceiling.height,
     height => clearance(ring.winding(height), windings),

@@ -23,8 +23,8 @@ Light coils: touched segment 12 after 77.5 ms, moved 299 mm, hottest coil 106.1 
   coil 2, overheating: first at 54.8 ms, last at 77.5 ms
   coil 3, overheating: first at 54.8 ms, last at 77.5 ms
 Anti-series pair: held for 200.0 ms, moved 20 mm, hottest coil 20.2 C
-  coil 2, slew rate: first at 20.5 ms, last at 70.5 ms
+  coil 2, lowest voltage: first at 20.5 ms, last at 20.5 ms
+  coil 2, slew rate: first at 70.5 ms, last at 70.5 ms
 Pair limited to 1,000 A: touched segment 12 after 44.0 ms, moved 299 mm, hottest coil 20.1 C
-  coil 2, slew rate: first at 20.5 ms, last at 20.5 ms
+  coil 2, lowest voltage: first at 20.5 ms, last at 36.6 ms
   coil 2, current limit: first at 22.0 ms, last at 44.0 ms
-  coil 2, lowest voltage: first at 26.9 ms, last at 36.6 ms
