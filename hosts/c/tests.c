@@ -984,6 +984,47 @@ static void test_very_close_limiters_do_not_hold_a_ring(void) {
   }
 }
 
+// A steel box whose sides are the bottom, the outside, the top and the inside, in that order.
+static void fill_box(plasma_WallSegment *wall) {
+  const plasma_Point corners[] = {{0.65, -0.7}, {1.35, -0.7}, {1.35, 0.7}, {0.65, 0.7}};
+  for (int i = 0; i < 4; i++) wall[i] = (plasma_WallSegment){corners[i], corners[(i + 1) % 4], 0.01, 7e-7};
+}
+
+static void expect_lost_to_the_top(const plasma_Machine *machine) {
+  plasma_Report report = run(machine, standard_scenario(), do_nothing, NULL);
+  EXPECT(report.contact.is_some && report.contact.value.segment == 2);
+  EXPECT(28.5e-3 <= last_sample(report).time && last_sample(report).time <= 32e-3);
+  plasma_drop_Report(&report);
+}
+
+static void test_a_box_may_be_given_as_its_four_sides(void) {
+  Tokamak tokamak;
+  plasma_WallSegment wall[5];
+  fill_box(wall);
+  plasma_Machine machine = build(with_wall(&tokamak, wall, 4));
+  plasma_Report report = run(&machine, standard_scenario(), control, &(Controller){0});
+  EXPECT(!report.contact.is_some && 32e-3 <= farthest_height(report) && farthest_height(report) <= 39e-3);
+  expect_lost_to_the_top(&machine);
+  plasma_drop_Report(&report);
+  plasma_drop_Machine(&machine);
+
+  wall[4] = wall[1];
+  EXPECT(overlap_in(wall, 5) == 4);
+}
+
+static void test_very_long_sides_are_quick_to_build(void) {
+  Tokamak tokamak;
+  plasma_WallSegment wall[4];
+  fill_box(wall);
+  wall[1].from.z = wall[3].to.z = -100;
+  wall[1].to.z = wall[3].from.z = 100;
+  clock_t start = clock();
+  plasma_Machine machine = build(with_wall(&tokamak, wall, 4));
+  EXPECT(clock() - start < 5 * CLOCKS_PER_SEC);
+  expect_lost_to_the_top(&machine);
+  plasma_drop_Machine(&machine);
+}
+
 int main(void) {
   Tokamak tokamak = standard_tokamak();
   plasma_Machine machine = build(design_of(&tokamak));
@@ -1028,5 +1069,7 @@ int main(void) {
   test_a_run_fails_in_the_tick_that_takes_all_of_the_current(&machine);
   test_a_ring_that_keeps_some_current_is_reported(&machine);
   test_very_close_limiters_do_not_hold_a_ring();
+  test_a_box_may_be_given_as_its_four_sides();
+  test_very_long_sides_are_quick_to_build();
   plasma_drop_Machine(&machine);
 }
