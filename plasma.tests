@@ -253,7 +253,7 @@ test "a push that throws the ring at the wall ends the run, however hard the coi
   var design = small_design()
   design.coils[3].supply = Supply { min_voltage: -1e7, max_voltage: 1e7, slew_rate: F64.infinity() }
   (sign, steps_per_tick) = (each(1.0, -1.0), each(1, 4))
-  blow = Disturbance { ..push, force: sign * 5e4 }
+  blow = Disturbance { ..push, force: sign * 6e4 }
   scenario = Scenario { ..brief, steps_per_tick, disturbances: [blow] }
   report = run(Machine(design), scenario, (tick, _, edit voltages) => {
     if tick == blow.first_tick { voltages[3] = sign * 1e7 }

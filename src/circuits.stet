@@ -4,11 +4,12 @@ import math
 import ./design { Design }
 import ./magnetics { Winding, inductance }
 import ./modes { Mode, find_modes, find_repeat }
+import ./pieces { conducting_pieces }
 import ./problem { Problem }
 import ./rows { are_finite }
 import ./wiring { Wiring }
 
-// The coils come first, in their order, and then the segments that conduct. A string is one
+// The coils come first, in their order, and then the wall's pieces. A string is one
 // circuit, at its lead's place.
 pub type Circuits {
   pub readonly windings: List<Winding>,
@@ -70,9 +71,8 @@ fn list_circuits(design: Design, wiring: Wiring) -> List<Circuit> {
     })
   }
 
-  for segment in design.wall {
-    if not segment.conducts() { continue }
-    circuits.push(Circuit { winding: segment.winding(), resistance: segment.resistance() })
+  for piece in conducting_pieces(design.ring, design.wall) {
+    circuits.push(Circuit { winding: piece.winding(), resistance: piece.resistance() })
   }
 
   circuits

@@ -6,9 +6,11 @@ import ./wiring { CoilString }
 
 test "a limiter has no circuit" {
   var design = small_design()
-  expect Circuits(design).modes.size == 14
+
+  // There are four coils, six short segments, and four that are cut in two.
+  expect Circuits(design).modes.size == 18
   design.wall[0].thickness = 0.0
-  expect Circuits(design).modes.size == 13
+  expect Circuits(design).modes.size == 17
 }
 
 test "a coil's flux, split among the modes, adds up to a current in that coil alone" {
@@ -31,7 +33,7 @@ test "a part that's given twice is named by its own index" {
 test "a string hides no overlap, and changes no part's index" {
   var design = small_design()
   design.strings = [CoilString { coils: each<List<Int>>([2, 3], [3, 2], [0, 1]) }]
-  expect Circuits(design).modes.size == 13
+  expect Circuits(design).modes.size == 17
   design.wall.push(design.wall[4])
   expect Circuits(design) fails :wall_segment_overlaps(10)
   (design.coils[3].center, design.coils[3].turns) = (design.coils[2].center, each(4.0, -4.0, 7.0))
@@ -63,7 +65,7 @@ test "resistances that underflow still give modes" {
   for edit coil in design.coils { coil.resistance = 0.0 }
   resistivity = each(5e-324, 1e-320, 1e-315)
   for edit segment in design.wall { segment.resistivity = resistivity }
-  expect Circuits(design).modes.size == 14
+  expect Circuits(design).modes.size == 18
 }
 
 test "a segment that's nearly an insulator leaves the other modes as a limiter would" {

@@ -96,3 +96,10 @@ test "of two equal lengths either may be the shorter, however they're rounded" (
   slanted = piece((0.5, z + 0.1), (0.5 + 0.2 * slant.sin(), z + 0.1 + 0.2 * slant.cos()))
   expect refused_among([upright, slanted]) == 1 and refused_among([slanted, upright]) == 1
 }
+
+test "long segments that share a little are accepted, though some of their pieces lie along each other" {
+  (lower, upper) =
+    (piece((1.35, -100.0), (1.35, 0.4)), piece((1.35, -0.4), (1.35, each(100.0, 90.0))))
+  expect refused_among([lower, upper]) is none
+  expect refused_among([lower, upper, piece((1.35, 50.0), (1.35, 51.0))]) == 2
+}

@@ -3,6 +3,7 @@
 
 import ./design { Design }
 import ./magnetics { Winding, inductance }
+import ./pieces { conducting_pieces }
 
 pub type PlainModel {
   design: Design,
@@ -16,14 +17,15 @@ pub type PlainModel {
 
 // The ring starts out held in its place, by a push that cancels its `pull`.
 pub fn PlainModel.new(design: Design) -> PlainModel {
-  windings = design.coils.map(coil => coil.winding()) + design.wall.map(piece => piece.winding())
+  pieces = conducting_pieces(design.ring, design.wall)
+  windings = design.coils.map(coil => coil.winding()) + pieces.map(piece => piece.winding())
   PlainModel {
     design,
     windings,
     inductances: windings.map(a => windings.map(b => inductance(a, b))),
     resistances: design.coils.map(coil => coil.resistance)
-      + design.wall.map(piece => piece.resistance()),
-    currents: design.coils.map(coil => coil.start_current) + design.wall.map(_ => 0.0),
+      + pieces.map(piece => piece.resistance()),
+    currents: design.coils.map(coil => coil.start_current) + pieces.map(_ => 0.0),
     height: design.ring.center.z,
     ring_current: design.ring.current,
   }

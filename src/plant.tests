@@ -83,14 +83,13 @@ test "coils that repel the ring bring it back toward the middle" {
 }
 
 test "a jump induces currents in proportion to its change in the ring's, however large" {
-  // The plain model can't pass through a current of 0, where the ring has no one balance. But the
-  // ring stays in the middle, so four times its change induces four times as much.
+  // The ring stays in the middle, so four times the change induces four times as much.
   design = small_design()
   var model = PlainModel(design)
-  model.jolt(0.0, -1e5)
+  model.jolt(0.0, 1e5)
   plant = plant_of(design)
   var motion = plant.start(1e-4)
-  motion.jump(plant, Upset { extra_current: -4e5 })
+  motion.jump(plant, Upset { extra_current: 4e5 })
   for i, coil in design.coils {
     induced = motion.coil_current(plant, i) - coil.start_current
     expect is_within(induced, 4.0 * (model.currents[i] - coil.start_current), 1e-6)

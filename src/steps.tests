@@ -104,7 +104,7 @@ test "a ring that's lost as the run starts isn't refused, however long the tick"
 
 test "a ring that a disturbance saves in tick 0 gets the steps that it then needs" {
   var design = small_design(1e-3)
-  for edit segment in design.wall { segment.thickness = 0.002 }
+  for edit segment in design.wall { segment.thickness = 0.001 }
   design.ring.current = 3e4
   expect left_alone(design).samples[1].time == 0.0
 

@@ -5,9 +5,10 @@ import ./magnetics { Point, Winding, distance }
 import ./problem { Problem }
 import ./ring { Ring }
 
-// A straight piece of the wall's cross-section, which goes all the way around the machine. It
-// carries one current, so keep it shorter than its distance from the ring's center line. Two that
-// conduct may meet, cross or run side by side, but mustn't lie along each other.
+// A straight piece of the wall's cross-section, which goes all the way around the machine. One
+// that's shorter than its distance from the ring's center line, as the run starts, carries one
+// current. A longer one is cut up for you. Two that conduct may meet, cross or run side by side,
+// but mustn't lie along each other.
 pub data WallSegment {
   // The ends of the surface that the ring can touch.
   from: Point,
@@ -34,7 +35,12 @@ pub fn WallSegment.resistance(self) -> F64 {
   @resistivity * pi * (@from.r + @to.r) / (@length() * @thickness)
 }
 
-fn WallSegment.length(self) -> F64 { distance(@from, @to) }
+pub fn WallSegment.length(self) -> F64 { distance(@from, @to) }
+
+pub fn WallSegment.distance_from(self, point: Point) -> F64 {
+  Offset { along, across } = @locate(point)
+  across.hypot(max(along.abs() - @length() / 2.0, 0.0))
+}
 
 // Whether two segments give the same piece of conducting wall twice.
 pub fn lie_along(a: WallSegment, b: WallSegment) -> Bool {
