@@ -1,7 +1,7 @@
 # Notes
 
 ## Open questions about the spec
-None.
+- Is a segment's "distance from the ring's center line" measured as the run starts, or anywhere along the ring's travel? I took the start. The travel depends on the limiters, so judging by it would break rule 18 or change walls that follow the advice.
 
 ## Rules that must always hold
 1. My controller sees only sensor readings, and they're exactly as many ticks old as I set.
@@ -16,9 +16,12 @@ None.
 10. Asking for the count that a report gives repeats that report exactly.
 11. A string is one circuit: its coils always carry exactly the same current, and one overheated coil turns its supply off for good.
 12. In a tick that starts at its current limit, a supply never pushes that current further, except while ramping to 0 V.
-13. A caller that uses neither strings nor current limits only needs recompiling, and gets exactly the same reports as before there were any.
+13. A caller that uses neither strings nor current limits only needs recompiling, and they have no effect on its reports.
 14. A sag gives no warning: every sample up to the one that its first tick starts from is the same as without it.
-15. A caller with no sags only needs recompiling, and gets exactly the same reports as before there were any.
+15. A caller with no sags only needs recompiling, and they have no effect on its reports.
+16. No report shows a ring whose current has gone or reversed.
+17. A coil gives the same readings and current, to a few percent, whole or as a string of its pieces.
+18. A limiter that the ring hasn't touched doesn't change its motion.
 
 ## Other rules
 - A request is applied in the tick in which it's made. All of the loop's delay is in the readings, and it's the same for every sensor.
@@ -46,11 +49,13 @@ None.
 - The count doesn't depend on the controller, the seed, the sags or the run's length, so even a run of no ticks can be refused. Of the disturbances, it only depends on those in tick 0.
 - A ring that jumps to the wall as the run starts needs no more steps than I ask for, so it's never refused for them. One that only insulators hold up is lost in its first step.
 - A run that needs more steps than an int64_t can hold is refused as `overflow`.
+- Every refusal before a run comes before the failure for a ring whose current has gone, even if it goes in tick 0. A contact in an earlier tick, or the run's end, comes first too.
+- The ring's current is judged as the disturbances add up in doubles, with no tolerance. Any that's left is simulated.
 - A run starts with no current in the wall.
 - When a disturbance begins or ends, or the ring starts out of balance, it jumps to its balance at the start of that tick, in no time. If that takes it to the wall, the run ends at that moment. The last sample still shows what the supplies had just switched to, and any limit on that.
 - The ring needs a wall segment or a limiter above and below it, and no coil or sensor may be in its way. A limiter may be far off, but a travel of over 1e50 times the ring's radius is refused as `overflow`.
-- Any conductor is refused as overlapping if its circuit can't be told from the earlier ones, as when a coil is given twice. Segments that lie along each other are looked for before that.
-- In the rule for segments that lie along each other, lengths that are within a billionth of each other count as equal.
-- Coils may partly overlap, since windings can be interleaved. Each keeps its nine or so patches, even in a close conducting case.
+- Any conductor is refused as overlapping if its circuit can't be told from the earlier ones, as when a coil is given twice. Segments that lie along each other are looked for before that. It's judged on my own segments, and on nine or so loops for each coil, so a coil beside its own pieces may be accepted.
+- In the rule for segments that lie along each other, lengths that are within a billionth of each other count as equal. So do a segment's length and its distance from the ring, and it's then cut.
+- Coils may partly overlap, since windings can be interleaved. A circuit that the earlier ones could all but cancel is given enough inductance to keep at least a ten-thousandth of its own.
 - Putting coils in a string never excuses an overlap, among them or with anything else.
 - Strings are checked before supplies, so a mistake in one isn't blamed on a supply that was left blank. A coil in a string that has a bad number of its own is refused as a bad coil.

@@ -118,10 +118,14 @@ The first sag whose coil doesn't exist, whose first tick or count is negative, o
 A caller that uses no strings, current limits or sags leaves those fields zero, as any initializer that omits them does. `-Wextra` warns of an initializer that omits them without naming its fields.
 
 ## The model
-- Every part is a full circle around one axis. Each string, other coil and wall segment is a circuit, which is coupled to all the others and to the ring. Walls are thin sheets, and resistances don't change with temperature.
+- Every part is a full circle around one axis. Each string, other coil and piece of wall is a circuit, which is coupled to all the others and to the ring. A coil's turns fill its rectangle evenly. Walls are thin sheets, and resistances don't change with temperature.
 - The ring is a rigid ellipse that only moves vertically. The pull of the coils' start currents is what makes it unstable. Disturbances can push it or change its current, which is otherwise fixed.
 - It has no inertia, so it's always where the forces on it balance. When a disturbance begins or ends, it jumps there at once. If the wall can't give it a balance, it's lost at once.
 - Sensors measure its height, a coil's current, the flux through a loop or the field at a probe, each with its own Gaussian noise.
+
+**A ring has to keep some of its current.** If a run reaches a tick whose disturbances, added up, leave the ring none or reverse it, the run fails as `ring_current_gone`, with no report. That problem and its explanation name the tick, and your controller isn't called from then on. To see what led up to it, run the scenario for just that many ticks. A design whose ring has no current is for trying the coils alone, and never fails in this way.
+
+A segment may be any length. One that's shorter than its distance from the ring's center, as the run starts, carries one even current. A longer one is cut into pieces that are shorter than their distance from the ring's path. Contacts and problems still name your own segments. A limiter changes nothing until the ring touches it, however little room it leaves.
 
 Give each piece of wall once. Two conducting segments lie along each other if both ends of the shorter are within a hundredth of the thinner one's thickness of the longer one's line, and they share over a hundredth of the shorter one's length. The first segment that lies along an earlier one is refused, as `wall_segment_overlaps`. Segments may meet, cross or run side by side, and a limiter may be anywhere. Two different outlines of one curve may escape this rule, since their corners aren't on each other's lines, and that wall then conducts twice as well.
 
@@ -140,11 +144,16 @@ If a tick needs over 10,000 steps and you asked for fewer than it needs, the run
 - The machine gets much quicker than it started, as when the ring loses much of its current, or comes close to a wall.
 - A near-insulator is close to the ring. It takes part in each jump, and the next step is too slow to undo that, which has moved the edge by 5%. Give it no thickness instead.
 
-To see whether a result is accurate, ask for **twice the report's `steps_per_tick`**, cut each wall segment in two, and compare the heights and temperatures. Doubling your own request may change nothing. Halving a step usually quarters its error. Two runs that are both held don't settle a case at the very edge, so try a slightly harder one too.
+To see whether a result is accurate, ask for **twice the report's `steps_per_tick`**, cut each wall segment in two, and compare the heights and temperatures. Doubling your own request may change nothing, and nor may halving a long segment, so cut those to under a third of their distance from the ring. Halving a step usually quarters its error. Two runs that are both held don't settle a case at the very edge, so try a slightly harder one too.
 
-The shapes are approximate too, in ways that this check can't show:
+The shapes are approximate too:
 - A third of its shorter half axis from its surface, the ring's field is within 2% of its ellipse's. That's for rings from 20 times as tall as wide to 10 times as wide as tall, which reach at most 70% of the way to the axis. Small errors count for much more when the wall can only just slow the ring.
-- A coil is about nine thin loops. In a conducting case a few millimeters from it, its quickest response can come out 30% too weak.
+- From 1 mm outside a coil, its part of a probe's reading is within 2% of its field's strength there, and its part of a flux loop's is within 2% too. Any nearer, a probe may blur the field, since it reads the mean over as much as 0.2 mm.
+- A probe within a quarter of a segment's or a piece's length of the wall only gets a rough idea of that wall's own field. Give shorter segments there.
+- A coil's own inductance is within 2%, from 100 times as tall as wide to 100 times as wide as tall, even close to the axis. It has the same readings and current, to 2%, as a string of its pieces.
+- Two coils' inductance with each other is within about 0.02%. That only matters for coils that all but cancel each other's flux, as when they lie almost on top of each other. If under 0.1% of it is left, their quickest response can be far out, and may need a great many steps.
+- The wall is only cut for the ring's sake, so give a coil's close case in short segments. With 1 to 16 on each side of a 150 mm coil, 1 to 9 mm from it, its quickest response was within 4% of what 64 gave. A long coil needs more.
+- Pieces grow longer once they're ten times as far from the ring's start as from its path, and the wall isn't cut beyond 1,000 times the ring's radius. A short segment is never cut, even if the ring later comes much nearer to it.
 
 On one core, with 4 coils and 2 sensors:
 
@@ -153,6 +162,8 @@ On one core, with 4 coils and 2 sensors:
 | 48 | 0.02 s | 0.7 s |
 | 200 | 0.1 s | 1.2 s |
 | 1,000 | 3.4 s | 4.5 s |
+
+A long segment counts as its pieces. A box like the demo's vessel has 24.
 
 A disturbance that changes in every tick makes such a run take nearly twice as long. Those million samples take 340 MB. Running out of memory ends the process, unless the call is inside `plasma_TRY`, as one is in hosts/c/tests.c.
 
@@ -183,6 +194,9 @@ The wall:
 - A ring that's held was clear after every step and jump too, and no step is taken after a contact.
 - Clear means between the nearest heights, above and below, at which the ring touches any segment. A contact names a segment that it touches there. Working out where it touches each segment is only tested.
 
+The ring's current:
+- If the design's ring has a current, no step or jump leaves it with none, or with the opposite sign.
+
 The list of limits:
 - `limits` has every limit that the supplies show and every coil that tripped, once each, and nothing else. A supply's limits are under its lead, and overheating is only under the coils that tripped.
 - They're in order of when each first shows, with a tick's supply limits before its trips.
@@ -190,9 +204,10 @@ The list of limits:
 Steps:
 - The report's `steps_per_tick` is at least what you asked for, and never over 10,000 unless you asked for it. That each tick really takes that many steps, and that they're enough, is only tested.
 
-Three things are proved of refusals:
+Four things are proved of failures:
 - A run that's refused for too few steps hasn't called your controller, and names a count that's over both 10,000 and what you asked for.
 - A run with a bad sag is refused before your controller is called, and a `bad_sag` names the first one. Telling which sags are bad is only tested.
+- A run that fails as `ring_current_gone` names one of its ticks, and your controller has only had the calls for the ticks before that one. That it's the tick in which the current goes is only tested.
 - No machine is built with two conducting segments that lie along each other, in either order. Telling whether two segments do is only tested.
 
 The compiler also checks that building a machine and running it use no clock, file or other source of chance, apart from your controller.
@@ -200,11 +215,12 @@ The compiler also checks that building a machine and running it use no clock, fi
 The claims are in plasma.stet and src/. Those on your controller's calls are in proved.stet, which gives the real `run` a controller that notes each call.
 
 ## What's only tested
-- The physics, and so that a ring that can't be held isn't shown as held. Inductances and resistances are set beside textbook values and finely divided shapes, including rings of any shape in the range above. Motion, currents and readings are set beside a slow model that solves the circuit equations directly, and shares those inductances and resistances. Nothing has been compared with a real machine.
+- The physics, and so that a ring that can't be held isn't shown as held. Inductances and resistances are set beside textbook values and finely divided shapes, including rings of any shape in the range above. Coils of any shape in theirs, and the sensors around them, are set beside Biot and Savart's law and beside strings of their pieces. Vessels of four long sides are set beside the same ones cut short. Motion, currents and readings are set beside a slow model that solves the circuit equations directly, and shares those inductances and resistances, and the wall's pieces. Nothing has been compared with a real machine.
 - Whole runs under a controller, against that model with its own delay, supplies, sags, disturbances, heating and trips. They include rings that are lost in five ways, with separate coils and with a pair, rings that ride through a sag or are lost to it, strings of two to four coils in any order, a lopsided machine, and pushes within 4 N on each side of the largest that's held.
 - Heating against exact solutions, and that halving the step quarters the error in the motion and the heat, even after a sudden disturbance.
 - The rule for steps: that asking for one gives the motion, the heat and the end that a thousand give, that asking for a report's count repeats it, and that the count doesn't depend on the controller, the seed or the run's length.
-- That moving a limiter that the ring doesn't touch, up to 2^40 times as far away, leaves the run as it was.
+- That a limiter leaves a run as it was until the ring touches it, from 0.25 µm away to 2^40 times as far as the demo's wall.
+- That a run only fails for its ring's current if it reaches a tick that takes it all, and after any refusal.
 - Noise, including that it's fresh in each sample, disturbances, and that a seed repeats a run.
 - That the circuits get the reported voltages, and each sample's time and readings are of its own moment.
 - That a string's L/R replaces its coils' in the rule for steps, that its current sensors read its current, and that its other coils' supplies and requests change nothing in a report.
