@@ -40,7 +40,7 @@ static plasma_Report simulate_apart(Tokamak tokamak, plasma_Scenario scenario) {
 }
 
 static plasma_Report simulate_pair(plasma_F64OrNone current_limit) {
-  Tokamak tokamak = with_exact_sensors(standard_tokamak());
+  Tokamak tokamak = exact_tokamak();
   plasma_Design design = paired_design_of(&tokamak);
   tokamak.coils[UPPER_CONTROL].supply.current_limit = current_limit;
   return simulate(design, standard_scenario(), control_pair, &(PairController){0});
@@ -81,18 +81,10 @@ static void print_csv(void) {
 }
 
 static void compare_machines(void) {
-  plasma_Scenario late = standard_scenario();
-  late.delay_ticks = 40;
-  Tokamak weak = standard_tokamak(), light = standard_tokamak();
-  for (int c = UPPER_CONTROL; c <= LOWER_CONTROL; c++) {
-    weak.coils[c].supply = (plasma_Supply){.min_voltage = -15, .max_voltage = 15, .slew_rate = INFINITY};
-    light.coils[c].thermal.heat_capacity = 10;
-  }
-
   summarize("Sound machine", simulate_apart(standard_tokamak(), standard_scenario()));
-  summarize("4 ms of delay", simulate_apart(standard_tokamak(), late));
-  summarize("15 V supplies", simulate_apart(weak, standard_scenario()));
-  summarize("Light coils", simulate_apart(light, standard_scenario()));
+  summarize("4 ms of delay", simulate_apart(standard_tokamak(), late_scenario()));
+  summarize("15 V supplies", simulate_apart(weak_tokamak(), standard_scenario()));
+  summarize("Light coils", simulate_apart(light_tokamak(), standard_scenario()));
   summarize("Anti-series pair", simulate_pair((plasma_F64OrNone){.is_some = false}));
   summarize("Pair limited to 1,000 A", simulate_pair(amperes(1000)));
 }

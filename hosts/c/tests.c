@@ -35,9 +35,7 @@ static void record(void *context, int64_t tick, plasma_F64Slice readings, plasma
 
 static void test_readings_are_delayed_and_stop_at_contact(const plasma_Machine *machine) {
   static Recorder recorder;
-  plasma_Scenario scenario = standard_scenario();
-  scenario.delay_ticks = 40;
-  plasma_Report report = run(machine, scenario, record, &recorder);
+  plasma_Report report = run(machine, late_scenario(), record, &recorder);
   EXPECT(report.contact.is_some && last_sample(report).height == report.contact.value.height);
   EXPECT(recorder.calls > 0 && recorder.calls == (int64_t)report.samples.size - 1 - 40);
   for (int64_t n = 0; n < recorder.calls; n++) {
@@ -242,17 +240,15 @@ static void test_one_step_a_tick_does_not_hide_a_swing(void) {
 }
 
 static void test_the_demo_gets_the_steps_that_it_asks_for(void) {
-  enum { SOUND, LATE, WEAK, LIGHT };
-  for (int flaw = SOUND; flaw <= LIGHT; flaw++) {
-    Tokamak tokamak = standard_tokamak();
-    plasma_Scenario scenario = standard_scenario();
-    if (flaw == LATE) scenario.delay_ticks = 40;
-    for (int c = UPPER_CONTROL; c <= LOWER_CONTROL; c++) {
-      if (flaw == WEAK) tokamak.coils[c].supply = (plasma_Supply){.min_voltage = -15, .max_voltage = 15, .slew_rate = INFINITY};
-      if (flaw == LIGHT) tokamak.coils[c].thermal.heat_capacity = 10;
-    }
-    plasma_Machine machine = build(design_of(&tokamak));
-    plasma_Report report = run(&machine, scenario, control, &(Controller){0});
+  struct { Tokamak tokamak; plasma_Scenario scenario; } cases[] = {
+    {standard_tokamak(), standard_scenario()},
+    {standard_tokamak(), late_scenario()},
+    {weak_tokamak(), standard_scenario()},
+    {light_tokamak(), standard_scenario()},
+  };
+  for (size_t i = 0; i < sizeof cases / sizeof cases[0]; i++) {
+    plasma_Machine machine = build(design_of(&cases[i].tokamak));
+    plasma_Report report = run(&machine, cases[i].scenario, control, &(Controller){0});
     EXPECT(report.steps_per_tick == 2);
     plasma_drop_Report(&report);
     plasma_drop_Machine(&machine);
@@ -363,8 +359,6 @@ static void test_a_current_limit_has_to_be_above_zero(void) {
     EXPECT(problem.kind == plasma_Problem_bad_supply && problem.bad_supply == UPPER_CONTROL);
   }
 }
-
-static Tokamak exact_tokamak(void) { return with_exact_sensors(standard_tokamak()); }
 
 static plasma_Report run_pair(plasma_Design design, plasma_Scenario scenario) {
   return run_design(design, scenario, control_pair, &(PairController){0});

@@ -76,6 +76,27 @@ static inline plasma_Scenario standard_scenario(void) {
   };
 }
 
+// The demo's three ways to lose the ring: 4 ms of delay, 15 V supplies, and coils that soon overheat.
+static inline plasma_Scenario late_scenario(void) {
+  plasma_Scenario scenario = standard_scenario();
+  scenario.delay_ticks = 40;
+  return scenario;
+}
+
+static inline Tokamak weak_tokamak(void) {
+  Tokamak tokamak = standard_tokamak();
+  for (int c = UPPER_CONTROL; c <= LOWER_CONTROL; c++) {
+    tokamak.coils[c].supply = (plasma_Supply){.min_voltage = -15, .max_voltage = 15, .slew_rate = INFINITY};
+  }
+  return tokamak;
+}
+
+static inline Tokamak light_tokamak(void) {
+  Tokamak tokamak = standard_tokamak();
+  for (int c = UPPER_CONTROL; c <= LOWER_CONTROL; c++) tokamak.coils[c].thermal.heat_capacity = 10;
+  return tokamak;
+}
+
 // A proportional-derivative controller, which drives the two control coils against each other.
 typedef struct { double smoothed_height; } Controller;
 
@@ -112,7 +133,9 @@ static inline void control_pair(void *context, int64_t tick, plasma_F64Slice rea
   volts.data[UPPER_CONTROL] = -6000 * height - 60000 * change;
 }
 
-static inline Tokamak with_exact_sensors(Tokamak tokamak) {
+// The standard one, with no noise in its sensors.
+static inline Tokamak exact_tokamak(void) {
+  Tokamak tokamak = standard_tokamak();
   for (int i = 0; i < SENSOR_COUNT; i++) tokamak.sensors[i].noise = 0;
   return tokamak;
 }
