@@ -1,28 +1,7 @@
 // Tests the library as a C program sees it.
 #include <pthread.h>
-#include <stdio.h>
-#include <stdlib.h>
-#include <string.h>
 #include <time.h>
-#include "tokamak.h"
-
-#define EXPECT(condition) \
-  do { if (!(condition)) { printf("FAILED at line %d: %s\n", __LINE__, #condition); exit(1); } } while (0)
-
-static plasma_Machine build(plasma_Design design) {
-  plasma_MachineOrProblem machine = plasma_Machine_new(&design);
-  EXPECT(machine.kind == plasma_MachineOrProblem_ok);
-  return machine.ok;
-}
-
-static plasma_Report run(const plasma_Machine *machine, plasma_Scenario scenario, plasma_run_controller controller,
-                         void *context) {
-  plasma_ReportOrProblem report = plasma_run(machine, &scenario, controller, context);
-  EXPECT(report.kind == plasma_ReportOrProblem_ok);
-  return report.ok;
-}
-
-static plasma_Sample last_sample(plasma_Report report) { return report.samples.data[report.samples.size - 1]; }
+#include "tests/helpers.h"
 
 typedef struct { Controller controller; int64_t calls; double seen[2000][SENSOR_COUNT]; } Recorder;
 
@@ -106,18 +85,6 @@ static void test_bad_input_is_explained(const plasma_Machine *machine) {
 
   plasma_ReportOrProblem report = plasma_run(machine, &(plasma_Scenario){0}, ask_wildly, NULL);
   EXPECT(report.kind == plasma_ReportOrProblem_failed && report.failed.kind == plasma_Problem_bad_timing);
-}
-
-static void do_nothing(void *context, int64_t tick, plasma_F64Slice readings, plasma_MutableF64Slice volts) {
-  (void)context, (void)tick, (void)readings, (void)volts;
-}
-
-// The standard machine with another wall. The design points into both.
-static plasma_Design with_wall(Tokamak *tokamak, plasma_WallSegment *wall, size_t count) {
-  *tokamak = standard_tokamak();
-  plasma_Design design = design_of(tokamak);
-  design.wall = (plasma_WallSegmentList){.data = wall, .size = count};
-  return design;
 }
 
 enum { ACCEPTED = -1 };
@@ -216,15 +183,6 @@ static void test_one_step_a_tick_does_not_hide_a_loss(void) {
   plasma_drop_Machine(&machine);
 }
 
-static const plasma_LimitReached *find_limit(plasma_Report report, int coil, plasma_Limit limit) {
-  for (size_t i = 0; i < report.limits.size; i++) {
-    if ((int)report.limits.data[i].coil == coil && report.limits.data[i].limit == limit) return &report.limits.data[i];
-  }
-  return NULL;
-}
-
-static bool has_reached(plasma_Report report, int coil, plasma_Limit limit) { return find_limit(report, coil, limit); }
-
 static void test_one_step_a_tick_does_not_hide_a_swing(void) {
   plasma_Machine machine = thin_walled_machine(100);
   plasma_Report report = run_in_long_ticks(&machine, 1);
@@ -279,11 +237,6 @@ static void test_a_ring_with_no_balance_is_lost_at_once(void) {
   plasma_drop_Machine(&machine);
 }
 
-static void count_calls(void *context, int64_t tick, plasma_F64Slice readings, plasma_MutableF64Slice volts) {
-  (void)tick, (void)readings, (void)volts;
-  ++*(int *)context;
-}
-
 static void test_a_very_long_tick_is_refused_until_its_steps_are_asked_for(const plasma_Machine *machine) {
   int calls = 0;
   plasma_Scenario scenario = {.tick_seconds = 100, .ticks = 1, .steps_per_tick = 1};
@@ -301,24 +254,6 @@ static void test_a_very_long_tick_is_refused_until_its_steps_are_asked_for(const
   plasma_Report report = run(machine, scenario, count_calls, &calls);
   EXPECT(report.steps_per_tick == scenario.steps_per_tick && calls == 1);
   plasma_drop_Report(&report);
-}
-
-static plasma_Report run_design(plasma_Design design, plasma_Scenario scenario, plasma_run_controller controller,
-                                void *context) {
-  plasma_Machine machine = build(design);
-  plasma_Report report = run(&machine, scenario, controller, context);
-  plasma_drop_Machine(&machine);
-  return report;
-}
-
-static plasma_Problem refusal_of(plasma_Design design) {
-  plasma_MachineOrProblem machine = plasma_Machine_new(&design);
-  EXPECT(machine.kind == plasma_MachineOrProblem_failed);
-  return machine.failed;
-}
-
-static plasma_CoilState coil_in(plasma_Report report, size_t sample, int coil) {
-  return report.samples.data[sample].coils.data[coil];
 }
 
 static void raise_and_reverse(void *context, int64_t tick, plasma_F64Slice readings, plasma_MutableF64Slice volts) {
@@ -360,10 +295,6 @@ static void test_a_current_limit_has_to_be_above_zero(void) {
   }
 }
 
-static plasma_Report run_pair(plasma_Design design, plasma_Scenario scenario) {
-  return run_design(design, scenario, control_pair, &(PairController){0});
-}
-
 static void control_apart(void *context, int64_t tick, plasma_F64Slice readings, plasma_MutableF64Slice volts) {
   control_pair(context, tick, readings, volts);
   volts.data[UPPER_CONTROL] /= 2;
@@ -395,37 +326,6 @@ static double largest_current(plasma_Report report, int coil) {
   return largest;
 }
 
-static double farthest_height(plasma_Report report) {
-  double farthest = 0;
-  for (size_t n = 0; n < report.samples.size; n++) farthest = fmax(farthest, fabs(report.samples.data[n].height));
-  return farthest;
-}
-
-static bool show_one_circuit(plasma_CoilState a, plasma_CoilState b) {
-  return a.current == b.current && a.output.request == b.output.request && a.output.voltage == b.output.voltage &&
-         a.output.limit.is_some == b.output.limit.is_some &&
-         (!a.output.limit.is_some || a.output.limit.value == b.output.limit.value);
-}
-
-// Frees `found`.
-static void expect_same_report(plasma_Report found, plasma_Report expected) {
-  EXPECT(found.samples.size == expected.samples.size && found.steps_per_tick == expected.steps_per_tick);
-  EXPECT(found.contact.is_some == expected.contact.is_some && found.limits.size == expected.limits.size);
-  for (size_t i = 0; i < found.limits.size; i++) {
-    plasma_LimitReached a = found.limits.data[i], b = expected.limits.data[i];
-    EXPECT(a.coil == b.coil && a.limit == b.limit && a.first_sample == b.first_sample);
-    EXPECT(a.last_sample == b.last_sample && a.sample_count == b.sample_count);
-  }
-  for (size_t n = 0; n < found.samples.size; n++) {
-    EXPECT(found.samples.data[n].height == expected.samples.data[n].height);
-    for (int c = 0; c < COIL_COUNT; c++) {
-      plasma_CoilState a = coil_in(found, n, c), b = coil_in(expected, n, c);
-      EXPECT(show_one_circuit(a, b) && a.temperature == b.temperature);
-    }
-  }
-  plasma_drop_Report(&found);
-}
-
 static void test_a_pair_holds_the_ring_as_one_circuit(void) {
   Tokamak tokamak = exact_tokamak();
   plasma_Design design = paired_design_of(&tokamak);
@@ -455,15 +355,6 @@ static void test_a_drop_in_the_ring_induces_nothing_in_a_pair(void) {
   }
   plasma_drop_Report(&apart);
   plasma_drop_Report(&pair);
-}
-
-// The sample that first shows a limit, which has to be between two times.
-static size_t expect_reached(plasma_Report report, int coil, plasma_Limit limit, double from, double to) {
-  const plasma_LimitReached *reached = find_limit(report, coil, limit);
-  EXPECT(reached);
-  double time = report.samples.data[reached->first_sample].time;
-  EXPECT(from <= time && time <= to);
-  return (size_t)reached->first_sample;
 }
 
 static void test_one_hot_coil_turns_a_pair_off(void) {
@@ -535,11 +426,6 @@ static void test_a_string_starts_steady_and_each_coil_has_its_own_heat(void) {
   }
 }
 
-static void ask_for_ten_volts(void *context, int64_t tick, plasma_F64Slice readings, plasma_MutableF64Slice volts) {
-  (void)context, (void)tick, (void)readings;
-  volts.data[0] = 10;
-}
-
 static void test_a_string_has_the_inductance_between_its_coils(void) {
   for (int turns = -4; turns <= 4; turns += 8) {
     Tokamak tokamak = exact_tokamak();
@@ -584,11 +470,6 @@ static void test_the_first_bad_string_is_named(void) {
   }
 }
 
-// Each is written as {coil, first tick, count, share}.
-#define SAGS(...) \
-  ((plasma_SagList){.data = (plasma_Sag[]){__VA_ARGS__}, .size = sizeof((plasma_Sag[]){__VA_ARGS__}) / sizeof(plasma_Sag)})
-#define NO_SAGS ((plasma_SagList){0})
-
 static void ask_steadily(void *context, int64_t tick, plasma_F64Slice readings, plasma_MutableF64Slice volts) {
   (void)tick, (void)readings;
   memcpy(volts.data, context, COIL_COUNT * sizeof(double));
@@ -602,11 +483,6 @@ static plasma_Report run_idle(Tokamak tokamak, int64_t ticks, int64_t delay, dou
   plasma_Scenario scenario = standard_scenario();
   scenario.ticks = ticks, scenario.delay_ticks = delay, scenario.disturbances.size = 0, scenario.sags = sags;
   return run_design(design, scenario, ask_steadily, (double[]){0, 0, upper, lower});
-}
-
-static bool is_listed(plasma_LimitReached reached, plasma_Limit limit, int count, int first, int last) {
-  return reached.coil == UPPER_CONTROL && reached.limit == limit && reached.sample_count == count &&
-         reached.first_sample == first && reached.last_sample == last;
 }
 
 static void test_a_sag_cuts_one_supply_for_its_ticks(void) {
@@ -978,12 +854,6 @@ static void test_very_close_limiters_do_not_hold_a_ring(void) {
   }
 }
 
-// A steel box whose sides are the bottom, the outside, the top and the inside, in that order.
-static void fill_box(plasma_WallSegment *wall) {
-  const plasma_Point corners[] = {{0.65, -0.7}, {1.35, -0.7}, {1.35, 0.7}, {0.65, 0.7}};
-  for (int i = 0; i < 4; i++) wall[i] = (plasma_WallSegment){corners[i], corners[(i + 1) % 4], 0.01, 7e-7};
-}
-
 static void expect_lost_to_the_top(const plasma_Machine *machine) {
   plasma_Report report = run(machine, standard_scenario(), do_nothing, NULL);
   EXPECT(report.contact.is_some && report.contact.value.segment == 2);
@@ -1020,10 +890,7 @@ static void test_very_long_sides_are_quick_to_build(void) {
 }
 
 int main(void) {
-  Tokamak tokamak = standard_tokamak();
-  plasma_Machine machine = build(design_of(&tokamak));
-  memset(&tokamak, 0xff, sizeof tokamak);  // The machine has its own copy.
-
+  plasma_Machine machine = standard_machine();
   test_readings_are_delayed_and_stop_at_contact(&machine);
   test_noise_is_fresh_in_each_sample(&machine);
   test_supplies_and_trips_hold_against_any_request();
