@@ -53,12 +53,11 @@ static void ask_wildly(void *context, int64_t tick, plasma_F64Slice readings, pl
 static void test_supplies_and_trips_hold_against_any_request(void) {
   Tokamak tokamak = standard_tokamak();
   tokamak.coils[UPPER_CONTROL].thermal.heat_capacity = 0.1;
-  plasma_Machine machine = build(design_of(&tokamak));
-  plasma_Report report = run(&machine, standard_scenario(), ask_wildly, NULL);
+  plasma_Report report = run_design(design_of(&tokamak), standard_scenario(), ask_wildly, NULL);
   for (size_t n = 1; n < report.samples.size; n++) {
     for (int c = 0; c < COIL_COUNT; c++) {
       plasma_Supply supply = tokamak.coils[c].supply;
-      plasma_CoilState before = report.samples.data[n - 1].coils.data[c], now = report.samples.data[n].coils.data[c];
+      plasma_CoilState before = coil_in(report, n - 1, c), now = coil_in(report, n, c);
       EXPECT(supply.min_voltage <= now.output.voltage && now.output.voltage <= supply.max_voltage);
       EXPECT(fabs(now.output.voltage - before.output.voltage) <= supply.slew_rate * TICK_SECONDS);
       if (before.is_tripped) EXPECT(now.is_tripped && now.output.voltage == 0);
@@ -67,39 +66,15 @@ static void test_supplies_and_trips_hold_against_any_request(void) {
   EXPECT(last_sample(report).coils.data[UPPER_CONTROL].is_tripped);
   EXPECT(!last_sample(report).coils.data[LOWER_CONTROL].is_tripped);
   plasma_drop_Report(&report);
-  plasma_drop_Machine(&machine);
 }
 
 static void test_bad_input_is_explained(const plasma_Machine *machine) {
   Tokamak tokamak = standard_tokamak();
   tokamak.coils[LOWER_CONTROL].center.r = 1;
-  plasma_Design design = design_of(&tokamak);
-  plasma_MachineOrProblem refused = plasma_Machine_new(&design);
-  EXPECT(refused.kind == plasma_MachineOrProblem_failed && refused.failed.kind == plasma_Problem_coil_in_path);
-  EXPECT(refused.failed.coil_in_path == LOWER_CONTROL);
-
-  const char *expected = "the ring could run into coil 3 before it reached the wall";
-  plasma_Text why = plasma_explain(&refused.failed);
-  EXPECT(why.size == strlen(expected) && memcmp(why.data, expected, why.size) == 0);
-  plasma_drop_Text(&why);
-
-  plasma_ReportOrProblem report = plasma_run(machine, &(plasma_Scenario){0}, ask_wildly, NULL);
-  EXPECT(report.kind == plasma_ReportOrProblem_failed && report.failed.kind == plasma_Problem_bad_timing);
-}
-
-enum { ACCEPTED = -1 };
-
-// The segment that's named as overlapping, or ACCEPTED.
-static int overlap_in(plasma_WallSegment *wall, size_t count) {
-  Tokamak tokamak;
-  plasma_Design design = with_wall(&tokamak, wall, count);
-  plasma_MachineOrProblem machine = plasma_Machine_new(&design);
-  if (machine.kind == plasma_MachineOrProblem_ok) {
-    plasma_drop_Machine(&machine.ok);
-    return ACCEPTED;
-  }
-  EXPECT(machine.failed.kind == plasma_Problem_wall_segment_overlaps);
-  return (int)machine.failed.wall_segment_overlaps;
+  plasma_Problem problem = refusal_of(design_of(&tokamak));
+  EXPECT_PROBLEM(problem, coil_in_path, LOWER_CONTROL);
+  expect_explanation(problem, "the ring could run into coil 3 before it reached the wall");
+  EXPECT(failure_of(machine, (plasma_Scenario){0}, do_nothing, NULL).kind == plasma_Problem_bad_timing);
 }
 
 static void test_a_wall_that_is_given_again_in_halves_is_refused(void) {
@@ -110,33 +85,34 @@ static void test_a_wall_that_is_given_again_in_halves_is_refused(void) {
     halves[2 * i] = halves[2 * i + 1] = wall[i];
     halves[2 * i].to = halves[2 * i + 1].from = middle;
   }
-  EXPECT(overlap_in(wall, 3 * SEGMENT_COUNT) == 48);
-
   Tokamak tokamak;
-  plasma_Machine machine = build(with_wall(&tokamak, halves, 2 * SEGMENT_COUNT));
-  plasma_Report report = run(&machine, standard_scenario(), do_nothing, NULL);
+  EXPECT_PROBLEM(refusal_of(with_wall(&tokamak, wall, 3 * SEGMENT_COUNT)), wall_segment_overlaps, 48);
+
+  plasma_Report report = run_design(with_wall(&tokamak, halves, 2 * SEGMENT_COUNT), standard_scenario(), do_nothing, NULL);
   EXPECT(report.contact.is_some && fabs(last_sample(report).time - 36.6e-3) < 0.051e-3);
   plasma_drop_Report(&report);
-  plasma_drop_Machine(&machine);
 }
 
 static void test_segments_may_meet_cross_or_run_side_by_side(void) {
-  const struct { plasma_Point from, to; double thickness; int named; } cases[] = {
-    {{0.5, 0.1}, {0.5, 0.3}, 0.01, 49},
-    {{0.5, 0.3}, {0.5, 0.1}, 0.01, 49},
-    {{0.50005, 0.1}, {0.50005, 0.3}, 0.01, 49},
-    {{0.502, 0.1}, {0.502, 0.3}, 0.01, ACCEPTED},
-    {{0.5, 0.1}, {0.5, 0.3}, 0, ACCEPTED},
-    {{0.5, 0.2}, {0.5, 0.4}, 0.01, ACCEPTED},
-    {{0.45, 0.1}, {0.55, 0.1}, 0.01, ACCEPTED},
-    {{0.5, 0.1}, {0.55, 0.1}, 0.01, ACCEPTED},
+  const struct { plasma_Point from, to; double thickness; bool is_accepted; } cases[] = {
+    {{0.5, 0.1}, {0.5, 0.3}, 0.01, false},
+    {{0.5, 0.3}, {0.5, 0.1}, 0.01, false},
+    {{0.50005, 0.1}, {0.50005, 0.3}, 0.01, false},
+    {{0.502, 0.1}, {0.502, 0.3}, 0.01, true},
+    {{0.5, 0.1}, {0.5, 0.3}, 0, true},
+    {{0.5, 0.2}, {0.5, 0.4}, 0.01, true},
+    {{0.45, 0.1}, {0.55, 0.1}, 0.01, true},
+    {{0.5, 0.1}, {0.55, 0.1}, 0.01, true},
   };
   plasma_WallSegment wall[50];
   fill_wall(wall, SEGMENT_COUNT);
   wall[48] = (plasma_WallSegment){{0.5, 0}, {0.5, 0.2}, 0.01, 7e-7};
-  for (size_t i = 0; i < sizeof cases / sizeof cases[0]; i++) {
+  for (size_t i = 0; i < COUNT(cases); i++) {
     wall[49] = (plasma_WallSegment){cases[i].from, cases[i].to, cases[i].thickness, 7e-7};
-    EXPECT(overlap_in(wall, 50) == cases[i].named);
+    Tokamak tokamak;
+    plasma_Design design = with_wall(&tokamak, wall, 50);
+    if (cases[i].is_accepted) expect_accepted(design);
+    else EXPECT_PROBLEM(refusal_of(design), wall_segment_overlaps, 49);
   }
 }
 
@@ -174,11 +150,8 @@ static void test_one_step_a_tick_does_not_hide_a_loss(void) {
   EXPECT(report.contact.is_some && fabs(last_sample(report).time - 90e-3) <= 5e-3);
   EXPECT(report.steps_per_tick > 1 && fine.steps_per_tick == 1024);
 
-  plasma_Report again = run_in_long_ticks(&machine, report.steps_per_tick);
-  EXPECT(again.steps_per_tick == report.steps_per_tick && again.samples.size == report.samples.size);
-  for (size_t n = 0; n < report.samples.size; n++) EXPECT(again.samples.data[n].height == report.samples.data[n].height);
+  expect_same_report(run_in_long_ticks(&machine, report.steps_per_tick), report);
   plasma_drop_Report(&report);
-  plasma_drop_Report(&again);
   plasma_drop_Report(&fine);
   plasma_drop_Machine(&machine);
 }
@@ -187,8 +160,7 @@ static void test_one_step_a_tick_does_not_hide_a_swing(void) {
   plasma_Machine machine = thin_walled_machine(100);
   plasma_Report report = run_in_long_ticks(&machine, 1);
   EXPECT(!report.contact.is_some);
-  double swing = 0;
-  for (size_t n = 181; n <= 200; n++) swing = fmax(swing, fabs(report.samples.data[n].height));
+  double swing = farthest_height(report, 181);
   EXPECT(25e-3 <= swing && swing <= 35e-3);
   for (int c = UPPER_CONTROL; c <= LOWER_CONTROL; c++) {
     EXPECT(has_reached(report, c, plasma_Limit_min_voltage) && has_reached(report, c, plasma_Limit_max_voltage));
@@ -204,12 +176,10 @@ static void test_the_demo_gets_the_steps_that_it_asks_for(void) {
     {weak_tokamak(), standard_scenario()},
     {light_tokamak(), standard_scenario()},
   };
-  for (size_t i = 0; i < sizeof cases / sizeof cases[0]; i++) {
-    plasma_Machine machine = build(design_of(&cases[i].tokamak));
-    plasma_Report report = run(&machine, cases[i].scenario, control, &(Controller){0});
+  for (size_t i = 0; i < COUNT(cases); i++) {
+    plasma_Report report = run_design(design_of(&cases[i].tokamak), cases[i].scenario, control, &(Controller){0});
     EXPECT(report.steps_per_tick == 2);
     plasma_drop_Report(&report);
-    plasma_drop_Machine(&machine);
   }
 }
 
@@ -218,11 +188,9 @@ static void test_a_poor_conductor_adds_no_steps(void) {
   fill_wall(wall, SEGMENT_COUNT);
   wall[48] = (plasma_WallSegment){{0.5, 0}, {0.5, 0.2}, 0.01, 1e6};
   Tokamak tokamak;
-  plasma_Machine machine = build(with_wall(&tokamak, wall, 49));
-  plasma_Report report = run(&machine, standard_scenario(), control, &(Controller){0});
+  plasma_Report report = run_design(with_wall(&tokamak, wall, 49), standard_scenario(), control, &(Controller){0});
   EXPECT(report.steps_per_tick == 2 && !report.contact.is_some);
   plasma_drop_Report(&report);
-  plasma_drop_Machine(&machine);
 }
 
 static void test_a_ring_with_no_balance_is_lost_at_once(void) {
@@ -230,26 +198,23 @@ static void test_a_ring_with_no_balance_is_lost_at_once(void) {
   tokamak.coils[UPPER_SHAPING].start_current = tokamak.coils[LOWER_SHAPING].start_current = 20000;
   plasma_Design design = design_of(&tokamak);
   design.ring.center.z = 5e-3;
-  plasma_Machine machine = build(design);
-  plasma_Report report = run(&machine, standard_scenario(), control, &(Controller){0});
+  plasma_Report report = run_design(design, standard_scenario(), control, &(Controller){0});
   EXPECT(report.contact.is_some && last_sample(report).time == 0);
   plasma_drop_Report(&report);
-  plasma_drop_Machine(&machine);
 }
 
 static void test_a_very_long_tick_is_refused_until_its_steps_are_asked_for(const plasma_Machine *machine) {
   int calls = 0;
   plasma_Scenario scenario = {.tick_seconds = 100, .ticks = 1, .steps_per_tick = 1};
-  plasma_ReportOrProblem refused = plasma_run(machine, &scenario, count_calls, &calls);
-  EXPECT(refused.kind == plasma_ReportOrProblem_failed && refused.failed.kind == plasma_Problem_too_few_steps);
+  plasma_Problem problem = failure_of(machine, scenario, count_calls, &calls);
   EXPECT(calls == 0);
 
   char sentence[200];
-  plasma_Text why = plasma_explain(&refused.failed);
+  plasma_Text why = plasma_explain(&problem);
   snprintf(sentence, sizeof sentence, "%.*s", (int)why.size, why.data);
   plasma_drop_Text(&why);
   scenario.steps_per_tick = atoll(sentence + strcspn(sentence, "0123456789"));
-  EXPECT(scenario.steps_per_tick == refused.failed.too_few_steps);
+  EXPECT_PROBLEM(problem, too_few_steps, scenario.steps_per_tick);
 
   plasma_Report report = run(machine, scenario, count_calls, &calls);
   EXPECT(report.steps_per_tick == scenario.steps_per_tick && calls == 1);
@@ -290,8 +255,7 @@ static void test_a_current_limit_has_to_be_above_zero(void) {
   for (int i = 0; i < 3; i++) {
     Tokamak tokamak = standard_tokamak();
     tokamak.coils[UPPER_CONTROL].supply.current_limit = amperes(limits[i]);
-    plasma_Problem problem = refusal_of(design_of(&tokamak));
-    EXPECT(problem.kind == plasma_Problem_bad_supply && problem.bad_supply == UPPER_CONTROL);
+    EXPECT_PROBLEM(refusal_of(design_of(&tokamak)), bad_supply, UPPER_CONTROL);
   }
 }
 
@@ -330,7 +294,7 @@ static void test_a_pair_holds_the_ring_as_one_circuit(void) {
   Tokamak tokamak = exact_tokamak();
   plasma_Design design = paired_design_of(&tokamak);
   plasma_Report report = run_pair(design, standard_scenario());
-  double farthest = farthest_height(report);
+  double farthest = farthest_height(report, 0);
   for (size_t n = 0; n < report.samples.size; n++) {
     EXPECT(show_one_circuit(coil_in(report, n, UPPER_CONTROL), coil_in(report, n, LOWER_CONTROL)));
   }
@@ -421,8 +385,7 @@ static void test_a_string_starts_steady_and_each_coil_has_its_own_heat(void) {
   too_weak[1].current_limit = amperes(100);
   for (int i = 0; i < 2; i++) {
     lead->supply = too_weak[i];
-    plasma_Problem problem = refusal_of(design);
-    EXPECT(problem.kind == plasma_Problem_start_beyond_supply && problem.start_beyond_supply == LOWER_CONTROL);
+    EXPECT_PROBLEM(refusal_of(design), start_beyond_supply, LOWER_CONTROL);
   }
 }
 
@@ -431,7 +394,8 @@ static void test_a_string_has_the_inductance_between_its_coils(void) {
     Tokamak tokamak = exact_tokamak();
     plasma_Coil *coils = &tokamak.coils[UPPER_CONTROL];
     coils[0].center.z = 0.1, coils[1].center.z = -0.1, coils[1].turns = turns;
-    plasma_WallSegment limiters[] = {{.from = {0.9, 0.7}, .to = {1.1, 0.7}}, {.from = {0.9, -0.7}, .to = {1.1, -0.7}}};
+    plasma_WallSegment limiters[2];
+    fill_limiters(limiters, 0.7);
     plasma_Design design = {
       .ring = design_of(&tokamak).ring,
       .coils = {.data = coils, .size = 2},
@@ -454,20 +418,16 @@ static void test_the_first_bad_string_is_named(void) {
     {{STRING(2, -1)}, 1, 0},
     {{STRING(0, 2)}, 1, 0},
     {{STRING(2, 3), STRING(3, 2)}, 2, 1},
-    {{STRING(0, 1), STRING(2, 3)}, 2, ACCEPTED},
   };
-  for (size_t i = 0; i < sizeof cases / sizeof cases[0]; i++) {
-    Tokamak tokamak = exact_tokamak();
-    plasma_Design design = design_of(&tokamak);
+  Tokamak tokamak = exact_tokamak();
+  plasma_Design design = design_of(&tokamak);
+  for (size_t i = 0; i < COUNT(cases); i++) {
     design.strings = (plasma_CoilStringList){.data = cases[i].strings, .size = cases[i].count};
-    if (cases[i].named == ACCEPTED) {
-      plasma_Machine machine = build(design);
-      plasma_drop_Machine(&machine);
-    } else {
-      plasma_Problem problem = refusal_of(design);
-      EXPECT(problem.kind == plasma_Problem_bad_string && problem.bad_string == cases[i].named);
-    }
+    EXPECT_PROBLEM(refusal_of(design), bad_string, cases[i].named);
   }
+
+  design.strings = (plasma_CoilStringList){.data = (plasma_CoilString[]){STRING(0, 1), STRING(2, 3)}, .size = 2};
+  expect_accepted(design);
 }
 
 static void ask_steadily(void *context, int64_t tick, plasma_F64Slice readings, plasma_MutableF64Slice volts) {
@@ -542,9 +502,9 @@ static void test_a_pair_rides_through_a_shallow_or_short_sag(void) {
     {40, 0, true, 48e-3, 53e-3},
     {100, 0, false, 37e-3, 41e-3},
   };
-  for (size_t i = 0; i < sizeof cases / sizeof cases[0]; i++) {
+  for (size_t i = 0; i < COUNT(cases); i++) {
     plasma_Report report = run_sagging_pair(SAGS({2, 200, cases[i].ticks, cases[i].share}));
-    double found = cases[i].is_held ? farthest_height(report) : last_sample(report).time;
+    double found = cases[i].is_held ? farthest_height(report, 0) : last_sample(report).time;
     EXPECT(report.contact.is_some != cases[i].is_held && cases[i].from <= found && found <= cases[i].to);
     expect_reached(report, UPPER_CONTROL, plasma_Limit_sag, 20e-3, 21e-3);
     for (size_t k = 0; k < report.limits.size; k++) EXPECT(report.limits.data[k].coil == UPPER_CONTROL);
@@ -556,7 +516,7 @@ static void test_a_pair_rides_through_a_shallow_or_short_sag(void) {
 static void test_a_sag_that_cuts_nothing_changes_nothing(void) {
   plasma_Sag sags[] = {{2, 0, 2000, 1}, {2, 300, 0, 0}, {2, 2000, 10, 0}, {0, 0, 2000, 0}, {2, INT64_MAX, INT64_MAX, 0}};
   plasma_Report report = run_sagging_pair(NO_SAGS);
-  for (size_t i = 0; i < sizeof sags / sizeof sags[0]; i++) expect_same_report(run_sagging_pair(SAGS(sags[i])), report);
+  for (size_t i = 0; i < COUNT(sags); i++) expect_same_report(run_sagging_pair(SAGS(sags[i])), report);
   plasma_drop_Report(&report);
 }
 
@@ -564,14 +524,13 @@ static void test_the_first_bad_sag_is_named(const plasma_Machine *machine) {
   plasma_Sag sound = {2, 0, 10, 0.5};
   plasma_Sag bad[] = {{4, 0, 10, 0.5}, {-1, 0, 10, 0.5}, {2, -1, 10, 0.5}, {2, 0, -1, 0.5},
                       {2, 0, 10, -0.1}, {2, 0, 10, 1.1}, {2, 0, 10, NAN}};
-  for (size_t i = 0; i < sizeof bad / sizeof bad[0]; i++) {
+  for (size_t i = 0; i < COUNT(bad); i++) {
     for (int named = 0; named <= 1; named++) {
       int calls = 0;
       plasma_Scenario scenario = standard_scenario();
       scenario.sags = named == 0 ? SAGS(bad[i]) : SAGS(sound, bad[i]);
-      plasma_ReportOrProblem refused = plasma_run(machine, &scenario, count_calls, &calls);
-      EXPECT(refused.kind == plasma_ReportOrProblem_failed && refused.failed.kind == plasma_Problem_bad_sag);
-      EXPECT(refused.failed.bad_sag == named && calls == 0);
+      EXPECT_PROBLEM(failure_of(machine, scenario, count_calls, &calls), bad_sag, named);
+      EXPECT(calls == 0);
     }
   }
 }
@@ -619,15 +578,13 @@ static double seconds_to_contact(int count) {
   design.ring.center.z = 1e-3;
   design.wall = (plasma_WallSegmentList){.data = calloc(count, sizeof(plasma_WallSegment)), .size = count};
   fill_wall(design.wall.data, count);
-  plasma_Machine machine = build(design);
-  free(design.wall.data);
 
   plasma_Scenario idle = {.tick_seconds = 1e-5, .ticks = 100000, .steps_per_tick = 1, .delay_ticks = INT64_MAX};
-  plasma_Report report = run(&machine, idle, ask_wildly, NULL);
+  plasma_Report report = run_design(design, idle, do_nothing, NULL);
   EXPECT(report.contact.is_some && report.contact.value.segment == count / 4);
   double seconds = last_sample(report).time;
   plasma_drop_Report(&report);
-  plasma_drop_Machine(&machine);
+  free(design.wall.data);
   return seconds;
 }
 
@@ -742,7 +699,7 @@ static void test_sensors_close_to_a_coil_read_its_true_field(void) {
     {solenoid(0.16, 0, 0.05, 3, 1e4), probe(0.215, 0, M_PI / 2), -0.00924},
     {standard_tokamak().coils[UPPER_SHAPING], probe(0.923, 1, M_PI / 2), 0.408},
   };
-  for (size_t i = 0; i < sizeof cases / sizeof cases[0]; i++) {
+  for (size_t i = 0; i < COUNT(cases); i++) {
     EXPECT(fabs(first_reading(&cases[i].coil, 1, 0, cases[i].measures) / cases[i].reading - 1) <= 0.005);
   }
 }
@@ -752,9 +709,10 @@ static void test_a_solenoid_has_its_true_inductance(void) {
     {solenoid(0.16, 0, 0.05, 3, 0), 2.156},
     {solenoid(0.15, 0, 0.2, 2, 0), 2.19},
   };
-  for (size_t i = 0; i < sizeof cases / sizeof cases[0]; i++) {
+  for (size_t i = 0; i < COUNT(cases); i++) {
     Tokamak tokamak;
-    plasma_WallSegment limiters[] = {{.from = {0.9, 0.7}, .to = {1.1, 0.7}}, {.from = {0.9, -0.7}, .to = {1.1, -0.7}}};
+    plasma_WallSegment limiters[2];
+    fill_limiters(limiters, 0.7);
     plasma_Design design = with_wall(&tokamak, limiters, 2);
     design.ring.current = 0, design.sensors.size = 0, design.coils.size = 1;
     tokamak.coils[0] = tokamak.coils[1] = cases[i].coil;
@@ -764,8 +722,7 @@ static void test_a_solenoid_has_its_true_inductance(void) {
     plasma_drop_Report(&report);
 
     design.coils.size = 2;
-    plasma_Problem twice = refusal_of(design);
-    EXPECT(twice.kind == plasma_Problem_coil_overlaps && twice.coil_overlaps == 1);
+    EXPECT_PROBLEM(refusal_of(design), coil_overlaps, 1);
   }
 }
 
@@ -788,15 +745,13 @@ static plasma_Scenario with_changes(int count, double amperes) {
 
 static void expect_quench(const plasma_Machine *machine, plasma_Scenario scenario, int64_t tick) {
   Witness witness = {0};
-  plasma_ReportOrProblem report = plasma_run(machine, &scenario, control_and_note, &witness);
-  EXPECT(report.kind == plasma_ReportOrProblem_failed && witness.last_tick == tick - 1);
-  EXPECT(report.failed.kind == plasma_Problem_ring_current_gone && report.failed.ring_current_gone == tick);
+  plasma_Problem problem = failure_of(machine, scenario, control_and_note, &witness);
+  EXPECT_PROBLEM(problem, ring_current_gone, tick);
+  EXPECT(witness.last_tick == tick - 1);
 
   char expected[100];
   sprintf(expected, "the disturbances in tick %d leave the ring with no current, or reverse it", (int)tick);
-  plasma_Text why = plasma_explain(&report.failed);
-  EXPECT(why.size == strlen(expected) && memcmp(why.data, expected, why.size) == 0);
-  plasma_drop_Text(&why);
+  expect_explanation(problem, expected);
 }
 
 // When the ring touches the wall under the demo's controller, or INFINITY if it's held.
@@ -809,7 +764,7 @@ static double seconds_held(const plasma_Machine *machine, plasma_Scenario scenar
 
 static void test_a_run_fails_in_the_tick_that_takes_all_of_the_current(const plasma_Machine *machine) {
   const double drops[] = {-300000, -300001, -400000};
-  for (size_t i = 0; i < sizeof drops / sizeof drops[0]; i++) {
+  for (size_t i = 0; i < COUNT(drops); i++) {
     plasma_Scenario scenario = with_changes(1, drops[i]);
     expect_quench(machine, scenario, 200);
     scenario.ticks = 200;
@@ -838,10 +793,10 @@ static void test_a_ring_that_keeps_some_current_is_reported(const plasma_Machine
 
 static void test_very_close_limiters_do_not_hold_a_ring(void) {
   const struct { double limiter, start; } cases[] = {{0.40001, 1e-7}, {0.400001, 1e-8}};
-  for (size_t i = 0; i < sizeof cases / sizeof cases[0]; i++) {
-    double z = cases[i].limiter;
-    plasma_WallSegment wall[50] = {[48] = {.from = {0.9, z}, .to = {1.1, z}}, {.from = {0.9, -z}, .to = {1.1, -z}}};
+  for (size_t i = 0; i < COUNT(cases); i++) {
+    plasma_WallSegment wall[50];
     fill_wall(wall, SEGMENT_COUNT);
+    fill_limiters(wall + SEGMENT_COUNT, cases[i].limiter);
     Tokamak tokamak;
     plasma_Design design = with_wall(&tokamak, wall, 50);
     design.ring.center.z = cases[i].start;
@@ -867,13 +822,13 @@ static void test_a_box_may_be_given_as_its_four_sides(void) {
   fill_box(wall);
   plasma_Machine machine = build(with_wall(&tokamak, wall, 4));
   plasma_Report report = run(&machine, standard_scenario(), control, &(Controller){0});
-  EXPECT(!report.contact.is_some && 32e-3 <= farthest_height(report) && farthest_height(report) <= 39e-3);
+  EXPECT(!report.contact.is_some && 32e-3 <= farthest_height(report, 0) && farthest_height(report, 0) <= 39e-3);
   expect_lost_to_the_top(&machine);
   plasma_drop_Report(&report);
   plasma_drop_Machine(&machine);
 
   wall[4] = wall[1];
-  EXPECT(overlap_in(wall, 5) == 4);
+  EXPECT_PROBLEM(refusal_of(with_wall(&tokamak, wall, 5)), wall_segment_overlaps, 4);
 }
 
 static void test_very_long_sides_are_quick_to_build(void) {

@@ -129,9 +129,11 @@ static inline plasma_CoilState coil_in(plasma_Report report, size_t sample, int 
   return report.samples.data[sample].coils.data[coil];
 }
 
-static inline double farthest_height(plasma_Report report) {
+static inline double farthest_height(plasma_Report report, size_t first_sample) {
   double farthest = 0;
-  for (size_t n = 0; n < report.samples.size; n++) farthest = fmax(farthest, fabs(report.samples.data[n].height));
+  for (size_t n = first_sample; n < report.samples.size; n++) {
+    farthest = fmax(farthest, fabs(report.samples.data[n].height));
+  }
   return farthest;
 }
 
