@@ -167,22 +167,31 @@ static inline bool show_one_circuit(plasma_CoilState a, plasma_CoilState b) {
          (!a.output.limit.is_some || a.output.limit.value == b.output.limit.value);
 }
 
-// Frees `found`.
+static inline void expect_same_sample(plasma_Sample found, plasma_Sample expected) {
+  EXPECT(found.time == expected.time && found.height == expected.height);
+  EXPECT(found.coils.size == expected.coils.size && found.readings.size == expected.readings.size);
+  for (size_t c = 0; c < found.coils.size; c++) {
+    plasma_CoilState a = found.coils.data[c], b = expected.coils.data[c];
+    EXPECT(show_one_circuit(a, b) && a.is_tripped == b.is_tripped);
+    EXPECT(a.temperature == b.temperature && a.peak_temperature == b.peak_temperature);
+  }
+  for (size_t i = 0; i < found.readings.size; i++) EXPECT(found.readings.data[i] == expected.readings.data[i]);
+}
+
+// Compares every field, and frees `found`.
 static inline void expect_same_report(plasma_Report found, plasma_Report expected) {
   EXPECT(found.samples.size == expected.samples.size && found.steps_per_tick == expected.steps_per_tick);
   EXPECT(found.contact.is_some == expected.contact.is_some && found.limits.size == expected.limits.size);
+  if (found.contact.is_some) {
+    plasma_Contact a = found.contact.value, b = expected.contact.value;
+    EXPECT(a.segment == b.segment && a.height == b.height);
+  }
   for (size_t i = 0; i < found.limits.size; i++) {
     plasma_LimitReached a = found.limits.data[i], b = expected.limits.data[i];
     EXPECT(a.coil == b.coil && a.limit == b.limit && a.first_sample == b.first_sample);
     EXPECT(a.last_sample == b.last_sample && a.sample_count == b.sample_count);
   }
-  for (size_t n = 0; n < found.samples.size; n++) {
-    EXPECT(found.samples.data[n].height == expected.samples.data[n].height);
-    for (int c = 0; c < COIL_COUNT; c++) {
-      plasma_CoilState a = coil_in(found, n, c), b = coil_in(expected, n, c);
-      EXPECT(show_one_circuit(a, b) && a.temperature == b.temperature);
-    }
-  }
+  for (size_t n = 0; n < found.samples.size; n++) expect_same_sample(found.samples.data[n], expected.samples.data[n]);
   plasma_drop_Report(&found);
 }
 
