@@ -600,57 +600,52 @@ static void test_a_long_run(const plasma_Machine *machine) {
   plasma_drop_Report(&report);
 }
 
-typedef struct { double seconds, last_current; } Ramp;
+enum { RAMP_TICKS = 200000 };
 
-// Lowers the ring's current by 1/8 A in each tick, with a disturbance for each tick. Either they
-// all last and add up, or each lasts one tick and gives the whole drop so far.
-static Ramp ramp_down(const plasma_Machine *machine, bool is_cumulative) {
-  enum { TICKS = 200000 };
-  plasma_Scenario scenario = standard_scenario();
-  scenario.ticks = TICKS;
-  scenario.disturbances = (plasma_DisturbanceList){.data = calloc(TICKS, sizeof(plasma_Disturbance)), .size = TICKS};
-  for (int n = 0; n < TICKS; n++) {
-    scenario.disturbances.data[n] = (plasma_Disturbance){
-      .first_tick = n, .ticks = is_cumulative ? INT64_MAX : 1, .extra_current = -0.125 * (is_cumulative ? 1 : n + 1),
-    };
+// A ramp has a disturbance or a sag for each tick. In a waveform each lasts one tick, and in a staircase they all last.
+enum { WAVEFORM, STAIRCASE };
+
+// Expects both forms to hold the ring alike, and the staircase to take under ten times as long. The caller frees the
+// report.
+static plasma_Report run_ramp(const plasma_Machine *machine, plasma_Scenario forms[2]) {
+  plasma_Report reports[2];
+  clock_t spent[2];
+  for (int form = WAVEFORM; form <= STAIRCASE; form++) {
+    forms[form].ticks = RAMP_TICKS;
+    clock_t start = clock();
+    reports[form] = run(machine, forms[form], control, &(Controller){0});
+    spent[form] = clock() - start;
   }
-
-  clock_t start = clock();
-  plasma_Report report = run(machine, scenario, control, &(Controller){0});
-  Ramp ramp = {(double)(clock() - start) / CLOCKS_PER_SEC, last_sample(report).coils.data[UPPER_SHAPING].current};
-  EXPECT(!report.contact.is_some);
-  plasma_drop_Report(&report);
-  free(scenario.disturbances.data);
-  return ramp;
+  EXPECT(!reports[WAVEFORM].contact.is_some && spent[STAIRCASE] < 10 * spent[WAVEFORM]);
+  expect_same_report(reports[STAIRCASE], reports[WAVEFORM]);
+  return reports[WAVEFORM];
 }
 
+// The ring's current falls by 1/8 A in each tick.
 static void test_disturbances_that_pile_up_stay_quick(const plasma_Machine *machine) {
-  Ramp waveform = ramp_down(machine, false), staircase = ramp_down(machine, true);
-  EXPECT(staircase.last_current == waveform.last_current);
-  EXPECT(staircase.seconds < 10 * waveform.seconds);
-}
-
-// A dip that deepens, with a sag for each tick. Either they all last, or each lasts one tick.
-static Ramp sag_down(const plasma_Machine *machine, int64_t length) {
-  enum { TICKS = 200000 };
-  plasma_Scenario scenario = standard_scenario();
-  scenario.ticks = TICKS;
-  scenario.sags = (plasma_SagList){.data = calloc(TICKS, sizeof(plasma_Sag)), .size = TICKS};
-  for (int n = 0; n < TICKS; n++) scenario.sags.data[n] = (plasma_Sag){UPPER_CONTROL, n, length, 1 - (double)n / TICKS};
-
-  clock_t start = clock();
-  plasma_Report report = run(machine, scenario, control, &(Controller){0});
-  Ramp ramp = {(double)(clock() - start) / CLOCKS_PER_SEC, last_sample(report).coils.data[UPPER_CONTROL].current};
-  EXPECT(!report.contact.is_some && has_reached(report, UPPER_CONTROL, plasma_Limit_sag));
+  static plasma_Disturbance drops[2][RAMP_TICKS];
+  for (int n = 0; n < RAMP_TICKS; n++) {
+    drops[WAVEFORM][n] = (plasma_Disturbance){.first_tick = n, .ticks = 1, .extra_current = -0.125 * (n + 1)};
+    drops[STAIRCASE][n] = (plasma_Disturbance){.first_tick = n, .ticks = INT64_MAX, .extra_current = -0.125};
+  }
+  plasma_Scenario forms[] = {standard_scenario(), standard_scenario()};
+  for (int i = 0; i < 2; i++) forms[i].disturbances = (plasma_DisturbanceList){.data = drops[i], .size = RAMP_TICKS};
+  plasma_Report report = run_ramp(machine, forms);
   plasma_drop_Report(&report);
-  free(scenario.sags.data);
-  return ramp;
 }
 
+// A supply's dip deepens in each tick.
 static void test_sags_that_pile_up_stay_quick(const plasma_Machine *machine) {
-  Ramp waveform = sag_down(machine, 1), staircase = sag_down(machine, INT64_MAX);
-  EXPECT(staircase.last_current == waveform.last_current);
-  EXPECT(staircase.seconds < 10 * waveform.seconds);
+  static plasma_Sag dips[2][RAMP_TICKS];
+  for (int n = 0; n < RAMP_TICKS; n++) {
+    dips[WAVEFORM][n] = dips[STAIRCASE][n] = (plasma_Sag){UPPER_CONTROL, n, 1, 1 - (double)n / RAMP_TICKS};
+    dips[STAIRCASE][n].ticks = INT64_MAX;
+  }
+  plasma_Scenario forms[] = {standard_scenario(), standard_scenario()};
+  for (int i = 0; i < 2; i++) forms[i].sags = (plasma_SagList){.data = dips[i], .size = RAMP_TICKS};
+  plasma_Report report = run_ramp(machine, forms);
+  EXPECT(has_reached(report, UPPER_CONTROL, plasma_Limit_sag));
+  plasma_drop_Report(&report);
 }
 
 // A coil like the shaping coils, with 400 turns.
