@@ -3,9 +3,10 @@
 set -eu
 
 stet build --lib c plasma.stet -o dist/c
+cc="cc -O2 -Wall -Wextra -Werror -iquote dist/c"
+$cc -c dist/c/plasma_rt.c -o dist/plasma_rt.o
 compile() {
-  cc -O2 -Wall -Wextra -Werror -iquote dist/c "$1" dist/c/plasma_rt.c dist/c/libplasma.a \
-    -pthread -lm -o "dist/$2"
+  $cc "$1" dist/plasma_rt.o dist/c/libplasma.a -pthread -lm -o "dist/$2"
 }
 
 compile hosts/c/demo.c demo
@@ -14,8 +15,11 @@ diff hosts/c/demo.txt dist/demo.txt
 dist/demo --csv > dist/demo.csv
 test "$(wc -l < dist/demo.csv)" -eq 2002
 
-compile hosts/c/tests.c tests
-dist/tests
+for subject in hosts/c/tests.c hosts/c/tests/*.c; do
+  echo "$subject"
+  compile "$subject" tests
+  dist/tests
+done
 
 # The README's example, as it's written.
 sed -n '/^```c$/,/^```$/p' README.md | sed '1d;$d' > dist/level.c

@@ -3,71 +3,6 @@
 #include <time.h>
 #include "tests/helpers.h"
 
-typedef struct { Controller controller; int64_t calls; double seen[2000][SENSOR_COUNT]; } Recorder;
-
-static void record(void *context, int64_t tick, plasma_F64Slice readings, plasma_MutableF64Slice volts) {
-  Recorder *recorder = context;
-  EXPECT(readings.size == SENSOR_COUNT && volts.size == COIL_COUNT && tick == 40 + recorder->calls);
-  memcpy(recorder->seen[recorder->calls++], readings.data, sizeof recorder->seen[0]);
-  control(&recorder->controller, tick, readings, volts);
-}
-
-static void test_readings_are_delayed_and_stop_at_contact(const plasma_Machine *machine) {
-  static Recorder recorder;
-  plasma_Report report = run(machine, late_scenario(), record, &recorder);
-  EXPECT(report.contact.is_some && last_sample(report).height == report.contact.value.height);
-  EXPECT(recorder.calls > 0 && recorder.calls == (int64_t)report.samples.size - 1 - 40);
-  for (int64_t n = 0; n < recorder.calls; n++) {
-    EXPECT(memcmp(recorder.seen[n], report.samples.data[n].readings.data, sizeof recorder.seen[n]) == 0);
-  }
-  plasma_drop_Report(&report);
-}
-
-static void test_noise_is_fresh_in_each_sample(const plasma_Machine *machine) {
-  enum { SAMPLES = 10001 };
-  plasma_Scenario scenario = standard_scenario();
-  scenario.ticks = SAMPLES - 1;
-  plasma_Report report = run(machine, scenario, control, &(Controller){0});
-  EXPECT(report.samples.size == SAMPLES);
-
-  static double errors[SAMPLES];
-  double mean = 0, squares = 0, products = 0;
-  for (int n = 0; n < SAMPLES; n++) {
-    errors[n] = report.samples.data[n].readings.data[HEIGHT_SENSOR] - report.samples.data[n].height;
-    mean += errors[n] / SAMPLES;
-  }
-  for (int n = 0; n < SAMPLES; n++) {
-    squares += (errors[n] - mean) * (errors[n] - mean);
-    if (n > 0) products += (errors[n] - mean) * (errors[n - 1] - mean);
-  }
-  EXPECT(fabs(sqrt(squares / SAMPLES) / 1e-4 - 1) <= 0.05 && fabs(products / squares) <= 0.05);
-  plasma_drop_Report(&report);
-}
-
-static void ask_wildly(void *context, int64_t tick, plasma_F64Slice readings, plasma_MutableF64Slice volts) {
-  (void)context, (void)readings;
-  const double requests[] = {INFINITY, -INFINITY, NAN, -1e308, 1e308, 5e-324};
-  for (size_t c = 0; c < volts.size; c++) volts.data[c] = requests[tick / 4 % 6];
-}
-
-static void test_supplies_and_trips_hold_against_any_request(void) {
-  Tokamak tokamak = standard_tokamak();
-  tokamak.coils[UPPER_CONTROL].thermal.heat_capacity = 0.1;
-  plasma_Report report = run_design(design_of(&tokamak), standard_scenario(), ask_wildly, NULL);
-  for (size_t n = 1; n < report.samples.size; n++) {
-    for (int c = 0; c < COIL_COUNT; c++) {
-      plasma_Supply supply = tokamak.coils[c].supply;
-      plasma_CoilState before = coil_in(report, n - 1, c), now = coil_in(report, n, c);
-      EXPECT(supply.min_voltage <= now.output.voltage && now.output.voltage <= supply.max_voltage);
-      EXPECT(fabs(now.output.voltage - before.output.voltage) <= supply.slew_rate * TICK_SECONDS);
-      if (before.is_tripped) EXPECT(now.is_tripped && now.output.voltage == 0);
-    }
-  }
-  EXPECT(last_sample(report).coils.data[UPPER_CONTROL].is_tripped);
-  EXPECT(!last_sample(report).coils.data[LOWER_CONTROL].is_tripped);
-  plasma_drop_Report(&report);
-}
-
 static void test_bad_input_is_explained(const plasma_Machine *machine) {
   Tokamak tokamak = standard_tokamak();
   tokamak.coils[LOWER_CONTROL].center.r = 1;
@@ -219,44 +154,6 @@ static void test_a_very_long_tick_is_refused_until_its_steps_are_asked_for(const
   plasma_Report report = run(machine, scenario, count_calls, &calls);
   EXPECT(report.steps_per_tick == scenario.steps_per_tick && calls == 1);
   plasma_drop_Report(&report);
-}
-
-static void raise_and_reverse(void *context, int64_t tick, plasma_F64Slice readings, plasma_MutableF64Slice volts) {
-  (void)context, (void)readings;
-  volts.data[UPPER_CONTROL] = tick < 10 ? 100 : -20;
-}
-
-static void test_a_current_limit_ramps_its_supply_to_zero(void) {
-  Tokamak tokamak = standard_tokamak();
-  tokamak.coils[UPPER_CONTROL].supply.slew_rate = 3e5;
-  tokamak.coils[UPPER_CONTROL].supply.current_limit = amperes(500);
-  plasma_Design design = design_of(&tokamak);
-  design.ring.current = 0;
-  plasma_Scenario scenario = standard_scenario();
-  scenario.delay_ticks = scenario.disturbances.size = 0;
-  plasma_Report report = run_design(design, scenario, raise_and_reverse, NULL);
-
-  const double volts[] = {0, 30, 60, 90, 100, 100, 100, 70, 40, 10, 0, -20};
-  for (size_t n = 1; n <= 11; n++) {
-    plasma_Output output = coil_in(report, n, UPPER_CONTROL).output;
-    EXPECT(fabs(output.voltage - volts[n]) < 1e-9);
-    if (n <= 3) EXPECT(output.limit.is_some && output.limit.value == plasma_Limit_slew_rate);
-    else if (7 <= n && n <= 10) EXPECT(output.limit.is_some && output.limit.value == plasma_Limit_current_limit);
-    else EXPECT(!output.limit.is_some);
-  }
-  EXPECT(fabs(coil_in(report, 5, UPPER_CONTROL).current - 446) < 1);
-  EXPECT(fabs(coil_in(report, 6, UPPER_CONTROL).current - 554) < 1);
-  EXPECT(fabs(coil_in(report, 8, UPPER_CONTROL).current - 648) < 1);
-  plasma_drop_Report(&report);
-}
-
-static void test_a_current_limit_has_to_be_above_zero(void) {
-  const double limits[] = {0, -1, NAN};
-  for (int i = 0; i < 3; i++) {
-    Tokamak tokamak = standard_tokamak();
-    tokamak.coils[UPPER_CONTROL].supply.current_limit = amperes(limits[i]);
-    EXPECT_PROBLEM(refusal_of(design_of(&tokamak)), bad_supply, UPPER_CONTROL);
-  }
 }
 
 static void control_apart(void *context, int64_t tick, plasma_F64Slice readings, plasma_MutableF64Slice volts) {
@@ -428,111 +325,6 @@ static void test_the_first_bad_string_is_named(void) {
 
   design.strings = (plasma_CoilStringList){.data = (plasma_CoilString[]){STRING(0, 1), STRING(2, 3)}, .size = 2};
   expect_accepted(design);
-}
-
-static void ask_steadily(void *context, int64_t tick, plasma_F64Slice readings, plasma_MutableF64Slice volts) {
-  (void)tick, (void)readings;
-  memcpy(volts.data, context, COIL_COUNT * sizeof(double));
-}
-
-// A run whose ring has no current and no push, with steady requests for the control coils.
-static plasma_Report run_idle(Tokamak tokamak, int64_t ticks, int64_t delay, double upper, double lower,
-                              plasma_SagList sags) {
-  plasma_Design design = design_of(&tokamak);
-  design.ring.current = 0;
-  plasma_Scenario scenario = standard_scenario();
-  scenario.ticks = ticks, scenario.delay_ticks = delay, scenario.disturbances.size = 0, scenario.sags = sags;
-  return run_design(design, scenario, ask_steadily, (double[]){0, 0, upper, lower});
-}
-
-static void test_a_sag_cuts_one_supply_for_its_ticks(void) {
-  Tokamak tokamak = exact_tokamak();
-  plasma_Report report = run_idle(tokamak, 8, 0, 80, -80, SAGS({2, 3, 3, 0.5}));
-  const double volts[] = {0, 80, 80, 80, 50, 50, 50, 80, 80};
-  for (size_t n = 1; n <= 8; n++) {
-    plasma_Output output = coil_in(report, n, UPPER_CONTROL).output;
-    EXPECT(output.voltage == volts[n] && output.request == 80 && coil_in(report, n, LOWER_CONTROL).output.voltage == -80);
-  }
-  EXPECT(report.limits.size == 1 && is_listed(report.limits.data[0], plasma_Limit_sag, 3, 4, 6));
-  plasma_drop_Report(&report);
-
-  report = run_idle(tokamak, 8, 0, 50, -80, NO_SAGS);
-  expect_same_report(run_idle(tokamak, 8, 0, 50, -80, SAGS({2, 3, 3, 0.5})), report);
-  plasma_drop_Report(&report);
-}
-
-static void test_the_deepest_sag_counts_in_either_order(void) {
-  Tokamak tokamak = exact_tokamak();
-  tokamak.coils[UPPER_CONTROL].supply.min_voltage = -60;
-  plasma_Report report = run_idle(tokamak, 9, 0, -80, 0, SAGS({2, 4, 2, 0.25}, {2, 2, 6, 0.5}));
-  const double volts[] = {0, -60, -60, -30, -30, -15, -15, -30, -30, -60};
-  for (size_t n = 1; n <= 9; n++) EXPECT(coil_in(report, n, UPPER_CONTROL).output.voltage == volts[n]);
-  EXPECT(report.limits.size == 2 && is_listed(report.limits.data[0], plasma_Limit_min_voltage, 3, 1, 9));
-  EXPECT(is_listed(report.limits.data[1], plasma_Limit_sag, 6, 3, 8));
-  expect_same_report(run_idle(tokamak, 9, 0, -80, 0, SAGS({2, 2, 6, 0.5}, {2, 4, 2, 0.25})), report);
-  plasma_drop_Report(&report);
-}
-
-static void test_a_sag_acts_before_the_first_call(void) {
-  Tokamak tokamak = exact_tokamak();
-  tokamak.coils[UPPER_CONTROL].start_current = 100;
-  plasma_Report report = run_idle(tokamak, 2000, 5000, 0, 0, SAGS({2, 0, 9999, 0.01}));
-  plasma_Output start = coil_in(report, 0, UPPER_CONTROL).output;
-  EXPECT(report.samples.size == 2001 && start.voltage == 2 && !start.limit.is_some);
-  for (size_t n = 1; n <= 2000; n++) {
-    plasma_Output output = coil_in(report, n, UPPER_CONTROL).output;
-    EXPECT(output.request == 2 && output.voltage == 1 && output.limit.is_some && output.limit.value == plasma_Limit_sag);
-  }
-  EXPECT(fabs(coil_in(report, 2000, UPPER_CONTROL).current / 50 - 1) <= 0.01);
-  plasma_drop_Report(&report);
-}
-
-static plasma_Report run_sagging_pair(plasma_SagList sags) {
-  Tokamak tokamak = exact_tokamak();
-  plasma_Scenario scenario = standard_scenario();
-  scenario.sags = sags;
-  return run_pair(paired_design_of(&tokamak), scenario);
-}
-
-static void test_a_pair_rides_through_a_shallow_or_short_sag(void) {
-  // The range is of how far a held ring moves, or of when another is lost.
-  struct { int64_t ticks; double share; bool is_held; double from, to; } cases[] = {
-    {500, 0.5, true, 22e-3, 24e-3},
-    {500, 0.25, false, 41e-3, 45e-3},
-    {40, 0, true, 48e-3, 53e-3},
-    {100, 0, false, 37e-3, 41e-3},
-  };
-  for (size_t i = 0; i < COUNT(cases); i++) {
-    plasma_Report report = run_sagging_pair(SAGS({2, 200, cases[i].ticks, cases[i].share}));
-    double found = cases[i].is_held ? farthest_height(report, 0) : last_sample(report).time;
-    EXPECT(report.contact.is_some != cases[i].is_held && cases[i].from <= found && found <= cases[i].to);
-    expect_reached(report, UPPER_CONTROL, plasma_Limit_sag, 20e-3, 21e-3);
-    for (size_t k = 0; k < report.limits.size; k++) EXPECT(report.limits.data[k].coil == UPPER_CONTROL);
-    expect_same_report(run_sagging_pair(SAGS({3, 200, cases[i].ticks, cases[i].share})), report);
-    plasma_drop_Report(&report);
-  }
-}
-
-static void test_a_sag_that_cuts_nothing_changes_nothing(void) {
-  plasma_Sag sags[] = {{2, 0, 2000, 1}, {2, 300, 0, 0}, {2, 2000, 10, 0}, {0, 0, 2000, 0}, {2, INT64_MAX, INT64_MAX, 0}};
-  plasma_Report report = run_sagging_pair(NO_SAGS);
-  for (size_t i = 0; i < COUNT(sags); i++) expect_same_report(run_sagging_pair(SAGS(sags[i])), report);
-  plasma_drop_Report(&report);
-}
-
-static void test_the_first_bad_sag_is_named(const plasma_Machine *machine) {
-  plasma_Sag sound = {2, 0, 10, 0.5};
-  plasma_Sag bad[] = {{4, 0, 10, 0.5}, {-1, 0, 10, 0.5}, {2, -1, 10, 0.5}, {2, 0, -1, 0.5},
-                      {2, 0, 10, -0.1}, {2, 0, 10, 1.1}, {2, 0, 10, NAN}};
-  for (size_t i = 0; i < COUNT(bad); i++) {
-    for (int named = 0; named <= 1; named++) {
-      int calls = 0;
-      plasma_Scenario scenario = standard_scenario();
-      scenario.sags = named == 0 ? SAGS(bad[i]) : SAGS(sound, bad[i]);
-      EXPECT_PROBLEM(failure_of(machine, scenario, count_calls, &calls), bad_sag, named);
-      EXPECT(calls == 0);
-    }
-  }
 }
 
 typedef struct { const plasma_Machine *machine; uint64_t seed; double last_height; } Job;
@@ -841,9 +633,6 @@ static void test_very_long_sides_are_quick_to_build(void) {
 
 int main(void) {
   plasma_Machine machine = standard_machine();
-  test_readings_are_delayed_and_stop_at_contact(&machine);
-  test_noise_is_fresh_in_each_sample(&machine);
-  test_supplies_and_trips_hold_against_any_request();
   test_bad_input_is_explained(&machine);
   test_a_wall_that_is_given_again_in_halves_is_refused();
   test_segments_may_meet_cross_or_run_side_by_side();
@@ -853,8 +642,6 @@ int main(void) {
   test_a_poor_conductor_adds_no_steps();
   test_a_ring_with_no_balance_is_lost_at_once();
   test_a_very_long_tick_is_refused_until_its_steps_are_asked_for(&machine);
-  test_a_current_limit_ramps_its_supply_to_zero();
-  test_a_current_limit_has_to_be_above_zero();
   test_a_pair_holds_the_ring_as_one_circuit();
   test_a_drop_in_the_ring_induces_nothing_in_a_pair();
   test_one_hot_coil_turns_a_pair_off();
@@ -862,12 +649,6 @@ int main(void) {
   test_a_string_starts_steady_and_each_coil_has_its_own_heat();
   test_a_string_has_the_inductance_between_its_coils();
   test_the_first_bad_string_is_named();
-  test_a_sag_cuts_one_supply_for_its_ticks();
-  test_the_deepest_sag_counts_in_either_order();
-  test_a_sag_acts_before_the_first_call();
-  test_a_pair_rides_through_a_shallow_or_short_sag();
-  test_a_sag_that_cuts_nothing_changes_nothing();
-  test_the_first_bad_sag_is_named(&machine);
   test_an_endless_run_stops_at_a_heap_limit(&machine);
   test_threads_share_a_machine(&machine);
   test_a_finer_wall_gives_the_same_motion();
