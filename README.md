@@ -165,7 +165,7 @@ On one core, with 4 coils and 2 sensors:
 
 A long segment counts as its pieces. A box like the demo's vessel has 24.
 
-A disturbance that changes in every tick makes such a run take nearly twice as long. Those million samples take 340 MB. Running out of memory ends the process, unless the call is inside `plasma_TRY`, as one is in hosts/c/tests.c.
+A disturbance that changes in every tick makes such a run take nearly twice as long. Those million samples take 340 MB. Running out of memory ends the process, unless the call is inside `plasma_TRY`, as one is in hosts/c/tests/load.c.
 
 ## What's proved
 These hold for every run that returns a report, whatever your controller asks for and whatever the sags are. A string's supply is its lead's throughout.

@@ -15,7 +15,7 @@ diff hosts/c/demo.txt dist/demo.txt
 dist/demo --csv > dist/demo.csv
 test "$(wc -l < dist/demo.csv)" -eq 2002
 
-for subject in hosts/c/tests.c hosts/c/tests/*.c; do
+for subject in hosts/c/tests/*.c; do
   echo "$subject"
   compile "$subject" tests
   dist/tests
