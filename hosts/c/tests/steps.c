@@ -68,7 +68,7 @@ static void test_the_demo_gets_the_steps_that_it_asks_for(void) {
   }
 }
 
-static void test_a_poor_conductor_adds_no_steps(void) {
+static void test_a_poor_conductor_in_the_wall_adds_no_steps(void) {
   plasma_WallSegment wall[49];
   fill_wall(wall, SEGMENT_COUNT);
   wall[48] = (plasma_WallSegment){{0.5, 0}, {0.5, 0.2}, 0.01, 1e6};
@@ -106,13 +106,40 @@ static void test_a_very_long_tick_is_refused_until_its_steps_are_asked_for(const
   plasma_drop_Report(&report);
 }
 
+static int64_t steps_taken(plasma_Design design) {
+  plasma_Report report = run_design(design, standard_scenario(), do_nothing, NULL);
+  int64_t steps = report.steps_per_tick;
+  plasma_drop_Report(&report);
+  return steps;
+}
+
+static void test_a_coil_of_high_resistance_adds_steps_unless_it_is_left_out(void) {
+  Tokamak tokamak = standard_tokamak();
+  plasma_Design design = design_of(&tokamak);
+  tokamak.coils[UPPER_CONTROL].resistance = 10;
+  EXPECT(steps_taken(design) == 128);
+
+  tokamak.coils[UPPER_CONTROL].resistance = 1000;
+  plasma_Machine machine = build(design);
+  plasma_Scenario scenario = standard_scenario();
+  EXPECT_PROBLEM(failure_of(&machine, scenario, do_nothing, NULL), too_few_steps, 12704);
+  scenario.ticks = 0;
+  EXPECT_PROBLEM(failure_of(&machine, scenario, do_nothing, NULL), too_few_steps, 12704);
+  plasma_drop_Machine(&machine);
+
+  tokamak.coils[UPPER_CONTROL] = tokamak.coils[LOWER_CONTROL];
+  design.coils.size = 3;
+  EXPECT(steps_taken(design) == 2);
+}
+
 int main(void) {
   plasma_Machine machine = standard_machine();
   test_one_step_a_tick_does_not_hide_a_loss();
   test_one_step_a_tick_does_not_hide_a_swing();
   test_the_demo_gets_the_steps_that_it_asks_for();
-  test_a_poor_conductor_adds_no_steps();
+  test_a_poor_conductor_in_the_wall_adds_no_steps();
   test_a_ring_with_no_balance_is_lost_at_once();
   test_a_very_long_tick_is_refused_until_its_steps_are_asked_for(&machine);
+  test_a_coil_of_high_resistance_adds_steps_unless_it_is_left_out();
   plasma_drop_Machine(&machine);
 }

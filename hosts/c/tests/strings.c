@@ -172,6 +172,18 @@ static void test_the_first_bad_string_is_named(void) {
   expect_accepted(design);
 }
 
+static void test_a_coil_that_follows_a_lead_needs_sound_thermal_numbers_too(void) {
+  Tokamak tokamak = standard_tokamak();
+  plasma_Design design = paired_design_of(&tokamak);
+  plasma_Thermal *thermal = &tokamak.coils[LOWER_CONTROL].thermal, sound = *thermal;
+  thermal->heat_capacity = 0;
+  EXPECT_PROBLEM(refusal_of(design), bad_thermal, LOWER_CONTROL);
+
+  *thermal = sound;
+  thermal->trip_temperature = thermal->coolant_temperature;
+  EXPECT_PROBLEM(refusal_of(design), bad_thermal, LOWER_CONTROL);
+}
+
 int main(void) {
   test_a_pair_holds_the_ring_as_one_circuit();
   test_a_drop_in_the_ring_induces_nothing_in_a_pair();
@@ -180,4 +192,5 @@ int main(void) {
   test_a_string_starts_steady_and_each_coil_has_its_own_heat();
   test_a_string_has_the_inductance_between_its_coils();
   test_the_first_bad_string_is_named();
+  test_a_coil_that_follows_a_lead_needs_sound_thermal_numbers_too();
 }

@@ -63,8 +63,29 @@ static void test_a_current_limit_has_to_be_above_zero(void) {
   }
 }
 
+static void ask_too_much_in_tick_200(void *context, int64_t tick, plasma_F64Slice readings,
+                                     plasma_MutableF64Slice volts) {
+  (void)context, (void)readings;
+  if (tick == 200) volts.data[UPPER_CONTROL] = 500;
+}
+
+static void test_a_jump_to_the_wall_still_shows_what_the_supplies_switched_to(void) {
+  Tokamak tokamak = standard_tokamak();
+  plasma_Scenario scenario = standard_scenario();
+  scenario.disturbances.data = &(plasma_Disturbance){.first_tick = 200, .ticks = 1, .force = 1e6};
+  plasma_Report report = run_design(design_of(&tokamak), scenario, ask_too_much_in_tick_200, NULL);
+  EXPECT(report.contact.is_some && report.contact.value.segment == 12 && report.samples.size == 202);
+  EXPECT(fabs(last_sample(report).time - 20e-3) < 1e-12 && report.samples.data[200].time == last_sample(report).time);
+
+  plasma_Output output = coil_in(report, 201, UPPER_CONTROL).output;
+  EXPECT(output.request == 500 && output.voltage == 100);
+  EXPECT(report.limits.size == 1 && is_listed(report.limits.data[0], plasma_Limit_max_voltage, 1, 201, 201));
+  plasma_drop_Report(&report);
+}
+
 int main(void) {
   test_supplies_and_trips_hold_against_any_request();
   test_a_current_limit_ramps_its_supply_to_zero();
   test_a_current_limit_has_to_be_above_zero();
+  test_a_jump_to_the_wall_still_shows_what_the_supplies_switched_to();
 }

@@ -115,6 +115,22 @@ static void test_very_close_limiters_do_not_hold_a_ring(void) {
   }
 }
 
+static void test_limiters_do_not_change_how_long_segments_are_cut(void) {
+  Tokamak tokamak;
+  plasma_WallSegment wall[6];
+  fill_box(wall);
+  fill_limiters(wall + 4, 0.45);
+  plasma_Report open = run_design(with_wall(&tokamak, wall, 4), standard_scenario(), do_nothing, NULL);
+  plasma_Report limited = run_design(with_wall(&tokamak, wall, 6), standard_scenario(), do_nothing, NULL);
+  EXPECT(limited.contact.is_some && limited.contact.value.segment == 4);
+  EXPECT(fabs(last_sample(limited).time - 22.15e-3) < 1e-12 && limited.samples.size <= open.samples.size);
+  for (size_t n = 0; n < limited.samples.size - 1; n++) {
+    expect_same_sample(limited.samples.data[n], open.samples.data[n]);
+  }
+  plasma_drop_Report(&open);
+  plasma_drop_Report(&limited);
+}
+
 int main(void) {
   test_a_wall_that_is_given_again_in_halves_is_refused();
   test_segments_may_meet_cross_or_run_side_by_side();
@@ -122,4 +138,5 @@ int main(void) {
   test_a_box_may_be_given_as_its_four_sides();
   test_very_long_sides_are_quick_to_build();
   test_very_close_limiters_do_not_hold_a_ring();
+  test_limiters_do_not_change_how_long_segments_are_cut();
 }
