@@ -35,7 +35,7 @@ static inline void fill_limiters(plasma_WallSegment *wall, double z) {
 
 // Each is written as {coil, first tick, count, share}.
 #define SAGS(...) \
-  ((plasma_SagList){.data = (plasma_Sag[]){__VA_ARGS__}, .size = sizeof((plasma_Sag[]){__VA_ARGS__}) / sizeof(plasma_Sag)})
+  ((plasma_SagList){.data = (plasma_Sag[]){__VA_ARGS__}, .size = COUNT(((plasma_Sag[]){__VA_ARGS__}))})
 #define NO_SAGS ((plasma_SagList){0})
 
 // ---- Controllers ----
@@ -50,7 +50,8 @@ static inline void count_calls(void *context, int64_t tick, plasma_F64Slice read
   ++*(int *)context;
 }
 
-static inline void ask_for_ten_volts(void *context, int64_t tick, plasma_F64Slice readings, plasma_MutableF64Slice volts) {
+static inline void ask_for_ten_volts(void *context, int64_t tick, plasma_F64Slice readings,
+                                     plasma_MutableF64Slice volts) {
   (void)context, (void)tick, (void)readings;
   volts.data[0] = 10;
 }
@@ -72,8 +73,8 @@ static inline plasma_Machine standard_machine(void) {
   return machine;
 }
 
-static inline plasma_Report run(const plasma_Machine *machine, plasma_Scenario scenario, plasma_run_controller controller,
-                                void *context) {
+static inline plasma_Report run(const plasma_Machine *machine, plasma_Scenario scenario,
+                                plasma_run_controller controller, void *context) {
   plasma_ReportOrProblem report = plasma_run(machine, &scenario, controller, context);
   EXPECT(report.kind == plasma_ReportOrProblem_ok);
   return report.ok;
@@ -144,7 +145,9 @@ static inline const plasma_LimitReached *find_limit(plasma_Report report, int co
   return NULL;
 }
 
-static inline bool has_reached(plasma_Report report, int coil, plasma_Limit limit) { return find_limit(report, coil, limit); }
+static inline bool has_reached(plasma_Report report, int coil, plasma_Limit limit) {
+  return find_limit(report, coil, limit);
+}
 
 // The sample that first shows a limit, which has to be between two times.
 static inline size_t expect_reached(plasma_Report report, int coil, plasma_Limit limit, double from, double to) {
