@@ -4,37 +4,12 @@ import ./src/coil { CoilState, Thermal }
 import ./src/design { Design }
 import ./src/disturbances { Disturbance }
 import ./src/magnetics { Point }
+import ./src/runs { brief, causes, controlled, last_sample, push, uncontrolled }
 import ./src/sags { Sag }
 import ./src/sensors { Probe, Sensor }
 import ./src/small_machine { small_design }
 import ./src/supply { Limit, Supply }
 import ./src/wall { WallSegment }
-
-const brief = Scenario {
-  tick_seconds: 1e-4,
-  ticks: 600,
-  steps_per_tick: 1,
-  delay_ticks: 2,
-  seed: 7,
-  disturbances: [],
-}
-
-// Runs a design under a proportional-derivative controller, which drives coils 2 and 3 oppositely.
-fn controlled(design: Design, scenario: Scenario) -> Report {
-  var last: F64? = none
-  run(Machine(design), scenario, (_, readings, edit voltages) => {
-    speed = (readings[0] - (last else readings[0])) / scenario.tick_seconds
-    last = readings[0]
-    voltages[3] = 3000.0 * readings[0] + 6.0 * speed
-    voltages[2] = -voltages[3]
-  })
-}
-
-fn uncontrolled(design: Design, scenario: Scenario) -> Report {
-  run(Machine(design), scenario, (_, _, edit _) => {})
-}
-
-fn Report.end(self) -> Sample { @samples[@samples.size - 1] }
 
 fn noisy(take design: Design) -> Design {
   Design { ..design, sensors: [Sensor { measures: :height, noise: 1e-4 }] }
@@ -44,8 +19,8 @@ test "left alone, the ring runs into the wall on the side where it starts, and t
   (start, segment, height) = each((1e-3, 0, 0.3), (-1e-3, 5, -0.3))
   report = uncontrolled(small_design(start), brief)
   expect report.contact is some(contact) and contact.segment == segment
-  expect report.end().height == report.contact?.height
-    and report.end().height.is_near(height, 1e-12)
+  expect last_sample(report).height == report.contact?.height
+    and last_sample(report).height.is_near(height, 1e-12)
   expect report.samples.size < 600
   expect report.samples.count(sample => sample.height.abs() > 0.3 - 1e-12) == 1
 }
@@ -55,16 +30,20 @@ test "a contact ends the run in the middle of a tick, at the same step whatever 
   coarse =
     uncontrolled(small_design(1e-3), Scenario { ..brief, tick_seconds: 0.1, steps_per_tick: 1000 })
   expect coarse.samples.size == 2 and coarse.contact == fine.contact
-  expect is_within(coarse.end().time, fine.end().time, 1e-12)
-  expect is_within(coarse.end().coils[2].temperature, fine.end().coils[2].temperature, 1e-6)
+  expect is_within(last_sample(coarse).time, last_sample(fine).time, 1e-12)
+  expect is_within(
+    last_sample(coarse).coils[2].temperature,
+    last_sample(fine).coils[2].temperature,
+    1e-6,
+  )
 }
 
 test "a controller holds the ring, unless its readings are too old" {
   held = controlled(noisy(small_design(5e-3)), brief)
   expect held.contact is none
     and held.samples.size == 601
-    and is_within(held.end().time, 0.06, 1e-12)
-  expect held.end().height.abs() < 1e-3
+    and is_within(last_sample(held).time, 0.06, 1e-12)
+  expect last_sample(held).height.abs() < 1e-3
   expect controlled(small_design(5e-3), Scenario { ..brief, delay_ticks: 50 }).contact is not none
 }
 
@@ -178,14 +157,12 @@ test "a reading or a time that overflows fails the run too" {
   expect uncontrolled(cold, Scenario { ..brief, tick_seconds: 1e308, ticks: 2 }) fails :overflow
 }
 
-const push = Disturbance { first_tick: 10, ticks: 20, force: 2e3, extra_current: 0.0 }
-
 test "a push moves the ring its own way from its first tick, and the controller recovers" {
   sign = each(1.0, -1.0)
   scenario = Scenario { ..brief, disturbances: [Disturbance { ..push, force: sign * push.force }] }
   report = controlled(small_design(), scenario)
   expect report.samples[10].height.abs() < 1e-9 and sign * report.samples[11].height > 1e-3
-  expect report.end().height.abs() < 1e-3
+  expect last_sample(report).height.abs() < 1e-3
 }
 
 test "a drop in the ring's current draws current into the coils until it ends" {
@@ -224,7 +201,7 @@ test "halving the step quarters the error, even after a start out of balance or 
   disturbances: List<Disturbance> = [Disturbance { ..push, force, extra_current }]
   ends = [1, 2, 4].map(steps_per_tick => {
     scenario = Scenario { ..brief, ticks: 40, steps_per_tick, disturbances }
-    uncontrolled(small_design(start), scenario).end()
+    last_sample(uncontrolled(small_design(start), scenario))
   })
 
   (heights, heats) = (ends.map(end => end.height), ends.map(end => end.coils[2].temperature))
@@ -241,7 +218,10 @@ test "a step of a tenth of the wall's L/R is short enough, however thin the wall
   scenario = Scenario { ..brief, tick_seconds, ticks: 20, disturbances: [push] }
   fewest = uncontrolled(design, scenario).steps_per_tick
   heights = [1, 2, 4].map(times => {
-    uncontrolled(design, Scenario { ..scenario, steps_per_tick: times * fewest }).end().height
+    last_sample(uncontrolled(design, Scenario {
+      ..scenario,
+      steps_per_tick: times * fewest,
+    })).height
   })
 
   expect fewest <= 2
@@ -260,7 +240,7 @@ test "a push that throws the ring at the wall ends the run, however hard the coi
   })
 
   expect report.contact?.segment == if sign > 0.0 { 0 } else { 5 }
-  expect is_within(report.end().time, 1e-3, 1e-12)
+  expect is_within(last_sample(report).time, 1e-3, 1e-12)
 }
 
 test "a ring that's thrown at the wall isn't blamed on a coil that would overheat afterward" {
@@ -270,8 +250,8 @@ test "a ring that's thrown at the wall isn't blamed on a coil that would overhea
   design.coils[2].thermal = Thermal { ..design.coils[2].thermal, heat_capacity: 0.1, cooling: 0.0 }
   blow = Disturbance { ..push, force: 2e5 }
   report = uncontrolled(design, Scenario { ..brief, tick_seconds: 2e-4, disturbances: [blow] })
-  expect report.contact?.segment == 0 and report.end().coils[2].current.abs() > 1e3
-  expect report.causes() == [] and report.end().coils[2].temperature.is_near(20.0, 1e-9)
+  expect report.contact?.segment == 0 and last_sample(report).coils[2].current.abs() > 1e3
+  expect causes(report) == [] and last_sample(report).coils[2].temperature.is_near(20.0, 1e-9)
 }
 
 test "a disturbance that makes no sense is refused" {
@@ -318,8 +298,8 @@ test "a coil pulls on the ring if their currents go the same way around, and pus
     voltages[0] = 10.0 * voltage_sign
   })
 
-  expect report.end().coils[0].current * voltage_sign > 0.0
-  expect report.end().height * ring_sign * turns_sign * voltage_sign > 1e-4
+  expect last_sample(report).coils[0].current * voltage_sign > 0.0
+  expect last_sample(report).height * ring_sign * turns_sign * voltage_sign > 1e-4
 }
 
 test "reversing every current, or every coil's winding, leaves the motion as it was" {
@@ -338,8 +318,6 @@ test "reversing every current, or every coil's winding, leaves the motion as it 
   }
 }
 
-fn Report.causes(self) -> List<(Size, Limit)> { @limits.map(entry => (entry.coil, entry.limit)) }
-
 test "a ring that's lost to a weak supply has that supply's limit in its report" {
   var weak = small_design(5e-3), slow = small_design(5e-3)
   for coil in 2..4 {
@@ -347,8 +325,8 @@ test "a ring that's lost to a weak supply has that supply's limit in its report"
     slow.coils[coil].supply.slew_rate = 300.0
   }
 
-  expect controlled(weak, brief).causes() == [(2, :min_voltage), (3, :max_voltage)]
-  expect controlled(slow, brief).causes() == [(2, :slew_rate), (3, :slew_rate)]
+  expect causes(controlled(weak, brief)) == [(2, :min_voltage), (3, :max_voltage)]
+  expect causes(controlled(slow, brief)) == [(2, :slew_rate), (3, :slew_rate)]
   for design in [weak, slow] { expect controlled(design, brief).contact?.segment == 0 }
   expect uncontrolled(weak, brief).limits.is_empty()
 }
@@ -362,7 +340,7 @@ test "a limit that holds from the start of a tick is listed before a trip at its
     (voltages[2], voltages[3]) = (50.0, 200.0)
   })
 
-  expect report.causes() == [(3, :max_voltage), (2, :overheating)]
+  expect causes(report) == [(3, :max_voltage), (2, :overheating)]
 }
 
 // A machine whose ring has no current, so that it stays where it is.
@@ -430,7 +408,9 @@ test "each coil starts at its own coolant's temperature, and warms and cools fro
   rises = report.samples.map(sample => sample.coils[2].temperature - coolants[2])
   expect report.samples[0].coils.map(coil => coil.temperature) == coolants
   expect is_within(rises[50], 32.0 * (1.0 - F64(-1.0).exp()), 1e-9) and rises[3000].abs() < 1e-6
-  for i in 0..2 { expect report.end().coils[i].temperature == coolants[i] }
+  for i in 0..2 {
+    expect last_sample(report).coils[i].temperature == coolants[i]
+  }
 }
 
 test "a coil that's over its trip temperature only in the middle of a tick trips too" {
@@ -452,7 +432,7 @@ test "a coil that's over its trip temperature only in the middle of a tick trips
       voltages[2] = if tick < ticks_per_pulse { 100.0 } else { 0.0 }
     })
 
-    report.end().coils[2].is_tripped
+    last_sample(report).coils[2].is_tripped
   })
 
   expect tripped == [true, true]
@@ -475,7 +455,7 @@ test "a coil trips if a pulse that the ring induces overheats it, and is over wi
 
   report = uncontrolled(design, scenario)
   expect report.samples.all(sample => sample.coils[0].temperature < 90.0)
-  expect report.causes() == [(0, :overheating)]
+  expect causes(report) == [(0, :overheating)]
   expect report.samples[1].coils[0].peak_temperature > 200.0
 }
 
@@ -554,7 +534,7 @@ test "a coil's heat is what its supply put in, once its current has died away" {
   // The current is V/R (1 - exp(-t R/L)), which gives L/R, and so the charge in the first tick.
   share = report.samples[1].coils[0].current / 5e3
   coulombs = 5e3 * 0.01 * (1.0 + share / (1.0 - share).ln())
-  expect is_within(5e4 * (report.end().coils[0].temperature - 20.0), 100.0 * coulombs, 1e-5)
+  expect is_within(5e4 * (last_sample(report).coils[0].temperature - 20.0), 100.0 * coulombs, 1e-5)
 }
 
 // Ten milliseconds of 100 V on a coil that's alone, and whose temperature follows its current
@@ -573,7 +553,9 @@ fn quick_heating(ticks: Int, steps_per_tick: Int) -> CoilState {
   for edit segment in design.wall { segment.thickness = 0.0 }
   tick_seconds = 0.01 / F64(ticks)
   scenario = Scenario { ..brief, tick_seconds, ticks, steps_per_tick, delay_ticks: 0 }
-  run(Machine(design), scenario, (_, _, edit voltages) => voltages.fill(100.0)).end().coils[0]
+  last_sample(
+    run(Machine(design), scenario, (_, _, edit voltages) => voltages.fill(100.0))
+  ).coils[0]
 }
 
 test "a coil's temperature depends on the step and not the tick, and nears the exact one" {
@@ -601,7 +583,7 @@ test "no run of requests takes a supply past its limits" (requests: List<F64>) {
     expect voltages[n].abs() <= 100.0 and (voltages[n] - voltages[n - 1]).abs() <= 40.0 + 1e-12
   }
 
-  expect report.causes().has((0, :not_a_number))
+  expect causes(report).has((0, :not_a_number))
 }
 
 test "a current that's induced past the limit isn't clipped, and only blocks requests while it lasts" {
@@ -611,7 +593,7 @@ test "a current that's induced past the limit isn't clipped, and only blocks req
   scenario = Scenario { ..brief, ticks: 130, disturbances: [drop] }
   report = run(Machine(design), scenario, (_, _, edit voltages) => voltages[2..].fill(0.01))
   states = report.samples.map(sample => sample.coils[2])
-  expect report.causes() == [(2, :current_limit)] and states.any(state => state.current > 200.0)
+  expect causes(report) == [(2, :current_limit)] and states.any(state => state.current > 200.0)
   for n in 3..states.size {
     expect states[n].output.voltage == if states[n - 1].current >= 100.0 { 0.0 } else { 0.01 }
   }
@@ -709,7 +691,7 @@ test "the circuits get the voltage that's reported, and not the one that's reque
     voltages[2] = greedy.samples[tick + 1].coils[2].output.voltage
   })
 
-  expect greedy.causes() == [(2, :slew_rate), (2, :max_voltage)] and modest.limits.is_empty()
+  expect causes(greedy) == [(2, :slew_rate), (2, :max_voltage)] and modest.limits.is_empty()
   expect modest.samples.map(sample => sample.height) == greedy.samples.map(sample => sample.height)
 }
 
@@ -725,7 +707,7 @@ test "after a request of NaN, the circuits get the voltage that's on its way to 
   })
 
   expect broken.samples[11..14].map(sample => sample.coils[2].output.voltage) == [60.0, 20.0, 0.0]
-  expect sound.end().height == broken.end().height
+  expect last_sample(sound).height == last_sample(broken).height
 }
 
 // A machine with walls and coils only at its sides, and a limiter this far above it and below it.
@@ -743,7 +725,7 @@ fn open_design(above: F64, below: F64) -> Design {
 
 test "a limiter that's a long way off leaves a held ring held" {
   report = controlled(open_design(0.7, each(0.7, 1e3, 1e6)), brief)
-  expect report.contact is none and report.end().height.abs() < 1e-3
+  expect report.contact is none and last_sample(report).height.abs() < 1e-3
 }
 
 test "a ring that's driven off reaches its limiter, however far, or else the machine is refused" {

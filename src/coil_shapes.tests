@@ -8,6 +8,7 @@ import ./design { Design }
 import ./disturbances { Disturbance }
 import ./magnetics { Point }
 import ./ring { Ring }
+import ./runs { calm }
 import ./scenario { Scenario }
 import ./sensors { Probe, Quantity, Sensor }
 import ./simulation { Machine }
@@ -46,16 +47,7 @@ fn far_from_ring(coils: [Coil], quantities: [Quantity]) -> Design {
   Design { ring: Ring { ..design.ring, current: 0.0 }, coils, wall, sensors }
 }
 
-const one_tick = Scenario {
-  tick_seconds: 1e-3,
-  ticks: 1,
-  steps_per_tick: 1,
-  delay_ticks: 0,
-  seed: 0,
-  disturbances: [],
-}
-
-fn with_ten_volts(design: Design, scenario: Scenario = one_tick) -> Report {
+fn with_ten_volts(design: Design, scenario: Scenario = calm(1, 1e-3)) -> Report {
   run(Machine(design), scenario, (_, _, edit voltages) => { voltages[0] = 10.0 })
 }
 
@@ -131,7 +123,7 @@ test "a coil has the same current and readings, and moves the ring alike, as a s
   sensors = sensors_at(at).map(measures => Sensor { measures, noise: 0.0 })
   whole = Design { ..small_design(), coils: [coil], sensors }
   drop = Disturbance { first_tick: 1, ticks: 1, force: 0.0, extra_current: -3e4 }
-  scenario = Scenario { ..one_tick, ticks: 2, disturbances: [drop] }
+  scenario = Scenario { ..calm(2, 1e-3), disturbances: [drop] }
   expected = with_ten_volts(in_pieces(whole, columns, rows), scenario)
   for n, sample in with_ten_volts(whole, scenario).samples {
     other = expected.samples[n]

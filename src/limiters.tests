@@ -4,6 +4,7 @@ import /plasma { Report, run }
 import ./design { Design }
 import ./disturbances { Disturbance }
 import ./magnetics { Point }
+import ./runs { calm, uncontrolled }
 import ./scenario { Scenario }
 import ./sensors { Probe, Sensor }
 import ./simulation { Machine }
@@ -17,16 +18,7 @@ fn shrunk(size: F64, level: Level) -> F64 { size.ldexp(-2 * level) }
 
 fn pushed(design: Design, force: F64) -> Report {
   push = Disturbance { first_tick: 5, ticks: 10, force, extra_current: 0.0 }
-  scenario = Scenario {
-    tick_seconds: 1e-3,
-    ticks: 30,
-    steps_per_tick: 1,
-    delay_ticks: 0,
-    seed: 0,
-    disturbances: [push],
-  }
-
-  run(Machine(design), scenario, (_, _, edit _) => {})
+  uncontrolled(design, Scenario { ..calm(30, 1e-3), disturbances: [push] })
 }
 
 test "limiters change nothing in a run until the ring touches one, however close they are" (

@@ -5,6 +5,7 @@ import ./closeness { is_within }
 import ./design { Design }
 import ./disturbances { Disturbance }
 import ./magnetics { Point, between }
+import ./runs { calm, last_sample, uncontrolled }
 import ./scenario { Scenario }
 import ./simulation { Machine }
 import ./small_machine { small_design }
@@ -25,19 +26,9 @@ fn cut_evenly(wall: [WallSegment], count: Size) -> List<WallSegment> {
 // A steady push drives the ring through the wall's drag, with no coils.
 fn dragged(wall: [WallSegment], force: F64) -> Report {
   push = Disturbance { first_tick: 0, ticks: 1000, force, extra_current: 0.0 }
-  scenario = Scenario {
-    tick_seconds: 1e-3,
-    ticks: 1000,
-    steps_per_tick: 10,
-    delay_ticks: 0,
-    seed: 0,
-    disturbances: [push],
-  }
-
-  run(Machine(Design { ..small_design(), coils: [], wall }), scenario, (_, _, edit _) => {})
+  scenario = Scenario { ..calm(1000, 1e-3), steps_per_tick: 10, disturbances: [push] }
+  uncontrolled(Design { ..small_design(), coils: [], wall }, scenario)
 }
-
-fn Report.seconds(self) -> F64 { @samples[@samples.size - 1].time }
 
 type Tenths = Int where 0 <= it <= 10
 
@@ -56,6 +47,6 @@ test "any vessel of four sides slows the ring as it would if they were cut short
   force = if is_upward { 3e3 } else { -3e3 }
   (whole, fine) = (dragged(wall, force), dragged(cut_evenly(wall, 16), force))
   expect whole.contact?.segment == if is_upward { 2 } else { 0 }
-  expect is_within(whole.seconds(), fine.seconds(), 0.08)
+  expect is_within(last_sample(whole).time, last_sample(fine).time, 0.08)
   expect is_within(whole.samples[1].height, fine.samples[1].height, 0.08)
 }

@@ -4,6 +4,7 @@ import /plasma { Report, run }
 import ./closeness { is_within }
 import ./design { Design }
 import ./disturbances { Disturbance }
+import ./runs { calm, last_sample }
 import ./scenario { Scenario }
 import ./simulation { Machine, Sample }
 import ./small_machine { small_design }
@@ -37,14 +38,7 @@ fn Trial.design(self) -> Design {
 
 fn Trial.scenario(self) -> Scenario {
   push = Disturbance { first_tick: 0, ticks: 1, force: 100.0 * F64(@push), extra_current: 0.0 }
-  Scenario {
-    tick_seconds: F64(1.25e-4).ldexp(@long_tick),
-    ticks: 4,
-    steps_per_tick: 1,
-    delay_ticks: 0,
-    seed: 0,
-    disturbances: [push],
-  }
+  Scenario { ..calm(4, F64(1.25e-4).ldexp(@long_tick)), disturbances: [push] }
 }
 
 fn Trial.run(self, machine: Machine, steps_per_tick: Int) -> Report {
@@ -68,7 +62,7 @@ test "asking for one step gives the motion, the heat and the end that a thousand
 ) {
   machine = Machine(trial.design())
   (found, fine) = (trial.run(machine, 1), trial.run(machine, 1000))
-  ends = [found, fine].map(report => report.samples[report.samples.size - 1].time)
+  ends = [found, fine].map(report => last_sample(report).time)
   expect found.contact == fine.contact and is_within(ends[0], ends[1], 0.02)
   expect_alike(found, fine, 0.002, sample => sample.height)
   expect_alike(found, fine, 0.01, sample => sample.coils[2].current)

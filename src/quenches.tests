@@ -1,20 +1,13 @@
 // Whole runs whose disturbances may take all of the ring's current.
 
 import /plasma { Report, run }
+import ./design { Design }
 import ./disturbances { Disturbance }
+import ./runs { calm, uncontrolled }
 import ./sags { Sag }
 import ./scenario { Scenario }
 import ./simulation { Machine }
 import ./small_machine { small_design }
-
-const brief = Scenario {
-  tick_seconds: 1e-4,
-  ticks: 8,
-  steps_per_tick: 1,
-  delay_ticks: 0,
-  seed: 0,
-  disturbances: [],
-}
 
 // Currents are in thirds of the usual ring's.
 type Thirds = Int where -4 <= it <= 4
@@ -22,11 +15,11 @@ type Few = Int where 0 <= it <= 8
 type Changes = List<(Few, Few, Thirds)> where it.size <= 5
 
 // The coils have no current, so the ring is held unless it's thrown at the wall.
-fn calm_machine(current: F64) -> Machine {
+fn unpulled(current: F64) -> Design {
   var design = small_design()
   design.ring.current = current
   for edit coil in design.coils { coil.start_current = 0.0 }
-  Machine(design)
+  design
 }
 
 test "a run fails in the first tick that leaves the ring none of its current, if it gets that far" (
@@ -51,8 +44,8 @@ test "a run fails in the first tick that leaves the ring none of its current, if
   })
 
   var calls = 0
-  scenario = Scenario { ..brief, ticks, delay_ticks, disturbances }
-  report = run(calm_machine(1e5 * F64(designed)), scenario, (_, _, edit _) => {
+  scenario = Scenario { ..calm(ticks), delay_ticks, disturbances }
+  report = run(Machine(unpulled(1e5 * F64(designed))), scenario, (_, _, edit _) => {
     calls += 1
   }) catch problem {
     expect gone is some(tick)
@@ -66,13 +59,9 @@ test "a run fails in the first tick that leaves the ring none of its current, if
 
 test "the refusals before a run come first, even if its first tick takes all of the current" {
   quench = Disturbance { first_tick: 0, ticks: 1, force: 0.0, extra_current: each(-3e5, -6e5) }
-  (machine, scenario) = (calm_machine(3e5), Scenario { ..brief, disturbances: [quench] })
+  (design, scenario) = (unpulled(3e5), Scenario { ..calm(8), disturbances: [quench] })
   bad = Sag { coil: 9, first_tick: 0, ticks: 1, share: 0.5 }
-  expect left_alone(machine, scenario) fails :ring_current_gone(0)
-  expect left_alone(machine, Scenario { ..scenario, sags: [bad] }) fails :bad_sag(0)
-  expect left_alone(machine, Scenario { ..scenario, tick_seconds: 100.0 }) fails :too_few_steps(_)
-}
-
-fn left_alone(machine: Machine, scenario: Scenario) -> Report {
-  run(machine, scenario, (_, _, edit _) => {})
+  expect uncontrolled(design, scenario) fails :ring_current_gone(0)
+  expect uncontrolled(design, Scenario { ..scenario, sags: [bad] }) fails :bad_sag(0)
+  expect uncontrolled(design, Scenario { ..scenario, tick_seconds: 100.0 }) fails :too_few_steps(_)
 }

@@ -1,6 +1,7 @@
 // Whole runs with any sags, beside the same runs without them.
 
 import /plasma { Report, run }
+import ./runs { calm }
 import ./sags { Sag }
 import ./scenario { Scenario }
 import ./sensors { Sensor }
@@ -31,16 +32,7 @@ fn fragile_machine() -> Machine {
 
 // Asks every supply for each voltage for four ticks, with a little that depends on the readings.
 fn Machine.driven(self, volts: [i8; 5], sags: [Sag]) -> Report {
-  scenario = Scenario {
-    tick_seconds: 1e-4,
-    ticks: 20,
-    steps_per_tick: 1,
-    delay_ticks: 1,
-    seed: 3,
-    disturbances: [],
-    sags: copy sags,
-  }
-
+  scenario = Scenario { ..calm(20), delay_ticks: 1, seed: 3, sags: copy sags }
   run(self, scenario, (tick, readings, edit voltages) => {
     voltages.fill(F64(volts[tick / 4]) + readings[0])
   })

@@ -3,23 +3,11 @@ import ./closeness { is_within }
 import ./design { Design }
 import ./disturbances { Disturbance }
 import ./magnetics { Point, inductance }
+import ./runs { calm, uncontrolled }
 import ./scenario { Scenario }
 import ./simulation { Machine }
 import ./small_machine { small_design }
 import ./wall { WallSegment }
-
-const one_tick = Scenario {
-  tick_seconds: 0.01,
-  ticks: 1,
-  steps_per_tick: 1,
-  delay_ticks: 0,
-  seed: 0,
-  disturbances: [],
-}
-
-fn left_alone(design: Design, scenario: Scenario = one_tick) -> Report {
-  run(Machine(design), scenario, (_, _, edit _) => {})
-}
 
 // One control coil among limiters, and a ring with no current.
 fn lone_coil() -> Design {
@@ -34,7 +22,7 @@ test "a step is a tenth of a lone coil's L/R" {
   design.coils[0].resistance = each(0.002, 0.02, 2.0)
   winding = design.coils[0].winding()
   seconds = inductance(winding, winding) / design.coils[0].resistance
-  expect F64(left_alone(design).steps_per_tick) == (0.01 / (seconds / 10.0)).ceil()
+  expect F64(uncontrolled(design, calm(1, 0.01)).steps_per_tick) == (0.01 / (seconds / 10.0)).ceil()
 }
 
 test "a step is a tenth of the cooling time, and over 10,000 of them have to be asked for" {
@@ -42,16 +30,16 @@ test "a step is a tenth of the cooling time, and over 10,000 of them have to be 
   var design = lone_coil()
   design.coils[0].thermal.heat_capacity = 1.0
   design.coils[0].thermal.cooling = 10.0 * (F64(needed) - 0.5)
-  scenario = Scenario { ..one_tick, steps_per_tick: asked }
+  scenario = Scenario { ..calm(1, 0.01), steps_per_tick: asked }
   if asked < needed and needed > 10_000 {
-    expect left_alone(design, scenario) fails :too_few_steps(needed)
+    expect uncontrolled(design, scenario) fails :too_few_steps(needed)
   } else {
-    expect left_alone(design, scenario).steps_per_tick == max(asked, needed)
+    expect uncontrolled(design, scenario).steps_per_tick == max(asked, needed)
   }
 }
 
 test "a tick that needs more steps than can be asked for is refused too" {
-  expect left_alone(small_design(), Scenario { ..one_tick, tick_seconds: 1e20 }) fails :overflow
+  expect uncontrolled(small_design(), calm(1, 1e20)) fails :overflow
 }
 
 test "a step is a tenth of the time in which a pushed ring would repeat its jump" {
@@ -60,10 +48,14 @@ test "a step is a tenth of the time in which a pushed ring would repeat its jump
   amperes = each(0.0, 3e3, 5e3)
   for edit coil in design.coils[..2] { coil.start_current = amperes }
   push = Disturbance { first_tick: 0, ticks: 2, force: 1.0, extra_current: 0.0 }
-  instants = Scenario { ..one_tick, tick_seconds: 1e-7, ticks: 2, disturbances: [push] }
-  heights = left_alone(design, instants).samples.map(sample => sample.height)
+  instants = Scenario { ..calm(2, 1e-7), disturbances: [push] }
+  heights = uncontrolled(design, instants).samples.map(sample => sample.height)
   seconds = heights[1] / ((heights[2] - heights[1]) / 1e-7)
-  expect is_within(F64(left_alone(design).steps_per_tick), 0.01 / (seconds / 10.0), 0.03)
+  expect is_within(
+    F64(uncontrolled(design, calm(1, 0.01)).steps_per_tick),
+    0.01 / (seconds / 10.0),
+    0.03,
+  )
 }
 
 // The ring's side is at an r of 1.22, and the wall's at 1.35.
@@ -73,32 +65,33 @@ fn plate(r: F64, resistivity: F64) -> WallSegment {
 }
 
 test "a poor conductor adds no steps, even right beside the ring" {
-  scenario = Scenario { ..one_tick, tick_seconds: each(1e-4, 1e-3, 1e-2) }
+  scenario = calm(1, each(1e-4, 1e-3, 1e-2))
   var design = small_design()
   design.wall.push(plate(1.24, each(1e-2, 1.0, 1e6, 1e100)))
-  without = left_alone(small_design(), scenario)
-  expect left_alone(design, scenario).steps_per_tick == without.steps_per_tick
+  without = uncontrolled(small_design(), scenario)
+  expect uncontrolled(design, scenario).steps_per_tick == without.steps_per_tick
 }
 
 test "a good conductor doesn't hide a thin wall" {
   var design = small_design()
   for edit segment in design.wall { segment.thickness = 5e-4 }
-  without = left_alone(design).steps_per_tick
+  without = uncontrolled(design, calm(1, 0.01)).steps_per_tick
   design.wall.push(plate(1.6, each(0.0, 2e-8)))
-  expect without > 500 and is_within(F64(left_alone(design).steps_per_tick), F64(without), 0.1)
+  expect without > 500
+    and is_within(F64(uncontrolled(design, calm(1, 0.01)).steps_per_tick), F64(without), 0.1)
 }
 
 test "a ring that only insulators hold up is lost in its first step" {
   var design = small_design(5e-3)
   for edit segment in design.wall { segment.resistivity = 1e6 }
-  report = left_alone(design, Scenario { ..one_tick, tick_seconds: 1e-4 })
+  report = uncontrolled(design, calm(1, 1e-4))
   expect report.steps_per_tick == 1 and report.contact is not none
 }
 
 test "a ring that's lost as the run starts isn't refused, however long the tick" {
   var design = small_design(5e-3)
   for edit coil in design.coils[..2] { coil.start_current = 2e4 }
-  report = left_alone(design, Scenario { ..one_tick, tick_seconds: each(1e-4, 100.0, 1e300) })
+  report = uncontrolled(design, calm(1, each(1e-4, 100.0, 1e300)))
   expect report.steps_per_tick == 1 and report.contact is not none and report.samples[1].time == 0.0
 }
 
@@ -106,13 +99,13 @@ test "a ring that a disturbance saves in tick 0 gets the steps that it then need
   var design = small_design(1e-3)
   for edit segment in design.wall { segment.thickness = 0.001 }
   design.ring.current = 3e4
-  expect left_alone(design).samples[1].time == 0.0
+  expect uncontrolled(design, calm(1, 0.01)).samples[1].time == 0.0
 
   // With ten times the current it jumps to a balance near the wall, and drifts in from there.
   more = Disturbance { first_tick: 0, ticks: 1, force: 0.0, extra_current: 2.7e5 }
   ends = [1, 100_000].map(steps_per_tick => {
-    left_alone(design, Scenario {
-      ..one_tick,
+    uncontrolled(design, Scenario {
+      ..calm(1, 0.01),
       steps_per_tick,
       disturbances: [more],
     }).samples[1].time

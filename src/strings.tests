@@ -4,21 +4,13 @@ import /plasma { Report, run }
 import ./design { Design }
 import ./disturbances { Disturbance }
 import ./magnetics { inductance }
+import ./runs { calm, uncontrolled }
 import ./scenario { Scenario }
 import ./sensors { Sensor }
 import ./simulation { Machine }
 import ./small_machine { small_design }
 import ./supply { Supply }
 import ./wiring { CoilString }
-
-const brief = Scenario {
-  tick_seconds: 1e-4,
-  ticks: 60,
-  steps_per_tick: 1,
-  delay_ticks: 0,
-  seed: 0,
-  disturbances: [],
-}
 
 // Coil 3 leads coil 2, whose supply is blank. Sensors 1 and 2 read their currents.
 fn paired_design() -> Design {
@@ -35,7 +27,7 @@ type Requests = List<(i8, F64)> where it.size <= 12
 // Holds each request for five ticks. The first of each pair is for the lead.
 fn driven(design: Design, requests: Requests) -> Report {
   drop = Disturbance { first_tick: 7, ticks: 20, force: 500.0, extra_current: -3e4 }
-  scenario = Scenario { ..brief, ticks: 5 * requests.size, disturbances: [drop] }
+  scenario = Scenario { ..calm(5 * requests.size), disturbances: [drop] }
   run(Machine(design), scenario, (tick, _, edit voltages) => {
     (wanted, ignored) = requests[tick / 5]
     (voltages[3], voltages[2]) = (F64(wanted), ignored)
@@ -93,7 +85,7 @@ test "only the lead's request and supply have any effect" (requests: Requests, u
 test "each of a string's places is handed its last request, which starts as its start voltage" {
   var design = paired_design(), handed = List<List<F64>>()
   for edit coil in design.coils[2..] { (coil.start_current, coil.resistance) = (8.0, 0.25) }
-  _ = run(Machine(design), Scenario { ..brief, ticks: 3 }, (tick, _, edit voltages) => {
+  _ = run(Machine(design), calm(3), (tick, _, edit voltages) => {
     handed.push(copy voltages[2..])
     voltages[2] = 99.0
     if tick == 1 { voltages[3] = 7.0 }
@@ -112,8 +104,7 @@ test "a step is a tenth of a string's L/R, and not of its coils'" {
   (a, b) = (design.coils[0].winding(), design.coils[1].winding())
   henries = inductance(a, a) + inductance(b, b) + 2.0 * inductance(a, b)
   seconds = henries / (design.coils[0].resistance + 0.02)
-  report =
-    run(Machine(design), Scenario { ..brief, tick_seconds: 0.01, ticks: 0 }, (_, _, edit _) => {})
+  report = uncontrolled(design, calm(0, 0.01))
   expect F64(report.steps_per_tick) == (0.01 / (seconds / 10.0)).ceil()
 }
 
