@@ -7,9 +7,8 @@ import ./src/magnetics { Point }
 import ./src/runs { brief, causes, controlled, last_sample, push, uncontrolled }
 import ./src/sags { Sag }
 import ./src/sensors { Probe, Sensor }
-import ./src/small_machine { small_design }
-import ./src/supply { Limit, Supply }
-import ./src/wall { WallSegment }
+import ./src/small_machine { idle_design, limiters_at, lone_coil, small_design }
+import ./src/supply { Supply }
 
 fn noisy(take design: Design) -> Design {
   Design { ..design, sensors: [Sensor { measures: :height, noise: 1e-4 }] }
@@ -343,13 +342,6 @@ test "a limit that holds from the start of a tick is listed before a trip at its
   expect causes(report) == [(3, :max_voltage), (2, :overheating)]
 }
 
-// A machine whose ring has no current, so that it stays where it is.
-fn idle_design() -> Design {
-  var design = small_design()
-  design.ring.current = 0.0
-  design
-}
-
 test "a steady current heats its coil by I squared R, until it trips for good" {
   var design = idle_design()
   design.coils[2].start_current = 4e3  // That takes 80 V and 320 kW.
@@ -515,10 +507,8 @@ test "a sample's peak temperature is the highest of its own tick" (volts: Pulses
 }
 
 test "a coil's heat is what its supply put in, once its current has died away" {
-  var design = idle_design()
-  design.coils = [design.coils[2]]
+  var design = lone_coil()
   design.coils[0].thermal.cooling = 0.0
-  for edit segment in design.wall { segment.thickness = 0.0 }
   scenario = Scenario {
     ..brief,
     tick_seconds: 0.01,
@@ -540,8 +530,7 @@ test "a coil's heat is what its supply put in, once its current has died away" {
 // Ten milliseconds of 100 V on a coil that's alone, and whose temperature follows its current
 // closely.
 fn quick_heating(ticks: Int, steps_per_tick: Int) -> CoilState {
-  var design = idle_design()
-  design.coils = [design.coils[2]]
+  var design = lone_coil()
   design.coils[0].supply.slew_rate = F64.infinity()
   design.coils[0].thermal = Thermal {
     heat_capacity: 5.0,
@@ -550,7 +539,6 @@ fn quick_heating(ticks: Int, steps_per_tick: Int) -> CoilState {
     trip_temperature: F64.infinity(),
   }
 
-  for edit segment in design.wall { segment.thickness = 0.0 }
   tick_seconds = 0.01 / F64(ticks)
   scenario = Scenario { ..brief, tick_seconds, ticks, steps_per_tick, delay_ticks: 0 }
   last_sample(
@@ -714,12 +702,7 @@ test "after a request of NaN, the circuits get the voltage that's on its way to 
 fn open_design(above: F64, below: F64) -> Design {
   var design = small_design(5e-3)
   for edit coil in design.coils[..2] { coil.center.r = 1.35 }
-  design.wall = design.wall[2..4] + design.wall[7..9]
-  for z in [above, -below] {
-    (from, to) = (Point { r: 0.5, z }, Point { r: 1.5, z })
-    design.wall.push(WallSegment { from, to, thickness: 0.0, resistivity: 0.0 })
-  }
-
+  design.wall = design.wall[2..4] + design.wall[7..9] + limiters_at([above, -below], reach: 0.5)
   design
 }
 

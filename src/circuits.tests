@@ -1,6 +1,6 @@
 import ./coil { Coil }
 import ./magnetics { Point }
-import ./small_machine { shaping_coil, small_design }
+import ./small_machine { shaping_coil, small_design, steel }
 import ./wall { WallSegment }
 import ./wiring { CoilString }
 
@@ -81,9 +81,7 @@ test "a segment that's nearly an insulator leaves the other modes as a limiter w
 // An upright plate, 0.6 m tall, in equal segments.
 fn plate(r: F64, count: Size, thickness: F64) -> List<WallSegment> {
   edges = List.filled_by(count + 1, i => Point { r, z: 0.6 * F64(i) / F64(count) })
-  List.filled_by(count, i => {
-    WallSegment { from: edges[i], to: edges[i + 1], thickness, resistivity: 7e-7 }
-  })
+  List.filled_by(count, i => steel(edges[i], edges[i + 1], thickness))
 }
 
 test "a wall may be cut into segments that are shorter than it's thick" {

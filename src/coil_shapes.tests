@@ -12,9 +12,8 @@ import ./runs { calm }
 import ./scenario { Scenario }
 import ./sensors { Probe, Quantity, Sensor }
 import ./simulation { Machine }
-import ./small_machine { shaping_coil, small_design }
+import ./small_machine { limiters_at, shaping_coil, small_design }
 import ./true_field { true_field, true_inductance }
-import ./wall { WallSegment }
 import ./wiring { CoilString }
 
 type Level = Int where 0 <= it <= 8
@@ -38,11 +37,7 @@ fn Shape.coil(self) -> Coil {
 // A machine whose ring has no current, and is far above the coils, between two limiters.
 fn far_from_ring(coils: [Coil], quantities: [Quantity]) -> Design {
   design = small_design(100.0)
-  wall = [99.0, 101.0].map(z => {
-    (from, to) = (Point { r: 0.9, z }, Point { r: 1.1, z })
-    WallSegment { from, to, thickness: 0.0, resistivity: 0.0 }
-  })
-
+  wall = limiters_at([99.0, 101.0])
   sensors = quantities.map(measures => Sensor { measures, noise: 0.0 })
   Design { ring: Ring { ..design.ring, current: 0.0 }, coils, wall, sensors }
 }

@@ -1,15 +1,13 @@
 // Whole runs with limiters, beside the same runs without them.
 
-import /plasma { Report, run }
+import /plasma { Report }
 import ./design { Design }
 import ./disturbances { Disturbance }
 import ./magnetics { Point }
 import ./runs { calm, uncontrolled }
 import ./scenario { Scenario }
 import ./sensors { Probe, Sensor }
-import ./simulation { Machine }
-import ./small_machine { small_design }
-import ./wall { WallSegment }
+import ./small_machine { limiters_at, small_design }
 
 // Sizes go down in steps of four.
 type Level = Int where 0 <= it <= 10
@@ -37,11 +35,7 @@ test "limiters change nothing in a run until the ring touches one, however close
   // The ring has from 0.25 m of room each way down to 0.24 µm.
   start = design.ring.center.z
   (low, high) = (start - shrunk(0.25, gaps[0]), start + shrunk(0.25, gaps[1]))
-  for z in [low - 0.4, high + 0.4] {
-    (from, to) = (Point { r: 0.9, z }, Point { r: 1.1, z })
-    design.wall.push(WallSegment { from, to, thickness: 0.0, resistivity: 0.0 })
-  }
-
+  design.wall.append(limiters_at([low - 0.4, high + 0.4]))
   limited = pushed(design, force)
   clear = limited.samples.size - if limited.contact is none { 0 } else { 1 }
   expect limited.samples[..clear] == free.samples[..clear]

@@ -1,19 +1,14 @@
 // Whole runs with long wall segments, beside the same walls given in short ones.
 
-import /plasma { Report, run }
+import /plasma { Report }
 import ./closeness { is_within }
 import ./design { Design }
 import ./disturbances { Disturbance }
 import ./magnetics { Point, between }
 import ./runs { calm, last_sample, uncontrolled }
 import ./scenario { Scenario }
-import ./simulation { Machine }
-import ./small_machine { small_design }
+import ./small_machine { small_design, steel }
 import ./wall { WallSegment }
-
-fn steel(from: Point, to: Point) -> WallSegment {
-  WallSegment { from, to, thickness: 0.01, resistivity: 7e-7 }
-}
 
 // Segment i of the wall becomes `count` of them, from i times that count on.
 fn cut_evenly(wall: [WallSegment], count: Size) -> List<WallSegment> {

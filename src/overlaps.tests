@@ -3,7 +3,7 @@
 import ./design { Design }
 import ./magnetics { Point }
 import ./simulation { Machine }
-import ./small_machine { small_design }
+import ./small_machine { small_design, steel }
 import ./wall { WallSegment }
 
 // The index in `pieces` of the one that's refused. They're put between two limiters.
@@ -30,8 +30,7 @@ fn Cut.segment(self, angle: F64) -> WallSegment {
     z: 0.05 * F64(mark) * angle.sin() + across * angle.cos(),
   })
 
-  thickness = if @is_limiter { 0.0 } else { 0.002 }
-  WallSegment { from: ends[0], to: ends[1], thickness, resistivity: 7e-7 }
+  steel(ends[0], ends[1], if @is_limiter { 0.0 } else { 0.002 })
 }
 
 type Cuts = List<Cut> where it.size <= 6
@@ -55,7 +54,7 @@ test "no stretch of a plate conducts twice, and a plate that's given once is acc
 
 fn piece(from: (F64, F64), to: (F64, F64), thickness: F64 = 0.01) -> WallSegment {
   ends = [from, to].map(((r, z)) => Point { r, z })
-  WallSegment { from: ends[0], to: ends[1], thickness, resistivity: 7e-7 }
+  steel(ends[0], ends[1], thickness)
 }
 
 test "the tolerances are the same in either order, and whichever way each segment goes" {

@@ -1,12 +1,8 @@
 import math
 import ./closeness { is_within }
-import ./small_machine { small_design }
+import ./small_machine { small_design, steel }
 
 const usual = small_design().ring
-
-fn steel(from: Point, to: Point) -> WallSegment {
-  WallSegment { from, to, thickness: 0.01, resistivity: 7e-7 }
-}
 
 // Roughly a segment's distance from the ring's center, and never less.
 fn sampled_distance(segment: WallSegment) -> F64 {

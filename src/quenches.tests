@@ -1,6 +1,6 @@
 // Whole runs whose disturbances may take all of the ring's current.
 
-import /plasma { Report, run }
+import /plasma { run }
 import ./design { Design }
 import ./disturbances { Disturbance }
 import ./runs { calm, uncontrolled }

@@ -39,6 +39,18 @@ pub fn shaping_coil(z: F64, start_current: F64 = 3e3) -> Coil {
   }
 }
 
+pub fn steel(from: Point, to: Point, thickness: F64 = 0.01) -> WallSegment {
+  WallSegment { from, to, thickness, resistivity: 7e-7 }
+}
+
+// A level limiter at each height, which reaches this far to each side of the ring's center line.
+pub fn limiters_at(heights: [F64], reach: F64 = 0.1) -> List<WallSegment> {
+  heights.map(z => {
+    (from, to) = (Point { r: 1.0 - reach, z }, Point { r: 1.0 + reach, z })
+    WallSegment { from, to, thickness: 0.0, resistivity: 0.0 }
+  })
+}
+
 // Segment 0 is the top, and segment 5 is the bottom.
 fn vessel() -> List<WallSegment> {
   corners = [
@@ -54,10 +66,7 @@ fn vessel() -> List<WallSegment> {
     (0.65, 0.45),
   ].map(((r, z)) => Point { r, z })
 
-  List.filled_by(corners.size, i => {
-    to = corners[(i + 1) % corners.size]
-    WallSegment { from: corners[i], to, thickness: 0.01, resistivity: 7e-7 }
-  })
+  List.filled_by(corners.size, i => steel(corners[i], corners[(i + 1) % corners.size]))
 }
 
 // Its ring can move 0.3 m each way.
@@ -69,4 +78,19 @@ pub fn small_design(start_height: F64 = 0.0) -> Design {
     wall: vessel(),
     sensors: [Sensor { measures: :height, noise: 0.0 }],
   }
+}
+
+// Its ring has no current, so that it stays where it is.
+pub fn idle_design() -> Design {
+  var design = small_design()
+  design.ring.current = 0.0
+  design
+}
+
+// One control coil among limiters, and a ring with no current.
+pub fn lone_coil() -> Design {
+  var design = idle_design()
+  design.coils = [design.coils[2]]
+  for edit segment in design.wall { segment.thickness = 0.0 }
+  design
 }

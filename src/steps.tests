@@ -1,28 +1,21 @@
-import /plasma { Report, run }
 import ./closeness { is_within }
 import ./design { Design }
 import ./disturbances { Disturbance }
 import ./magnetics { Point, inductance }
 import ./runs { calm, uncontrolled }
 import ./scenario { Scenario }
-import ./simulation { Machine }
-import ./small_machine { small_design }
+import ./small_machine { lone_coil, small_design }
 import ./wall { WallSegment }
 
-// One control coil among limiters, and a ring with no current.
-fn lone_coil() -> Design {
-  var design = small_design()
-  (design.ring.current, design.coils) = (0.0, [design.coils[2]])
-  for edit segment in design.wall { segment.thickness = 0.0 }
-  design
-}
+// The steps that the design gets in a tick of 10 ms.
+fn steps_for(design: Design) -> F64 { F64(uncontrolled(design, calm(1, 0.01)).steps_per_tick) }
 
 test "a step is a tenth of a lone coil's L/R" {
   var design = lone_coil()
   design.coils[0].resistance = each(0.002, 0.02, 2.0)
   winding = design.coils[0].winding()
   seconds = inductance(winding, winding) / design.coils[0].resistance
-  expect F64(uncontrolled(design, calm(1, 0.01)).steps_per_tick) == (0.01 / (seconds / 10.0)).ceil()
+  expect steps_for(design) == (0.01 / (seconds / 10.0)).ceil()
 }
 
 test "a step is a tenth of the cooling time, and over 10,000 of them have to be asked for" {
@@ -51,11 +44,7 @@ test "a step is a tenth of the time in which a pushed ring would repeat its jump
   instants = Scenario { ..calm(2, 1e-7), disturbances: [push] }
   heights = uncontrolled(design, instants).samples.map(sample => sample.height)
   seconds = heights[1] / ((heights[2] - heights[1]) / 1e-7)
-  expect is_within(
-    F64(uncontrolled(design, calm(1, 0.01)).steps_per_tick),
-    0.01 / (seconds / 10.0),
-    0.03,
-  )
+  expect is_within(steps_for(design), 0.01 / (seconds / 10.0), 0.03)
 }
 
 // The ring's side is at an r of 1.22, and the wall's at 1.35.
@@ -75,10 +64,9 @@ test "a poor conductor adds no steps, even right beside the ring" {
 test "a good conductor doesn't hide a thin wall" {
   var design = small_design()
   for edit segment in design.wall { segment.thickness = 5e-4 }
-  without = uncontrolled(design, calm(1, 0.01)).steps_per_tick
+  without = steps_for(design)
   design.wall.push(plate(1.6, each(0.0, 2e-8)))
-  expect without > 500
-    and is_within(F64(uncontrolled(design, calm(1, 0.01)).steps_per_tick), F64(without), 0.1)
+  expect without > 500.0 and is_within(steps_for(design), without, 0.1)
 }
 
 test "a ring that only insulators hold up is lost in its first step" {
