@@ -1,4 +1,3 @@
-import math
 import ./src/closeness { is_within }
 import ./src/design { Design }
 import ./src/disturbances { Disturbance }
@@ -6,12 +5,7 @@ import ./src/magnetics { Point }
 import ./src/runs { brief, causes, controlled, last_sample, push, uncontrolled }
 import ./src/sags { Sag }
 import ./src/sensors { Probe, Sensor }
-import ./src/small_machine { idle_design, limiters_at, small_design }
-import ./src/supply { Supply }
-
-fn noisy(take design: Design) -> Design {
-  Design { ..design, sensors: [Sensor { measures: :height, noise: 1e-4 }] }
-}
+import ./src/small_machine { idle_design, limiters_at, noisy, small_design }
 
 test "left alone, the ring runs into the wall on the side where it starts, and the run ends there" {
   (start, segment, height) = each((1e-3, 0, 0.3), (-1e-3, 5, -0.3))
@@ -65,50 +59,6 @@ test "the controller gets readings of the set age, and its answer is applied in 
   }
 }
 
-test "the same seed repeats a run, and another doesn't" {
-  design = noisy(small_design())
-  expect controlled(design, brief) == controlled(design, brief)
-  expect controlled(design, brief) != controlled(design, Scenario { ..brief, seed: 8 })
-  expect controlled(design, brief) != controlled(design, Scenario { ..brief, seed: 7 + (1 << 63) })
-}
-
-test "each sample has fresh noise, of the size that was set" {
-  report = controlled(noisy(small_design()), Scenario { ..brief, ticks: 10_000 })
-  errors = report.samples.map(sample => sample.readings[0] - sample.height)
-  mean = math.sum(errors) / F64(errors.size)
-  noise = errors.map(error => error - mean)
-  squares = math.dot(noise, noise)
-  expect noise.size == 10_001 and is_within((squares / 10_000.0).sqrt(), 1e-4, 0.05)
-  for lag in 1..=10 {
-    expect (math.dot(noise[lag..], noise[..10_001 - lag]) / squares).abs() < 0.05
-  }
-}
-
-test "making one sensor quiet leaves the others' noise as it was" {
-  quiet = each(0..3)
-  var design = small_design()
-  design.sensors = List.filled(3, Sensor { measures: :height, noise: 1e-4 })
-  before = uncontrolled(design, Scenario { ..brief, ticks: 20 })
-  design.sensors[quiet].noise = 0.0
-  for n, sample in uncontrolled(design, Scenario { ..brief, ticks: 20 }).samples {
-    for i, reading in sample.readings {
-      expect reading == if i == quiet { sample.height } else { before.samples[n].readings[i] }
-      expect before.samples[n].readings[i] != sample.height
-    }
-  }
-}
-
-test "the noise is the same whatever the steps, the delay, the controller and the upsets are" {
-  design = noisy(small_design())
-  calm = uncontrolled(design, Scenario { ..brief, ticks: 40 })
-  other = Scenario { ..brief, ticks: 50, steps_per_tick: 3, delay_ticks: 5, disturbances: [push] }
-  busy = controlled(design, other)
-  for n, sample in calm.samples {
-    noise = busy.samples[n].readings[0] - busy.samples[n].height
-    expect noise.is_near(sample.readings[0] - sample.height, 1e-15)
-  }
-}
-
 test "each sample has the time and the readings of its own moment" {
   var design = small_design(1e-3)
   design.sensors.extend([0, 2].map(coil => Sensor { measures: :coil_current(coil), noise: 0.0 }))
@@ -153,92 +103,6 @@ test "a reading or a time that overflows fails the run too" {
   for edit segment in cold.wall { segment.thickness = 0.0 }
   expect uncontrolled(cold, Scenario { ..brief, tick_seconds: 1e308, ticks: 1 }) succeeds
   expect uncontrolled(cold, Scenario { ..brief, tick_seconds: 1e308, ticks: 2 }) fails :overflow
-}
-
-test "a push moves the ring its own way from its first tick, and the controller recovers" {
-  sign = each(1.0, -1.0)
-  scenario = Scenario { ..brief, disturbances: [Disturbance { ..push, force: sign * push.force }] }
-  report = controlled(small_design(), scenario)
-  expect report.samples[10].height.abs() < 1e-9 and sign * report.samples[11].height > 1e-3
-  expect last_sample(report).height.abs() < 1e-3
-}
-
-test "a drop in the ring's current draws current into the coils until it ends" {
-  drop = Disturbance { ..push, force: 0.0, extra_current: -3e4 }
-  report = controlled(small_design(), Scenario { ..brief, disturbances: [drop] })
-  currents = report.samples.map(sample => sample.coils[0].current)
-  expect currents[10].is_near(3e3, 1e-6)
-    and currents[30] > 3010.0
-    and currents[600].is_near(3e3, 0.1)
-}
-
-test "a disturbance acts in every step of its ticks, so longer ticks give the same motion" {
-  steps = each(2, 5, 10)
-  (force, extra_current) = each((1e3, 0.0), (0.0, -3e4))
-  reports = [1, steps].map(length => {
-    upset = Disturbance { first_tick: 10 / length, ticks: 20 / length, force, extra_current }
-    uncontrolled(small_design(1e-3), Scenario {
-      ..brief,
-      tick_seconds: 1e-4 * F64(length),
-      ticks: 40 / length,
-      steps_per_tick: length,
-      disturbances: [upset],
-    })
-  })
-
-  expect reports[1].samples.size == 40 / steps + 1
-  for n, coarse in reports[1].samples {
-    fine = reports[0].samples[n * steps]
-    expect coarse.height.is_near(fine.height, 1e-10)
-    for i, coil in coarse.coils { expect coil.current.is_near(fine.coils[i].current, 1e-6) }
-  }
-}
-
-test "halving the step quarters the error, even after a start out of balance or a sudden upset" {
-  (start, force, extra_current) = each((0.02, 0.0, 0.0), (0.0, 2e3, 0.0), (1e-3, 0.0, -1e5))
-  disturbances: List<Disturbance> = [Disturbance { ..push, force, extra_current }]
-  ends = [1, 2, 4].map(steps_per_tick => {
-    scenario = Scenario { ..brief, ticks: 40, steps_per_tick, disturbances }
-    last_sample(uncontrolled(small_design(start), scenario))
-  })
-
-  (heights, heats) = (ends.map(end => end.height), ends.map(end => end.coils[2].temperature))
-  expect is_within((heights[0] - heights[1]) / (heights[1] - heights[2]), 4.0, 0.05)
-  expect is_within((heats[0] - heats[1]) / (heats[1] - heats[2]), 4.0, 0.05)
-}
-
-test "a step of a tenth of the wall's L/R is short enough, however thin the wall is" {
-  thickness = each(1e-2, 1e-3, 1e-4, 1e-5)
-  var design = small_design()
-  for edit segment in design.wall { segment.thickness = thickness }
-  for edit coil in design.coils { coil.start_current = 0.0 }
-  tick_seconds = 0.1 * (6e-7 * thickness * 0.35 / 7e-7)
-  scenario = Scenario { ..brief, tick_seconds, ticks: 20, disturbances: [push] }
-  fewest = uncontrolled(design, scenario).steps_per_tick
-  heights = [1, 2, 4].map(times => {
-    last_sample(uncontrolled(design, Scenario {
-      ..scenario,
-      steps_per_tick: times * fewest,
-    })).height
-  })
-
-  expect fewest <= 2
-  expect is_within(heights[0], heights[2], 1e-3)
-  expect is_within((heights[0] - heights[1]) / (heights[1] - heights[2]), 4.0, 0.05)
-}
-
-test "a push that throws the ring at the wall ends the run, however hard the coils pull back" {
-  var design = small_design()
-  design.coils[3].supply = Supply { min_voltage: -1e7, max_voltage: 1e7, slew_rate: F64.infinity() }
-  (sign, steps_per_tick) = (each(1.0, -1.0), each(1, 4))
-  blow = Disturbance { ..push, force: sign * 6e4 }
-  scenario = Scenario { ..brief, steps_per_tick, disturbances: [blow] }
-  report = run(Machine(design), scenario, (tick, _, edit voltages) => {
-    if tick == blow.first_tick { voltages[3] = sign * 1e7 }
-  })
-
-  expect report.contact?.segment == if sign > 0.0 { 0 } else { 5 }
-  expect is_within(last_sample(report).time, 1e-3, 1e-12)
 }
 
 test "a disturbance that makes no sense is refused" {

@@ -94,3 +94,7 @@ pub fn lone_coil() -> Design {
   for edit segment in design.wall { segment.thickness = 0.0 }
   design
 }
+
+pub fn noisy(take design: Design) -> Design {
+  Design { ..design, sensors: [Sensor { measures: :height, noise: 1e-4 }] }
+}

@@ -2,7 +2,7 @@ import ./closeness { is_within }
 import ./design { Design }
 import ./disturbances { Disturbance }
 import ./magnetics { Point, inductance }
-import ./runs { calm, uncontrolled }
+import ./runs { brief, calm, last_sample, push, uncontrolled }
 import ./scenario { Scenario }
 import ./small_machine { lone_coil, small_design }
 import ./wall { WallSegment }
@@ -40,8 +40,8 @@ test "a step is a tenth of the time in which a pushed ring would repeat its jump
   for edit segment in design.wall { segment.thickness = 0.002 }
   amperes = each(0.0, 3e3, 5e3)
   for edit coil in design.coils[..2] { coil.start_current = amperes }
-  push = Disturbance { first_tick: 0, ticks: 2, force: 1.0, extra_current: 0.0 }
-  instants = Scenario { ..calm(2, 1e-7), disturbances: [push] }
+  nudge = Disturbance { first_tick: 0, ticks: 2, force: 1.0, extra_current: 0.0 }
+  instants = Scenario { ..calm(2, 1e-7), disturbances: [nudge] }
   heights = uncontrolled(design, instants).samples.map(sample => sample.height)
   seconds = heights[1] / ((heights[2] - heights[1]) / 1e-7)
   expect is_within(steps_for(design), 0.01 / (seconds / 10.0), 0.03)
@@ -100,4 +100,24 @@ test "a ring that a disturbance saves in tick 0 gets the steps that it then need
   })
 
   expect 0.0 < ends[1] < 0.005 and ends[0].is_near(ends[1], 1e-5)
+}
+
+test "a step of a tenth of the wall's L/R is short enough, however thin the wall is" {
+  thickness = each(1e-2, 1e-3, 1e-4, 1e-5)
+  var design = small_design()
+  for edit segment in design.wall { segment.thickness = thickness }
+  for edit coil in design.coils { coil.start_current = 0.0 }
+  tick_seconds = 0.1 * (6e-7 * thickness * 0.35 / 7e-7)
+  scenario = Scenario { ..brief, tick_seconds, ticks: 20, disturbances: [push] }
+  fewest = uncontrolled(design, scenario).steps_per_tick
+  heights = [1, 2, 4].map(times => {
+    last_sample(uncontrolled(design, Scenario {
+      ..scenario,
+      steps_per_tick: times * fewest,
+    })).height
+  })
+
+  expect fewest <= 2
+  expect is_within(heights[0], heights[2], 1e-3)
+  expect is_within((heights[0] - heights[1]) / (heights[1] - heights[2]), 4.0, 0.05)
 }
