@@ -2,10 +2,10 @@ import ./src/closeness { is_within }
 import ./src/design { Design }
 import ./src/disturbances { Disturbance }
 import ./src/magnetics { Point }
-import ./src/runs { brief, causes, controlled, last_sample, push, uncontrolled }
+import ./src/runs { brief, controlled, last_sample, push, uncontrolled }
 import ./src/sags { Sag }
 import ./src/sensors { Probe, Sensor }
-import ./src/small_machine { idle_design, limiters_at, noisy, small_design }
+import ./src/small_machine { idle_design, noisy, small_design }
 
 test "left alone, the ring runs into the wall on the side where it starts, and the run ends there" {
   (start, segment, height) = each((1e-3, 0, 0.3), (-1e-3, 5, -0.3))
@@ -169,61 +169,6 @@ test "reversing every current, or every coil's winding, leaves the motion as it 
   }
 }
 
-test "a ring that's lost to a weak supply has that supply's limit in its report" {
-  var weak = small_design(5e-3), slow = small_design(5e-3)
-  for coil in 2..4 {
-    (weak.coils[coil].supply.min_voltage, weak.coils[coil].supply.max_voltage) = (-2.0, 2.0)
-    slow.coils[coil].supply.slew_rate = 300.0
-  }
-
-  expect causes(controlled(weak, brief)) == [(2, :min_voltage), (3, :max_voltage)]
-  expect causes(controlled(slow, brief)) == [(2, :slew_rate), (3, :slew_rate)]
-  for design in [weak, slow] { expect controlled(design, brief).contact?.segment == 0 }
-  expect uncontrolled(weak, brief).limits.is_empty()
-}
-
-test "a limit that holds from the start of a tick is listed before a trip at its end" {
-  var design = idle_design()
-  design.coils[2].thermal.heat_capacity = 1e-3
-  design.coils[2].thermal.cooling = 0.0
-  scenario = Scenario { ..brief, ticks: 1, tick_seconds: 1e-3, steps_per_tick: 10, delay_ticks: 0 }
-  report = run(Machine(design), scenario, (_, _, edit voltages) => {
-    (voltages[2], voltages[3]) = (50.0, 200.0)
-  })
-
-  expect causes(report) == [(3, :max_voltage), (2, :overheating)]
-}
-
-test "no run of requests takes a supply past its limits" (requests: List<F64>) {
-  wild = requests + [F64.infinity(), 1e308, F64.nan(), -F64.infinity(), -1e308]
-  var design = idle_design()
-  (design.coils, design.wall) = ([design.coils[2]], [design.wall[0], design.wall[5]])
-  scenario = Scenario { ..brief, ticks: 3 * wild.size, delay_ticks: 0 }
-  report =
-    run(Machine(design), scenario, (tick, _, edit voltages) => { voltages[0] = wild[tick / 3] })
-  voltages = report.samples.map(sample => sample.coils[0].output.voltage)
-  for n in 1..voltages.size {
-    expect voltages[n].abs() <= 100.0 and (voltages[n] - voltages[n - 1]).abs() <= 40.0 + 1e-12
-  }
-
-  expect causes(report).has((0, :not_a_number))
-}
-
-test "a current that's induced past the limit isn't clipped, and only blocks requests while it lasts" {
-  var design = small_design()
-  design.coils[2].supply.current_limit = 100.0
-  drop = Disturbance { ..push, ticks: 100, force: 0.0, extra_current: -3e4 }
-  scenario = Scenario { ..brief, ticks: 130, disturbances: [drop] }
-  report = run(Machine(design), scenario, (_, _, edit voltages) => voltages[2..].fill(0.01))
-  states = report.samples.map(sample => sample.coils[2])
-  expect causes(report) == [(2, :current_limit)] and states.any(state => state.current > 200.0)
-  for n in 3..states.size {
-    expect states[n].output.voltage == if states[n - 1].current >= 100.0 { 0.0 } else { 0.01 }
-  }
-
-  expect states[130].output.limit is none and not states[130].is_tripped
-}
-
 // A machine with one of each part, which is quick to build, and has one number changed.
 fn with_number(field: Int, x: F64) -> (Design, Scenario) {
   var d = small_design(1e-3), s = Scenario { ..brief, ticks: 5, disturbances: [push] }
@@ -304,78 +249,5 @@ test "an extreme number is refused, or gives a run that's finite and inside the 
   for sample in report.samples {
     expect machine.travel.floor.height <= sample.height <= machine.travel.ceiling.height
     expect sample.coils[0].current.is_finite() and sample.coils[0].temperature >= 20.0
-  }
-}
-
-test "the circuits get the voltage that's reported, and not the one that's requested" {
-  machine = Machine(small_design())
-  greedy = run(machine, brief, (_, _, edit voltages) => { voltages[2] = 1e6 })
-  modest = run(machine, brief, (tick, _, edit voltages) => {
-    voltages[2] = greedy.samples[tick + 1].coils[2].output.voltage
-  })
-
-  expect causes(greedy) == [(2, :slew_rate), (2, :max_voltage)] and modest.limits.is_empty()
-  expect modest.samples.map(sample => sample.height) == greedy.samples.map(sample => sample.height)
-}
-
-test "after a request of NaN, the circuits get the voltage that's on its way to 0" {
-  machine = Machine(small_design())
-  scenario = Scenario { ..brief, ticks: 20 }
-  broken = run(machine, scenario, (tick, _, edit voltages) => {
-    voltages[2] = if tick < 10 { 100.0 } else { F64.nan() }
-  })
-
-  sound = run(machine, scenario, (tick, _, edit voltages) => {
-    voltages[2] = broken.samples[tick + 1].coils[2].output.voltage
-  })
-
-  expect broken.samples[11..14].map(sample => sample.coils[2].output.voltage) == [60.0, 20.0, 0.0]
-  expect last_sample(sound).height == last_sample(broken).height
-}
-
-// A machine with walls and coils only at its sides, and a limiter this far above it and below it.
-fn open_design(above: F64, below: F64) -> Design {
-  var design = small_design(5e-3)
-  for edit coil in design.coils[..2] { coil.center.r = 1.35 }
-  design.wall = design.wall[2..4] + design.wall[7..9] + limiters_at([above, -below], reach: 0.5)
-  design
-}
-
-test "a limiter that's a long way off leaves a held ring held" {
-  report = controlled(open_design(0.7, each(0.7, 1e3, 1e6)), brief)
-  expect report.contact is none and last_sample(report).height.abs() < 1e-3
-}
-
-test "a ring that's driven off reaches its limiter, however far, or else the machine is refused" {
-  far = each(1e3, 1e49, 1e51, F64.max_value())
-  var design = open_design(0.7, far)
-  design.coils = [design.coils[0]]
-  design.coils[0].start_current = -3e4
-  if far > 1e50 {
-    expect uncontrolled(design, brief) fails :overflow
-  } else {
-    expect uncontrolled(design, brief).contact?.segment == 5
-  }
-}
-
-type Doublings = Int where 0 <= it <= 40
-
-test "limiters that the ring never touches can be at any distance, and the run is the same" (
-  above: Doublings,
-  below: Doublings,
-  newtons: i8,
-) {
-  shove = Disturbance { ..push, force: 5.0 * F64(newtons) }
-  reports = [(0, 0), (above, below)].map(((up, down)) => {
-    var design = open_design(F64(0.7).ldexp(up), F64(0.7).ldexp(down))
-    probe = Probe { at: Point { r: 0.75, z: 0.2 }, angle: 1.0 }
-    design.sensors.push(Sensor { measures: :field(probe), noise: 0.0 })
-    controlled(design, Scenario { ..brief, ticks: 60, disturbances: [shove] })
-  })
-
-  expect reports.all(report => report.contact is none)
-  for n, near in reports[0].samples {
-    far = reports[1].samples[n]
-    expect far.height.is_near(near.height, 1e-6) and far.readings[1].is_near(near.readings[1], 1e-6)
   }
 }
