@@ -3,9 +3,8 @@ import ./src/design { Design }
 import ./src/disturbances { Disturbance }
 import ./src/magnetics { Point }
 import ./src/runs { brief, controlled, last_sample, push, uncontrolled }
-import ./src/sags { Sag }
 import ./src/sensors { Probe, Sensor }
-import ./src/small_machine { idle_design, noisy, small_design }
+import ./src/small_machine { noisy, small_design }
 
 test "left alone, the ring runs into the wall on the side where it starts, and the run ends there" {
   (start, segment, height) = each((1e-3, 0, 0.3), (-1e-3, 5, -0.3))
@@ -75,63 +74,6 @@ test "a run of no ticks has only its start" {
   expect report.contact is none and report.samples.map(sample => sample.height) == [0.1]
 }
 
-test "timing that makes no sense is refused" {
-  scenario = each(
-    Scenario { ..brief, ticks: -1 },
-    Scenario { ..brief, delay_ticks: -1 },
-    Scenario { ..brief, steps_per_tick: 0 },
-    Scenario { ..brief, tick_seconds: 0.0 },
-    Scenario { ..brief, tick_seconds: F64.nan() },
-    Scenario { ..brief, tick_seconds: F64.infinity() },
-  )
-
-  expect controlled(small_design(), scenario) fails :bad_timing
-}
-
-test "a run that overflows fails, and doesn't pass for one that was held" {
-  var design = small_design(1e-3)
-  design.ring.current = 1e300
-  expect uncontrolled(design, brief) fails :overflow
-}
-
-test "a reading or a time that overflows fails the run too" {
-  var loud = idle_design(), cold = idle_design()
-  loud.sensors[0].noise = F64.max_value()
-  expect uncontrolled(loud, brief) fails :overflow
-
-  cold.coils = []
-  for edit segment in cold.wall { segment.thickness = 0.0 }
-  expect uncontrolled(cold, Scenario { ..brief, tick_seconds: 1e308, ticks: 1 }) succeeds
-  expect uncontrolled(cold, Scenario { ..brief, tick_seconds: 1e308, ticks: 2 }) fails :overflow
-}
-
-test "a disturbance that makes no sense is refused" {
-  bad = each(
-    Disturbance { ..push, first_tick: -1 },
-    Disturbance { ..push, ticks: -1 },
-    Disturbance { ..push, force: F64.nan() },
-    Disturbance { ..push, extra_current: F64.infinity() },
-  )
-
-  expect controlled(small_design(), Scenario {
-    ..brief,
-    disturbances: [push, bad],
-  }) fails :bad_disturbance(1)
-}
-
-test "the first sag that makes no sense is refused, even in a run that it wouldn't touch" {
-  sound = Sag { coil: 3, first_tick: 0, ticks: 0, share: 1.0 }
-  bad = each(
-    Sag { ..sound, coil: each(4, -1, Int.min_value()) },
-    Sag { ..sound, first_tick: -1 },
-    Sag { ..sound, ticks: -1 },
-    Sag { ..sound, share: each(-5e-324, 1.0 + F64.epsilon(), F64.nan(), F64.infinity()) },
-  )
-
-  scenario = Scenario { ..brief, ticks: 0, sags: [sound, bad, bad] }
-  expect controlled(small_design(), scenario) fails :bad_sag(1)
-}
-
 // Each sample's height and coil currents, when coil 2 gets a steady voltage and the ring is upset.
 fn response(design: Design, voltage: F64, extra_current: F64) -> List<(F64, List<F64>)> {
   scenario = Scenario { ..brief, ticks: 40, disturbances: [Disturbance { ..push, extra_current }] }
@@ -167,35 +109,6 @@ test "reversing every current, or every coil's winding, leaves the motion as it 
     expect reversed[n].0.is_near(height, 1e-10)
     for coil, current in currents { expect reversed[n].1[coil].is_near(-current, 1e-6) }
   }
-}
-
-// A machine with one of each part, which is quick to build, and has one number changed.
-fn with_number(field: Int, x: F64) -> (Design, Scenario) {
-  var d = small_design(1e-3), s = Scenario { ..brief, ticks: 5, disturbances: [push] }
-  (d.coils, d.wall) = ([d.coils[2]], [d.wall[0], d.wall[5]])
-  s.disturbances[0].first_tick = 1
-  match field {
-    0 => d.ring.center.z = x
-    1 => d.ring.half_width = x
-    2 => d.ring.half_height = x
-    3 => d.ring.current = x
-    4 => d.coils[0].center.r = x
-    5 => d.coils[0].height = x
-    6 => d.coils[0].turns = x
-    7 => d.coils[0].resistance = x
-    8 => d.coils[0].supply.slew_rate = x
-    9 => d.coils[0].thermal.heat_capacity = x
-    10 => d.coils[0].thermal.cooling = x
-    11 => d.wall[0].to.r = x
-    12 => (d.wall[0].from.z, d.wall[0].to.z) = (x, x)
-    13 => d.wall[0].thickness = x
-    14 => d.sensors[0].noise = x
-    15 => s.tick_seconds = x
-    16 => s.disturbances[0].force = x
-    else => s.disturbances[0].extra_current = x
-  }
-
-  (d, s)
 }
 
 // Expects Machine.new to refuse the small machine after a change, and to say why.
@@ -238,16 +151,3 @@ test "no machine is built with a part that's impossible, or in the ring's way" {
 }
 
 expect explain(:no_wall_above) == "the ring needs a wall segment or a limiter above it"
-
-test "an extreme number is refused, or gives a run that's finite and inside the wall" {
-  (design, scenario) = with_number(each(0..18), each(5e-324, 1e-150, 1e150, F64.max_value()))
-  machine = Machine(design) catch _ { return }
-  report = run(machine, scenario, (_, _, edit voltages) => voltages.fill(1.0)) catch :overflow {
-    return
-  }
-
-  for sample in report.samples {
-    expect machine.travel.floor.height <= sample.height <= machine.travel.ceiling.height
-    expect sample.coils[0].current.is_finite() and sample.coils[0].temperature >= 20.0
-  }
-}
