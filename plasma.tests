@@ -1,9 +1,10 @@
+// The outline of a run: its controller, its samples, which way the ring goes, and its end.
+
 import ./src/closeness { is_within }
 import ./src/design { Design }
 import ./src/disturbances { Disturbance }
-import ./src/magnetics { Point }
 import ./src/runs { brief, controlled, last_sample, push, uncontrolled }
-import ./src/sensors { Probe, Sensor }
+import ./src/sensors { Sensor }
 import ./src/small_machine { noisy, small_design }
 
 test "left alone, the ring runs into the wall on the side where it starts, and the run ends there" {
@@ -109,45 +110,6 @@ test "reversing every current, or every coil's winding, leaves the motion as it 
     expect reversed[n].0.is_near(height, 1e-10)
     for coil, current in currents { expect reversed[n].1[coil].is_near(-current, 1e-6) }
   }
-}
-
-// Expects Machine.new to refuse the small machine after a change, and to say why.
-fn expect_refusal(problem: Problem, change: fn(edit Design)) {
-  var design = small_design()
-  change(edit design)
-  _ = Machine(design) catch found {
-    expect found == problem
-    return
-  }
-
-  panic("it was accepted, though {problem}")
-}
-
-test "no machine is built with a number that isn't finite" {
-  x = each(F64.nan(), F64.infinity(), -F64.infinity())
-  expect_refusal(:bad_wall_segment(2), (edit d) => { d.wall[2].from.z = x })
-  expect_refusal(:bad_coil(2), (edit d) => { d.coils[2].center.z = x })
-  expect_refusal(:bad_coil(2), (edit d) => { d.coils[2].height = x })
-  expect_refusal(:bad_coil(2), (edit d) => { d.coils[2].resistance = x })
-  expect_refusal(:bad_coil(2), (edit d) => { d.coils[2].start_current = x })
-  expect_refusal(:bad_thermal(2), (edit d) => { d.coils[2].thermal.heat_capacity = x })
-  expect_refusal(:bad_thermal(2), (edit d) => { d.coils[2].thermal.coolant_temperature = x })
-  expect_refusal(:bad_supply(2), (edit d) => { d.coils[2].supply.min_voltage = x })
-  expect_refusal(:bad_sensor(0), (edit d) => { d.sensors[0].noise = x })
-  expect_refusal(:bad_sensor(0), (edit d) => {
-    d.sensors[0].measures = :field(Probe { at: Point { r: 2.0, z: x }, angle: 0.0 })
-  })
-}
-
-test "no machine is built with a part that's impossible, or in the ring's way" {
-  expect_refusal(:bad_ring, (edit d) => { d.ring.half_width = 0.0 })
-  expect_refusal(:bad_ring, (edit d) => { d.ring.half_height = 0.0 })
-  expect_refusal(:bad_coil(2), (edit d) => { d.coils[2].width = 2.9 })
-  expect_refusal(:bad_coil(2), (edit d) => { d.coils[2].height = 0.0 })
-  expect_refusal(:bad_thermal(2), (edit d) => { d.coils[2].thermal.cooling = -1.0 })
-  expect_refusal(:bad_thermal(2), (edit d) => { d.coils[2].thermal.trip_temperature = F64.nan() })
-  expect_refusal(:coil_in_path(2), (edit d) => { d.coils[2].center.r = 1.0 })
-  expect_refusal(:no_wall_below, (edit d) => d.wall.truncate(2))
 }
 
 expect explain(:no_wall_above) == "the ring needs a wall segment or a limiter above it"

@@ -1,12 +1,12 @@
 import ./sensors { Probe, Quantity }
+import ./simulation { Machine }
 import ./small_machine { small_design }
-import ./wall { find_travel }
 
+// Builds the small machine after a change.
 fn check_changed(change: fn(edit Design)) {
   var design = small_design()
   change(edit design)
-  design.check_parts()
-  design.check_path(find_travel(design.ring, design.wall))
+  _ = Machine(design)
 }
 
 test "a sound design passes, with or without its optional limits" {
@@ -23,22 +23,42 @@ test "a number that isn't finite is refused" {
   expect check_changed((edit d) => { d.ring.half_height = x }) fails :bad_ring
   expect check_changed((edit d) => { d.ring.current = x }) fails :bad_ring
   expect check_changed((edit d) => { d.wall[3].to.r = x }) fails :bad_wall_segment(3)
+  expect check_changed((edit d) => { d.wall[2].from.z = x }) fails :bad_wall_segment(2)
   expect check_changed((edit d) => { d.wall[3].resistivity = x }) fails :bad_wall_segment(3)
   expect check_changed((edit d) => { d.coils[1].width = x }) fails :bad_coil(1)
   expect check_changed((edit d) => { d.coils[1].turns = x }) fails :bad_coil(1)
+  expect check_changed((edit d) => { d.coils[2].center.z = x }) fails :bad_coil(2)
+  expect check_changed((edit d) => { d.coils[2].height = x }) fails :bad_coil(2)
+  expect check_changed((edit d) => { d.coils[2].resistance = x }) fails :bad_coil(2)
+  expect check_changed((edit d) => { d.coils[2].start_current = x }) fails :bad_coil(2)
   expect check_changed((edit d) => { d.coils[1].thermal.cooling = x }) fails :bad_thermal(1)
+  expect check_changed((edit d) => { d.coils[2].thermal.heat_capacity = x }) fails :bad_thermal(2)
+  expect check_changed((edit d) => {
+    d.coils[2].thermal.coolant_temperature = x
+  }) fails :bad_thermal(2)
+
   expect check_changed((edit d) => { d.coils[1].supply.max_voltage = x }) fails :bad_supply(1)
+  expect check_changed((edit d) => { d.coils[2].supply.min_voltage = x }) fails :bad_supply(2)
+  expect check_changed((edit d) => { d.sensors[0].noise = x }) fails :bad_sensor(0)
+  expect check_changed((edit d) => {
+    d.sensors[0].measures = :field(Probe { at: Point { r: 2.0, z: x }, angle: 0.0 })
+  }) fails :bad_sensor(0)
 }
 
 test "a part that couldn't be built is refused" {
+  expect check_changed((edit d) => { d.ring.half_width = 0.0 }) fails :bad_ring
   expect check_changed((edit d) => { d.ring.half_width = 1.0 }) fails :bad_ring
+  expect check_changed((edit d) => { d.ring.half_height = 0.0 }) fails :bad_ring
   expect check_changed((edit d) => { d.wall[1].to = d.wall[1].from }) fails :bad_wall_segment(1)
   expect check_changed((edit d) => { d.wall[1].thickness = -0.01 }) fails :bad_wall_segment(1)
   expect check_changed((edit d) => { d.coils[2].resistance = -1.0 }) fails :bad_coil(2)
   expect check_changed((edit d) => { d.coils[2].turns = 0.0 }) fails :bad_coil(2)
+  expect check_changed((edit d) => { d.coils[2].width = 2.9 }) fails :bad_coil(2)
+  expect check_changed((edit d) => { d.coils[2].height = 0.0 }) fails :bad_coil(2)
+  expect check_changed((edit d) => { d.coils[2].thermal.cooling = -1.0 }) fails :bad_thermal(2)
   expect check_changed((edit d) => { d.coils[2].thermal.heat_capacity = 0.0 }) fails :bad_thermal(2)
   expect check_changed((edit d) => {
-    d.coils[2].thermal.trip_temperature = 20.0
+    d.coils[2].thermal.trip_temperature = each(20.0, F64.nan())
   }) fails :bad_thermal(2)
 
   expect check_changed((edit d) => { d.coils[2].supply.min_voltage = 1.0 }) fails :bad_supply(2)
@@ -61,10 +81,14 @@ test "a start current has to be under the current limit, either way" {
   var design = small_design()
   (design.coils[2].start_current, design.coils[2].supply.current_limit) = (sign * amperes, 100.0)
   if amperes < 100.0 {
-    expect design.check_parts() succeeds
+    expect Machine(design) succeeds
   } else {
-    expect design.check_parts() fails :start_beyond_supply(2)
+    expect Machine(design) fails :start_beyond_supply(2)
   }
+}
+
+test "the wall has to enclose the ring" {
+  expect check_changed((edit d) => d.wall.truncate(2)) fails :no_wall_below
 }
 
 test "a coil may be inside the vessel, but not in the ring's way" {
@@ -72,6 +96,7 @@ test "a coil may be inside the vessel, but not in the ring's way" {
   expect check_changed((edit d) => { d.coils[3].center = Point { r: 1.0, z: 0.72 } }) succeeds
   center = each(Point { r: 1.23, z: 0.3 }, Point { r: 1.0, z: -0.71 }, Point { r: 1.0, z: 0.0 })
   expect check_changed((edit d) => { d.coils[3].center = center }) fails :coil_in_path(3)
+  expect check_changed((edit d) => { d.coils[2].center.r = 1.0 }) fails :coil_in_path(2)
 }
 
 test "a long coil is in the ring's way if any of its four ends is" {
