@@ -2,12 +2,14 @@
 // that wants to try its controller.
 
 import ./src/limits { LimitReached, limits_reached }
+import ./src/machine { Machine }
 import ./src/plant { Motion }
 import ./src/problem { Problem }
+import ./src/sample { Sample }
 import ./src/scenario { Scenario }
 import ./src/simulation {
-  Machine, Sample, Simulation, has_kept_clear, has_kept_current, obeys_limits, obeys_sags,
-  shows_requests, shows_whole_strings,
+  Simulation, has_kept_clear, has_kept_current, obeys_limits, obeys_sags, shows_requests,
+  shows_whole_strings,
 }
 import ./src/wall { Contact }
 import ./src/wiring { series_resistance }

@@ -2,9 +2,10 @@
 // gives the real `run` a controller that announces each one. `run` can't tell that from any other.
 
 import ./plasma { Report, run }
+import ./src/machine { Machine }
 import ./src/problem { Problem }
 import ./src/scenario { Scenario }
-import ./src/simulation { Machine, shows_leads_requests, shows_requests }
+import ./src/simulation { shows_leads_requests, shows_requests }
 
 pub fn watched_run(
   machine: Machine,

@@ -6,12 +6,12 @@ import ./closeness { is_within }
 import ./coil { Coil }
 import ./design { Design }
 import ./disturbances { Disturbance }
+import ./machine { Machine }
 import ./magnetics { Point }
 import ./ring { Ring }
 import ./runs { calm }
 import ./scenario { Scenario }
 import ./sensors { Probe, Quantity, Sensor }
-import ./simulation { Machine }
 import ./small_machine { limiters_at, shaping_coil, small_design }
 import ./true_field { true_field, true_inductance }
 import ./wiring { CoilString }

@@ -1,5 +1,5 @@
+import ./machine { Machine }
 import ./sensors { Probe, Quantity }
-import ./simulation { Machine }
 import ./small_machine { small_design }
 
 // Builds the small machine after a change.

@@ -3,9 +3,9 @@
 import /plasma { run }
 import ./closeness { is_within }
 import ./disturbances { Disturbance }
+import ./machine { Machine }
 import ./runs { brief, controlled, last_sample, push, uncontrolled }
 import ./scenario { Scenario }
-import ./simulation { Machine }
 import ./small_machine { small_design }
 import ./supply { Supply }
 

@@ -2,9 +2,9 @@
 
 import /plasma { run }
 import ./design { Design }
+import ./machine { Machine }
 import ./runs { brief, push, uncontrolled }
 import ./scenario { Scenario }
-import ./simulation { Machine }
 import ./small_machine { idle_design, small_design }
 
 test "a run that overflows fails, and doesn't pass for one that was held" {

@@ -5,10 +5,10 @@ import ./closeness { is_within }
 import ./coil { CoilState, Thermal }
 import ./disturbances { Disturbance }
 import ./limits { LimitReached }
+import ./machine { Machine }
 import ./magnetics { Point }
 import ./runs { brief, causes, last_sample, push, uncontrolled }
 import ./scenario { Scenario }
-import ./simulation { Machine }
 import ./small_machine { idle_design, lone_coil, small_design }
 
 test "a steady current heats its coil by I squared R, until it trips for good" {

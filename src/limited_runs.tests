@@ -2,9 +2,9 @@
 
 import /plasma { run }
 import ./disturbances { Disturbance }
+import ./machine { Machine }
 import ./runs { brief, causes, controlled, last_sample, push, uncontrolled }
 import ./scenario { Scenario }
-import ./simulation { Machine }
 import ./small_machine { idle_design, small_design }
 
 test "a ring that's lost to a weak supply has that supply's limit in its report" {

@@ -1,7 +1,7 @@
 // Sums up which limits a run reached.
 
 import ./coil { CoilState }
-import ./simulation { Sample }
+import ./sample { Sample }
 import ./supply { Limit }
 
 // A limit that one coil reached, and the samples that show it. Overheating counts from the sample

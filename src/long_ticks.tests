@@ -4,9 +4,10 @@ import /plasma { Report, run }
 import ./closeness { is_within }
 import ./design { Design }
 import ./disturbances { Disturbance }
+import ./machine { Machine }
 import ./runs { calm, last_sample }
+import ./sample { Sample }
 import ./scenario { Scenario }
-import ./simulation { Machine, Sample }
 import ./small_machine { small_design }
 
 type Level = Int where 0 <= it <= 4

@@ -1,8 +1,8 @@
 // Which segments are refused for lying along each other, in whole machines.
 
 import ./design { Design }
+import ./machine { Machine }
 import ./magnetics { Point }
-import ./simulation { Machine }
 import ./small_machine { small_design, steel }
 import ./wall { WallSegment }
 

@@ -3,10 +3,10 @@
 import /plasma { run }
 import ./design { Design }
 import ./disturbances { Disturbance }
+import ./machine { Machine }
 import ./runs { calm, uncontrolled }
 import ./sags { Sag }
 import ./scenario { Scenario }
-import ./simulation { Machine }
 import ./small_machine { small_design }
 
 // Currents are in thirds of the usual ring's.

@@ -3,8 +3,9 @@
 import /plasma { Report, run }
 import ./design { Design }
 import ./disturbances { Disturbance }
+import ./machine { Machine }
+import ./sample { Sample }
 import ./scenario { Scenario }
-import ./simulation { Machine, Sample }
 import ./supply { Limit }
 
 // It has no delay, disturbances or sags, and asks for one step a tick.

@@ -1,11 +1,11 @@
 // Whole runs with any sags, beside the same runs without them.
 
 import /plasma { Report, run }
+import ./machine { Machine }
 import ./runs { calm }
 import ./sags { Sag }
 import ./scenario { Scenario }
 import ./sensors { Sensor }
-import ./simulation { Machine }
 import ./small_machine { small_design }
 import ./wiring { CoilString }
 

@@ -1,82 +1,18 @@
 // Takes a machine through one tick at a time.
 
 import random { Rng }
-import ./circuits { Circuits }
-import ./coil { Coil, CoilState, Load }
-import ./design { Design }
+import ./coil { CoilState, Load }
 import ./disturbances { Schedule }
-import ./plant { Motion, Plant, Upset }
+import ./machine { Machine }
+import ./plant { Motion, Upset }
 import ./problem { Problem }
 import ./rows { are_finite }
 import ./sags { SagQueue, is_share_in, sags_on }
+import ./sample { Sample }
 import ./scenario { Scenario }
-import ./sensors { Instruments }
 import ./steps { choose_steps, steps_needed }
 import ./supply { Output }
-import ./wall { Travel, find_overlap, find_travel, lie_along }
-import ./wiring { Wiring, are_leads_of, start_alike }
-
-// The whole machine at one moment of a run.
-pub data Sample {
-  // In seconds from the start.
-  time: F64,
-  // Of the ring's center, in meters.
-  height: F64,
-  // In the design's order.
-  coils: List<CoilState>,
-  // What the sensors read at this moment, noise and all, in the design's order.
-  readings: List<F64>,
-}
-
-// A design that has been checked, with all that can be worked out before a run. A run doesn't
-// change it, so threads can share one.
-pub type Machine {
-  pub readonly coils: List<Coil>,
-  pub readonly wiring: Wiring,
-  pub readonly travel: Travel,
-  plant: Plant,
-  instruments: Instruments,
-}
-  claim @travel.floor.height < @travel.ceiling.height
-  claim identical(@plant.travel, @travel)
-  claim start_alike(@wiring.leads, @coils)
-
-// Checks a design, and prepares it for any number of runs. The design isn't needed afterward.
-export fn Machine.new(design: Design) -> Machine fails Problem uses nothing {
-  // The limits that a run obeys are the ones that were given.
-  claim if succeeds { identical(result.coils, design.coils) }
-  claim if succeeds { identical(result.plant.ring, design.ring) }
-  claim if succeeds { are_leads_of(result.wiring.leads, design.strings) }
-  claim if succeeds { result.travel.fits(design.ring, design.wall) }
-
-  // No piece of wall conducts twice, whichever of the two segments comes first.
-  claim if succeeds {
-    every i, a in design.wall {
-      every j, b in design.wall { i == j or not lie_along(a, b) }
-    }
-  }
-
-  design.check_parts()
-  travel = find_travel(design.ring, design.wall)
-  design.check_path(travel)
-
-  // Far beyond this the force on a runaway ring underflows, so it would stop and pass for held.
-  if travel.ceiling.height - travel.floor.height > 1e50 * design.ring.center.r { fail :overflow }
-  if find_overlap(design.wall) is some(segment) { fail :wall_segment_overlaps(segment) }
-  circuits = Circuits(design)
-  Machine {
-    coils: design.coils,
-    wiring: design.wiring(),
-    travel,
-    plant: Plant(design, circuits, travel),
-    instruments: Instruments(design.sensors, design.ring, circuits, travel),
-  }
-}
-
-// For each coil, the voltage that holds its circuit's start current.
-pub fn Machine.start_voltages(self) -> List<F64> {
-  List.filled_by(@coils.size, i => @wiring.start_voltage(@coils, i))
-}
+import ./wall { Travel }
 
 // The part of a run's state that isn't in its samples.
 pub type Simulation {
@@ -266,7 +202,7 @@ pub fn Simulation.advance(
     @shares[i] = @sags[i].share(tick)
   }
 
-  outputs = machine.outputs(last.coils, requests, @shares, scenario.tick_seconds)
+  outputs = supply_outputs(machine, last.coils, requests, @shares, scenario.tick_seconds)
   var loads = last.coils.map(coil => coil.load())
   passed = @drive(machine, outputs, upset, @steps_per_tick, edit loads)
   coils = List.filled_by(machine.coils.size, i => {
@@ -277,27 +213,28 @@ pub fn Simulation.advance(
 }
 
 // What each coil's supply does in the tick that starts from these states.
-fn Machine.outputs(
-  self,
+fn supply_outputs(
+  machine: Machine,
   last: [CoilState],
   requests: [F64],
   shares: [F64],
   seconds: F64,
 ) -> List<Output> {
-  require last.size == @wiring.leads.size
+  require last.size == machine.wiring.leads.size
 
+  leads = machine.wiring.leads
   var is_off = List.filled(last.size, false)
   for i, state in last {
     invariant every lead, off in is_off {
-      off == any j in 0..i { @wiring.leads[j] == lead and last[j].is_tripped }
+      off == any j in 0..i { leads[j] == lead and last[j].is_tripped }
     }
 
-    if state.is_tripped { is_off[@wiring.leads[i]] = true }
+    if state.is_tripped { is_off[leads[i]] = true }
   }
 
-  @wiring.leads.map(lead => {
+  leads.map(lead => {
     (voltage, current) = (last[lead].output.voltage, last[lead].current)
-    @coils[lead].supply.respond_with_share(
+    machine.coils[lead].supply.respond_with_share(
       shares[lead],
       requests[lead],
       voltage,

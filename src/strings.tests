@@ -3,11 +3,11 @@
 import /plasma { Report, run }
 import ./design { Design }
 import ./disturbances { Disturbance }
+import ./machine { Machine }
 import ./magnetics { inductance }
 import ./runs { calm, uncontrolled }
 import ./scenario { Scenario }
 import ./sensors { Sensor }
-import ./simulation { Machine }
 import ./small_machine { small_design }
 import ./supply { Supply }
 import ./wiring { CoilString }

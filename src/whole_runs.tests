@@ -4,11 +4,11 @@ import math { tau }
 import /plasma { Report, run }
 import ./design { Design }
 import ./disturbances { Disturbance }
+import ./machine { Machine }
 import ./magnetics { Point }
 import ./plain_run { PlainReport, plain_run }
 import ./sags { Sag }
 import ./scenario { Scenario }
-import ./simulation { Machine }
 import ./small_machine { small_design }
 import ./supply { Supply }
 import ./wall { WallSegment }

@@ -1,0 +1,60 @@
+// Builds a machine from its design.
+
+import ./circuits { Circuits }
+import ./coil { Coil }
+import ./design { Design }
+import ./plant { Plant }
+import ./problem { Problem }
+import ./sensors { Instruments }
+import ./wall { Travel, find_overlap, find_travel, lie_along }
+import ./wiring { Wiring, are_leads_of, start_alike }
+
+// A design that has been checked, with all that can be worked out before a run. A run doesn't
+// change it, so threads can share one.
+pub type Machine {
+  pub readonly coils: List<Coil>,
+  pub readonly wiring: Wiring,
+  pub readonly travel: Travel,
+  pub readonly plant: Plant,
+  pub readonly instruments: Instruments,
+}
+  claim @travel.floor.height < @travel.ceiling.height
+  claim identical(@plant.travel, @travel)
+  claim start_alike(@wiring.leads, @coils)
+
+// Checks a design, and prepares it for any number of runs. The design isn't needed afterward.
+export fn Machine.new(design: Design) -> Machine fails Problem uses nothing {
+  // The limits that a run obeys are the ones that were given.
+  claim if succeeds { identical(result.coils, design.coils) }
+  claim if succeeds { identical(result.plant.ring, design.ring) }
+  claim if succeeds { are_leads_of(result.wiring.leads, design.strings) }
+  claim if succeeds { result.travel.fits(design.ring, design.wall) }
+
+  // No piece of wall conducts twice, whichever of the two segments comes first.
+  claim if succeeds {
+    every i, a in design.wall {
+      every j, b in design.wall { i == j or not lie_along(a, b) }
+    }
+  }
+
+  design.check_parts()
+  travel = find_travel(design.ring, design.wall)
+  design.check_path(travel)
+
+  // Far beyond this the force on a runaway ring underflows, so it would stop and pass for held.
+  if travel.ceiling.height - travel.floor.height > 1e50 * design.ring.center.r { fail :overflow }
+  if find_overlap(design.wall) is some(segment) { fail :wall_segment_overlaps(segment) }
+  circuits = Circuits(design)
+  Machine {
+    coils: design.coils,
+    wiring: design.wiring(),
+    travel,
+    plant: Plant(design, circuits, travel),
+    instruments: Instruments(design.sensors, design.ring, circuits, travel),
+  }
+}
+
+// For each coil, the voltage that holds its circuit's start current.
+pub fn Machine.start_voltages(self) -> List<F64> {
+  List.filled_by(@coils.size, i => @wiring.start_voltage(@coils, i))
+}
