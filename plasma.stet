@@ -5,12 +5,13 @@ import ./src/limits { LimitReached, limits_reached }
 import ./src/machine { Machine }
 import ./src/plant { Motion }
 import ./src/problem { Problem }
-import ./src/sample { Sample }
-import ./src/scenario { Scenario }
-import ./src/simulation {
-  Simulation, has_kept_clear, has_kept_current, obeys_limits, obeys_sags, shows_requests,
+import ./src/rules {
+  has_current, has_kept_clear, has_kept_current, obeys_limits, obeys_sags, shows_requests,
   shows_whole_strings,
 }
+import ./src/sample { Sample }
+import ./src/scenario { Scenario }
+import ./src/simulation { Simulation }
 import ./src/wall { Contact }
 import ./src/wiring { series_resistance }
 
@@ -184,7 +185,7 @@ export fn run(
       has_kept_clear(machine.travel)
     }
 
-    invariant has_kept_current(machine) and simulation.has_current(machine)
+    invariant has_kept_current(machine) and has_current(machine, simulation.motion)
 
     // The requests are the last tick's, which until the controller's first call are the start's.
     invariant shows_requests(samples[tick], requests)

@@ -4,8 +4,8 @@
 import ./plasma { Report, run }
 import ./src/machine { Machine }
 import ./src/problem { Problem }
+import ./src/rules { shows_leads_requests, shows_requests }
 import ./src/scenario { Scenario }
-import ./src/simulation { shows_leads_requests, shows_requests }
 
 pub fn watched_run(
   machine: Machine,

@@ -7,17 +7,20 @@ import ./machine { Machine }
 import ./plant { Motion, Upset }
 import ./problem { Problem }
 import ./rows { are_finite }
+import ./rules {
+  has_current, has_kept_clear, has_kept_current, leaves_current, obeys_limits, obeys_sags,
+  shows_leads_requests, shows_whole_strings,
+}
 import ./sags { SagQueue, is_share_in, sags_on }
 import ./sample { Sample }
 import ./scenario { Scenario }
 import ./steps { choose_steps, steps_needed }
 import ./supply { Output }
-import ./wall { Travel }
 
 // The part of a run's state that isn't in its samples.
 pub type Simulation {
   pub readonly steps_per_tick: Int,
-  motion: Motion,
+  pub readonly motion: Motion,
   kelvins_per_watt: List<F64>,
   rng: Rng,
   schedule: Schedule,
@@ -27,11 +30,18 @@ pub type Simulation {
   shares: List<F64>,
 }
 
+// Whether each supply has the scenario's sags, and hasn't gone past this tick in them.
+pub spec fn Simulation.is_ready_for(self, machine: Machine, scenario: Scenario, tick: Int) -> Bool {
+  @sags.size == @shares.size == machine.coils.size and every i, queue in @sags {
+    identical(queue.given, sags_on(scenario.sags, machine.wiring.leads, i)) and queue.now <= tick
+  }
+}
+
 pub fn Simulation.new(machine: Machine, scenario: Scenario) -> Simulation fails Problem {
   proved require every sag in scenario.sags { sag.is_valid(machine.coils.size) }
 
   claim if succeeds {
-    result.is_ready_for(machine, scenario, 0) and result.has_current(machine)
+    result.is_ready_for(machine, scenario, 0) and has_current(machine, result.motion)
   }
 
   claim succeeds or fails Problem.overflow or fails Problem.too_few_steps(_)
@@ -54,104 +64,9 @@ pub fn Simulation.new(machine: Machine, scenario: Scenario) -> Simulation fails 
   }
 }
 
-// Whether each supply has the scenario's sags, and hasn't gone past this tick in them.
-pub spec fn Simulation.is_ready_for(self, machine: Machine, scenario: Scenario, tick: Int) -> Bool {
-  @sags.size == @shares.size == machine.coils.size and every i, queue in @sags {
-    identical(queue.given, sags_on(scenario.sags, machine.wiring.leads, i)) and queue.now <= tick
-  }
-}
-
 pub fn Simulation.first_sample(edit self, machine: Machine) -> Sample fails Problem {
   voltages = machine.start_voltages()
   @sample(machine, 0.0, List.filled_by(voltages.size, i => machine.coils[i].start(voltages[i])))
-}
-
-// What holds for each coil and each supply from one sample to the next, whatever was requested.
-pub spec fn obeys_limits(machine: Machine, before: Sample, after: Sample, seconds: F64) -> Bool {
-  opaque
-  before.coils.size == after.coils.size == machine.coils.size and every i, coil in machine.coils {
-    leads = machine.wiring.leads
-    is_off = any j, state in before.coils { leads[j] == i and state.is_tripped }
-    coil.obeys_trip(before.coils[i], after.coils[i])
-      and if leads[i] == i {
-        coil.obeys_supply(before.coils[i], after.coils[i], is_off, seconds)
-      }
-  }
-}
-
-// Whether each supply had the share of its range that the scenario's sags leave it in this tick.
-pub spec fn obeys_sags(
-  machine: Machine,
-  scenario: Scenario,
-  tick: Int,
-  before: Sample,
-  after: Sample,
-) -> Bool {
-  opaque
-  before.coils.size == after.coils.size == machine.coils.size and every i, coil in machine.coils {
-    leads = machine.wiring.leads
-    is_off = any j, state in before.coils { leads[j] == i and state.is_tripped }
-    (last, current) = (before.coils[i].output.voltage, before.coils[i].current)
-    leads[i] != i or any share: F64 {
-      is_share_in(share, sags_on(scenario.sags, leads, i), tick)
-        and coil.supply.follows_share(
-          share,
-          after.coils[i].output,
-          last,
-          current,
-          is_off,
-          scenario.tick_seconds,
-        )
-    }
-  }
-}
-
-// Whether each coil shows its lead's request, voltage, limit and current.
-pub spec fn shows_whole_strings(machine: Machine, sample: Sample) -> Bool {
-  sample.coils.size == machine.wiring.leads.size and every i, lead in machine.wiring.leads {
-    identical(sample.coils[i].output, sample.coils[lead].output)
-      and sample.coils[i].current == sample.coils[lead].current
-  }
-}
-
-// Whether each coil shows the request that was made at its lead's place.
-pub spec fn shows_leads_requests(machine: Machine, sample: Sample, requests: [F64]) -> Bool {
-  sample.coils.size == requests.size == machine.wiring.leads.size
-    and every i, lead in machine.wiring.leads {
-      identical(sample.coils[i].output.request, requests[lead])
-    }
-}
-
-// Whether these are the voltages that were requested for the tick that ends with this sample.
-pub spec fn shows_requests(sample: Sample, requests: [F64]) -> Bool {
-  sample.coils.size == requests.size
-    and every i, state in sample.coils { identical(state.output.request, requests[i]) }
-}
-
-// Whether the ring has been clear of the wall after every jump and every step so far.
-pub spec fn has_kept_clear(travel: Travel) -> Bool {
-  (every Motion.jump(motion) returned _ { travel.contact(motion.height) is none })
-    and every Motion.step(motion) returned _ { travel.contact(motion.height) is none }
-}
-
-// Whether the ring has had a current of the design's sign after every jump and every step so far.
-pub spec fn has_kept_current(machine: Machine) -> Bool {
-  designed = machine.plant.ring.current
-  (every Motion.jump(motion) returned _ { not is_gone(designed, motion.ring_current) })
-    and every Motion.step(motion) returned _ { not is_gone(designed, motion.ring_current) }
-}
-
-pub spec fn Simulation.has_current(self, machine: Machine) -> Bool {
-  not is_gone(machine.plant.ring.current, @motion.ring_current)
-}
-
-spec fn leaves_current(machine: Machine, upset: Upset) -> Bool {
-  not is_gone(machine.plant.ring.current, machine.plant.ring_current(upset))
-}
-
-// A ring that was designed with no current has none to lose.
-spec fn is_gone(designed: F64, current: F64) -> Bool {
-  (designed > 0.0 and current <= 0.0) or (designed < 0.0 and current >= 0.0)
 }
 
 // The sum of a tick's disturbances. A ring with no current feels no force, and so would pass for
@@ -189,8 +104,8 @@ pub fn Simulation.advance(
     has_kept_clear(machine.travel)
   }
 
-  claim if (old self).has_current(machine) and leaves_current(machine, upset) {
-    has_kept_current(machine) and @has_current(machine)
+  claim if has_current(machine, old @motion) and leaves_current(machine, upset) {
+    has_kept_current(machine) and has_current(machine, @motion)
   }
 
   claim succeeds or fails Problem.overflow
@@ -259,8 +174,8 @@ fn Simulation.drive(
 
   claim before Motion.step(motion) { machine.travel.contact(motion.height) is none }
   claim if machine.travel.contact(@motion.height) is none { has_kept_clear(machine.travel) }
-  claim if (old self).has_current(machine) and leaves_current(machine, upset) {
-    has_kept_current(machine) and @has_current(machine)
+  claim if has_current(machine, old @motion) and leaves_current(machine, upset) {
+    has_kept_current(machine) and has_current(machine, @motion)
   }
 
   claim every i, load in loads {
