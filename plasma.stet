@@ -11,7 +11,7 @@ import ./src/rules {
 }
 import ./src/sample { Sample }
 import ./src/scenario { Scenario }
-import ./src/simulation { Simulation }
+import ./src/simulation { Simulation, is_quench }
 import ./src/wall { Contact }
 import ./src/wiring { series_resistance }
 
@@ -196,7 +196,10 @@ export fn run(
     invariant if tick <= delay { identical(requests, start_voltages) }
 
     if machine.travel.contact(samples[tick].height) is not none { break }
-    upset = simulation.upset(machine, tick)
+
+    // A ring with no current feels no force, and so would pass for one that was held.
+    upset = simulation.upset(tick)
+    if is_quench(machine, upset) { fail :ring_current_gone(tick) }
     if tick >= scenario.delay_ticks {
       consult(controller, tick, samples[tick - scenario.delay_ticks].readings, edit requests)
       machine.wiring.follow_leads(edit requests)

@@ -69,15 +69,15 @@ pub fn Simulation.first_sample(edit self, machine: Machine) -> Sample fails Prob
   @sample(machine, 0.0, List.filled_by(voltages.size, i => machine.coils[i].start(voltages[i])))
 }
 
-// The sum of a tick's disturbances. A ring with no current feels no force, and so would pass for
-// one that was held.
-pub fn Simulation.upset(edit self, machine: Machine, tick: Size) -> Upset fails Problem {
-  claim if succeeds { leaves_current(machine, result) }
+// The sum of a tick's disturbances. Ask for the ticks in order.
+pub fn Simulation.upset(edit self, tick: Size) -> Upset { @schedule.upset(tick) }
 
-  upset = @schedule.upset(tick)
+// Whether an upset takes away all of the ring's current, or reverses it.
+pub fn is_quench(machine: Machine, upset: Upset) -> Bool {
+  claim result == not leaves_current(machine, upset)
+
   (designed, current) = (machine.plant.ring.current, machine.plant.ring_current(upset))
-  if designed != 0.0 and designed.sign() * current <= 0.0 { fail :ring_current_gone(tick) }
-  upset
+  designed != 0.0 and designed.sign() * current <= 0.0
 }
 
 // Runs the tick that begins with the sample `last`, and returns the one that it ends with.
