@@ -3,7 +3,7 @@
 import math
 import ./design { Design }
 import ./magnetics { Winding, inductance }
-import ./modes { Mode, find_modes, find_repeat }
+import ./modes { Mode, find_modes }
 import ./pieces { conducting_pieces }
 import ./problem { Problem }
 import ./rows { are_finite }
@@ -19,9 +19,7 @@ pub type Circuits {
   circuit_of_coil: List<Size>,
 }
 
-pub fn Circuits.new(design: Design) -> Circuits fails Problem {
-  check_distinct(design)
-  wiring = design.wiring()
+pub fn Circuits.new(design: Design, wiring: Wiring) -> Circuits fails Problem {
   circuits = list_circuits(design, wiring)
   windings = circuits.map(circuit => circuit.winding)
   var inductances = inductances_among(windings)
@@ -39,23 +37,6 @@ pub fn Circuits.new(design: Design) -> Circuits fails Problem {
     start_amplitudes: modes.map(mode => math.dot(mode.currents, start_fluxes)),
     circuit_of_coil: wiring.leads.map(lead => wiring.leads_before(lead)),
   }
-}
-
-// Refuses the first conductor that can't be told from the earlier ones. That's judged on sketches
-// of the parts as they were given, so it doesn't depend on strings, or on how finely a run cuts
-// them.
-fn check_distinct(design: Design) fails Problem {
-  var sketches = design.coils.map(coil => coil.winding().sketch())
-  var refusals = List.filled_by(design.coils.size, i => Problem.coil_overlaps(i))
-  for i, segment in design.wall {
-    if not segment.conducts() { continue }
-    sketches.push(segment.winding())
-    refusals.push(:wall_segment_overlaps(i))
-  }
-
-  rows = inductances_among(sketches)
-  if not rows.all(row => row[row.size - 1] > 0.0) { fail :overflow }
-  if find_repeat(rows) is some(k) { fail refusals[k] }
 }
 
 data Circuit { winding: Winding, resistance: F64, start_current: F64 = 0.0 }
@@ -79,7 +60,7 @@ fn list_circuits(design: Design, wiring: Wiring) -> List<Circuit> {
 }
 
 // Row k has winding k's inductance with each of the windings 0 to k.
-fn inductances_among(windings: [Winding]) -> List<List<F64>> fails Problem {
+pub fn inductances_among(windings: [Winding]) -> List<List<F64>> fails Problem {
   rows = List.filled_by(windings.size, k => {
     windings[..k + 1].map(other => inductance(windings[k], other))
   })

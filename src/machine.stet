@@ -5,8 +5,9 @@ import ./coil { Coil }
 import ./design { Design }
 import ./plant { Plant }
 import ./problem { Problem }
+import ./refusals { Layout, check_design }
 import ./sensors { Instruments }
-import ./wall { Travel, find_overlap, find_travel, lie_along }
+import ./wall { Travel, lie_along }
 import ./wiring { Wiring, are_leads_of, start_alike }
 
 // A design that has been checked, with all that can be worked out before a run. A run doesn't
@@ -37,17 +38,11 @@ export fn Machine.new(design: Design) -> Machine fails Problem uses nothing {
     }
   }
 
-  design.check_parts()
-  travel = find_travel(design.ring, design.wall)
-  design.check_path(travel)
-
-  // Far beyond this the force on a runaway ring underflows, so it would stop and pass for held.
-  if travel.ceiling.height - travel.floor.height > 1e50 * design.ring.center.r { fail :overflow }
-  if find_overlap(design.wall) is some(segment) { fail :wall_segment_overlaps(segment) }
-  circuits = Circuits(design)
+  Layout { wiring, travel } = check_design(design)
+  circuits = Circuits(design, wiring)
   Machine {
     coils: design.coils,
-    wiring: design.wiring(),
+    wiring,
     travel,
     plant: Plant(design, circuits, travel),
     instruments: Instruments(design.sensors, design.ring, circuits, travel),

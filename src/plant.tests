@@ -1,12 +1,8 @@
 import ./closeness { is_within }
+import ./machine { Machine }
 import ./magnetics { Point }
 import ./plain_model { Inputs, PlainModel }
 import ./small_machine { small_design }
-import ./wall { find_travel }
-
-fn plant_of(design: Design) -> Plant {
-  Plant(design, Circuits(design), find_travel(design.ring, design.wall))
-}
 
 // Drives the small machine for 10 ms, with the ring's current and a push both changing steadily.
 fn driven(plant: Plant, inputs: Inputs, steps: Size) -> Motion {
@@ -28,7 +24,7 @@ test "the ring and the currents move as they do in the plain model" {
 
   var model = PlainModel(small_design())
   for _ in 0..200 { model.step(inputs, 0.01 / 200.0) }
-  plant = plant_of(small_design())
+  plant = Machine(small_design()).plant
   motion = driven(plant, inputs, 200)
   expect 0.05 < model.height.abs() < 0.3
   expect is_within(motion.height, model.height, 2e-4)
@@ -38,7 +34,7 @@ test "the ring and the currents move as they do in the plain model" {
 }
 
 test "halving the step quarters the error" {
-  plant = plant_of(small_design())
+  plant = Machine(small_design()).plant
   heights = [25, 50, 100].map(steps => {
     driven(plant, Inputs { voltages: [0.0, 0.0, 20.0, -20.0] }, steps).height
   })
@@ -49,7 +45,7 @@ test "halving the step quarters the error" {
 test "a ring that the wall can't slow is lost at once, however long or short the step" {
   var design = small_design(-1e-6)
   for coil in 0..2 { design.coils[coil].start_current = 3e4 }
-  plant = plant_of(design)
+  plant = Machine(design).plant
   var motion = plant.start(each(1e-9, 1e-4, 10.0))
   motion.step(plant, Upset {})
   expect motion.height == plant.travel.floor.height
@@ -57,7 +53,7 @@ test "a ring that the wall can't slow is lost at once, however long or short the
 
 // The height after each of 1,000 steps, with no voltages.
 fn drift(design: Design) -> List<F64> {
-  plant = plant_of(design)
+  plant = Machine(design).plant
   var motion = plant.start(1e-3), heights = List<F64>()
   for _ in 0..1000 {
     motion.step(plant, Upset {})
@@ -87,7 +83,7 @@ test "a jump induces currents in proportion to its change in the ring's, however
   design = small_design()
   var model = PlainModel(design)
   model.jolt(0.0, 1e5)
-  plant = plant_of(design)
+  plant = Machine(design).plant
   var motion = plant.start(1e-4)
   motion.jump(plant, Upset { extra_current: 4e5 })
   for i, coil in design.coils {
@@ -104,7 +100,7 @@ test "a ring that's pushed from one stable balance to another stays at the secon
   design.coils[0].center = Point { r: 1.3, z: 0.3 }
   design.coils[1].center = Point { r: 1.3, z: -0.3 }
   for edit segment in design.wall { segment.thickness = 0.0 }
-  plant = plant_of(design)
+  plant = Machine(design).plant
   var motion = plant.start(1e-4)
   heights = [0.0, -300.0, 0.0].map(force => {
     motion.jump(plant, Upset { force })

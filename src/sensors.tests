@@ -2,15 +2,15 @@ import math { pi }
 import random
 import ./closeness { is_within }
 import ./design { Design }
+import ./machine { Machine }
 import ./magnetics { mu0 }
 import ./plain_model { Inputs, PlainModel }
 import ./plant { Plant, Upset }
 import ./small_machine { small_design }
-import ./wall { find_travel }
 
 fn set_up(design: Design, sensors: [Sensor]) -> (Plant, Instruments) {
-  (circuits, travel) = (Circuits(design), find_travel(design.ring, design.wall))
-  (Plant(design, circuits, travel), Instruments(sensors, design.ring, circuits, travel))
+  machine = Machine(Design { ..design, sensors })
+  (machine.plant, machine.instruments)
 }
 
 fn noiseless(quantities: [Quantity]) -> List<Sensor> {

@@ -3,7 +3,6 @@
 import ./blocks { Block }
 import ./coil { Coil }
 import ./magnetics { Winding }
-import ./problem { Problem }
 
 // Coils that are in series, as one circuit. Opposite turns put them in anti-series.
 pub data CoilString {
@@ -34,40 +33,31 @@ pub spec fn start_alike(leads: [Size], coils: [Coil]) -> Bool {
   }
 }
 
-pub fn Wiring.new(coils: [Coil], strings: [CoilString]) -> Wiring fails Problem {
-  claim if succeeds {
-    are_leads_of(result.leads, strings) and start_alike(result.leads, coils)
+// Whether each string has two or more coils that can be in it, and no two strings share one.
+pub spec fn are_sound(strings: [CoilString], coils: [Coil]) -> Bool {
+  every s, string in strings {
+    string.coils.size >= 2 and every i in string.coils {
+      can_join(i, string, coils) and every earlier in strings[..s] { not earlier.coils.has(i) }
+    }
   }
+}
+
+// Whether a coil exists, and has the start current of a string's lead.
+pub spec fn can_join(coil: Int, string: CoilString, coils: [Coil]) -> Bool {
+  lead = string.coils.first() else return false
+  0 <= coil < coils.size
+    and 0 <= lead < coils.size
+    and coils[coil].start_current == coils[lead].start_current
+}
+
+pub fn Wiring.new(coils: [Coil], strings: [CoilString]) -> Wiring {
+  proved require are_sound(strings, coils)
+
+  claim are_leads_of(result.leads, strings) and start_alike(result.leads, coils)
 
   var leads: List<Size> = List.filled_by(coils.size, i => i)
-  var is_named = List.filled(coils.size, false)
-  for s, string in strings {
-    // Only a coil that a string names has been given another lead.
-    invariant every i in 0..leads.size {
-      leads[i] == i or any done in strings { done.coils.has(i) }
-    }
-
-    if string.coils.size < 2 { fail :bad_string(s) }
-    lead = string.coils[0]
-    for k, i in string.coils {
-      // A coil that has been named is never given a second lead, so the earlier strings stay whole.
-      invariant every done in strings[..s] {
-        done.coils.size >= 2 and every j in done.coils {
-          0 <= j < leads.size and is_named[j] and leads[j] == done.coils[0]
-        }
-      }
-
-      invariant every j in string.coils[..k] {
-        0 <= j < leads.size and is_named[j] and leads[j] == lead
-      }
-
-      if not (0 <= i < coils.size) or is_named[i] { fail :bad_string(s) }
-
-      // A bad number would otherwise be blamed on the string, or on its lead's supply.
-      if not coils[i].is_valid() { fail :bad_coil(i) }
-      if coils[i].start_current != coils[lead].start_current { fail :bad_string(s) }
-      (leads[i], is_named[i]) = (lead, true)
-    }
+  for string in strings {
+    for i in string.coils { leads[i] = string.coils[0] }
   }
 
   Wiring { leads }

@@ -1,5 +1,5 @@
 import ./machine { Machine }
-import ./sensors { Probe, Quantity }
+import ./sensors { Probe, Quantity, Sensor }
 import ./small_machine { small_design }
 
 // Builds the small machine after a change.
@@ -137,4 +137,29 @@ test "a sensor needs something to measure, and may be on the wall but not in the
   })) fails :bad_sensor(1)
 
   expect check_sensor(:height, each(-1.0, F64.nan())) fails :bad_sensor(1)
+}
+
+fn check_lists(lists: [List<Int>], coils: [Coil]) {
+  check_strings(coils, lists.map(named => CoilString { coils: named }))
+}
+
+test "the first string that makes no sense is named" {
+  coils = small_design().coils
+  bad = each<List<Int>>([], [2], [2, 2], [2, 3, 2], [2, 4], [4, 2], [-1, 2], [2, -1], [0, 2])
+  expect check_lists([bad], coils) fails :bad_string(0)
+  expect check_lists([bad, []], coils) fails :bad_string(0)
+  expect check_lists([[1, 0], bad], coils) fails :bad_string(1)
+  expect check_lists([[2, 3], [3, 2]], coils) fails :bad_string(1)
+}
+
+test "a bad number in a string's coil is blamed on that coil" {
+  var coils = small_design().coils
+  bad = each(2, 3)
+  if each(true, false) {
+    coils[bad].start_current = F64.nan()
+  } else {
+    coils[bad].resistance = F64.nan()
+  }
+
+  expect check_lists([[2, 3]], coils) fails :bad_coil(bad)
 }
