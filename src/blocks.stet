@@ -1,7 +1,8 @@
 // A coil's cross-section, as its neighbors feel it.
 
-import ./magnetics { Filament, Point, loop_inductance }
+import ./filaments { Filament, loop_inductance }
 import ./patches { Patch, gauss_rule }
+import ./points { Point }
 
 // A rectangle that's evenly filled with turns.
 pub data Block { center: Point, width: F64, height: F64, turns: F64 }

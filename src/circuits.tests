@@ -1,5 +1,5 @@
 import ./coil { Coil }
-import ./magnetics { Point }
+import ./points { Point }
 import ./refusals { check_distinct }
 import ./small_machine { shaping_coil, small_design, steel }
 import ./wall { WallSegment }

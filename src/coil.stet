@@ -1,7 +1,8 @@
 // A coil, and how its voltage, its temperature and its trip go from one tick to the next.
 
 import ./decay { mean_remaining }
-import ./magnetics { Point, Winding }
+import ./magnetics { Winding }
+import ./points { Point }
 import ./rows { are_finite }
 import ./supply { Output, Supply, is_ramping_down }
 

@@ -1,5 +1,6 @@
 import ./closeness { is_within }
-import ./magnetics { Filament, inductance }
+import ./filaments { Filament }
+import ./magnetics { inductance }
 
 fn coil(cooling: F64) -> Coil {
   Coil {

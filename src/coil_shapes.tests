@@ -7,7 +7,7 @@ import ./coil { Coil }
 import ./design { Design }
 import ./disturbances { Disturbance }
 import ./machine { Machine }
-import ./magnetics { Point }
+import ./points { Point }
 import ./ring { Ring }
 import ./runs { calm }
 import ./scenario { Scenario }

@@ -6,7 +6,7 @@ import ./coil { CoilState, Thermal }
 import ./disturbances { Disturbance }
 import ./limits { LimitReached }
 import ./machine { Machine }
-import ./magnetics { Point }
+import ./points { Point }
 import ./runs { brief, causes, last_sample, push, uncontrolled }
 import ./scenario { Scenario }
 import ./small_machine { idle_design, lone_coil, small_design }

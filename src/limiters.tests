@@ -3,7 +3,7 @@
 import /plasma { Report }
 import ./design { Design }
 import ./disturbances { Disturbance }
-import ./magnetics { Point }
+import ./points { Point }
 import ./runs { brief, calm, controlled, last_sample, push, uncontrolled }
 import ./scenario { Scenario }
 import ./sensors { Probe, Sensor }

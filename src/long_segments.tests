@@ -4,7 +4,7 @@ import /plasma { Report }
 import ./closeness { is_within }
 import ./design { Design }
 import ./disturbances { Disturbance }
-import ./magnetics { Point, between }
+import ./points { Point, between }
 import ./runs { calm, last_sample, uncontrolled }
 import ./scenario { Scenario }
 import ./small_machine { small_design, steel }

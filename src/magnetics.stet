@@ -1,26 +1,13 @@
-// The inductances of circular loops that share one vertical axis.
+// The inductances of whole conductors. A coil is a block, whose turns fill its rectangle. The ring,
+// the wall and the sensors are filaments.
 
-import math { pi }
+import math
 import ./blocks { Block, block_inductance }
-
-// The permeability of free space, in henries per meter.
-pub const mu0 = 4e-7 * pi
-
-// A place in the machine's cross-section, in meters: `r` from the axis, and `z` upward.
-pub data Point { r: F64, z: F64 }
-
-pub fn Point.is_valid(self) -> Bool { @r.is_finite() and @r > 0.0 and @z.is_finite() }
-
-// A thin loop that stands for a patch of a conductor's cross-section. `spread` is the patch's
-// geometric mean distance from itself, which is what keeps its own inductance finite.
-pub data Filament { at: Point, turns: F64, spread: F64 = 0.0 }
+import ./filaments { Filament, filament_inductance, spread_ratio }
+import ./points { Point, between, distance }
 
 // Filaments and blocks that are wired in series.
 pub data Winding { filaments: List<Filament> = [], blocks: List<Block> = [] }
-
-// Maxwell's figure for a rectangle's geometric mean distance from itself, over its width plus its
-// height. It's within 0.3% for any shape.
-pub const spread_ratio = 0.2235
 
 // A rectangular cross-section that's evenly filled with turns.
 pub fn Winding.block(center: Point, width: F64, height: F64, turns: F64) -> Winding {
@@ -66,12 +53,6 @@ pub fn Winding.strip(from: Point, to: Point) -> Winding {
 // The middles of equal parts of the range from 0 to 1.
 fn midpoints(count: Size) -> List<F64> { List.filled_by(count, i => (F64(i) + 0.5) / F64(count)) }
 
-pub fn distance(a: Point, b: Point) -> F64 { (a.r - b.r).hypot(a.z - b.z) }
-
-pub fn between(from: Point, to: Point, share: F64) -> Point {
-  Point { r: from.r + share * (to.r - from.r), z: from.z + share * (to.z - from.z) }
-}
-
 // The flux through one winding for each ampere in the other, in henries. Of a winding and itself,
 // it's the self-inductance.
 pub fn inductance(first: Winding, second: Winding) -> F64 {
@@ -88,15 +69,6 @@ pub fn inductance(first: Winding, second: Winding) -> F64 {
 fn mixed_inductance(blocks: [Block], loops: [Filament]) -> F64 {
   if loops.is_empty() { return 0.0 }
   math.sum_of(blocks, block => filament_inductance(block.filaments_for(loops), loops))
-}
-
-fn filament_inductance(first: [Filament], second: [Filament]) -> F64 {
-  var total = 0.0
-  for a in first {
-    for b in second { total += a.turns * b.turns * loop_inductance(a, b) }
-  }
-
-  total
 }
 
 // Roughly how near a winding's filaments come to the nearest filament or corner of some others,
@@ -121,31 +93,3 @@ pub fn clearance(winding: Winding, others: [Winding]) -> F64 {
 
 // A true distance would need squares, which can overflow.
 fn rough_distance(a: Point, b: Point) -> F64 { max((a.r - b.r).abs(), (a.z - b.z).abs()) }
-
-// Maxwell's formula for two loops. Its elliptic integrals are worked out together, by the
-// arithmetic-geometric mean of the least and the greatest distance between the loops, which leaves
-// a sum of positive terms that loses no digits when the loops are far apart.
-pub fn loop_inductance(a: Filament, b: Filament) -> F64 {
-  (dr, dz) = (a.at.r - b.at.r, a.at.z - b.at.z)
-  apart = (dr * dr + dz * dz).sqrt()
-
-  // Patches that are very close act as if they were further apart. That still grows with their
-  // distance, or two sheets that lay side by side couldn't be told from one.
-  least = max(apart, max(a.spread, b.spread) + apart / 2.0)
-
-  var gap_squared = 4.0 * a.at.r * b.at.r
-  var low = least, high = (least * least + gap_squared).sqrt()
-  var sum = 0.0, weight = 1.0
-
-  // The digits double in each round, so 16 are enough for any two floats.
-  for _ in 0..16 {
-    (low, high) = ((low * high).sqrt(), (low + high) / 2.0)
-    gap = gap_squared / (4.0 * high)
-    gap_squared = gap * gap
-    sum += weight * gap_squared
-    weight *= 2.0
-    if gap <= 1e-8 * high { break }
-  }
-
-  mu0 * pi * sum / (2.0 * high)
-}

@@ -1,4 +1,6 @@
+import math { pi }
 import ./closeness { is_within }
+import ./filaments { mu0 }
 
 fn thin_loop(r: F64, z: F64) -> Winding {
   Winding { filaments: [Filament { at: Point { r, z }, turns: 1.0 }] }

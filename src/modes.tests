@@ -1,5 +1,6 @@
 import ./closeness { is_within }
-import ./magnetics { Point, Winding, inductance }
+import ./magnetics { Winding, inductance }
+import ./points { Point }
 
 test "two equal circuits have a slow mode together and a fast one opposed" {
   var inductances: List<List<F64>> = [[3.0], [1.0, 3.0]]

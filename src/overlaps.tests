@@ -2,7 +2,7 @@
 
 import ./design { Design }
 import ./machine { Machine }
-import ./magnetics { Point }
+import ./points { Point }
 import ./small_machine { small_design, steel }
 import ./wall { WallSegment }
 

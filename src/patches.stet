@@ -1,6 +1,7 @@
 // Integrates over a rectangle, by cutting it into patches that are small where they need to be.
 
-import ./magnetics { Filament, Point, spread_ratio }
+import ./filaments { Filament, spread_ratio }
+import ./points { Point }
 
 // A rectangle, and the share of the whole that it stands for.
 pub data Patch { low: Point, high: Point, share: F64 }

@@ -1,6 +1,6 @@
 // Cuts the wall into the pieces that each carry one current. Only the circuits know of these.
 
-import ./magnetics { Point, between, distance }
+import ./points { Point, between, distance }
 import ./ring { Ring, Span }
 import ./wall { WallSegment }
 

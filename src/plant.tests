@@ -1,7 +1,7 @@
 import ./closeness { is_within }
 import ./machine { Machine }
-import ./magnetics { Point }
 import ./plain_model { Inputs, PlainModel }
+import ./points { Point }
 import ./small_machine { small_design }
 
 // Drives the small machine for 10 ms, with the ring's current and a push both changing steadily.

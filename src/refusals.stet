@@ -4,8 +4,8 @@
 import ./circuits { inductances_among }
 import ./coil { Coil }
 import ./design { Design }
-import ./magnetics { Point }
 import ./modes { find_repeat }
+import ./points { Point }
 import ./problem { Problem }
 import ./ring { Ring }
 import ./wall { Travel, find_overlap, find_travel }

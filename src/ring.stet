@@ -1,7 +1,9 @@
 // The plasma, as a rigid ring that can only move up and down.
 
 import math { pi }
-import ./magnetics { Filament, Point, Winding, between }
+import ./filaments { Filament }
+import ./magnetics { Winding }
+import ./points { Point, between }
 
 // The plasma ring. Its cross-section is an ellipse, which its current fills evenly.
 pub data Ring {

@@ -3,8 +3,10 @@
 import math { tau }
 import random { Rng }
 import ./circuits { Circuits }
-import ./magnetics { Filament, Point, Winding, clearance, inductance }
+import ./filaments { Filament }
+import ./magnetics { Winding, clearance, inductance }
 import ./plant { Motion }
+import ./points { Point }
 import ./profile { Profile }
 import ./ring { Ring }
 import ./wall { Travel }

@@ -2,8 +2,8 @@ import math { pi }
 import random
 import ./closeness { is_within }
 import ./design { Design }
+import ./filaments { mu0 }
 import ./machine { Machine }
-import ./magnetics { mu0 }
 import ./plain_model { Inputs, PlainModel }
 import ./plant { Plant, Upset }
 import ./small_machine { small_design }

@@ -3,7 +3,7 @@
 
 import ./coil { Coil, Thermal }
 import ./design { Design }
-import ./magnetics { Point }
+import ./points { Point }
 import ./ring { Ring }
 import ./sensors { Sensor }
 import ./supply { Supply }

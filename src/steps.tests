@@ -1,7 +1,8 @@
 import ./closeness { is_within }
 import ./design { Design }
 import ./disturbances { Disturbance }
-import ./magnetics { Point, inductance }
+import ./magnetics { inductance }
+import ./points { Point }
 import ./runs { brief, calm, last_sample, push, uncontrolled }
 import ./scenario { Scenario }
 import ./small_machine { lone_coil, small_design }

@@ -4,7 +4,7 @@
 
 import math { pi }
 import ./coil { Coil }
-import ./magnetics { Point }
+import ./points { Point }
 
 // For one ampere. `flux` is through the loop that passes through the point.
 pub data Field { outward: F64, upward: F64, flux: F64 }

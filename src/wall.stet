@@ -1,7 +1,8 @@
 // The wall, which slows the ring with its eddy currents, and ends the run when it's touched.
 
 import math { pi }
-import ./magnetics { Point, Winding, distance }
+import ./magnetics { Winding }
+import ./points { Point, distance }
 import ./problem { Problem }
 import ./ring { Ring }
 

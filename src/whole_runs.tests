@@ -5,8 +5,8 @@ import /plasma { Report, run }
 import ./design { Design }
 import ./disturbances { Disturbance }
 import ./machine { Machine }
-import ./magnetics { Point }
 import ./plain_run { PlainReport, plain_run }
+import ./points { Point }
 import ./sags { Sag }
 import ./scenario { Scenario }
 import ./small_machine { small_design }
