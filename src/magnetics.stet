@@ -14,26 +14,6 @@ pub fn Winding.block(center: Point, width: F64, height: F64, turns: F64) -> Wind
   Winding { blocks: [Block { center, width, height, turns }] }
 }
 
-// A rough likeness, whose field is far from the truth near a block. Each block is cut into some
-// nine patches, or up to 64 if it's long and thin, so that they're about square.
-pub fn Winding.sketch(self) -> Winding {
-  var filaments = copy @filaments
-  for Block { center, width, height, turns } in @blocks {
-    aspect = (width / height).sqrt()
-    columns = (3.0 * aspect).round().to_int_clamped(1, 64)
-    rows = (3.0 / aspect).round().to_int_clamped(1, 64)
-    spread = spread_ratio * (width / F64(columns) + height / F64(rows))
-    for across in midpoints(columns) {
-      for up in midpoints(rows) {
-        at = Point { r: center.r + (across - 0.5) * width, z: center.z + (up - 0.5) * height }
-        filaments.push(Filament { at, turns: turns / F64(columns * rows), spread })
-      }
-    }
-  }
-
-  Winding { filaments }
-}
-
 // The winding with its blocks cut into filaments that `viewer`'s can't tell from them. To take a
 // slope, cut it once for both places, or the change of cut would be taken for part of that slope.
 pub fn Winding.cut_for(self, viewer: Winding) -> Winding {
@@ -51,7 +31,9 @@ pub fn Winding.strip(from: Point, to: Point) -> Winding {
 }
 
 // The middles of equal parts of the range from 0 to 1.
-fn midpoints(count: Size) -> List<F64> { List.filled_by(count, i => (F64(i) + 0.5) / F64(count)) }
+pub fn midpoints(count: Size) -> List<F64> {
+  List.filled_by(count, i => (F64(i) + 0.5) / F64(count))
+}
 
 // The flux through one winding for each ampere in the other, in henries. Of a winding and itself,
 // it's the self-inductance.

@@ -4,6 +4,8 @@
 import ./circuits { inductances_among }
 import ./coil { Coil }
 import ./design { Design }
+import ./filaments { Filament, spread_ratio }
+import ./magnetics { Winding, midpoints }
 import ./modes { find_repeat }
 import ./points { Point }
 import ./problem { Problem }
@@ -112,7 +114,7 @@ fn is_in_path(ring: Ring, travel: Travel, from: Point, to: Point) -> Bool {
 // of the parts as they were given, so it doesn't depend on strings, or on how finely a run cuts
 // them.
 pub fn check_distinct(design: Design) fails Problem {
-  var sketches = design.coils.map(coil => coil.winding().sketch())
+  var sketches = design.coils.map(overlap_sketch)
   var refusals = List.filled_by(design.coils.size, i => Problem.coil_overlaps(i))
   for i, segment in design.wall {
     if not segment.conducts() { continue }
@@ -123,4 +125,27 @@ pub fn check_distinct(design: Design) fails Problem {
   rows = inductances_among(sketches)
   if not rows.all(row => row[row.size - 1] > 0.0) { fail :overflow }
   if find_repeat(rows) is some(k) { fail refusals[k] }
+}
+
+// Only for telling whether conductors overlap, since its field is far from the truth near the coil.
+// Two sketches only repeat each other if their loops do. True fields would also refuse a coil
+// beside its own pieces, or one that's a hair from another, and those are accepted.
+//
+// It has some nine loops, or up to 64 if it's long and thin, so that their patches are about
+// square.
+fn overlap_sketch(coil: Coil) -> Winding {
+  Coil { center, width, height, turns, .. } = coil
+  aspect = (width / height).sqrt()
+  columns = (3.0 * aspect).round().to_int_clamped(1, 64)
+  rows = (3.0 / aspect).round().to_int_clamped(1, 64)
+  spread = spread_ratio * (width / F64(columns) + height / F64(rows))
+  var filaments = List<Filament>()
+  for across in midpoints(columns) {
+    for up in midpoints(rows) {
+      at = Point { r: center.r + (across - 0.5) * width, z: center.z + (up - 0.5) * height }
+      filaments.push(Filament { at, turns: turns / F64(columns * rows), spread })
+    }
+  }
+
+  Winding { filaments }
 }
