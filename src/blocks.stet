@@ -21,12 +21,23 @@ pub fn Block.corners(self) -> [Point; 4] {
 // a long solenoid all but cancel each other's field beside it, and a moving ring would feel any
 // step between one cut and the next as a force.
 pub fn Block.filaments_for(self, loops: [Filament]) -> List<Filament> {
+  var filaments = List<Filament>()
   whole = Patch { low: @corner(-1.0, -1.0), high: @corner(1.0, 1.0), share: @turns }
-  whole.filaments(patch => loops.all(other => {
-    // A loop may be on the block or inside it, so the cutting has to stop somewhere.
-    3.0 * patch.longer_side() <= max(patch.gap(other.at), max(other.spread, 1e-6 * @center.r))
-  }))
+  whole.visit_nodes(
+    patch => loops.all(other => {
+      // A loop may be on the block or inside it, so the cutting has to stop somewhere.
+      3.0 * patch.longer_side() <= max(patch.gap(other.at), max(other.spread, 1e-6 * @center.r))
+    }),
+    node => filaments.push(Filament { at: node.at, turns: node.share, spread: node.spread }),
+  )
+
+  filaments
 }
+
+// A patch of offsets at which turns meet is never smaller than its gap, so the cutting has to stop
+// somewhere. One with this share holds at most a ten-millionth of the pairs of turns, and their
+// inductance only grows as a logarithm when they near each other, so its error is far under 0.02%.
+const negligible_share = 1e-7
 
 // The inductance of two blocks, even if they touch, overlap or are the same. It's within about
 // 0.02%, and far better for compact ones. It's an integral over the offsets from a turn of one to a
@@ -42,11 +53,14 @@ pub fn block_inductance(a: Block, b: Block) -> F64 {
         share: across.share * up.share,
       }
 
-      offsets = band.filaments(it => it.longer_side() <= it.gap(meeting) or it.share < 1e-7)
-      for offset in offsets {
-        pairs = overlap(a.width, b.width, offset.at.r) * overlap(a.height, b.height, offset.at.z)
-        total += offset.turns * pairs * mean_at_offset(a, b, offset)
-      }
+      band.visit_nodes(
+        patch => patch.longer_side() <= patch.gap(meeting) or patch.share < negligible_share,
+        node => {
+          pairs =
+            paired_share(a.width, b.width, node.at.r) * paired_share(a.height, b.height, node.at.z)
+          total += node.share * pairs * mean_at_offset(a, b, node.at, node.spread)
+        },
+      )
     }
   }
 
@@ -56,8 +70,8 @@ pub fn block_inductance(a: Block, b: Block) -> F64 {
 // A range of offsets. `share` is its length over that of the longer of the two sides.
 data Band { low: F64, high: F64, share: F64 }
 
-// The offsets between two sides' points, apart from that of their middles. `overlap` is straight
-// across each band.
+// The offsets between two sides' points, apart from that of their middles. `paired_share` is
+// straight across each band.
 fn offset_bands(first: F64, second: F64) -> List<Band> {
   (inner, outer) = ((first - second).abs() / 2.0, (first + second) / 2.0)
   [(-outer, -inner), (-inner, inner), (inner, outer)]
@@ -66,22 +80,21 @@ fn offset_bands(first: F64, second: F64) -> List<Band> {
 }
 
 // The share of the shorter side whose points have a partner at this offset.
-fn overlap(first: F64, second: F64, offset: F64) -> F64 {
+fn paired_share(first: F64, second: F64, offset: F64) -> F64 {
   min(((first + second) / 2.0 - offset.abs()) / min(first, second), 1.0)
 }
 
 // The mean inductance of the pairs of turns that have this offset. It depends on their radius, but
 // not on their height.
-fn mean_at_offset(a: Block, b: Block, offset: Filament) -> F64 {
-  inner = max(-a.width / 2.0, offset.at.r - b.width / 2.0)
-  outer = min(a.width / 2.0, offset.at.r + b.width / 2.0)
+fn mean_at_offset(a: Block, b: Block, offset: Point, spread: F64) -> F64 {
+  inner = max(-a.width / 2.0, offset.r - b.width / 2.0)
+  outer = min(a.width / 2.0, offset.r + b.width / 2.0)
   var mean = 0.0
   for (place, weight) in gauss_rule {
     across = inner + place * (outer - inner)
-    first = Point { r: a.center.r + across, z: a.center.z - b.center.z + offset.at.z }
-    second = Point { r: b.center.r + across - offset.at.r, z: 0.0 }
-    mean += weight
-      * loop_inductance(Filament { ..offset, at: first }, Filament { ..offset, at: second })
+    first = Point { r: a.center.r + across, z: a.center.z - b.center.z + offset.z }
+    second = Point { r: b.center.r + across - offset.r, z: 0.0 }
+    mean += weight * loop_inductance(first, second, spread)
   }
 
   mean

@@ -10,14 +10,12 @@ pub const mu0 = 4e-7 * pi
 // geometric mean distance from itself, which is what keeps its own inductance finite.
 pub data Filament { at: Point, turns: F64, spread: F64 = 0.0 }
 
-// Maxwell's figure for a rectangle's geometric mean distance from itself, over its width plus its
-// height. It's within 0.3% for any shape.
-pub const spread_ratio = 0.2235
-
 pub fn filament_inductance(first: [Filament], second: [Filament]) -> F64 {
   var total = 0.0
   for a in first {
-    for b in second { total += a.turns * b.turns * loop_inductance(a, b) }
+    for b in second {
+      total += a.turns * b.turns * loop_inductance(a.at, b.at, max(a.spread, b.spread))
+    }
   }
 
   total
@@ -25,16 +23,17 @@ pub fn filament_inductance(first: [Filament], second: [Filament]) -> F64 {
 
 // Maxwell's formula for two loops. Its elliptic integrals are worked out together, by the
 // arithmetic-geometric mean of the least and the greatest distance between the loops, which leaves
-// a sum of positive terms that loses no digits when the loops are far apart.
-pub fn loop_inductance(a: Filament, b: Filament) -> F64 {
-  (dr, dz) = (a.at.r - b.at.r, a.at.z - b.at.z)
+// a sum of positive terms that loses no digits when the loops are far apart. `spread` is that of
+// the larger of the patches that they stand for.
+pub fn loop_inductance(a: Point, b: Point, spread: F64) -> F64 {
+  (dr, dz) = (a.r - b.r, a.z - b.z)
   apart = (dr * dr + dz * dz).sqrt()
 
   // Patches that are very close act as if they were further apart. That still grows with their
   // distance, or two sheets that lay side by side couldn't be told from one.
-  least = max(apart, max(a.spread, b.spread) + apart / 2.0)
+  least = max(apart, spread + apart / 2.0)
 
-  var gap_squared = 4.0 * a.at.r * b.at.r
+  var gap_squared = 4.0 * a.r * b.r
   var low = least, high = (least * least + gap_squared).sqrt()
   var sum = 0.0, weight = 1.0
 

@@ -3,7 +3,8 @@
 
 import math
 import ./blocks { Block, block_inductance }
-import ./filaments { Filament, filament_inductance, spread_ratio }
+import ./filaments { Filament, filament_inductance }
+import ./patches { spread_ratio }
 import ./points { Point, between, distance }
 
 // Filaments and blocks that are wired in series.

@@ -1,6 +1,5 @@
 // Integrates over a rectangle, by cutting it into patches that are small where they need to be.
 
-import ./filaments { Filament, spread_ratio }
 import ./points { Point }
 
 // A rectangle, and the share of the whole that it stands for.
@@ -13,6 +12,14 @@ pub fn Patch.gap(self, at: Point) -> F64 {
   max(max(@low.r - at.r, at.r - @high.r), max(@low.z - at.z, at.z - @high.z))
 }
 
+// Maxwell's figure for a rectangle's geometric mean distance from itself, over its width plus its
+// height. It's within 0.3% for any shape.
+pub const spread_ratio = 0.2235
+
+// A place at which an integral is sampled. It stands for this share of the whole, and for an area
+// whose geometric mean distance from itself is `spread`.
+pub data Node { at: Point, share: F64, spread: F64 }
+
 // Gauss's four places in the range from 0 to 1, each with its weight.
 pub const gauss_rule: [(F64, F64); 4] = [
   (0.06943184420297371, 0.17392742256872692),
@@ -21,10 +28,10 @@ pub const gauss_rule: [(F64, F64); 4] = [
   (0.9305681557970263, 0.17392742256872692),
 ]
 
-// Halves the patch until each part is small enough, and gives each part 16 filaments by Gauss's
-// rule. Their turns add up to the patch's share.
-pub fn Patch.filaments(self, is_small: fn(Patch) -> Bool) -> List<Filament> {
-  var filaments = List<Filament>(), waiting: List<Patch> = [self]
+// Halves the patch until each part is small enough, and visits 16 nodes in each by Gauss's rule.
+// Their shares add up to the patch's.
+pub fn Patch.visit_nodes(self, is_small: fn(Patch) -> Bool, visit: fn(Node)) {
+  var waiting: List<Patch> = [self]
   while waiting.pop() is some(patch) {
     if not is_small(patch) and patch.halves() is some(halves) {
       waiting.extend(halves)
@@ -36,12 +43,10 @@ pub fn Patch.filaments(self, is_small: fn(Patch) -> Bool) -> List<Filament> {
     for (across, first_weight) in gauss_rule {
       for (up, second_weight) in gauss_rule {
         at = Point { r: patch.low.r + across * width, z: patch.low.z + up * height }
-        filaments.push(Filament { at, turns: patch.share * first_weight * second_weight, spread })
+        visit(Node { at, share: patch.share * first_weight * second_weight, spread })
       }
     }
   }
-
-  filaments
 }
 
 // Cuts the longer side in two. It's none if rounding leaves no place between that side's ends.

@@ -4,9 +4,10 @@
 import ./circuits { inductances_among }
 import ./coil { Coil }
 import ./design { Design }
-import ./filaments { Filament, spread_ratio }
+import ./filaments { Filament }
 import ./magnetics { Winding, midpoints }
 import ./modes { find_repeat }
+import ./patches { spread_ratio }
 import ./points { Point }
 import ./problem { Problem }
 import ./ring { Ring }
