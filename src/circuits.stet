@@ -22,19 +22,14 @@ pub type Circuits {
 pub fn Circuits.new(design: Design, wiring: Wiring) -> Circuits fails Problem {
   circuits = list_circuits(design, wiring)
   windings = circuits.map(circuit => circuit.winding)
-  var inductances = inductances_among(windings)
-  modes = find_modes(edit inductances, circuits.map(circuit => circuit.resistance))
-  if not modes.all(mode => mode.decay_rate.is_finite()) { fail :overflow }
+  basis = find_modes(inductances_among(windings), circuits.map(circuit => circuit.resistance))
+  if not basis.modes.all(mode => mode.decay_rate.is_finite()) { fail :overflow }
 
-  start_currents = circuits.map(circuit => circuit.start_current)
-  start_fluxes = List.filled_by(circuits.size, k => {
-    math.dot(List.filled_by(circuits.size, j => inductances[max(j, k)][min(j, k)]), start_currents)
-  })
-
+  start_amplitudes = basis.amplitudes(circuits.map(circuit => circuit.start_current))
   Circuits {
     windings,
-    modes,
-    start_amplitudes: modes.map(mode => math.dot(mode.currents, start_fluxes)),
+    modes: basis.modes,
+    start_amplitudes,
     circuit_of_coil: wiring.leads.map(lead => wiring.leads_before(lead)),
   }
 }

@@ -8,10 +8,26 @@ import ./rows { add_scaled, weighted_dot }
 // which makes its resistance its `decay_rate`, per second.
 pub data Mode { currents: List<F64>, decay_rate: F64 }
 
+// All the modes of some circuits.
+pub type Basis {
+  pub readonly modes: List<Mode>,
+  // Those that the modes are exact for, which may have a little more than was given.
+  inductances: List<List<F64>>,
+}
+
+// The amplitude of each mode that together give the circuits these currents.
+pub fn Basis.amplitudes(self, currents: [F64]) -> List<F64> {
+  fluxes = List.filled_by(currents.size, k => {
+    math.dot(List.filled_by(currents.size, j => @inductances[max(j, k)][min(j, k)]), currents)
+  })
+
+  @modes.map(mode => math.dot(mode.currents, fluxes))
+}
+
 // Finds as many modes as there are circuits, no two of which share any inductance or resistance.
 // Row k of `inductances` has circuit k's inductance with each of the circuits 0 to k. A circuit
 // that's too like a mix of the earlier ones for their accuracy is given a little more of its own.
-pub fn find_modes(edit inductances: [List<F64>], resistances: [F64]) -> List<Mode> {
+pub fn find_modes(take inductances: List<List<F64>>, resistances: [F64]) -> Basis {
   require inductances.size == resistances.size
 
   patterns = without_shared_inductance(inductances, least_leakage)
@@ -32,7 +48,7 @@ pub fn find_modes(edit inductances: [List<F64>], resistances: [F64]) -> List<Mod
       }
     }
 
-    if is_settled { return modes }
+    if is_settled { return Basis { modes, inductances } }
   }
 
   panic("Jacobi's method always settles")

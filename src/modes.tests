@@ -3,8 +3,7 @@ import ./magnetics { Winding, inductance }
 import ./points { Point }
 
 test "two equal circuits have a slow mode together and a fast one opposed" {
-  var inductances: List<List<F64>> = [[3.0], [1.0, 3.0]]
-  modes = find_modes(edit inductances, [8.0, 8.0]).sorted_by(mode => mode.decay_rate)
+  modes = find_modes([[3.0], [1.0, 3.0]], [8.0, 8.0]).modes.sorted_by(mode => mode.decay_rate)
   expect is_within(modes[0].decay_rate, 2.0, 1e-14) and is_within(modes[1].decay_rate, 4.0, 1e-14)
   expect is_within(modes[0].currents[0], modes[0].currents[1], 1e-14)
   expect is_within(modes[1].currents[0], -modes[1].currents[1], 1e-14)
@@ -15,10 +14,7 @@ test "a circuit that repeats an earlier one is found" {
   expect find_repeat(inductances) == 2 and find_repeat(inductances[..2]) is none
 }
 
-test "no circuits have no modes" {
-  var inductances = List<List<F64>>()
-  expect find_modes(edit inductances, []).is_empty()
-}
+test "no circuits have no modes" { expect find_modes([], []).modes.is_empty() }
 
 type Turns = Int where 1 <= it <= 500
 type Stack = List<(Turns, u16)> where it.size <= 20
@@ -30,8 +26,7 @@ test "modes share no inductance or resistance, even with superconductors" (stack
   })
 
   rows = List.filled_by(coils.size, k => coils[..k + 1].map(other => inductance(coils[k], other)))
-  var used = copy rows
-  modes = find_modes(edit used, resistances)
+  Basis { modes, inductances: used } = find_modes(rows, resistances)
   fastest = modes.map(mode => mode.decay_rate).max() else 0.0
   expect modes.size == stack.size and used == rows
   for i, a in modes {
@@ -52,7 +47,8 @@ test "modes share no inductance or resistance, even with superconductors" (stack
 
 test "a circuit whose inductances are too rough to tell it apart gets more, and no other does" {
   (mutual, added) = each((1.0, 1e-4), (1.01, 0.0402))
-  var rows: List<List<F64>> = [[1.0], [mutual, 1.0], [0.5, 0.5, 1.0]]
-  expect find_modes(edit rows, [1.0, 1.0, 1.0]).all(mode => 0.0 < mode.decay_rate < 1e5)
+  basis = find_modes([[1.0], [mutual, 1.0], [0.5, 0.5, 1.0]], [1.0, 1.0, 1.0])
+  rows = basis.inductances
+  expect basis.modes.all(mode => 0.0 < mode.decay_rate < 1e5)
   expect rows[0][0] == 1.0 and rows[1][1].is_near(1.0 + added, 1e-12) and rows[2][2] == 1.0
 }
