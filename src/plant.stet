@@ -12,7 +12,6 @@ import ./decay { mean_remaining }
 import ./design { Design }
 import ./magnetics { clearance }
 import ./profile { Profile, Tangents }
-import ./response { Part, Response }
 import ./ring { Ring }
 import ./rows { add_scaled, weighted_dot }
 import ./wall { Travel }
@@ -21,10 +20,10 @@ import ./wall { Travel }
 pub type Plant {
   pub readonly ring: Ring,
   pub readonly travel: Travel,
-  decay_rates: List<F64>,
-  coil_shares: List<List<F64>>,
+  pub readonly decay_rates: List<F64>,
+  pub readonly coil_shares: List<List<F64>>,
   start_amplitudes: List<F64>,
-  ring_coupling: Profile,
+  pub readonly ring_coupling: Profile,
 
   // These are all 1, since no mode decays during a jump.
   sudden_gains: List<F64>,
@@ -66,7 +65,7 @@ pub type Motion {
   drive: List<F64>,
 
   // g and g', which are those of `height` between steps.
-  coupling: Tangents,
+  pub readonly coupling: Tangents,
 
   // The upset that the ring is in balance with. At the start it may be out of balance.
   balanced_for: Upset? = none,
@@ -148,42 +147,11 @@ pub fn Motion.coil_current(self, plant: Plant, coil: Size) -> F64 {
   math.dot(plant.coil_shares[coil], @amplitudes)
 }
 
-// The current in a coil after a brief pulse of its voltage, with the ring held still. In a string,
-// it's the whole string's.
-pub fn Plant.coil_response(self, coil: Size) -> Response {
-  Response { parts: @parts(@coil_shares[coil]), opposed: 0.0 }
-}
-
-// Per second. Light only goes 0.3 m while such a mode decays, so it's an insulator's.
-const insulating_rate = 1e9
-
-// The force that opposes a small, sudden move of the ring, from the balance that it first jumps to
-// under `upset`. It's none if that jump ends the run.
-pub fn Plant.ring_response(self, upset: Upset) -> Response? {
-  // This doesn't call `jump`, since the claims about contact take each of its calls for a real
-  // move.
+// Where a run that began with this upset would first jump to. It doesn't call `jump`, since the
+// claims about contact take each of its calls for a real move.
+pub fn Plant.first_balance(self, upset: Upset) -> Motion {
   var motion = @start(0.0)
   add_scaled(edit motion.amplitudes, motion.coupling.values, motion.ring_current)
   motion.put_ring_back(self, upset, :sudden)
-  if not (@travel.floor.height < motion.height < @travel.ceiling.height) { return none }
-
-  // The move induces currents that push the ring back, while those that were there pull it on.
-  // Both forces are for each meter, over the square of the ring's current.
-  parts = @parts(motion.coupling.slopes).filter(part => part.decay_rate < insulating_rate)
-  span = @ring_coupling.cell_height(motion.height)
-  forces = [-0.5, 0.5].map(side => {
-    math.dot(@ring_coupling.at(motion.height + side * span).slopes, motion.amplitudes)
-  })
-
-  // A pull that they can't match leaves no drift to follow, and one that's negative starts none.
-  pull = (forces[1] - forces[0]) / (span * motion.ring_current)
-  is_drifting = 0.0 < pull < math.sum_of(parts, part => part.size)
-  Response { parts, opposed: if is_drifting { pull } else { 0.0 } }
-}
-
-// Each mode is driven in proportion to its coupling, and acts back in proportion to it again.
-fn Plant.parts(self, couplings: [F64]) -> List<Part> {
-  List.filled_by(couplings.size, k => {
-    Part { size: couplings[k] * couplings[k], decay_rate: @decay_rates[k] }
-  })
+  motion
 }
