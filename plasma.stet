@@ -133,7 +133,7 @@ export fn run(
   claim if succeeds and result.contact is none { has_kept_clear(machine.travel) }
 
   // No time passes once the ring has touched the wall.
-  claim before Motion.step(motion) { machine.travel.contact(motion.height) is none }
+  claim before Motion.step(motion) { machine.travel.contact(motion.now.height) is none }
 
   // **Quench.** No report shows a ring whose current has gone or reversed.
   claim if succeeds { has_kept_current(machine) }
@@ -162,7 +162,7 @@ export fn run(
   scenario.check(machine.coils.size)
   var simulation = Simulation(machine, scenario)
   var samples: List<Sample> = [simulation.first_sample(machine)]
-  var requests = machine.start_voltages()
+  var requests = copy machine.start_voltages
   for tick in 0..scenario.ticks {
     invariant samples.size == tick + 1 and consult.calls.size == max(tick - delay, 0)
     invariant simulation.is_ready_for(machine, scenario, tick)

@@ -8,13 +8,15 @@ import ./problem { Problem }
 import ./refusals { Layout, check_design }
 import ./sensors { Instruments }
 import ./wall { Travel, lie_along }
-import ./wiring { Wiring, are_leads_of, start_alike }
+import ./wiring { Wiring, are_leads_of, are_start_voltages, start_alike }
 
 // A design that has been checked, with all that can be worked out before a run. A run doesn't
 // change it, so threads can share one.
 pub type Machine {
   pub readonly coils: List<Coil>,
   pub readonly wiring: Wiring,
+  // For each coil, the voltage that holds its circuit's start current.
+  pub readonly start_voltages: List<F64>,
   pub readonly travel: Travel,
   pub readonly plant: Plant,
   pub readonly instruments: Instruments,
@@ -22,6 +24,7 @@ pub type Machine {
   claim @travel.floor.height < @travel.ceiling.height
   claim identical(@plant.travel, @travel)
   claim start_alike(@wiring.leads, @coils)
+  claim are_start_voltages(@start_voltages, @wiring.leads, @coils)
 
 // Checks a design, and prepares it for any number of runs. The design isn't needed afterward.
 export fn Machine.new(design: Design) -> Machine fails Problem uses nothing {
@@ -43,13 +46,9 @@ export fn Machine.new(design: Design) -> Machine fails Problem uses nothing {
   Machine {
     coils: design.coils,
     wiring,
+    start_voltages: List.filled_by(design.coils.size, i => wiring.start_voltage(design.coils, i)),
     travel,
     plant: Plant(design, circuits, travel),
     instruments: Instruments(design.sensors, design.ring, circuits, travel),
   }
-}
-
-// For each coil, the voltage that holds its circuit's start current.
-pub fn Machine.start_voltages(self) -> List<F64> {
-  List.filled_by(@coils.size, i => @wiring.start_voltage(@coils, i))
 }

@@ -24,9 +24,6 @@ pub type Plant {
   pub readonly coil_shares: List<List<F64>>,
   start_amplitudes: List<F64>,
   pub readonly ring_coupling: Profile,
-
-  // These are all 1, since no mode decays during a jump.
-  sudden_gains: List<F64>,
 }
 
 pub fn Plant.new(design: Design, circuits: Circuits, travel: Travel) -> Plant {
@@ -45,50 +42,6 @@ pub fn Plant.new(design: Design, circuits: Circuits, travel: Travel) -> Plant {
         circuits.coupling_near(design.ring.winding(edge), design.ring.winding(edge + offset))
       },
     ),
-    sudden_gains: List.filled(circuits.modes.size, 1.0),
-  }
-}
-
-// The state of one run, for steps of one length.
-pub type Motion {
-  pub readonly height: F64,
-  pub readonly ring_current: F64,
-  pub readonly amplitudes: List<F64>,
-  seconds: F64,
-
-  // For each mode, the share of its amplitude that's left after a step, and the share that's left
-  // of a flux that came in steadily during the step.
-  remaining: List<F64>,
-  gains: List<F64>,
-
-  // The flux that the supplies give each mode in a step.
-  drive: List<F64>,
-
-  // g and g', which are those of `height` between steps.
-  pub readonly coupling: Tangents,
-
-  // The upset that the ring is in balance with. At the start it may be out of balance.
-  balanced_for: Upset? = none,
-}
-
-pub fn Plant.start(self, step_seconds: F64) -> Motion {
-  Motion {
-    height: @ring.center.z,
-    ring_current: @ring.current,
-    amplitudes: @start_amplitudes,
-    seconds: step_seconds,
-    remaining: @decay_rates.map(rate => (-rate * step_seconds).exp()),
-    gains: @decay_rates.map(rate => mean_remaining(rate * step_seconds)),
-    drive: List.filled(@decay_rates.size, 0.0),
-    coupling: @ring_coupling.at(@ring.center.z),
-  }
-}
-
-// Sets the coils' voltages for the steps that follow. A string gets the sum of its coils'.
-pub fn Motion.apply(edit self, plant: Plant, voltage_of: fn(Size) -> F64) {
-  @drive.fill(0.0)
-  for coil, shares in plant.coil_shares {
-    add_scaled(edit @drive, shares, voltage_of(coil) * @seconds)
   }
 }
 
@@ -97,61 +50,126 @@ pub data Upset { force: F64 = 0.0, extra_current: F64 = 0.0 }
 
 pub fn Plant.ring_current(self, upset: Upset) -> F64 { @ring.current + upset.extra_current }
 
-// Moves the ring to its balance under a new upset, in no time, so that every circuit keeps its
-// flux. A step would spread that move over its length, which makes a push seem gentler than it is.
-pub fn Motion.jump(edit self, plant: Plant, upset: Upset) {
-  if @balanced_for == upset { return }
-  add_scaled(edit @amplitudes, @coupling.values, @ring_current)
-  @put_ring_back(plant, upset, :sudden)
+// What a span of time does to each mode.
+type Interval {
+  seconds: F64,
+  // The share of its amplitude that's left at the end, and the share that's left of a flux that
+  // came in steadily.
+  remaining: List<F64>,
+  gains: List<F64>,
+  // The flux that the supplies give it.
+  drive: List<F64>,
 }
 
-// Takes one step, which is exact for the circuits if the ring's flux changes steadily during it.
-// `upset` is the one at its end.
-pub fn Motion.step(edit self, plant: Plant, upset: Upset) {
-  // First find the amplitudes that the step would end with if the ring's flux all went away.
-  for k in 0..@amplitudes.size {
-    flux = @drive[k] + @ring_current * @coupling.values[k]
-    @amplitudes[k] = @remaining[k] * @amplitudes[k] + @gains[k] * flux
+fn Plant.interval(self, seconds: F64) -> Interval {
+  Interval {
+    seconds,
+    remaining: @decay_rates.map(rate => (-rate * seconds).exp()),
+    gains: @decay_rates.map(rate => mean_remaining(rate * seconds)),
+    drive: List.filled(@decay_rates.size, 0.0),
   }
-
-  @put_ring_back(plant, upset, :steady)
 }
 
-// How the ring's flux changes: all at once, or during a step.
-type Pace = sudden | steady
+// The ring and the currents at one moment.
+pub type State {
+  pub readonly height: F64,
+  pub readonly ring_current: F64,
+  pub readonly amplitudes: List<F64>,
+  // g and g' at that height.
+  pub readonly coupling: Tangents,
+}
 
-// Given amplitudes that leave out the ring's flux, puts the ring at the height where the currents
-// that it induces balance it.
-fn Motion.put_ring_back(edit self, plant: Plant, upset: Upset, pace: Pace) {
-  gains = if pace is :sudden { plant.sudden_gains[..] } else { @gains[..] }
+fn Plant.start_state(self) -> State {
+  State {
+    height: @ring.center.z,
+    ring_current: @ring.current,
+    amplitudes: @start_amplitudes,
+    coupling: @ring_coupling.at(@ring.center.z),
+  }
+}
+
+// Lets an interval pass, which is exact for the circuits if the ring's flux changes steadily during
+// it. `upset` is the one at its end.
+fn State.pass(edit self, plant: Plant, interval: Interval, upset: Upset) {
+  // First find the amplitudes that it would end with if the ring's flux all went away.
+  interval.take_out_ring(edit @amplitudes, @ring_current, @coupling.values)
+
+  // Then put the ring back, at the height where the currents that it induces balance it.
   current = plant.ring_current(upset)
-  (low, high) = (plant.travel.floor.height, plant.travel.ceiling.height)
   @height = slide(
     @height,
-    low,
-    high,
+    plant.travel.floor.height,
+    plant.travel.ceiling.height,
     height => plant.ring_coupling.cell_height(height),
     height => {
       plant.ring_coupling.read(height, edit @coupling)
-      induced = current * weighted_dot(@coupling.slopes, @coupling.values, gains)
+      induced = current * weighted_dot(@coupling.slopes, @coupling.values, interval.gains)
       current * (math.dot(@coupling.slopes, @amplitudes) - induced) + upset.force
     },
   )
 
-  (@ring_current, @balanced_for) = (current, upset)
+  @ring_current = current
   plant.ring_coupling.read(@height, edit @coupling)
-  for k in 0..@amplitudes.size { @amplitudes[k] -= gains[k] * current * @coupling.values[k] }
+  interval.put_in_ring(edit @amplitudes, current, @coupling.values)
+}
+
+simd fn Interval.take_out_ring(self, edit amplitudes: [F64], current: F64, coupling: [F64]) {
+  require amplitudes.size == coupling.size == @remaining.size == @gains.size == @drive.size
+
+  for k in 0..amplitudes.size {
+    flux = @drive[k] + current * coupling[k]
+    amplitudes[k] = @remaining[k] * amplitudes[k] + @gains[k] * flux
+  }
+}
+
+simd fn Interval.put_in_ring(self, edit amplitudes: [F64], current: F64, coupling: [F64]) {
+  require amplitudes.size == coupling.size == @gains.size
+
+  for k in 0..amplitudes.size { amplitudes[k] -= @gains[k] * current * coupling[k] }
+}
+
+// Where a run that began with this upset would first jump to.
+pub fn Plant.first_balance(self, upset: Upset) -> State {
+  var state = @start_state()
+  state.pass(self, @interval(0.0), upset)
+  state
+}
+
+// One run's moves, with steps of one length.
+pub type Motion {
+  pub readonly now: State,
+  one_step: Interval,
+  no_time: Interval,
+  // The upset that the ring is in balance with. At the start it may be out of balance.
+  balanced_for: Upset? = none,
+}
+
+pub fn Plant.start(self, step_seconds: F64) -> Motion {
+  Motion { now: @start_state(), one_step: @interval(step_seconds), no_time: @interval(0.0) }
+}
+
+// Sets the coils' voltages for the steps that follow. A string gets the sum of its coils'.
+pub fn Motion.apply(edit self, plant: Plant, voltage_of: fn(Size) -> F64) {
+  @one_step.drive.fill(0.0)
+  for coil, shares in plant.coil_shares {
+    add_scaled(edit @one_step.drive, shares, voltage_of(coil) * @one_step.seconds)
+  }
+}
+
+// Moves the ring to its balance under a new upset, in no time, so that every circuit keeps its
+// flux. A step would spread that move over its length, which makes a push seem gentler than it is.
+pub fn Motion.jump(edit self, plant: Plant, upset: Upset) {
+  if @balanced_for == upset { return }
+  @now.pass(plant, @no_time, upset)
+  @balanced_for = upset
+}
+
+// Takes one step. `upset` is the one at its end.
+pub fn Motion.step(edit self, plant: Plant, upset: Upset) {
+  @now.pass(plant, @one_step, upset)
+  @balanced_for = upset
 }
 
 pub fn Motion.coil_current(self, plant: Plant, coil: Size) -> F64 {
-  math.dot(plant.coil_shares[coil], @amplitudes)
-}
-
-// Where a run that began with this upset would first jump to. It doesn't call `jump`, since the
-// claims about contact take each of its calls for a real move.
-pub fn Plant.first_balance(self, upset: Upset) -> Motion {
-  var motion = @start(0.0)
-  add_scaled(edit motion.amplitudes, motion.coupling.values, motion.ring_current)
-  motion.put_ring_back(self, upset, :sudden)
-  motion
+  math.dot(plant.coil_shares[coil], @now.amplitudes)
 }

@@ -27,7 +27,7 @@ test "the ring and the currents move as they do in the plain model" {
   plant = Machine(small_design()).plant
   motion = driven(plant, inputs, 200)
   expect 0.05 < model.height.abs() < 0.3
-  expect is_within(motion.height, model.height, 2e-4)
+  expect is_within(motion.now.height, model.height, 2e-4)
   for coil in 0..4 {
     expect is_within(motion.coil_current(plant, coil), model.currents[coil], 2e-4)
   }
@@ -36,7 +36,7 @@ test "the ring and the currents move as they do in the plain model" {
 test "halving the step quarters the error" {
   plant = Machine(small_design()).plant
   heights = [25, 50, 100].map(steps => {
-    driven(plant, Inputs { voltages: [0.0, 0.0, 20.0, -20.0] }, steps).height
+    driven(plant, Inputs { voltages: [0.0, 0.0, 20.0, -20.0] }, steps).now.height
   })
 
   expect is_within((heights[0] - heights[1]) / (heights[1] - heights[2]), 4.0, 0.05)
@@ -48,7 +48,7 @@ test "a ring that the wall can't slow is lost at once, however long or short the
   plant = Machine(design).plant
   var motion = plant.start(each(1e-9, 1e-4, 10.0))
   motion.step(plant, Upset {})
-  expect motion.height == plant.travel.floor.height
+  expect motion.now.height == plant.travel.floor.height
 }
 
 // The height after each of 1,000 steps, with no voltages.
@@ -57,7 +57,7 @@ fn drift(design: Design) -> List<F64> {
   var motion = plant.start(1e-3), heights = List<F64>()
   for _ in 0..1000 {
     motion.step(plant, Upset {})
-    heights.push(motion.height)
+    heights.push(motion.now.height)
   }
 
   heights
@@ -105,7 +105,7 @@ test "a ring that's pushed from one stable balance to another stays at the secon
   heights = [0.0, -300.0, 0.0].map(force => {
     motion.jump(plant, Upset { force })
     motion.step(plant, Upset { force })
-    motion.height
+    motion.now.height
   })
 
   expect heights[0] > 0.1 and plant.travel.floor.height < heights[1] < heights[2]

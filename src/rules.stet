@@ -78,8 +78,8 @@ pub spec fn obeys_sags(
 
 // Whether the ring has been clear of the wall after every jump and every step so far.
 pub spec fn has_kept_clear(travel: Travel) -> Bool {
-  (every Motion.jump(motion) returned _ { travel.contact(motion.height) is none })
-    and every Motion.step(motion) returned _ { travel.contact(motion.height) is none }
+  (every Motion.jump(motion) returned _ { travel.contact(motion.now.height) is none })
+    and every Motion.step(motion) returned _ { travel.contact(motion.now.height) is none }
 }
 
 // Whether the ring has had a current of the design's sign after every jump and every step so far.
@@ -89,7 +89,7 @@ pub spec fn has_kept_current(machine: Machine) -> Bool {
 }
 
 pub spec fn has_current(machine: Machine, motion: Motion) -> Bool {
-  not is_gone(machine.plant.ring.current, motion.ring_current)
+  not is_gone(machine.plant.ring.current, motion.now.ring_current)
 }
 
 pub spec fn leaves_current(machine: Machine, upset: Upset) -> Bool {

@@ -100,12 +100,12 @@ pub fn Instruments.new(
 // Reads each sensor. Each draws a random number even if it has no noise, so that changing one
 // sensor's noise leaves the others' as it was.
 pub fn Instruments.read(self, motion: Motion, edit rng: Rng) -> List<F64> {
-  from_ring = @per_ring_ampere.at(motion.height).values
+  from_ring = @per_ring_ampere.at(motion.now.height).values
   List.filled_by(@sensors.size, i => {
     exact = if @sensors[i].measures is :height {
-      motion.height
+      motion.now.height
     } else {
-      motion.ring_current * from_ring[i] + math.dot(@per_mode[i], motion.amplitudes)
+      motion.now.ring_current * from_ring[i] + math.dot(@per_mode[i], motion.now.amplitudes)
     }
 
     exact + @sensors[i].noise * rng.normal()

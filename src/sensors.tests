@@ -55,7 +55,7 @@ test "sensors follow the ring, the coils and the wall's eddy currents" {
   for i, winding in model.windings { flux += model.currents[i] * inductance(flux_loop, winding) }
 
   readings = instruments.read(motion, edit rng)
-  expect readings[0] == motion.height
+  expect readings[0] == motion.now.height
   expect is_within(readings[1], model.currents[3], 1e-4) and is_within(readings[2], flux, 1e-6)
 }
 

@@ -65,7 +65,7 @@ pub fn Simulation.new(machine: Machine, scenario: Scenario) -> Simulation fails 
 }
 
 pub fn Simulation.first_sample(edit self, machine: Machine) -> Sample fails Problem {
-  voltages = machine.start_voltages()
+  voltages = machine.start_voltages
   @sample(machine, 0.0, List.filled_by(voltages.size, i => machine.coils[i].start(voltages[i])))
 }
 
@@ -99,7 +99,7 @@ pub fn Simulation.advance(
   claim if succeeds { shows_leads_requests(machine, result, requests) }
   claim if succeeds { shows_whole_strings(machine, result) }
   claim if succeeds { result.height.is_finite() }
-  claim before Motion.step(motion) { machine.travel.contact(motion.height) is none }
+  claim before Motion.step(motion) { machine.travel.contact(motion.now.height) is none }
   claim if succeeds and machine.travel.contact(result.height) is none {
     has_kept_clear(machine.travel)
   }
@@ -172,8 +172,8 @@ fn Simulation.drive(
 ) -> F64 {
   require loads.size == machine.coils.size
 
-  claim before Motion.step(motion) { machine.travel.contact(motion.height) is none }
-  claim if machine.travel.contact(@motion.height) is none { has_kept_clear(machine.travel) }
+  claim before Motion.step(motion) { machine.travel.contact(motion.now.height) is none }
+  claim if machine.travel.contact(@motion.now.height) is none { has_kept_clear(machine.travel) }
   claim if has_current(machine, old @motion) and leaves_current(machine, upset) {
     has_kept_current(machine) and has_current(machine, @motion)
   }
@@ -195,7 +195,7 @@ fn Simulation.drive(
   }
 
   var taken = 0
-  while taken < steps and machine.travel.contact(@motion.height) is none {
+  while taken < steps and machine.travel.contact(@motion.now.height) is none {
     invariant every k, load in loads { identical(load.current, loads[leads[k]].current) }
 
     @motion.step(machine.plant, upset)
@@ -217,11 +217,11 @@ fn Simulation.sample(edit self, machine: Machine, time: F64, take coils: List<Co
     fails Problem {
   readings = machine.instruments.read(@motion, edit @rng)
   is_finite = time.is_finite()
-    and @motion.height.is_finite()
+    and @motion.now.height.is_finite()
     and coils.all(coil => coil.current.is_finite() and coil.temperature.is_finite())
     and are_finite(readings)
 
   // A NaN would never touch the wall or trip a coil, and so would pass for a ring that was held.
   if not is_finite { fail :overflow }
-  Sample { time, height: @motion.height, coils, readings }
+  Sample { time, height: @motion.now.height, coils, readings }
 }

@@ -82,19 +82,19 @@ const insulating_rate = 1e9
 // The force that opposes a small, sudden move of the ring, from the balance that it first jumps to
 // under `upset`. It's none if that jump ends the run.
 fn ring_response(plant: Plant, upset: Upset) -> Response? {
-  motion = plant.first_balance(upset)
-  if not (plant.travel.floor.height < motion.height < plant.travel.ceiling.height) { return none }
+  state = plant.first_balance(upset)
+  if not (plant.travel.floor.height < state.height < plant.travel.ceiling.height) { return none }
 
   // The move induces currents that push the ring back, while those that were there pull it on.
   // Both forces are for each meter, over the square of the ring's current.
-  parts = parts_of(plant, motion.coupling.slopes).filter(part => part.decay_rate < insulating_rate)
-  span = plant.ring_coupling.cell_height(motion.height)
+  parts = parts_of(plant, state.coupling.slopes).filter(part => part.decay_rate < insulating_rate)
+  span = plant.ring_coupling.cell_height(state.height)
   forces = [-0.5, 0.5].map(side => {
-    math.dot(plant.ring_coupling.at(motion.height + side * span).slopes, motion.amplitudes)
+    math.dot(plant.ring_coupling.at(state.height + side * span).slopes, state.amplitudes)
   })
 
   // A pull that they can't match leaves no drift to follow, and one that's negative starts none.
-  pull = (forces[1] - forces[0]) / (span * motion.ring_current)
+  pull = (forces[1] - forces[0]) / (span * state.ring_current)
   is_drifting = 0.0 < pull < math.sum_of(parts, part => part.size)
   Response { parts, opposed: if is_drifting { pull } else { 0.0 } }
 }

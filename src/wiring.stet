@@ -108,6 +108,17 @@ pub spec fn series_resistance(coils: [Coil], leads: [Size], lead: Int, count: In
   }
 }
 
+// Whether each coil has the voltage that holds its lead's start current through its whole circuit.
+pub spec fn are_start_voltages(voltages: [F64], leads: [Size], coils: [Coil]) -> Bool {
+  voltages.size == leads.size and every i, lead in leads {
+    lead < coils.size
+      and identical(
+        voltages[i],
+        coils[lead].start_current * series_resistance(coils, leads, lead, coils.size),
+      )
+  }
+}
+
 // The voltage that holds the start current of the circuit that a coil is in.
 pub fn Wiring.start_voltage(self, coils: [Coil], coil: Size) -> F64 {
   lead = @leads[coil]
