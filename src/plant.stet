@@ -10,7 +10,6 @@ import ./balance { slide }
 import ./circuits { Circuits }
 import ./decay { mean_remaining }
 import ./design { Design }
-import ./magnetics { clearance }
 import ./profile { Profile, Tangents }
 import ./ring { Ring }
 import ./rows { add_scaled, weighted_dot }
@@ -33,15 +32,9 @@ pub fn Plant.new(design: Design, circuits: Circuits, travel: Travel) -> Plant {
     decay_rates: circuits.modes.map(mode => mode.decay_rate),
     coil_shares: List.filled_by(design.coils.size, coil => circuits.coil_shares(coil)),
     start_amplitudes: circuits.start_amplitudes,
-    ring_coupling: Profile(
-      design.ring.center.z,
-      travel.floor.height,
-      travel.ceiling.height,
-      height => clearance(design.ring.winding(height), circuits.windings),
-      (edge, offset) => {
-        circuits.coupling_near(design.ring.winding(edge), design.ring.winding(edge + offset))
-      },
-    ),
+    ring_coupling: Profile.along_travel(design.ring, travel, circuits.windings, (edge, moved) => {
+      circuits.coupling_near(design.ring.winding(edge), moved)
+    }),
   }
 }
 

@@ -1,6 +1,10 @@
 // A table of several smooth functions of the ring's height, which stands in for the elliptic
 // integrals during a run.
 
+import ./magnetics { Winding, clearance }
+import ./ring { Ring }
+import ./wall { Travel }
+
 // Cell k reaches from edge k up to edge k + 1.
 pub type Profile { edges: List<F64>, cells: List<Cubics> }
 
@@ -45,6 +49,23 @@ pub fn Profile.new(
   })
 
   Profile { edges, cells }
+}
+
+// Tabulates a ring's inductances with some parts, along its travel. `inductances` is handed an
+// edge's height, and the ring's winding a small offset from there.
+pub fn Profile.along_travel(
+  ring: Ring,
+  travel: Travel,
+  parts: [Winding],
+  inductances: fn(F64, Winding) -> List<F64>,
+) -> Profile {
+  Profile(
+    ring.center.z,
+    travel.floor.height,
+    travel.ceiling.height,
+    height => clearance(ring.winding(height), parts),
+    (edge, offset) => inductances(edge, ring.winding(edge + offset)),
+  )
 }
 
 // An edge, and its distance from the next one out.

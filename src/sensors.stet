@@ -4,7 +4,7 @@ import math { tau }
 import random { Rng }
 import ./circuits { Circuits }
 import ./filaments { Filament }
-import ./magnetics { Winding, clearance, inductance }
+import ./magnetics { Winding, inductance }
 import ./plant { Motion }
 import ./points { Point }
 import ./profile { Profile }
@@ -83,16 +83,9 @@ pub fn Instruments.new(
   })
 
   windings = sensors.map(sensor => sensor.winding())
-  per_ring_ampere = Profile(
-    ring.center.z,
-    travel.floor.height,
-    travel.ceiling.height,
-    height => clearance(ring.winding(height), windings),
-    (edge, offset) => {
-      ring_winding = ring.winding(edge + offset)
-      windings.map(winding => inductance(winding, ring_winding))
-    },
-  )
+  per_ring_ampere = Profile.along_travel(ring, travel, windings, (_, moved) => {
+    windings.map(winding => inductance(winding, moved))
+  })
 
   Instruments { sensors, per_mode, per_ring_ampere }
 }
