@@ -40,28 +40,27 @@ pub type Limit =
 pub data Output { request: F64, voltage: F64, limit: Limit? }
 
 // Whether an output meets its request, or else names a limit that really decided its voltage.
-// `last` and `current` are those that the tick starts from.
+// `last` and `current` are those that the tick starts from. A supply is off once any coil that it
+// drives has tripped.
 pub spec fn Supply.accounts_for(
   self,
   output: Output,
   last: F64,
   current: F64,
-  is_tripped: Bool,
+  is_off: Bool,
   seconds: F64,
 ) -> Bool {
   (request, voltage, most) = (output.request, output.voltage, @slew_rate * seconds)
-  is_blocked = not is_tripped and @pushes_past_limit(request, current)
-  limit = output.limit else return not is_tripped and not is_blocked and voltage == request
-  is_tripped == (limit == :overheating)
-    and is_blocked == (limit == :current_limit)
-    and match limit {
-      :min_voltage => request < voltage == @min_voltage
-      :max_voltage => request > voltage == @max_voltage
-      :slew_rate => request > voltage == last + most or request < voltage == last - most
-      :not_a_number => request.is_nan() and heads_for_zero(voltage, last, most)
-      :overheating | :current_limit => heads_for_zero(voltage, last, most)
-      :sag => not request.is_nan() and voltage != request  // `follows_share` says the rest.
-    }
+  is_blocked = not is_off and @pushes_past_limit(request, current)
+  limit = output.limit else return not is_off and not is_blocked and voltage == request
+  is_off == (limit == :overheating) and is_blocked == (limit == :current_limit) and match limit {
+    :min_voltage => request < voltage == @min_voltage
+    :max_voltage => request > voltage == @max_voltage
+    :slew_rate => request > voltage == last + most or request < voltage == last - most
+    :not_a_number => request.is_nan() and heads_for_zero(voltage, last, most)
+    :overheating | :current_limit => heads_for_zero(voltage, last, most)
+    :sag => not request.is_nan() and voltage != request  // `follows_share` says the rest.
+  }
 }
 
 // Whether an output is that of a supply with this share of its range, and names the sag exactly
@@ -72,12 +71,12 @@ pub spec fn Supply.follows_share(
   output: Output,
   last: F64,
   current: F64,
-  is_tripped: Bool,
+  is_off: Bool,
   seconds: F64,
 ) -> Bool {
   (request, voltage, most) = (output.request, output.voltage, @slew_rate * seconds)
   (low, high) = (share * @min_voltage, share * @max_voltage)
-  wanted = @taken_as(request, current, is_tripped)
+  wanted = @taken_as(request, current, is_off)
   usual = wanted.clamp(@min_voltage, @max_voltage).clamp(last - most, last + most)
   voltage == wanted.clamp(low, high).clamp(last - most, last + most)
     and (output.limit == :sag) == (voltage != usual)
@@ -85,8 +84,8 @@ pub spec fn Supply.follows_share(
     and (low <= voltage <= high or is_ramping_down(voltage, last, most))
 }
 
-spec fn Supply.taken_as(self, request: F64, current: F64, is_tripped: Bool) -> F64 {
-  if is_tripped or request.is_nan() or @pushes_past_limit(request, current) { 0.0 } else { request }
+spec fn Supply.taken_as(self, request: F64, current: F64, is_off: Bool) -> F64 {
+  if is_off or request.is_nan() or @pushes_past_limit(request, current) { 0.0 } else { request }
 }
 
 // Whether a voltage has the sign of a current that's at or beyond the limit.
@@ -111,7 +110,7 @@ pub fn Supply.respond(
   request: F64,
   last: F64,
   current: F64,
-  is_tripped: Bool,
+  is_off: Bool,
   seconds: F64,
 ) -> Output {
   require @is_valid(), @can_give(last), seconds > 0.0
@@ -124,20 +123,20 @@ pub fn Supply.respond(
   claim last - most <= result.voltage <= last + most
 
   // It gets as near to the request as they allow.
-  spec wanted = @taken_as(request, current, is_tripped)
+  spec wanted = @taken_as(request, current, is_off)
   claim result.voltage == wanted.clamp(@min_voltage, @max_voltage).clamp(last - most, last + most)
 
   // A request is met unless a limit is reported, and none is reported without cause.
   claim identical(result.request, request)
-  claim @accounts_for(result, last, current, is_tripped, seconds)
+  claim @accounts_for(result, last, current, is_off, seconds)
   claim (result.limit is none)
-    == (not is_tripped
+    == (not is_off
       and @min_voltage <= request <= @max_voltage
       and is_in_reach
       and not @pushes_past_limit(request, current))
 
-  // **Trips.** A tripped coil's voltage goes to 0 as fast as it may, whatever is requested.
-  claim if is_tripped { heads_for_zero(result.voltage, last, most) }
+  // **Trips.** A supply that's off goes to 0 V as fast as it may, whatever is requested.
+  claim if is_off { heads_for_zero(result.voltage, last, most) }
 
   // **Current limit.** Only a supply that's on its way to 0 V pushes a current further past it.
   claim if @pushes_past_limit(result.voltage, current) {
@@ -146,7 +145,7 @@ pub fn Supply.respond(
 
   change = @slew_rate * seconds
   (low, high) = (last - change, last + change)
-  if @reason_for_zero(request, current, is_tripped) is some(limit) {
+  if @reason_for_zero(request, current, is_off) is some(limit) {
     return Output { request, voltage: F64(0.0).clamp(low, high), limit }
   }
 
@@ -171,39 +170,39 @@ pub fn Supply.respond_with_share(
   request: F64,
   last: F64,
   current: F64,
-  is_tripped: Bool,
+  is_off: Bool,
   seconds: F64,
 ) -> Output {
   require @is_valid(), @can_give(last), seconds > 0.0, 0.0 <= share <= 1.0
 
   // **Sags.**
-  claim @follows_share(share, result, last, current, is_tripped, seconds)
+  claim @follows_share(share, result, last, current, is_off, seconds)
 
   // No sag breaks the rules for **Supply limits**, **Trips** or the **Current limit**.
   spec most = @slew_rate * seconds
   claim @min_voltage <= result.voltage <= @max_voltage
   claim last - most <= result.voltage <= last + most
   claim identical(result.request, request)
-  claim @accounts_for(result, last, current, is_tripped, seconds)
-  claim if is_tripped { heads_for_zero(result.voltage, last, most) }
+  claim @accounts_for(result, last, current, is_off, seconds)
+  claim if is_off { heads_for_zero(result.voltage, last, most) }
   claim if @pushes_past_limit(result.voltage, current) {
     is_ramping_down(result.voltage, last, most)
   }
 
-  usual = @respond(request, last, current, is_tripped, seconds)
+  usual = @respond(request, last, current, is_off, seconds)
   if share == 1.0 { return usual }
 
   prove @min_voltage <= share * @min_voltage <= 0.0 <= share * @max_voltage <= @max_voltage
 
   // Adding 0 keeps a dead supply from showing -0 V.
   cut = request.clamp(share * @min_voltage, share * @max_voltage) + 0.0
-  voltage = @respond(cut, last, current, is_tripped, seconds).voltage
+  voltage = @respond(cut, last, current, is_off, seconds).voltage
   if voltage == usual.voltage { usual } else { Output { request, voltage, limit: :sag } }
 }
 
 // Why a request is taken as 0 V, if it is.
-fn Supply.reason_for_zero(self, request: F64, current: F64, is_tripped: Bool) -> Limit? {
-  if is_tripped { return :overheating }
+fn Supply.reason_for_zero(self, request: F64, current: F64, is_off: Bool) -> Limit? {
+  if is_off { return :overheating }
   if request.is_nan() { return :not_a_number }
   is_same_sign = if current > 0.0 { request > 0.0 } else { request < 0.0 }
   if @is_at_limit(current) and is_same_sign { :current_limit } else { none }

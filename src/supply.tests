@@ -1,8 +1,8 @@
 const supply = Supply { min_voltage: -50.0, max_voltage: 100.0, slew_rate: 60.0 }
 
 // The answer to a request, in a tick that allows a change of 30 V.
-fn after(last: F64, request: F64, is_tripped: Bool) -> (F64, Limit?) {
-  output = supply.respond(request, last, 0.0, is_tripped, 0.5)
+fn after(last: F64, request: F64, is_off: Bool) -> (F64, Limit?) {
+  output = supply.respond(request, last, 0.0, is_off, 0.5)
   (output.voltage, output.limit)
 }
 
@@ -28,7 +28,7 @@ test "a supply with no slew limit crosses its whole range in one tick" {
 test "at its current limit, a supply takes a request of that sign as 0 V" {
   limited = Supply { ..supply, min_voltage: -100.0, current_limit: 500.0 }
   sign = each(1.0, -1.0)
-  (last, request, current, is_tripped, voltage, limit) = each<(F64, F64, F64, Bool, F64, Limit?)>(
+  (last, request, current, is_off, voltage, limit) = each<(F64, F64, F64, Bool, F64, Limit?)>(
     (20.0, 20.0, 499.9, false, 20.0, none),
     (20.0, 20.0, 500.0, false, 0.0, :current_limit),
     (0.0, 5e-324, 501.0, false, 0.0, :current_limit),
@@ -42,7 +42,7 @@ test "at its current limit, a supply takes a request of that sign as 0 V" {
     (90.0, 90.0, 501.0, true, 60.0, :overheating),
   )
 
-  output = limited.respond(sign * request, sign * last, sign * current, is_tripped, 0.5)
+  output = limited.respond(sign * request, sign * last, sign * current, is_off, 0.5)
   expect (output.voltage, output.limit) == (sign * voltage, limit)
 }
 
@@ -71,13 +71,13 @@ test "a sag cuts the request, and is named only if that changes the voltage" {
 test "a sag doesn't hide a trip, a blocked request or a request of NaN" {
   limited = Supply { ..supply, current_limit: 500.0 }
   (share, (last, voltage)) = (each(0.0, 0.1), each((20.0, 0.0), (90.0, 60.0)))
-  (request, current, is_tripped, limit) = each<(F64, F64, Bool, Limit?)>(
+  (request, current, is_off, limit) = each<(F64, F64, Bool, Limit?)>(
     (90.0, 0.0, true, :overheating),
     (90.0, 500.0, false, :current_limit),
     (F64.nan(), 0.0, false, :not_a_number),
   )
 
-  output = limited.respond_with_share(share, request, last, current, is_tripped, 0.5)
+  output = limited.respond_with_share(share, request, last, current, is_off, 0.5)
   expect (output.voltage, output.limit) == (voltage, limit)
 }
 
