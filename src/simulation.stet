@@ -149,7 +149,7 @@ fn supply_outputs(
 
   leads.map(lead => {
     (voltage, current) = (last[lead].output.voltage, last[lead].current)
-    machine.coils[lead].supply.respond_with_share(
+    machine.coils[lead].supply.respond(
       shares[lead],
       requests[lead],
       voltage,

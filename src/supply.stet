@@ -104,16 +104,19 @@ spec fn heads_for_zero(voltage: F64, last: F64, most: F64) -> Bool {
     == if last - most > 0.0 { last - most } else if last + most < 0.0 { last + most } else { 0.0 }
 }
 
-// Works out the next tick's voltage from the last one, and the current that it left.
+// Works out the next tick's voltage from the last one, and the current that it left. The supply has
+// this share of its range, which is 1 if it isn't sagging. It's the request that's cut, so the
+// voltage still changes no faster than the slew rate.
 pub fn Supply.respond(
   self,
+  share: F64,
   request: F64,
   last: F64,
   current: F64,
   is_off: Bool,
   seconds: F64,
 ) -> Output {
-  require @is_valid(), @can_give(last), seconds > 0.0
+  require @is_valid(), @can_give(last), seconds > 0.0, 0.0 <= share <= 1.0
 
   spec most = @slew_rate * seconds
   spec is_in_reach = last - most <= request <= last + most
@@ -122,18 +125,19 @@ pub fn Supply.respond(
   claim @min_voltage <= result.voltage <= @max_voltage
   claim last - most <= result.voltage <= last + most
 
-  // It gets as near to the request as they allow.
-  spec wanted = @taken_as(request, current, is_off)
-  claim result.voltage == wanted.clamp(@min_voltage, @max_voltage).clamp(last - most, last + most)
+  // **Sags.** It gets as near to the request as its share and those limits allow.
+  claim @follows_share(share, result, last, current, is_off, seconds)
 
   // A request is met unless a limit is reported, and none is reported without cause.
   claim identical(result.request, request)
   claim @accounts_for(result, last, current, is_off, seconds)
-  claim (result.limit is none)
-    == (not is_off
-      and @min_voltage <= request <= @max_voltage
-      and is_in_reach
-      and not @pushes_past_limit(request, current))
+  claim if share == 1.0 {
+    (result.limit is none)
+      == (not is_off
+        and @min_voltage <= request <= @max_voltage
+        and is_in_reach
+        and not @pushes_past_limit(request, current))
+  }
 
   // **Trips.** A supply that's off goes to 0 V as fast as it may, whatever is requested.
   claim if is_off { heads_for_zero(result.voltage, last, most) }
@@ -143,6 +147,30 @@ pub fn Supply.respond(
     is_ramping_down(result.voltage, last, most)
   }
 
+  prove if share == 1.0 {
+    share * @min_voltage == @min_voltage and share * @max_voltage == @max_voltage
+  }
+
+  usual = @at_full_strength(request, last, current, is_off, seconds)
+  if share == 1.0 { return usual }
+
+  prove @min_voltage <= share * @min_voltage <= 0.0 <= share * @max_voltage <= @max_voltage
+
+  // Adding 0 keeps a dead supply from showing -0 V.
+  cut = request.clamp(share * @min_voltage, share * @max_voltage) + 0.0
+  voltage = @at_full_strength(cut, last, current, is_off, seconds).voltage
+  if voltage == usual.voltage { usual } else { Output { request, voltage, limit: :sag } }
+}
+
+// What it would do with its whole range.
+fn Supply.at_full_strength(
+  self,
+  request: F64,
+  last: F64,
+  current: F64,
+  is_off: Bool,
+  seconds: F64,
+) -> Output {
   change = @slew_rate * seconds
   (low, high) = (last - change, last + change)
   if @reason_for_zero(request, current, is_off) is some(limit) {
@@ -160,44 +188,6 @@ pub fn Supply.respond(
   } else {
     Output { request, voltage: request, limit: none }
   }
-}
-
-// The same for a supply that has only a share of its range, which is 1 if it isn't sagging. It's
-// the request that's cut, so the voltage still changes no faster than the slew rate.
-pub fn Supply.respond_with_share(
-  self,
-  share: F64,
-  request: F64,
-  last: F64,
-  current: F64,
-  is_off: Bool,
-  seconds: F64,
-) -> Output {
-  require @is_valid(), @can_give(last), seconds > 0.0, 0.0 <= share <= 1.0
-
-  // **Sags.**
-  claim @follows_share(share, result, last, current, is_off, seconds)
-
-  // No sag breaks the rules for **Supply limits**, **Trips** or the **Current limit**.
-  spec most = @slew_rate * seconds
-  claim @min_voltage <= result.voltage <= @max_voltage
-  claim last - most <= result.voltage <= last + most
-  claim identical(result.request, request)
-  claim @accounts_for(result, last, current, is_off, seconds)
-  claim if is_off { heads_for_zero(result.voltage, last, most) }
-  claim if @pushes_past_limit(result.voltage, current) {
-    is_ramping_down(result.voltage, last, most)
-  }
-
-  usual = @respond(request, last, current, is_off, seconds)
-  if share == 1.0 { return usual }
-
-  prove @min_voltage <= share * @min_voltage <= 0.0 <= share * @max_voltage <= @max_voltage
-
-  // Adding 0 keeps a dead supply from showing -0 V.
-  cut = request.clamp(share * @min_voltage, share * @max_voltage) + 0.0
-  voltage = @respond(cut, last, current, is_off, seconds).voltage
-  if voltage == usual.voltage { usual } else { Output { request, voltage, limit: :sag } }
 }
 
 // Why a request is taken as 0 V, if it is.

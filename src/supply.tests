@@ -2,7 +2,7 @@ const supply = Supply { min_voltage: -50.0, max_voltage: 100.0, slew_rate: 60.0 
 
 // The answer to a request, in a tick that allows a change of 30 V.
 fn after(last: F64, request: F64, is_off: Bool) -> (F64, Limit?) {
-  output = supply.respond(request, last, 0.0, is_off, 0.5)
+  output = supply.respond(1.0, request, last, 0.0, is_off, 0.5)
   (output.voltage, output.limit)
 }
 
@@ -22,7 +22,7 @@ test "a supply gives what it can, and says what held it back" {
 
 test "a supply with no slew limit crosses its whole range in one tick" {
   quick = Supply { ..supply, slew_rate: F64.infinity() }
-  expect quick.respond(F64.infinity(), -50.0, 0.0, false, 1e-6).voltage == 100.0
+  expect quick.respond(1.0, F64.infinity(), -50.0, 0.0, false, 1e-6).voltage == 100.0
 }
 
 test "at its current limit, a supply takes a request of that sign as 0 V" {
@@ -42,7 +42,7 @@ test "at its current limit, a supply takes a request of that sign as 0 V" {
     (90.0, 90.0, 501.0, true, 60.0, :overheating),
   )
 
-  output = limited.respond(sign * request, sign * last, sign * current, is_off, 0.5)
+  output = limited.respond(1.0, sign * request, sign * last, sign * current, is_off, 0.5)
   expect (output.voltage, output.limit) == (sign * voltage, limit)
 }
 
@@ -64,7 +64,7 @@ test "a sag cuts the request, and is named only if that changes the voltage" {
     (0.0, -50.0, 90.0, -20.0, :slew_rate),
   )
 
-  output = supply.respond_with_share(share, request, last, 0.0, false, 0.5)
+  output = supply.respond(share, request, last, 0.0, false, 0.5)
   expect output == Output { request, voltage, limit }
 }
 
@@ -77,11 +77,11 @@ test "a sag doesn't hide a trip, a blocked request or a request of NaN" {
     (F64.nan(), 0.0, false, :not_a_number),
   )
 
-  output = limited.respond_with_share(share, request, last, current, is_off, 0.5)
+  output = limited.respond(share, request, last, current, is_off, 0.5)
   expect (output.voltage, output.limit) == (voltage, limit)
 }
 
 test "a dead supply shows 0 V, and not -0 V" {
-  output = supply.respond_with_share(each(0.0, -0.0), each(9.0, -9.0), 0.0, 0.0, false, 0.5)
+  output = supply.respond(each(0.0, -0.0), each(9.0, -9.0), 0.0, 0.0, false, 0.5)
   expect output.voltage.bits() == 0
 }
