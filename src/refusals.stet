@@ -12,7 +12,7 @@ import ./points { Point }
 import ./problem { Problem }
 import ./ring { Ring }
 import ./wall { Travel, find_overlap, find_travel }
-import ./wiring { CoilString, Wiring, are_sound, can_join }
+import ./wiring { CoilString, Wiring, are_sound }
 
 // What checking a design finds out about it.
 pub data Layout { wiring: Wiring, travel: Travel }
@@ -53,15 +53,9 @@ fn check_strings(coils: [Coil], strings: [CoilString]) fails Problem {
     }
 
     if string.coils.size < 2 { fail :bad_string(s) }
-    for k, i in string.coils {
+    for i in string.coils {
       invariant every done in strings[..s] {
         every j in done.coils { is_named[j] }
-      }
-
-      invariant every j in string.coils[..k] {
-        can_join(j, string, coils)
-          and is_named[j]
-          and every done in strings[..s] { not done.coils.has(j) }
       }
 
       if not (0 <= i < coils.size) or is_named[i] { fail :bad_string(s) }

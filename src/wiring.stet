@@ -43,7 +43,7 @@ pub spec fn are_sound(strings: [CoilString], coils: [Coil]) -> Bool {
 }
 
 // Whether a coil exists, and has the start current of a string's lead.
-pub spec fn can_join(coil: Int, string: CoilString, coils: [Coil]) -> Bool {
+spec fn can_join(coil: Int, string: CoilString, coils: [Coil]) -> Bool {
   lead = string.coils.first() else return false
   0 <= coil < coils.size
     and 0 <= lead < coils.size
