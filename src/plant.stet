@@ -89,13 +89,16 @@ fn State.pass(edit self, plant: Plant, interval: Interval, upset: Upset) {
 
   // Then put the ring back, at the height where the currents that it induces balance it.
   current = plant.ring_current(upset)
+  var read_at = @height
   @height = slide(
     @height,
     plant.travel.floor.height,
     plant.travel.ceiling.height,
     height => plant.ring_coupling.cell_height(height),
     height => {
-      plant.ring_coupling.read(height, edit @coupling)
+      // The slide starts where the table was last read.
+      if height != read_at { plant.ring_coupling.read(height, edit @coupling) }
+      read_at = height
       induced = current * weighted_dot(@coupling.slopes, @coupling.values, interval.gains)
       current * (math.dot(@coupling.slopes, @amplitudes) - induced) + upset.force
     },
