@@ -13,6 +13,8 @@ import ./wiring { Wiring, are_leads_of, are_start_voltages, start_alike }
 // A design that has been checked, with all that can be worked out before a run. A run doesn't
 // change it, so threads can share one.
 pub type Machine {
+  // C callers hold it by value, so the size of these fields, and of theirs, shows in plasma.h.
+
   pub readonly coils: List<Coil>,
   pub readonly wiring: Wiring,
   // For each coil, the voltage that holds its circuit's start current.

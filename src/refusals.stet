@@ -122,11 +122,11 @@ pub fn check_distinct(design: Design) fails Problem {
   if find_repeat(rows) is some(k) { fail refusals[k] }
 }
 
-// Only for telling whether conductors overlap, since its field is far from the truth near the coil.
-// Two sketches only repeat each other if their loops do. True fields would also refuse a coil
-// beside its own pieces, or one that's a hair from another, and those are accepted.
+// A rough likeness that only serves to refuse overlaps. No run uses it, since its field is far from
+// the truth near the coil. But true fields can't tell a coil from its own pieces, or from one
+// that's a hair away, and those are accepted.
 //
-// It has some nine loops, or up to 64 if it's long and thin, so that their patches are about
+// It has some nine loops, or up to 64 if the coil is long and thin, so that their patches are about
 // square.
 fn overlap_sketch(coil: Coil) -> Winding {
   Coil { center, width, height, turns, .. } = coil
